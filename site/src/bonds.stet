@@ -22,7 +22,7 @@ pub fn neighbors(atoms: [Point], index: Int) -> List<Int> {
 }
 
 // Two atoms are close if their centers are less than one and a quarter widths apart.
-pub spec fn are_close(a: Point, b: Point) -> Bool {
+spec fn are_close(a: Point, b: Point) -> Bool {
   (a.x - b.x) * (a.x - b.x) + (a.y - b.y) * (a.y - b.y) < 1250 * 1250
 }
 

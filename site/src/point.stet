@@ -6,7 +6,7 @@ import ./vector { Vector }
 pub const atom_width = 1000
 
 // The distance between two rows of a perfect crystal.
-pub const row_height = 866
+const row_height = 866
 
 pub data Point { x: Int, y: Int }
 
@@ -14,6 +14,10 @@ pub fn Point.plus(self, other: Point) -> Point { Point { x: @x + other.x, y: @y 
 pub fn Point.minus(self, other: Point) -> Point { Point { x: @x - other.x, y: @y - other.y } }
 pub fn Point.dot(self, other: Point) -> Int { @x * other.x + @y * other.y }
 pub fn Point.cross(self, other: Point) -> Int { @x * other.y - @y * other.x }
+
+pub fn Point.turned_sixty(self) -> Point {
+  Point { x: @x / 2 - @y * row_height / atom_width, y: @y / 2 + @x * row_height / atom_width }
+}
 
 pub fn Point.is_within(self, distance: Int, other: Point) -> Bool {
   (across, down) = (@x - other.x, @y - other.y)
