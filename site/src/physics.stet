@@ -1,0 +1,120 @@
+// Atoms in motion. Each has a mass of 1, and a bond has a length of 1 and an energy of 1.
+import ./vector { Vector }
+
+pub const time_step = 0.005
+
+// Atoms that are further apart than this don't feel each other.
+pub const range = 2.2
+
+// Only an atom that's touching another can pass its heat on, so only those feel friction.
+const touching = 1.25
+
+// Pairs are listed while they're still this far out of range, so that a list lasts for many steps.
+const margin = 0.6
+
+pub data Body {
+  position: Vector,
+  velocity: Vector = Vector {},
+  is_touching: Bool = false,
+  is_in_range: Bool = false,
+}
+
+pub fn Body.energy(self) -> F64 { @velocity.length_squared() / 2.0 }
+
+pub type Swarm {
+  pub readonly bodies: List<Body>,
+  pairs: List<(u16, u16)> = [],
+
+  // How much closer any two atoms can get before the pairs have to be listed again.
+  slack: F64 = 0.0,
+}
+
+pub fn Swarm.new(take bodies: List<Body>) -> Swarm { Swarm { bodies } }
+
+// Moves every atom on by one time step. `friction` is the share of its speed that a touching atom
+// loses in a unit of time.
+pub fn Swarm.step(edit self, friction: F64) {
+  claim @bodies.size == old @bodies.size
+
+  if @slack <= 0.0 {
+    @pairs = nearby_pairs(@bodies)
+    @slack = margin
+  }
+
+  apply_forces(edit @bodies, @pairs)
+  var top_speed_squared = 0.0
+  for edit body in @bodies {
+    if body.is_touching { body.velocity *= 1.0 - friction * time_step }
+    body.position += body.velocity * time_step
+    top_speed_squared = max(top_speed_squared, body.velocity.length_squared())
+  }
+
+  @slack -= 2.0 * top_speed_squared.sqrt() * time_step
+}
+
+// The energy of the liveliest atom, leaving out those that are flying free.
+pub fn Swarm.top_energy(self) -> F64 {
+  var top = 0.0
+  for body in @bodies {
+    if body.is_in_range { top = max(top, body.energy()) }
+  }
+
+  top
+}
+
+// The average energy of the atoms that touch another.
+pub fn Swarm.temperature(self) -> F64 {
+  total = @bodies.sum(body => if body.is_touching { body.energy() } else { 0.0 })
+  total / F64(max(1, @bodies.count(body => body.is_touching)))
+}
+
+fn nearby_pairs(bodies: [Body]) -> List<(u16, u16)> {
+  var pairs = List<(u16, u16)>()
+  for later, body in bodies {
+    for earlier in 0..later {
+      gap = body.position - bodies[earlier].position
+      if gap.length_squared() < (range + margin) * (range + margin) {
+        pairs.push((u16(earlier), u16(later)))
+      }
+    }
+  }
+
+  pairs
+}
+
+fn apply_forces(edit bodies: [Body], pairs: [(u16, u16)]) {
+  for edit body in bodies {
+    body.is_touching = false
+    body.is_in_range = false
+  }
+
+  for (a, b) in pairs {
+    gap = bodies[a].position - bodies[b].position
+    distance_squared = gap.length_squared()
+    if distance_squared >= range * range { continue }
+
+    kick = (repulsion(distance_squared) - repulsion_at_range) * time_step
+    is_touching = distance_squared < touching * touching
+    bodies[a].feel(gap * kick, is_touching)
+    bodies[b].feel(gap * -kick, is_touching)
+  }
+}
+
+fn Body.feel(edit self, kick: Vector, is_touching: Bool) {
+  @velocity += kick
+  @is_in_range = true
+  if is_touching { @is_touching = true }
+}
+
+// The force between two atoms, divided by their distance. It's negative where they attract.
+//
+// The energy is 1/r¹⁶ - 2/r⁸. That's stiffer than Lennard-Jones's 1/r¹² - 2/r⁶, in which a seam in
+// so small a crystal heals at the lightest tap.
+fn repulsion(distance_squared: F64) -> F64 {
+  inverse = 1.0 / distance_squared
+  eighth_power = (inverse * inverse) * (inverse * inverse)
+  16.0 * eighth_power * (eighth_power - 1.0) * inverse
+}
+
+// Taking this off makes the force fade to nothing at the end of its range.
+const repulsion_at_range = repulsion(range * range)
