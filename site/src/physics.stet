@@ -15,8 +15,10 @@ const margin = 0.6
 pub data Body {
   position: Vector,
   velocity: Vector = Vector {},
-  is_touching: Bool = false,
-  is_in_range: Bool = false,
+
+  // How many others it touches, and how many it feels.
+  touches: Size = 0,
+  feels: Size = 0,
 }
 
 pub fn Body.energy(self) -> F64 { @velocity.length_squared() / 2.0 }
@@ -44,7 +46,7 @@ pub fn Swarm.step(edit self, friction: F64) {
   apply_forces(edit @bodies, @pairs)
   var top_speed_squared = 0.0
   for edit body in @bodies {
-    if body.is_touching { body.velocity *= 1.0 - friction * time_step }
+    if body.touches > 0 { body.velocity *= 1.0 - friction * time_step }
     body.position += body.velocity * time_step
     top_speed_squared = max(top_speed_squared, body.velocity.length_squared())
   }
@@ -56,7 +58,7 @@ pub fn Swarm.step(edit self, friction: F64) {
 pub fn Swarm.top_energy(self) -> F64 {
   var top = 0.0
   for body in @bodies {
-    if body.is_in_range { top = max(top, body.energy()) }
+    if body.feels > 0 { top = max(top, body.energy()) }
   }
 
   top
@@ -64,8 +66,13 @@ pub fn Swarm.top_energy(self) -> F64 {
 
 // The average energy of the atoms that touch another.
 pub fn Swarm.temperature(self) -> F64 {
-  total = @bodies.sum(body => if body.is_touching { body.energy() } else { 0.0 })
-  total / F64(max(1, @bodies.count(body => body.is_touching)))
+  total = @bodies.sum(body => if body.touches > 0 { body.energy() } else { 0.0 })
+  total / F64(max(1, @bodies.count(body => body.touches > 0)))
+}
+
+// Whether an atom is perched on just one other, from which it has still to roll off.
+pub fn Swarm.has_perched_atom(self) -> Bool {
+  @bodies.any(body => body.touches == 1 and body.feels > 1)
 }
 
 fn nearby_pairs(bodies: [Body]) -> List<(u16, u16)> {
@@ -84,8 +91,8 @@ fn nearby_pairs(bodies: [Body]) -> List<(u16, u16)> {
 
 fn apply_forces(edit bodies: [Body], pairs: [(u16, u16)]) {
   for edit body in bodies {
-    body.is_touching = false
-    body.is_in_range = false
+    body.touches = 0
+    body.feels = 0
   }
 
   for (a, b) in pairs {
@@ -102,8 +109,8 @@ fn apply_forces(edit bodies: [Body], pairs: [(u16, u16)]) {
 
 fn Body.feel(edit self, kick: Vector, is_touching: Bool) {
   @velocity += kick
-  @is_in_range = true
-  if is_touching { @is_touching = true }
+  @feels += 1
+  if is_touching { @touches += 1 }
 }
 
 // The force between two atoms, divided by their distance. It's negative where they attract.

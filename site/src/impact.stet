@@ -1,0 +1,124 @@
+// Plays out one shot, from the muzzle until the cluster has cooled.
+//
+// The whole shot is worked out before any of it is shown, in steps of a fixed length. So neither
+// the clock nor the screen's frame rate can change how it ends.
+import ./physics { Body, Swarm, time_step }
+import ./point { Point }
+import ./shot { Shot, chamber_radius }
+import ./vector { Vector }
+
+// The cluster keeps most of its heat for this long after it's hit, and is then cooled harder.
+const hot_time = 5.0
+const hot_friction = 0.2
+const friction_rise = 0.3
+const cold_friction = 1.5
+
+// The cluster has cooled once no atom has more energy than this.
+const resting_energy = 0.00005
+
+// A shot usually takes about 3,000 steps.
+const max_steps = 20_000
+
+// Without this sideways speed, a dead-center shot would balance on one atom like a pencil on its
+// tip.
+const wobble = 0.03
+
+const steps_in_a_busy_frame = 8
+
+// A picture of every atom at one moment. The one that was fired comes last.
+pub data Frame { positions: List<Vector>, energies: List<F64>, temperature: F64 }
+
+// `resting` has where each atom ended up, including any that flew away.
+pub data Impact { frames: List<Frame>, resting: List<Point> }
+
+pub fn play_out(atoms: [Point], shot: Shot) -> Impact {
+  // No atom appears or vanishes along the way.
+  claim result.resting.size == atoms.size + 1
+
+  radius = chamber_radius(atoms)
+  var bodies = atoms.map(atom => Body { position: atom.vector() })
+  bodies.push(Body { position: shot.muzzle(radius), velocity: shot.velocity() })
+
+  var frames = List<Frame>()
+  has_arrived = fly(edit bodies, radius, edit frames)
+  bodies[atoms.size].velocity += shot.sideways() * wobble
+  var swarm = Swarm(bodies)
+  if has_arrived { cool(edit swarm, hot_time, edit frames) }
+
+  Impact { frames, resting: swarm.bodies.map(body => Point.nearest(body.position)) }
+}
+
+// Lets atoms that were placed by hand find their own distances, with no heat to shake them.
+pub fn relax(atoms: [Point]) -> List<Point> {
+  var swarm = Swarm(atoms.map(atom => Body { position: atom.vector() }))
+  for _ in 0..1000 { swarm.step(4.0) }
+
+  var frames = List<Frame>()
+  cool(edit swarm, 0.0, edit frames)
+  swarm.bodies.map(body => Point.nearest(body.position))
+}
+
+// Carries the last body in a straight line until it feels another, or else returns false once it
+// has left the chamber. The others are left alone, so a miss changes nothing.
+fn fly(edit bodies: [Body], radius: F64, edit frames: List<Frame>) -> Bool {
+  last = bodies.size - 1
+  var step = 0
+  while bodies[last].position.length() < radius + 1.0 {
+    if step % steps_in_a_busy_frame == 0 { frames.push(frame_of(bodies, 0.0)) }
+
+    position = bodies[last].position + bodies[last].velocity * time_step
+    bodies[last].position = position
+    if bodies[..last].any(body => (body.position - position).length() < physics.range) {
+      return true
+    }
+
+    step += 1
+  }
+
+  false
+}
+
+fn cool(edit swarm: Swarm, hot_for: F64, edit frames: List<Frame>) {
+  claim swarm.bodies.size == old swarm.bodies.size
+
+  var next_frame = 0
+  for step in 0..max_steps {
+    cooling_time = F64(step) * time_step - hot_for
+    swarm.step((hot_friction + friction_rise * cooling_time).clamp(hot_friction, cold_friction))
+    if step < next_frame { continue }
+
+    energy = swarm.top_energy()
+    if energy >= resting_energy {
+      frames.push(frame_of(swarm.bodies, swarm.temperature()))
+    } else if cooling_time > 1.0 and not swarm.has_perched_atom() {
+      break
+    }
+
+    next_frame = step + steps_in_a_frame(energy)
+  }
+
+  frames.push(frame_of(swarm.bodies, swarm.temperature()))
+}
+
+// The film speeds up as the cluster calms down, so that nobody has to watch it do nothing.
+fn steps_in_a_frame(top_energy: F64) -> Int {
+  pace = if top_energy > 0.5 {
+    1
+  } else if top_energy > 0.1 {
+    2
+  } else if top_energy > 0.01 {
+    5
+  } else {
+    12
+  }
+
+  pace * steps_in_a_busy_frame
+}
+
+fn frame_of(bodies: [Body], temperature: F64) -> Frame {
+  Frame {
+    positions: bodies.map(body => body.position),
+    energies: bodies.map(body => body.energy()),
+    temperature,
+  }
+}
