@@ -1,0 +1,114 @@
+// Paints a scene on the canvas. The pen is scaled so that one unit is an atom's width.
+import browser
+import math { tau }
+import ./scene { Ball, Bond, Look, Scene }
+import ./vector { Vector }
+
+pub const canvas_size = 1400.0
+
+const ball_radius = 0.41
+const hole_color = "#ff5fa8"
+
+pub type Pen = CanvasRenderingContext2D
+
+pub fn chamber(pen: Pen, scene: Scene) {
+  pen.reset_transform()
+  pen.clear_rect(0, 0, canvas_size, canvas_size)
+  scale = canvas_size / (2.0 * scene.half_width())
+  pen.translate(canvas_size / 2.0, canvas_size / 2.0)
+  pen.scale(scale, scale)
+  pen.line_cap = :round
+
+  backdrop(pen, scene.radius)
+  for ball in scene.balls {
+    if ball.look == :on_seam { glow(pen, ball.position, 1.15, "255 176 46", 0.34) }
+  }
+
+  for bond in scene.bonds { stick(pen, scene.balls[bond.from], scene.balls[bond.to]) }
+  for position in scene.holes { hole(pen, position) }
+  for ball in scene.balls { atom(pen, ball) }
+}
+
+fn backdrop(pen: Pen, radius: F64) {
+  floor = pen.create_radial_gradient(0, 0, 0, 0, 0, radius)
+  floor.add_color_stop(0, "#12233f")
+  floor.add_color_stop(1, "#0a1223")
+  circle(pen, Vector {}, radius)
+  pen.fill_style = floor
+  pen.fill()
+  outline(pen, "#2c4166", 0.05)
+
+  for degrees in 0..360 by 5 {
+    outward = Vector { y: -1.0 }.turned(F64(degrees))
+    length = if degrees % 30 == 0 { 0.32 } else { 0.14 }
+    line(pen, outward * radius, outward * (radius - length))
+    outline(pen, "#2c4166", 0.035)
+  }
+}
+
+fn stick(pen: Pen, from: Ball, to: Ball) {
+  is_seam = from.look == :on_seam and to.look == :on_seam
+  line(pen, from.position, to.position)
+  outline(pen, if is_seam { "#ffb02e" } else { "#3f6fa3" }, 0.13)
+}
+
+fn hole(pen: Pen, position: Vector) {
+  glow(pen, position, 0.95, "255 95 168", 0.55)
+  circle(pen, position, ball_radius - 0.04)
+  pen.set_line_dash([0.11, 0.122])
+  outline(pen, hole_color, 0.06)
+  pen.set_line_dash([0.0; 0])
+}
+
+// A ball's highlight, its body and its shadow.
+table shades(look: Look) -> (Str, Str, Str) {
+  :original => ("#bfe6ff", "#4aa3e8", "#1c4f8f")
+  :fired    => ("#ffffff", "#a5f0dc", "#3a9a8c")
+  :on_seam  => ("#fff0c2", "#ffb02e", "#a85a08")
+}
+
+pub fn atom(pen: Pen, ball: Ball) {
+  (light, body, shadow) = shades(ball.look)
+  (x, y) = (ball.position.x, ball.position.y)
+  shine = pen.create_radial_gradient(x - 0.14, y - 0.16, 0.02, x, y, ball_radius)
+  shine.add_color_stop(0, light)
+  shine.add_color_stop(0.45, body)
+  shine.add_color_stop(1, shadow)
+  circle(pen, ball.position, ball_radius)
+  pen.fill_style = shine
+  pen.fill()
+
+  // The slash marks a seam for those who can't tell its color.
+  if ball.look == :on_seam {
+    slant = Vector { x: 0.13, y: -0.13 }
+    line(pen, ball.position - slant, ball.position + slant)
+    outline(pen, "#6b3600", 0.06)
+  }
+}
+
+// `rgb` is a color's three numbers, as in "255 0 0".
+pub fn glow(pen: Pen, center: Vector, radius: F64, rgb: Str, strength: F64) {
+  light = pen.create_radial_gradient(center.x, center.y, 0, center.x, center.y, radius)
+  light.add_color_stop(0, "rgb({rgb} / {strength})")
+  light.add_color_stop(1, "rgb({rgb} / 0)")
+  circle(pen, center, radius)
+  pen.fill_style = light
+  pen.fill()
+}
+
+pub fn circle(pen: Pen, center: Vector, radius: F64) {
+  pen.begin_path()
+  pen.arc(center.x, center.y, radius, 0, tau)
+}
+
+pub fn line(pen: Pen, from: Vector, to: Vector) {
+  pen.begin_path()
+  pen.move_to(from.x, from.y)
+  pen.line_to(to.x, to.y)
+}
+
+pub fn outline(pen: Pen, color: Str, width: F64) {
+  pen.stroke_style = color
+  pen.line_width = width
+  pen.stroke()
+}

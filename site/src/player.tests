@@ -1,0 +1,26 @@
+// Steps and questions that the page's tests share.
+import test_tabs { BrowserTab, TestColor, css, role }
+
+pub fn open_puzzle(tab: BrowserTab, number: Int) {
+  tab.click(css("[role=tab]:nth-of-type({number})"))
+}
+
+pub fn goals(tab: BrowserTab) -> List<Text> { tab.texts(css(".goals li")) }
+
+// Turns a position in a chamber of radius 7 into pixels from the canvas's corner.
+pub fn pixels(tab: BrowserTab, x: F64, y: F64) -> (F64, F64) {
+  width = tab.bounding_box(css("canvas")).width
+  ((x + 8.5) / 17.0 * width, (y + 8.5) / 17.0 * width)
+}
+
+// Names the color that's painted at a position.
+pub fn hue_at(tab: BrowserTab, x: F64, y: F64) -> Text {
+  (across, down) = pixels(tab, x, y)
+  TestColor { r, g, b, .. } = tab.color_at(css("canvas"), across, down)
+  if max(r, max(g, b)) < 90 { return "dark" }
+  if r > g + 30 and b > g + 20 { return "pink" }
+  if r > b + 60 { return "amber" }
+  if g > r + 20 and g > b { return "mint" }
+  if b > r + 60 { return "blue" }
+  "rgb({r} {g} {b})"
+}
