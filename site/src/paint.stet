@@ -6,7 +6,7 @@ import ./vector { Vector }
 
 pub const canvas_size = 1400.0
 
-const ball_radius = 0.41
+const ball_radius = 0.43
 const hole_color = "#ff5fa8"
 
 pub type Pen = CanvasRenderingContext2D
@@ -23,6 +23,10 @@ pub fn chamber(pen: Pen, scene: Scene) {
   for ball in scene.balls {
     if ball.look == :on_seam { glow(pen, ball.position, 1.15, "255 176 46", 0.34) }
   }
+
+  pen.global_composite_operation = :lighter
+  for ball in scene.balls { warmth(pen, ball) }
+  pen.global_composite_operation = :source_over
 
   for bond in scene.bonds { stick(pen, scene.balls[bond.from], scene.balls[bond.to]) }
   for position in scene.holes { hole(pen, position) }
@@ -46,10 +50,23 @@ fn backdrop(pen: Pen, radius: F64) {
   }
 }
 
+fn warmth(pen: Pen, ball: Ball) {
+  if ball.heat > 0.05 {
+    glow(pen, ball.position, 1.2, "255 70 40", 0.55 * ball.heat * ball.opacity)
+  }
+
+  if ball.trail.length() > 0.6 {
+    line(pen, ball.position, ball.position + ball.trail)
+    outline(pen, "rgb(255 150 110 / {0.3 * ball.opacity})", 0.4)
+  }
+}
+
 fn stick(pen: Pen, from: Ball, to: Ball) {
+  pen.global_alpha = min(from.opacity, to.opacity)
   is_seam = from.look == :on_seam and to.look == :on_seam
   line(pen, from.position, to.position)
   outline(pen, if is_seam { "#ffb02e" } else { "#3f6fa3" }, 0.13)
+  pen.global_alpha = 1
 }
 
 fn hole(pen: Pen, position: Vector) {
@@ -67,16 +84,17 @@ table shades(look: Look) -> (Str, Str, Str) {
   :on_seam  => ("#fff0c2", "#ffb02e", "#a85a08")
 }
 
+const hot_shades = ("#fffbe8", "#ff6a45", "#a81e1e")
+
 pub fn atom(pen: Pen, ball: Ball) {
-  (light, body, shadow) = shades(ball.look)
-  (x, y) = (ball.position.x, ball.position.y)
-  shine = pen.create_radial_gradient(x - 0.14, y - 0.16, 0.02, x, y, ball_radius)
-  shine.add_color_stop(0, light)
-  shine.add_color_stop(0.45, body)
-  shine.add_color_stop(1, shadow)
-  circle(pen, ball.position, ball_radius)
-  pen.fill_style = shine
-  pen.fill()
+  pen.global_alpha = ball.opacity
+  sphere(pen, ball.position, shades(ball.look))
+  if ball.heat > 0.05 {
+    pen.global_alpha = ball.opacity * ball.heat
+    sphere(pen, ball.position, hot_shades)
+  }
+
+  pen.global_alpha = 1
 
   // The slash marks a seam for those who can't tell its color.
   if ball.look == :on_seam {
@@ -84,6 +102,18 @@ pub fn atom(pen: Pen, ball: Ball) {
     line(pen, ball.position - slant, ball.position + slant)
     outline(pen, "#6b3600", 0.06)
   }
+}
+
+fn sphere(pen: Pen, center: Vector, colors: (Str, Str, Str)) {
+  (light, body, shadow) = colors
+  (x, y) = (center.x, center.y)
+  shine = pen.create_radial_gradient(x - 0.14, y - 0.16, 0.02, x, y, ball_radius)
+  shine.add_color_stop(0, light)
+  shine.add_color_stop(0.45, body)
+  shine.add_color_stop(1, shadow)
+  circle(pen, center, ball_radius)
+  pen.fill_style = shine
+  pen.fill()
 }
 
 // `rgb` is a color's three numbers, as in "255 0 0".

@@ -10,7 +10,7 @@ pub fn goals(tab: BrowserTab) -> List<Text> { tab.texts(css(".goals li")) }
 // Turns a position in a chamber of radius 7 into pixels from the canvas's corner.
 pub fn pixels(tab: BrowserTab, x: F64, y: F64) -> (F64, F64) {
   width = tab.bounding_box(css("canvas")).width
-  ((x + 8.5) / 17.0 * width, (y + 8.5) / 17.0 * width)
+  ((x + 8.25) / 16.5 * width, (y + 8.25) / 16.5 * width)
 }
 
 // Names the color that's painted at a position.

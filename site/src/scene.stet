@@ -8,7 +8,17 @@ import ./vector { Vector }
 
 pub type Look = original | fired | on_seam
 
-pub data Ball { position: Vector, look: Look }
+pub data Ball {
+  position: Vector,
+  look: Look,
+
+  // These run from 0 to 1.
+  heat: F64 = 0.0,
+  opacity: F64 = 1.0,
+
+  // The way back to where it was a moment ago.
+  trail: Vector = Vector {},
+}
 
 // The indexes of two balls that touch.
 pub data Bond { from: Int, to: Int }
@@ -16,7 +26,7 @@ pub data Bond { from: Int, to: Int }
 pub data Scene { radius: F64, balls: List<Ball>, bonds: List<Bond>, holes: List<Vector> = [] }
 
 // The picture is this much wider than the chamber on each side, to make room for the gun.
-const border = 1.5
+const border = 1.25
 
 // The distance from the middle of the picture to its edge.
 pub fn Scene.half_width(self) -> F64 { @radius + border }
@@ -36,11 +46,11 @@ pub fn at_rest(cluster: Cluster) -> Scene {
   }
 }
 
-fn origin_of(cluster: Cluster, index: Int) -> Look {
+pub fn origin_of(cluster: Cluster, index: Int) -> Look {
   if index < cluster.originals_left { :original } else { :fired }
 }
 
-fn bonds_between(atoms: [Point]) -> List<Bond> {
+pub fn bonds_between(atoms: [Point]) -> List<Bond> {
   var found = List<Bond>()
   for from in 0..atoms.size {
     for to in bonds.neighbors(atoms, from) {
