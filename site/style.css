@@ -58,7 +58,7 @@ h1 { margin: 0 auto 0 0; font-size: 1.25rem }
 
 .lab .bench {
   display: grid;
-  grid-template-columns: minmax(14rem, 18rem) minmax(0, 1fr) minmax(15rem, 18rem);
+  grid-template-columns: 16.5rem minmax(0, 1fr) 16.5rem;
   gap: 1rem;
   align-items: start;
   margin: 0;
@@ -116,3 +116,51 @@ canvas { display: block; width: 100%; height: auto }
 .swatch.seam {
   background: linear-gradient(135deg, var(--seam) 44%, #6b3600 44% 56%, var(--seam) 56%);
 }
+
+/* The gun's controls */
+
+.controls, .books {
+  display: grid;
+  gap: 0.75rem;
+  padding: 1rem;
+  border: 1px solid var(--edge);
+  border-radius: 0.75rem;
+  background: var(--panel);
+}
+
+.controls.gentle { --charge: #a5f0dc }
+.controls.firm { --charge: #ffe08a }
+.controls.hard { --charge: #ff7a59 }
+
+.slider { grid-template-columns: 1fr auto; gap: 0.15rem; margin: 0 }
+.slider input { grid-column: 1 / -1; width: 100%; accent-color: var(--charge) }
+.reading { color: var(--charge); font-variant-numeric: tabular-nums }
+
+.controls .fire {
+  height: 2.75rem;
+  border: 0;
+  background: var(--charge);
+  color: var(--night);
+  font-size: 1rem;
+  font-weight: 700;
+}
+
+.controls .fire[aria-disabled=true] { opacity: 0.35 }
+
+/* The books */
+
+.books { gap: 0.2rem }
+.books p { margin: 0 }
+
+.books .sum {
+  display: flex;
+  justify-content: space-around;
+  align-items: baseline;
+  margin-block: 0.3rem;
+  color: var(--dim);
+  font-size: 1.2rem;
+}
+
+.term { display: grid; justify-items: center; font-size: 0.8rem; line-height: 1.2 }
+.term b { color: var(--foreground); font-size: 1.7rem; font-variant-numeric: tabular-nums }
+.working { color: var(--dim); font-size: 0.8rem }

@@ -1,7 +1,9 @@
 // A game in which the player mends a tiny crystal by firing single atoms at it.
 import widgets/tabs
+import ./books { Books }
 import ./brief { Brief }
 import ./chamber { Chamber }
+import ./controls { Controls }
 import ./game
 import ./puzzles { Puzzle }
 
@@ -15,6 +17,7 @@ view Page() {
       <tabs.Panel id="puzzles" class="bench">
         <Brief/>
         <div class="stage"><Chamber/></div>
+        <section class="desk" aria-label="The gun"><Controls/><Books/></section>
       </tabs.Panel>
     </main>
   </div>

@@ -1,5 +1,7 @@
-import test_tabs { css, open_tab }
-import ./player { goals, hue_at, open_puzzle }
+import test_tabs { css, open_tab, wait }
+import ./player {
+  books, goals, hue_at, is_cool, let_cool, open_game, open_puzzle, readings, set_gun, shoot,
+}
 import ./flaws
 
 with test_tabs
@@ -24,4 +26,59 @@ test "the atoms on a seam are amber, and the others are blue" {
     hue = hue_at(tab, atom.vector().x + 0.12, atom.vector().y + 0.12)
     expect hue == (if on_seam.has(index) { "amber" } else { "blue" })
   }
+}
+
+test "a gentle shot fills the gap, and the page waits for it to cool before it says so" {
+  tab = open_game()
+  set_gun(tab, 70, 0, 2)
+  expect readings(tab) == ["2 · gentle", "70°", "0.0"]
+  tab.click("Fire")
+  wait(500ms)
+  expect goals(tab) == ["1 hole to fill", "No seams", "36 of 37 atoms"]
+  expect books(tab)[0] == "0 fired = 0 added + 0 lost"
+
+  let_cool(tab)
+  expect goals(tab) == ["No holes", "No seams", "37 of 37 atoms"]
+  expect books(tab)[0] == "1 fired = 1 added + 0 lost"
+  expect hue_at(tab, 2.5, -0.87) == "mint"
+}
+
+test "the books allow for atoms that miss, and atoms that are knocked out" {
+  tab = open_game()
+  open_puzzle(tab, 4)
+  shoot(tab, 0, 60, 9)
+  shoot(tab, 0, -60, 9)
+  shoot(tab, 90, 0, 6)
+  expect books(tab) == [
+    "3 fired = 0 added + 3 lost",
+    "Added: 1 stuck − 1 knocked out",
+    "Lost: 2 flew off + 1 knocked out",
+  ]
+  expect goals(tab)[2] == "36 of 37 atoms"
+}
+
+test "a cluster that has shrunk has had fewer than none added" {
+  tab = open_game()
+  open_puzzle(tab, 4)
+  shoot(tab, 90, 3, 9)
+  expect goals(tab)[2] == "34 of 37 atoms"
+  expect books(tab)[0] == "1 fired = −2 added + 3 lost"
+}
+
+test "a double click fires one atom" {
+  tab = open_game()
+  tab.double_click("Fire")
+  let_cool(tab)
+  expect books(tab)[0] == "1 fired = 1 added + 0 lost"
+}
+
+test "a shot that's still playing doesn't land in the next puzzle" {
+  tab = open_game()
+  tab.click("Fire")
+  wait(300ms)
+  open_puzzle(tab, 2)
+  expect is_cool(tab)
+  wait(6s)
+  expect goals(tab) == ["3 holes to fill", "No seams", "41 of 44 atoms"]
+  expect books(tab)[0] == "0 fired = 0 added + 0 lost"
 }

@@ -1,13 +1,40 @@
 // The state of play, and everything that a player can do to it.
+import ./film { Film }
 import ./flaws
+import ./projector
 import ./puzzles { Puzzle }
+import ./shot { Shot }
+
+// Shots get slow to work out beyond this, and the atoms get too small to aim at.
+pub const max_atoms = 150
 
 pub var puzzle = Puzzle.one_gap
-pub var cluster = @puzzle.start()
+pub var aim = Shot { bearing: 320, offset: 0, speed: 2 }
+
+// A shot changes this all at once, as it's fired, so nothing can leave one half done.
+var latest = @puzzle.start()
+
+// The page doesn't give away how a shot ends until its film has played.
+pub live cluster = if projector.premiere is some(film) { film.before } else { @latest }
 
 pub live found = flaws.find(@cluster.atoms)
+pub live is_full = @cluster.atoms.size >= max_atoms
+pub live can_fire = projector.premiere is none and not @is_full
 
 pub fn open(chosen: Puzzle) {
+  if chosen == @puzzle { return }
+
+  projector.eject()
   @puzzle = chosen
-  @cluster = chosen.start()
+  @latest = chosen.start()
+}
+
+pub fn set_aim(shot: Shot) { @aim = shot }
+
+pub fn fire() {
+  if not @can_fire { return }
+
+  film = Film(@latest, @aim)
+  @latest = film.after
+  projector.load(film)
 }

@@ -1,5 +1,5 @@
 // Steps and questions that the page's tests share.
-import test_tabs { BrowserTab, TestColor, css, role }
+import test_tabs { BrowserTab, TestColor, becomes_true, css, open_tab }
 
 pub fn open_puzzle(tab: BrowserTab, number: Int) {
   tab.click(css("[role=tab]:nth-of-type({number})"))
@@ -23,4 +23,30 @@ pub fn hue_at(tab: BrowserTab, x: F64, y: F64) -> Text {
   if g > r + 20 and g > b { return "mint" }
   if b > r + 60 { return "blue" }
   "rgb({r} {g} {b})"
+}
+
+pub fn books(tab: BrowserTab) -> List<Text> { tab.texts(css(".books p")) }
+pub fn readings(tab: BrowserTab) -> List<Text> { tab.texts(css(".reading")) }
+
+pub fn set_gun(tab: BrowserTab, bearing: Int, offset: Int, speed: Int) {
+  tab.type("Direction", "{bearing}")
+  tab.type("Off center", "{offset}")
+  tab.type("Speed", "{speed}")
+}
+
+pub fn is_cool(tab: BrowserTab) -> Bool { tab.attribute("Fire", "aria-disabled") != "true" }
+
+pub fn let_cool(tab: BrowserTab) { expect becomes_true(15s, () => is_cool(tab)) }
+
+pub fn shoot(tab: BrowserTab, bearing: Int, offset: Int, speed: Int) {
+  set_gun(tab, bearing, offset, speed)
+  tab.click("Fire")
+  let_cool(tab)
+}
+
+// Painting is what makes these tests slow, so the page gets few frames.
+pub fn open_game() -> BrowserTab {
+  tab = open_tab("/")
+  tab.set_frame_rate(10)
+  tab
 }

@@ -1,0 +1,55 @@
+// The gun's controls.
+import ./game
+import ./shot { Shot, max_offset, max_speed, strength_of }
+
+pub view Controls() {
+  aim = game.aim
+  strength = strength_of(aim.speed)
+
+  <div class="controls {strength.name}">
+    <Slider
+      label="Speed"
+      reading="{aim.speed} · {strength.name}"
+      low={1}
+      high={max_speed}
+      at={aim.speed}
+      on.move={game.set_aim(Shot { ..game.aim, speed: value })}
+    />
+    <Slider
+      label="Direction"
+      reading="{aim.bearing}°"
+      low={0}
+      high={359}
+      at={aim.bearing}
+      on.move={game.set_aim(Shot { ..game.aim, bearing: value })}
+    />
+    <Slider
+      label="Off center"
+      reading={(F64(aim.offset) / 10.0).to_fixed(1)}
+      low={-max_offset}
+      high={max_offset}
+      at={aim.offset}
+      on.move={game.set_aim(Shot { ..game.aim, offset: value })}
+    />
+    // A disabled button would lose the keyboard's focus at every shot.
+    <button class="primary fire" aria-disabled={not game.can_fire} on.click={game.fire()}>
+      "Fire"
+    </button>
+  </div>
+}
+
+view Slider(label: Str, reading: Str, low: Int, high: Int, at: Int, on.move: Int) {
+  <label class="slider">
+    <span>{label}</span>
+    <span class="reading">{reading}</span>
+    <input
+      type="range"
+      aria-label={label}
+      aria-valuetext={reading}
+      min={low}
+      max={high}
+      value={at}
+      on.input={on.move(value.clamp(low, high))}
+    />
+  </label>
+}
