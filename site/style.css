@@ -84,7 +84,16 @@ h1 { margin: 0 auto 0 0; font-size: 1.25rem }
   width: min(100%, max(20rem, 100dvh - var(--header-height) - 2.5rem));
 }
 
-canvas { display: block; width: 100%; height: auto }
+canvas {
+  display: block;
+  width: 100%;
+  height: auto;
+  cursor: crosshair;
+  touch-action: none;
+  user-select: none;
+}
+
+.caption { min-height: 1.5em; margin: 0; color: var(--dim); text-align: center }
 
 /* The brief */
 

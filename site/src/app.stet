@@ -5,10 +5,11 @@ import ./brief { Brief }
 import ./chamber { Chamber }
 import ./controls { Controls }
 import ./game
+import ./keys
 import ./puzzles { Puzzle }
 
 view Page() {
-  <div class="lab dark">
+  <div class="lab dark" on.keydown={keys.press(event)}>
     <header>
       <h1>"One Atom at a Time"</h1>
       <PuzzleTabs/>

@@ -2,9 +2,11 @@
 import browser
 import ./game
 import ./gun
+import ./hand
 import ./paint
 import ./projector
 import ./scene
+import ./vector { Vector }
 
 live shown = if projector.reel is some(film) and projector.frame is some(frame) {
   film.scene_at(frame)
@@ -20,13 +22,21 @@ fn draw(pen: paint.Pen) {
     gun.barrel(pen, game.aim, @shown.radius)
     gun.line_of_fire(pen, game.aim, @shown)
   }
+
+  if hand.grip is some(grip) and grip.is_armed() { gun.band(pen, grip.target, grip.hand, game.aim) }
+}
+
+// An event gives pixels on the screen, and the canvas may be shown at any size.
+fn position_of(event: PointerEvent) -> Vector {
+  from_middle = Vector { x: event.x - event.width / 2.0, y: event.y - event.height / 2.0 }
+  from_middle * (2.0 * @shown.half_width() / event.width)
 }
 
 pub view Chamber() {
   var pen: paint.Pen? = none
 
   task repaint {
-    restart on @pen, @shown, game.aim
+    restart on @pen, @shown, game.aim, hand.grip
 
     if @pen is some(pen) { draw(pen) }
   }
@@ -36,6 +46,23 @@ pub view Chamber() {
     height="1400"
     role="img"
     aria-label="A cluster of {game.cluster.atoms.size.with_noun("atom", "atoms")}"
+    on.pointerdown={if event.button == 0 { hand.press(event.id, position_of(event)) }}
+    on.pointermove={hand.move(event.id, position_of(event))}
+    on.pointerup={hand.release(event.id)}
+    on.pointercancel={hand.cancel()}
     on.mount={@pen = element.get_context("2d")}
   ></canvas>
+  <p class="caption">{caption()}</p>
+}
+
+fn caption() -> Text {
+  if hand.grip is some(grip) {
+    if grip.is_on_rim { return "Slide the gun around the rim." }
+    if grip.is_armed() { return "Let go to fire, or move back to call it off." }
+    return "Now pull back. The further you pull, the faster it flies."
+  }
+
+  if projector.frame is not none { return "Cooling… Click the chamber to skip ahead." }
+  if game.is_full { return "The chamber is full, at {game.max_atoms} atoms." }
+  "Press on your target, pull back like a slingshot, and let go."
 }

@@ -4,6 +4,7 @@ import ./paint { Pen, circle, line, outline }
 import ./scene { Ball, Scene }
 import ./shot { Shot, Strength, strength_of }
 import ./sights
+import ./vector { Vector }
 
 table color_of(strength: Strength) -> Str {
   :gentle => "#a5f0dc"
@@ -45,4 +46,26 @@ pub fn line_of_fire(pen: Pen, aim: Shot, scene: Scene) {
   circle(pen, end, 0.4)
   outline(pen, color, 0.04)
   paint.atom(pen, Ball { position: muzzle, look: :fired })
+}
+
+// The slingshot's band, with the speed that it's been pulled to.
+pub fn band(pen: Pen, target: Vector, hand: Vector, aim: Shot) {
+  color = color_of(strength_of(aim.speed))
+  line(pen, target, hand)
+  outline(pen, color, 0.07)
+  circle(pen, target, 0.12)
+  pen.fill_style = color
+  pen.fill()
+  circle(pen, hand, 0.48)
+  pen.fill()
+
+  // Some browsers won't set a font that's under a pixel high, so this scales a larger one down.
+  pen.save()
+  pen.translate(hand.x, hand.y)
+  pen.scale(0.02, 0.02)
+  pen.font = "bold 28px system-ui, sans-serif"
+  pen.text_align = :center
+  pen.fill_style = "#070c18"
+  pen.fill_text("{aim.speed}", 0, 10)
+  pen.restore()
 }

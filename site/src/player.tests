@@ -50,3 +50,10 @@ pub fn open_game() -> BrowserTab {
   tab.set_frame_rate(10)
   tab
 }
+
+pub fn point_at(tab: BrowserTab, x: F64, y: F64) {
+  (across, down) = pixels(tab, x, y)
+  tab.point_at(css("canvas"), across, down)
+}
+
+pub fn caption(tab: BrowserTab) -> Text { tab.texts(css(".caption")).join("") }

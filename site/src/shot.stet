@@ -16,6 +16,15 @@ pub type Speed = Int where 1 <= it <= max_speed
 
 pub data Shot { bearing: Bearing, offset: Offset, speed: Speed }
 
+// The bearing goes on around the rim, and the others stop at their limits.
+pub fn Shot.nudged(self, bearing: Int = 0, offset: Int = 0, speed: Int = 0) -> Shot {
+  Shot {
+    bearing: (@bearing + bearing).floor_mod(360),
+    offset: (@offset + offset).clamp(-max_offset, max_offset),
+    speed: (@speed + speed).clamp(1, max_speed),
+  }
+}
+
 pub type Strength = gentle | firm | hard
 
 pub table strength_of(speed: Speed) -> Strength {

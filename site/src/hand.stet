@@ -1,0 +1,62 @@
+// Aiming with a mouse or a finger. Press on a target, pull back like a slingshot, and let go.
+import ./game
+import ./projector
+import ./shot { Shot, chamber_radius }
+import ./sights
+import ./vector { Vector }
+
+// A press this near the rim takes hold of the gun, and slides it around without firing.
+const rim_grip = 0.9
+
+pub data Grip { pointer: Int, target: Vector, hand: Vector, is_on_rim: Bool, aim_before: Shot }
+
+// Whether letting go would fire.
+pub fn Grip.is_armed(self) -> Bool { not @is_on_rim and sights.is_stretched(@target, @hand) }
+
+pub var grip: Grip? = none
+
+pub fn press(pointer: Int, at: Vector) {
+  if @grip is not none { return }
+
+  projector.stop()
+  is_on_rim = at.length() > chamber_radius(game.cluster.atoms) - rim_grip
+  @grip = Grip { pointer, target: at, hand: at, is_on_rim, aim_before: game.aim }
+  move(pointer, at)
+}
+
+pub fn move(pointer: Int, to: Vector) {
+  held = @grip else return
+  if held.pointer != pointer { return }
+
+  moved = Grip { ..held, hand: to }
+  @grip = moved
+  game.set_aim(
+    if moved.is_armed() {
+      sights.pulled_back(moved.target, to)
+    } else {
+      sights.straight_in(if moved.is_on_rim { to } else { moved.target }, moved.aim_before.speed)
+    }
+  )
+}
+
+pub fn release(pointer: Int) {
+  held = @grip else return
+  if held.pointer != pointer { return }
+
+  @grip = none
+  if held.is_armed() { game.fire() }
+}
+
+pub fn cancel() {
+  held = @grip else return
+  game.set_aim(held.aim_before)
+  @grip = none
+}
+
+// A button that's let go in another window may never be reported.
+task cancel_on_leaving {
+  loop {
+    await Window.wait_for(["blur"])
+    cancel()
+  }
+}

@@ -1,0 +1,114 @@
+import test_tabs { BrowserTab, css, wait }
+import ./player { books, caption, goals, is_cool, let_cool, open_game, pixels, point_at, readings }
+
+with test_tabs
+
+const nothing_fired = "0 fired = 0 added + 0 lost"
+const first_aim: List<Text> = ["2 · gentle", "320°", "0.0"]
+
+// Presses on the first puzzle's gap, and pulls straight to the right.
+fn pull_from_gap(tab: BrowserTab, length: F64) {
+  point_at(tab, 2.56, -0.89)
+  tab.pointer_down()
+  point_at(tab, 2.56 + length, -0.89)
+}
+
+fn touch(tab: BrowserTab, x: F64, y: F64, finger: Int = 1) {
+  (across, down) = pixels(tab, x, y)
+  tab.finger_down(css("canvas"), across, down, finger: finger)
+}
+
+fn slide(tab: BrowserTab, x: F64, y: F64, finger: Int = 1) {
+  (across, down) = pixels(tab, x, y)
+  tab.finger_move(css("canvas"), across, down, finger: finger)
+}
+
+test "pulling back from the gap and letting go fills it" {
+  tab = open_game()
+  pull_from_gap(tab, 1.4)
+  expect readings(tab) == ["2 · gentle", "90°", "-0.9"]
+  expect caption(tab) == "Let go to fire, or move back to call it off."
+  tab.pointer_up()
+  let_cool(tab)
+  expect goals(tab) == ["No holes", "No seams", "37 of 37 atoms"]
+}
+
+test "a pull can go past the canvas's edge" {
+  tab = open_game()
+  pull_from_gap(tab, 7.0)
+  expect readings(tab)[0] == "10 · hard"
+  tab.pointer_up()
+  expect not is_cool(tab)
+}
+
+test "moving back to the target calls the shot off" {
+  tab = open_game()
+  pull_from_gap(tab, 4.0)
+  point_at(tab, 2.7, -0.89)
+  tab.pointer_up()
+  expect is_cool(tab) and books(tab)[0] == nothing_fired
+  expect readings(tab) == ["2 · gentle", "71°", "0.0"]
+}
+
+test "Escape cancels a pull, and puts the gun back" {
+  tab = open_game()
+  pull_from_gap(tab, 4.0)
+  tab.press("escape")
+  tab.pointer_up()
+  expect is_cool(tab) and books(tab)[0] == nothing_fired
+  expect readings(tab) == first_aim
+}
+
+test "dragging on the rim slides the gun, and doesn't fire" {
+  tab = open_game()
+  point_at(tab, 0.0, -7.0)
+  tab.pointer_down()
+  point_at(tab, -7.0, 0.0)
+  tab.pointer_up()
+  expect readings(tab) == ["2 · gentle", "270°", "0.0"]
+  expect is_cool(tab) and books(tab)[0] == nothing_fired
+}
+
+test "an interrupted touch doesn't fire" {
+  tab = open_game()
+  touch(tab, 2.56, -0.89)
+  slide(tab, 6.0, -0.89)
+  tab.cancel_touch()
+  expect is_cool(tab) and books(tab)[0] == nothing_fired
+  expect readings(tab) == first_aim
+}
+
+test "a second finger neither steers nor fires" {
+  tab = open_game()
+  touch(tab, 2.56, -0.89)
+  slide(tab, 3.96, -0.89)
+  touch(tab, -2.0, 2.0, finger: 2)
+  slide(tab, -5.0, 5.0, finger: 2)
+  tab.finger_up(finger: 2)
+  expect is_cool(tab) and readings(tab) == ["2 · gentle", "90°", "-0.9"]
+  tab.finger_up()
+  let_cool(tab)
+  expect books(tab)[0] == "1 fired = 1 added + 0 lost"
+}
+
+test "a click on the chamber skips to the end of a shot" {
+  tab = open_game()
+  tab.click("Fire")
+  wait(300ms)
+  expect caption(tab) == "Cooling… Click the chamber to skip ahead."
+  tab.click(css("canvas"))
+  expect is_cool(tab) and books(tab)[0] == "1 fired = 1 added + 0 lost"
+}
+
+test "the keys set the gun and fire it" {
+  tab = open_game()
+  for key in ["w", "w", "s", "d", "d", "a", "e", "q", "q"] { tab.press(key) }
+  expect readings(tab) == ["3 · gentle", "323°", "-0.1"]
+  for _ in 0..13 { tab.press("d") }
+  for _ in 0..4 { tab.press("s") }
+  expect readings(tab) == ["1 · gentle", "2°", "-0.1"]
+  tab.press("f")
+  tab.press("f")
+  let_cool(tab)
+  expect books(tab)[0] == "1 fired = 1 added + 0 lost"
+}

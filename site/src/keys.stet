@@ -1,0 +1,45 @@
+// The keyboard's shortcuts. They leave the arrows and the space bar to the sliders and the buttons.
+import widgets/shortcuts { Command }
+import ./game
+import ./hand
+import ./projector
+
+pub type Action =
+  | fire
+  | faster
+  | slower
+  | clockwise
+  | counterclockwise
+  | slide_ahead
+  | slide_back
+  | skip
+
+pub const commands = [
+  Command { id: Action.fire, label: "Fire", keys: "f" },
+  Command { id: Action.faster, label: "Faster", keys: "w" },
+  Command { id: Action.slower, label: "Slower", keys: "s" },
+  Command { id: Action.clockwise, label: "Turn the gun clockwise", keys: "d" },
+  Command { id: Action.counterclockwise, label: "Turn it counterclockwise", keys: "a" },
+  Command { id: Action.slide_ahead, label: "Slide it clockwise, off center", keys: "e" },
+  Command { id: Action.slide_back, label: "Slide it the other way", keys: "q" },
+  Command { id: Action.skip, label: "Cancel a pull, or skip a film", keys: "escape" },
+]
+
+var listener = shortcuts.Listener()
+
+pub fn press(event: KeyEvent) {
+  action = @listener.press(event, commands) else return
+
+  // Any shortcut ends a pull, so that letting go afterward doesn't fire a surprise.
+  hand.cancel()
+  match action {
+    :fire => if not event.repeat { game.fire() }
+    :faster => game.set_aim(game.aim.nudged(speed: 1))
+    :slower => game.set_aim(game.aim.nudged(speed: -1))
+    :clockwise => game.set_aim(game.aim.nudged(bearing: 3))
+    :counterclockwise => game.set_aim(game.aim.nudged(bearing: -3))
+    :slide_ahead => game.set_aim(game.aim.nudged(offset: 1))
+    :slide_back => game.set_aim(game.aim.nudged(offset: -1))
+    :skip => projector.stop()
+  }
+}
