@@ -142,7 +142,7 @@ canvas {
 .controls.hard { --charge: #ff7a59 }
 
 .slider { grid-template-columns: 1fr auto; gap: 0.15rem; margin: 0 }
-.slider input { grid-column: 1 / -1; width: 100%; accent-color: var(--charge) }
+.slider input { grid-column: 1 / -1; width: 100%; accent-color: var(--charge); --primary: var(--charge) }
 .reading { color: var(--charge); font-variant-numeric: tabular-nums }
 
 .controls .fire {

@@ -84,14 +84,14 @@ table shades(look: Look) -> (Str, Str, Str) {
   :on_seam  => ("#fff0c2", "#ffb02e", "#a85a08")
 }
 
-const hot_shades = ("#fffbe8", "#ff6a45", "#a81e1e")
-
 pub fn atom(pen: Pen, ball: Ball) {
   pen.global_alpha = ball.opacity
   sphere(pen, ball.position, shades(ball.look))
   if ball.heat > 0.05 {
-    pen.global_alpha = ball.opacity * ball.heat
-    sphere(pen, ball.position, hot_shades)
+    // Blending blue with red would give gray, so the hue turns through violet instead.
+    hue = 205.0 + 180.0 * ball.heat
+    pen.global_alpha = ball.opacity * min(1.0, 2.5 * ball.heat)
+    sphere(pen, ball.position, ("hsl({hue} 100% 92%)", "hsl({hue} 92% 64%)", "hsl({hue} 75% 34%)"))
   }
 
   pen.global_alpha = 1
