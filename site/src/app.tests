@@ -1,8 +1,9 @@
 import test_tabs { css, open_tab, wait }
+import ./shot { Shot }
 import ./player {
-  books, goals, hue_at, is_cool, let_cool, open_game, open_puzzle, readings, set_gun, shoot,
+  expect_picture_of, books, goals, hue_at, is_cool, let_cool, open_game, open_puzzle, readings,
+  set_gun, shoot,
 }
-import ./flaws
 
 with test_tabs
 
@@ -19,13 +20,7 @@ test "the atoms on a seam are amber, and the others are blue" {
   tab = open_tab("/")
   open_puzzle(tab, 5)
   expect goals(tab) == ["No holes", "10 atoms on a seam", "42 of 42 atoms"]
-
-  atoms = Puzzle.seam.start().atoms
-  on_seam = flaws.find(atoms).seam_atoms
-  for index, atom in atoms {
-    hue = hue_at(tab, atom.vector().x + 0.12, atom.vector().y + 0.12)
-    expect hue == (if on_seam.has(index) { "amber" } else { "blue" })
-  }
+  expect_picture_of(tab, Puzzle.seam.start())
 }
 
 test "a gentle shot fills the gap, and the page waits for it to cool before it says so" {
@@ -81,4 +76,45 @@ test "a shot that's still playing doesn't land in the next puzzle" {
   wait(6s)
   expect goals(tab) == ["3 holes to fill", "No seams", "41 of 44 atoms"]
   expect books(tab)[0] == "0 fired = 0 added + 0 lost"
+}
+
+test "Undo takes back one shot at a time, even one that's still playing" {
+  tab = open_game()
+  expect tab.is_disabled("Undo") and tab.is_disabled("Start over")
+  shoot(tab, 0, 60, 9)
+  set_gun(tab, 70, 0, 2)
+  tab.click("Fire")
+  wait(300ms)
+  tab.click("Undo")
+  wait(6s)
+  expect books(tab)[0] == "1 fired = 0 added + 1 lost" and goals(tab)[0] == "1 hole to fill"
+  tab.press("z")
+  expect books(tab)[0] == "0 fired = 0 added + 0 lost" and tab.is_disabled("Undo")
+}
+
+test "starting over can be undone, but not from another puzzle" {
+  tab = open_game()
+  shoot(tab, 200, 0, 2)
+  tab.click("Start over")
+  expect books(tab)[0] == "0 fired = 0 added + 0 lost" and goals(tab)[2] == "36 of 37 atoms"
+  tab.click("Undo")
+  expect books(tab)[0] == "1 fired = 1 added + 0 lost" and goals(tab)[2] == "37 of 37 atoms"
+  open_puzzle(tab, 2)
+  expect tab.is_disabled("Undo")
+}
+
+test "the same hard shot has the same result, at any frame rate, and if it's skipped" {
+  tab = open_game()
+  open_puzzle(tab, 7)
+  expected = Puzzle.three_grains.start().after(Shot { bearing: 123, offset: -7, speed: 9 })
+  set_gun(tab, 123, -7, 9)
+  for rate in [7, 24, 0] {
+    if rate > 0 { tab.set_frame_rate(rate) }
+    tab.click("Fire")
+    if rate == 0 { tab.press("escape") }
+    let_cool(tab)
+    expect books(tab)[0].ends_with(" + {expected.lost()} lost")
+    expect_picture_of(tab, expected)
+    tab.click("Undo")
+  }
 }

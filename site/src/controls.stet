@@ -1,4 +1,5 @@
 // The gun's controls.
+import icons { Icon }
 import ./game
 import ./shot { Shot, max_offset, max_speed, strength_of }
 
@@ -35,6 +36,14 @@ pub view Controls() {
     <button class="primary fire" aria-disabled={not game.can_fire} on.click={game.fire()}>
       "Fire"
     </button>
+    <div class="buttons">
+      <button disabled={not game.can_undo} on.click={game.take_back()}>
+        <Icon name={icons.undo_2}/>"Undo"
+      </button>
+      <button disabled={not game.can_start_over} on.click={game.start_over()}>
+        <Icon name={icons.rotate_ccw}/>"Start over"
+      </button>
+    </div>
   </div>
 }
 

@@ -13,6 +13,7 @@ pub type Action =
   | slide_ahead
   | slide_back
   | skip
+  | undo
 
 pub const commands = [
   Command { id: Action.fire, label: "Fire", keys: "f" },
@@ -23,6 +24,7 @@ pub const commands = [
   Command { id: Action.slide_ahead, label: "Slide it clockwise, off center", keys: "e" },
   Command { id: Action.slide_back, label: "Slide it the other way", keys: "q" },
   Command { id: Action.skip, label: "Cancel a pull, or skip a film", keys: "escape" },
+  Command { id: Action.undo, label: "Undo", keys: "z" },
 ]
 
 var listener = shortcuts.Listener()
@@ -40,6 +42,7 @@ pub fn press(event: KeyEvent) {
     :counterclockwise => game.set_aim(game.aim.nudged(bearing: -3))
     :slide_ahead => game.set_aim(game.aim.nudged(offset: 1))
     :slide_back => game.set_aim(game.aim.nudged(offset: -1))
+    :undo => game.take_back()
     :skip => projector.stop()
   }
 }

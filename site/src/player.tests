@@ -1,5 +1,8 @@
 // Steps and questions that the page's tests share.
 import test_tabs { BrowserTab, TestColor, becomes_true, css, open_tab }
+import ./cluster { Cluster }
+import ./flaws
+import ./shot { chamber_radius }
 
 pub fn open_puzzle(tab: BrowserTab, number: Int) {
   tab.click(css("[role=tab]:nth-of-type({number})"))
@@ -7,15 +10,29 @@ pub fn open_puzzle(tab: BrowserTab, number: Int) {
 
 pub fn goals(tab: BrowserTab) -> List<Text> { tab.texts(css(".goals li")) }
 
-// Turns a position in a chamber of radius 7 into pixels from the canvas's corner.
-pub fn pixels(tab: BrowserTab, x: F64, y: F64) -> (F64, F64) {
-  width = tab.bounding_box(css("canvas")).width
-  ((x + 8.25) / 16.5 * width, (y + 8.25) / 16.5 * width)
+// Turns a position in the chamber into pixels from the canvas's corner.
+pub fn pixels(tab: BrowserTab, x: F64, y: F64, radius: F64 = 7.0) -> (F64, F64) {
+  half = tab.bounding_box(css("canvas")).width / 2.0
+  (half + x * half / (radius + 1.25), half + y * half / (radius + 1.25))
+}
+
+pub fn expect_picture_of(tab: BrowserTab, cluster: Cluster) {
+  radius = chamber_radius(cluster.atoms)
+  found = flaws.find(cluster.atoms)
+  for hole in found.holes {
+    expect hue_at(tab, hole.vector().x, hole.vector().y, radius: radius) == "pink"
+  }
+
+  for index, atom in cluster.atoms {
+    plain = if index < cluster.originals_left { "blue" } else { "mint" }
+    hue = hue_at(tab, atom.vector().x + 0.12, atom.vector().y + 0.12, radius: radius)
+    expect hue == (if found.seam_atoms.has(index) { "amber" } else { plain })
+  }
 }
 
 // Names the color that's painted at a position.
-pub fn hue_at(tab: BrowserTab, x: F64, y: F64) -> Text {
-  (across, down) = pixels(tab, x, y)
+pub fn hue_at(tab: BrowserTab, x: F64, y: F64, radius: F64 = 7.0) -> Text {
+  (across, down) = pixels(tab, x, y, radius: radius)
   TestColor { r, g, b, .. } = tab.color_at(css("canvas"), across, down)
   if max(r, max(g, b)) < 90 { return "dark" }
   if r > g + 30 and b > g + 20 { return "pink" }
