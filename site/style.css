@@ -81,7 +81,7 @@ h1 { margin: 0 auto 0 0; font-size: 1.25rem }
 .stage {
   position: relative;
   justify-self: center;
-  width: min(100%, max(20rem, 100dvh - var(--header-height) - 2.5rem));
+  width: min(100%, max(20rem, 100dvh - var(--header-height) - 4rem));
 }
 
 canvas {
@@ -93,7 +93,35 @@ canvas {
   user-select: none;
 }
 
-.caption { min-height: 1.5em; margin: 0; color: var(--dim); text-align: center }
+.footer { display: grid; align-content: center; justify-items: center; min-height: 3.25rem }
+.caption { margin: 0; color: var(--dim); font-size: 1rem; text-align: center }
+
+.verdict {
+  display: flex;
+  flex-wrap: wrap;
+  align-items: center;
+  justify-content: center;
+  gap: 0.25rem 1rem;
+  padding: 0.4rem 0.5rem 0.4rem 1rem;
+  border: 1px solid var(--fired);
+  border-radius: 0.75rem;
+  background: var(--panel);
+}
+
+.verdict p { margin: 0 }
+.verdict b { color: var(--fired); font-size: 1.05rem }
+.verdict .stars { margin-right: 0.5rem; font-size: 1.35rem }
+
+.stars { color: #3a4b69; font-size: 0.65rem; white-space: nowrap }
+.stars .earned { color: #ffd75e }
+
+@media (prefers-reduced-motion: no-preference) {
+  .verdict { animation: arrive 0.35s ease-out }
+}
+
+@keyframes arrive {
+  from { opacity: 0; transform: scale(0.9) }
+}
 
 /* The brief */
 

@@ -7,6 +7,7 @@ import ./controls { Controls }
 import ./game
 import ./keys
 import ./puzzles { Puzzle }
+import ./verdict { Stars }
 
 view Page() {
   <div class="lab dark" on.keydown={keys.press(event)}>
@@ -34,7 +35,8 @@ view PuzzleTabs() {
   >
     view label(puzzle) {
       <span>{puzzle.number()}</span>
-      <span class="sr-only">" {puzzle.title}"</span>
+      <span class="sr-only">" {puzzle.title} "</span>
+      <Stars puzzle={puzzle}/>
     }
   </tabs.Tabs>
 }

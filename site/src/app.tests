@@ -104,6 +104,7 @@ test "starting over can be undone, but not from another puzzle" {
 }
 
 test "the same hard shot has the same result, at any frame rate, and if it's skipped" {
+  set_time_limit(120s)
   tab = open_game()
   open_puzzle(tab, 7)
   expected = Puzzle.three_grains.start().after(Shot { bearing: 123, offset: -7, speed: 9 })

@@ -7,6 +7,7 @@ import ./paint
 import ./projector
 import ./scene
 import ./vector { Vector }
+import ./verdict { Verdict }
 
 live shown = if projector.reel is some(film) and projector.frame is some(frame) {
   film.scene_at(frame)
@@ -14,8 +15,11 @@ live shown = if projector.reel is some(film) and projector.frame is some(frame) 
   scene.at_rest(game.cluster)
 }
 
+live is_celebrating = game.is_solved and projector.frame is none and hand.grip is none
+
 fn draw(pen: paint.Pen) {
   paint.chamber(pen, @shown)
+  if @is_celebrating { paint.halo(pen, @shown.radius) }
   if projector.reel is some(film) and projector.frame is not none {
     gun.barrel(pen, film.shot, @shown.radius)
   } else {
@@ -36,7 +40,7 @@ pub view Chamber() {
   var pen: paint.Pen? = none
 
   task repaint {
-    restart on @pen, @shown, game.aim, hand.grip
+    restart on @pen, @shown, game.aim, hand.grip, @is_celebrating
 
     if @pen is some(pen) { draw(pen) }
   }
@@ -52,7 +56,12 @@ pub view Chamber() {
     on.pointercancel={hand.cancel()}
     on.mount={@pen = element.get_context("2d")}
   ></canvas>
-  <p class="caption">{caption()}</p>
+  <div class="footer">
+    <div role="status">
+      if @is_celebrating { <Verdict/> }
+    </div>
+    if not @is_celebrating { <p class="caption">{caption()}</p> }
+  </div>
 }
 
 fn caption() -> Text {

@@ -1,4 +1,5 @@
 // The cluster between shots, with the books that account for every atom.
+import json { Json }
 import page { Window }
 import ./bonds
 import ./impact { Frame }
@@ -19,6 +20,9 @@ pub type Cluster {
   claim @fired == @stuck + @never_stuck
   claim @atoms.size == @starting_size + @stuck - @knocked_out
   claim @stuck >= 0 and @never_stuck >= 0 and @knocked_out >= 0
+  claim 0 <= @originals_left <= @atoms.size
+
+pub Cluster is Json
 
 pub fn Cluster.new(atoms: [Point]) -> Cluster {
   claim result.atoms.size == atoms.size and result.starting_size == atoms.size

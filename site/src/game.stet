@@ -1,8 +1,10 @@
 // The state of play, and everything that a player can do to it.
+import storage
 import extra/undo { History }
 import ./cluster { Cluster }
 import ./film { Film }
 import ./flaws
+import ./progress { Progress }
 import ./projector
 import ./puzzles { Puzzle }
 import ./shot { Shot }
@@ -10,13 +12,16 @@ import ./shot { Shot }
 // Shots get slow to work out beyond this, and the atoms get too small to aim at.
 pub const max_atoms = 150
 
-pub var puzzle = Puzzle.one_gap
+live saved = storage.slot("one-atom-at-a-time", Progress())
+
+pub var puzzle = @saved.value.last_opened
 pub var aim = Shot { bearing: 320, offset: 0, speed: 2 }
 
 // A shot changes this all at once, as it's fired, so nothing can leave one half done.
-var latest = @puzzle.start()
+var latest = @saved.value.cluster_in(@puzzle)
 
 var history = History<Cluster>.new()
+var best_before_shot: Int? = none
 
 // The page doesn't give away how a shot ends until its film has played.
 pub live cluster = if projector.premiere is some(film) { film.before } else { @latest }
@@ -28,13 +33,19 @@ pub live can_start_over = @latest.fired > 0
 pub live is_full = @cluster.atoms.size >= max_atoms
 pub live can_fire = projector.premiere is none and not @is_full
 
+pub fn best(asked: Puzzle) -> Int? {
+  is_pending = asked == @puzzle and projector.premiere is not none
+  if is_pending { @best_before_shot } else { @saved.value.best(asked) }
+}
+
 pub fn open(chosen: Puzzle) {
   if chosen == @puzzle { return }
 
   projector.eject()
   @history.clear()
   @puzzle = chosen
-  @latest = chosen.start()
+  @latest = @saved.value.cluster_in(chosen)
+  @saved.change(it => it.last_opened = chosen)
 }
 
 pub fn set_aim(shot: Shot) { @aim = shot }
@@ -44,12 +55,17 @@ pub fn fire() {
 
   film = Film(@latest, @aim)
   @history.record(@latest)
+  @best_before_shot = best(@puzzle)
   @latest = film.after
   projector.load(film)
+  save()
 }
 
 pub fn take_back() {
-  if @history.undo(edit @latest) { projector.eject() }
+  if not @history.undo(edit @latest) { return }
+
+  projector.eject()
+  save()
 }
 
 // This can be undone too, so it needn't ask first.
@@ -59,4 +75,10 @@ pub fn start_over() {
   projector.eject()
   @history.record(@latest)
   @latest = @puzzle.start()
+  save()
+}
+
+fn save() {
+  (opened, kept) = (@puzzle, @latest)
+  @saved.change(it => it.keep(opened, kept))
 }

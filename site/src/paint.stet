@@ -50,6 +50,13 @@ fn backdrop(pen: Pen, radius: F64) {
   }
 }
 
+// Lights up the rim, for a puzzle that's solved.
+pub fn halo(pen: Pen, radius: F64) {
+  circle(pen, Vector {}, radius)
+  for width in [0.7, 0.45, 0.25] { outline(pen, "rgb(165 240 220 / 0.07)", width) }
+  outline(pen, "#a5f0dc", 0.06)
+}
+
 fn warmth(pen: Pen, ball: Ball) {
   if ball.heat > 0.05 {
     glow(pen, ball.position, 1.2, "255 70 40", 0.55 * ball.heat * ball.opacity)

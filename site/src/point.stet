@@ -1,5 +1,6 @@
 // Where an atom rests. Points are whole numbers, so that every question about a cooled cluster has
 // an exact answer, and a cluster can be saved without rounding.
+import json { Json }
 import ./vector { Vector }
 
 // The distance between two atoms that touch.
@@ -9,6 +10,7 @@ pub const atom_width = 1000
 const row_height = 866
 
 pub data Point { x: Int, y: Int }
+pub Point is Json
 
 pub fn Point.plus(self, other: Point) -> Point { Point { x: @x + other.x, y: @y + other.y } }
 pub fn Point.minus(self, other: Point) -> Point { Point { x: @x - other.x, y: @y - other.y } }

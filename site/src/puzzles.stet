@@ -1,4 +1,5 @@
 // The puzzles, and what it takes to solve one.
+import json { Json }
 import ./cluster { Cluster }
 import ./flaws
 import ./grains { Grain, grown_together }
@@ -19,6 +20,8 @@ pub table Puzzle | title: Str     | goal: Int | par: Int {
   seed           | "From a seed"  | 37        | 30
 }
 
+pub Puzzle is Json
+
 pub table lesson(puzzle: Puzzle) -> Str {
   :one_gap      => "One atom is missing from this crystal's edge. A slow atom sticks where it lands, so drop one in gently."
   :chipped      => "Three gaps, on three sides. Come at each one squarely, or your atom will catch on the rim."
@@ -35,8 +38,6 @@ pub fn Puzzle.number(self) -> Int { Int(self) + 1 }
 pub fn Puzzle.next(self) -> Puzzle? { Puzzle.all.get(Int(self) + 1) }
 
 pub fn Puzzle.is_solved_by(self, cluster: Cluster) -> Bool {
-  claim result == (cluster.atoms.size >= @goal and flaws.find(cluster.atoms).count() == 0)
-
   cluster.atoms.size >= @goal and flaws.find(cluster.atoms).count() == 0
 }
 

@@ -1,0 +1,89 @@
+import test_tabs { BrowserTab, css, wait }
+import ./player { books, expect_picture_of, goals, open_game, open_puzzle, set_gun, shoot }
+import ./shot { Shot }
+
+with test_tabs
+
+fn verdict(tab: BrowserTab) -> List<Text> { tab.texts(css(".verdict p")) }
+
+fn stars(tab: BrowserTab, number: Int) -> Int {
+  tab.texts(css("[role=tab]:nth-of-type({number}) .earned")).join("").char_count()
+}
+
+test "solving a puzzle earns stars, once the cluster has cooled, and offers the next" {
+  tab = open_game()
+  set_gun(tab, 70, 0, 2)
+  tab.click("Fire")
+  wait(500ms)
+  expect verdict(tab) == [] and stars(tab, 1) == 0
+
+  wait(5s)
+  expect verdict(tab) == ["Flawless in 1 shot! Par is 1."]
+  expect stars(tab, 1) == 3 and stars(tab, 2) == 0
+  tab.click("Next puzzle")
+  expect tab.texts(css("h2")) == ["Chipped"] and verdict(tab) == []
+}
+
+test "a miss costs a star, which a better try wins back for good" {
+  tab = open_game()
+  shoot(tab, 0, 60, 9)
+  shoot(tab, 70, 0, 2)
+  expect verdict(tab) == ["Flawless in 2 shots! Par is 1."] and stars(tab, 1) == 2
+
+  tab.click("Start over")
+  expect verdict(tab) == [] and stars(tab, 1) == 2
+  shoot(tab, 70, 0, 2)
+  shoot(tab, 0, 60, 9)
+  expect verdict(tab) == ["Flawless in 2 shots! Your best is 1."] and stars(tab, 1) == 3
+}
+
+test "a reload keeps the stars and each puzzle's cluster, even in the middle of a shot" {
+  tab = open_game()
+  shoot(tab, 70, 0, 2)
+  open_puzzle(tab, 7)
+  set_gun(tab, 123, -7, 9)
+  tab.click("Fire")
+  tab.reload()
+  expect tab.texts(css("h2")) == ["Three grains"] and stars(tab, 1) == 3
+  expect_picture_of(tab, Puzzle.three_grains.start()
+    .after(Shot { bearing: 123, offset: -7, speed: 9 }))
+
+  open_puzzle(tab, 1)
+  expect books(tab)[0] == "1 fired = 1 added + 0 lost"
+}
+
+test "a shot that was undone stays undone after a reload" {
+  tab = open_game()
+  shoot(tab, 200, 0, 2)
+  tab.click("Undo")
+  tab.reload()
+  expect goals(tab)[2] == "36 of 37 atoms"
+}
+
+test "two tabs that fire at once keep each other's stars" {
+  (first, second) = (open_game(), open_game())
+  open_puzzle(second, 5)
+  set_gun(first, 70, 0, 2)
+  set_gun(second, 45, 0, 7)
+  first.click("Fire")
+  second.click("Fire")
+  first.reload()
+  expect stars(first, 1) == 3 and stars(first, 5) == 3
+}
+
+test "a saved cluster whose books don't balance is set aside" {
+  tab = open_game()
+  shoot(tab, 200, 0, 2)
+  text = tab.stored(:local, "one-atom-at-a-time") else panic("nothing was saved")
+  expect text.contains(`"fired":1`)
+  tab.store(:local, "one-atom-at-a-time", text.replace(`"fired":1`, `"fired":5`))
+  tab.reload()
+  expect books(tab)[0] == "0 fired = 0 added + 0 lost"
+}
+
+test "the game goes on when nothing can be saved" {
+  tab = open_game()
+  tab.set_storage_full(true)
+  shoot(tab, 70, 0, 2)
+  expect verdict(tab) == ["Flawless in 1 shot! Par is 1."]
+}
