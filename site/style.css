@@ -156,7 +156,7 @@ canvas {
 
 /* The gun's controls */
 
-.controls, .books {
+.controls, .books, .replay {
   display: grid;
   gap: 0.75rem;
   padding: 1rem;
@@ -204,3 +204,14 @@ canvas {
 .term { display: grid; justify-items: center; font-size: 0.8rem; line-height: 1.2 }
 .term b { color: var(--foreground); font-size: 1.7rem; font-variant-numeric: tabular-nums }
 .working { color: var(--dim); font-size: 0.8rem }
+
+/* The replay */
+
+.replay { gap: 0.4rem }
+.replay p { margin: 0 }
+.replay svg { width: calc(100% - 1rem); height: auto; margin-inline: 0.5rem; overflow: visible }
+.replay polygon { stroke-width: 1; stroke-linejoin: round }
+.replay .so-far { fill: #ff6a4566; stroke: #ff8a66 }
+.replay .to-come { fill: #93a7c422 }
+.replay input { width: 100% }
+.summary { font-size: 0.85rem }

@@ -7,6 +7,7 @@ import ./controls { Controls }
 import ./game
 import ./keys
 import ./puzzles { Puzzle }
+import ./replay { Replay }
 import ./verdict { Stars }
 
 view Page() {
@@ -19,7 +20,7 @@ view Page() {
       <tabs.Panel id="puzzles" class="bench">
         <Brief/>
         <div class="stage"><Chamber/></div>
-        <section class="desk" aria-label="The gun"><Controls/><Books/></section>
+        <section class="desk" aria-label="The gun"><Controls/><Books/><Replay/></section>
       </tabs.Panel>
     </main>
   </div>

@@ -71,7 +71,8 @@ fn caption() -> Text {
     return "Now pull back. The further you pull, the faster it flies."
   }
 
-  if projector.frame is not none { return "Cooling… Click the chamber to skip ahead." }
+  if projector.premiere is not none { return "Cooling… Click the chamber to skip ahead." }
+  if projector.frame is not none { return "This is a replay. Click the chamber to go back to aiming." }
   if game.is_full { return "The chamber is full, at {game.max_atoms} atoms." }
   "Press on your target, pull back like a slingshot, and let go."
 }

@@ -48,7 +48,11 @@ pub fn open(chosen: Puzzle) {
   @saved.change(it => it.last_opened = chosen)
 }
 
-pub fn set_aim(shot: Shot) { @aim = shot }
+// A replay hides the line of fire, so aiming ends it.
+pub fn set_aim(shot: Shot) {
+  if projector.premiere is none { projector.stop() }
+  @aim = shot
+}
 
 pub fn fire() {
   if not @can_fire { return }

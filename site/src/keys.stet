@@ -14,6 +14,7 @@ pub type Action =
   | slide_back
   | skip
   | undo
+  | replay
 
 pub const commands = [
   Command { id: Action.fire, label: "Fire", keys: "f" },
@@ -25,6 +26,7 @@ pub const commands = [
   Command { id: Action.slide_back, label: "Slide it the other way", keys: "q" },
   Command { id: Action.skip, label: "Cancel a pull, or skip a film", keys: "escape" },
   Command { id: Action.undo, label: "Undo", keys: "z" },
+  Command { id: Action.replay, label: "Replay slowly, or pause", keys: "r" },
 ]
 
 var listener = shortcuts.Listener()
@@ -43,6 +45,7 @@ pub fn press(event: KeyEvent) {
     :slide_ahead => game.set_aim(game.aim.nudged(offset: 1))
     :slide_back => game.set_aim(game.aim.nudged(offset: -1))
     :undo => game.take_back()
+    :replay => projector.toggle_replay()
     :skip => projector.stop()
   }
 }
