@@ -184,7 +184,7 @@ canvas {
 
 .controls .fire[aria-disabled=true] { opacity: 0.35 }
 
-.buttons { display: flex; gap: 0.4rem }
+.buttons { display: flex; flex-wrap: wrap; gap: 0.4rem }
 .buttons button { flex: auto; padding-inline: 0.5rem }
 
 /* The books */

@@ -1,5 +1,6 @@
 // The canvas.
 import browser
+import ./coach
 import ./game
 import ./gun
 import ./hand
@@ -72,7 +73,10 @@ fn caption() -> Text {
   }
 
   if projector.premiere is not none { return "Cooling… Click the chamber to skip ahead." }
-  if projector.frame is not none { return "This is a replay. Click the chamber to go back to aiming." }
+  if projector.frame is not none {
+    return "This is a replay. Click the chamber to go back to aiming."
+  }
+
   if game.is_full { return "The chamber is full, at {game.max_atoms} atoms." }
-  "Press on your target, pull back like a slingshot, and let go."
+  coach.message else "Press on your target, pull back like a slingshot, and let go."
 }

@@ -1,5 +1,6 @@
 // The gun's controls.
 import icons { Icon }
+import ./coach { HintButton }
 import ./game
 import ./shot { Shot, max_offset, max_speed, strength_of }
 
@@ -40,6 +41,7 @@ pub view Controls() {
       <button disabled={not game.can_undo} on.click={game.take_back()}>
         <Icon name={icons.undo_2}/>"Undo"
       </button>
+      <HintButton/>
       <button disabled={not game.can_start_over} on.click={game.start_over()}>
         <Icon name={icons.rotate_ccw}/>"Start over"
       </button>

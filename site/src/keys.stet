@@ -1,5 +1,6 @@
 // The keyboard's shortcuts. They leave the arrows and the space bar to the sliders and the buttons.
 import widgets/shortcuts { Command }
+import ./coach
 import ./game
 import ./hand
 import ./projector
@@ -15,6 +16,7 @@ pub type Action =
   | skip
   | undo
   | replay
+  | hint
 
 pub const commands = [
   Command { id: Action.fire, label: "Fire", keys: "f" },
@@ -27,6 +29,7 @@ pub const commands = [
   Command { id: Action.skip, label: "Cancel a pull, or skip a film", keys: "escape" },
   Command { id: Action.undo, label: "Undo", keys: "z" },
   Command { id: Action.replay, label: "Replay slowly, or pause", keys: "r" },
+  Command { id: Action.hint, label: "Hint", keys: "h" },
 ]
 
 var listener = shortcuts.Listener()
@@ -46,6 +49,7 @@ pub fn press(event: KeyEvent) {
     :slide_back => game.set_aim(game.aim.nudged(offset: -1))
     :undo => game.take_back()
     :replay => projector.toggle_replay()
+    :hint => coach.ask()
     :skip => projector.stop()
   }
 }

@@ -1,0 +1,53 @@
+// The Hint button, which aims the gun and leaves the firing to the player.
+import icons { Icon }
+import worker
+import ./advice
+import ./cluster { Cluster }
+import ./game
+import ./hand
+import ./shot { Shot }
+
+// The shot is none if the search found nothing.
+data Hint { cluster: Cluster, shot: Shot? }
+
+var hint: Hint? = none
+
+pub live can_ask = game.can_fire and not game.is_solved
+
+// A hint is only spoken of while it still applies.
+pub live message: Str? = if ask.running {
+  "Trying shots on a copy of your cluster…"
+} else if @hint is some(given) and given.cluster == game.cluster {
+  match given.shot {
+    none => "None of the shots that were tried helps. Undo, or shake things up with a hard one."
+    some(shot) => if shot == game.aim {
+      "The gun is aimed at a shot that helps. Press Fire."
+    } else {
+      none
+    }
+  }
+} else {
+  none
+}
+
+pub action ask() {
+  skip if running
+
+  if not @can_ask { return }
+  (puzzle, cluster) = (game.puzzle, game.cluster)
+
+  // If the worker can't be loaded, the page does the work itself.
+  shot =
+    await worker.run(() => advice.best_shot(puzzle, cluster)) else advice.best_shot(puzzle, cluster)
+
+  // The player may have moved on meanwhile.
+  if game.cluster != cluster or not game.can_fire or hand.grip is not none { return }
+  @hint = Hint { cluster, shot }
+  if shot is some(found) { game.set_aim(found) }
+}
+
+pub view HintButton() {
+  <button aria-disabled={not @can_ask} aria-busy={ask.running} on.click={ask()}>
+    <Icon name={icons.lightbulb}/>"Hint"
+  </button>
+}
