@@ -4,7 +4,9 @@ import ./coach
 import ./game
 import ./gun
 import ./hand
+import ./inspect
 import ./paint
+import ./point { Point }
 import ./projector
 import ./scene
 import ./vector { Vector }
@@ -18,9 +20,19 @@ live shown = if projector.reel is some(film) and projector.frame is some(frame) 
 
 live is_celebrating = game.is_solved and projector.frame is none and hand.grip is none
 
+// Where a mouse or a pen is hovering.
+var hover: Vector? = none
+
+live inspection = if @hover is some(spot) and projector.frame is none and hand.grip is none {
+  inspect.at(Point.nearest(spot), game.cluster.atoms, game.found)
+} else {
+  none
+}
+
 fn draw(pen: paint.Pen) {
   paint.chamber(pen, @shown)
   if @is_celebrating { paint.halo(pen, @shown.radius) }
+  if @inspection is some(seen) { paint.spotlight(pen, seen.center, seen.neighbors) }
   if projector.reel is some(film) and projector.frame is not none {
     gun.barrel(pen, film.shot, @shown.radius)
   } else {
@@ -29,6 +41,12 @@ fn draw(pen: paint.Pen) {
   }
 
   if hand.grip is some(grip) and grip.is_armed() { gun.band(pen, grip.target, grip.hand, game.aim) }
+}
+
+fn follow(event: PointerEvent) {
+  position = position_of(event)
+  @hover = if event.touch { none } else { position }
+  hand.move(event.id, position)
 }
 
 // An event gives pixels on the screen, and the canvas may be shown at any size.
@@ -41,7 +59,7 @@ pub view Chamber() {
   var pen: paint.Pen? = none
 
   task repaint {
-    restart on @pen, @shown, game.aim, hand.grip, @is_celebrating
+    restart on @pen, @shown, game.aim, hand.grip, @is_celebrating, @inspection
 
     if @pen is some(pen) { draw(pen) }
   }
@@ -52,7 +70,8 @@ pub view Chamber() {
     role="img"
     aria-label="A cluster of {game.cluster.atoms.size.with_noun("atom", "atoms")}"
     on.pointerdown={if event.button == 0 { hand.press(event.id, position_of(event)) }}
-    on.pointermove={hand.move(event.id, position_of(event))}
+    on.pointermove={follow(event)}
+    on.pointerleave={@hover = none}
     on.pointerup={hand.release(event.id)}
     on.pointercancel={hand.cancel()}
     on.mount={@pen = element.get_context("2d")}
@@ -78,5 +97,5 @@ fn caption() -> Text {
   }
 
   if game.is_full { return "The chamber is full, at {game.max_atoms} atoms." }
-  coach.message else "Press on your target, pull back like a slingshot, and let go."
+  coach.message else @inspection?.words else "Press on your target, pull back like a slingshot, and let go."
 }

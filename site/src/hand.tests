@@ -112,3 +112,13 @@ test "the keys set the gun and fire it" {
   let_cool(tab)
   expect books(tab)[0] == "1 fired = 1 added + 0 lost"
 }
+
+test "hovering over an atom counts its neighbors, until the pointer leaves" {
+  tab = open_game()
+  point_at(tab, 0.06, 0.0)
+  expect caption(tab) == "This atom has 6 neighbors, with none out of line."
+  point_at(tab, 2.06, 0.0)
+  expect caption(tab) == "This atom has 5 neighbors, with none out of line."
+  tab.hover("Fire")
+  expect caption(tab) == "Press on your target, pull back like a slingshot, and let go."
+}

@@ -57,6 +57,20 @@ pub fn halo(pen: Pen, radius: F64) {
   outline(pen, "#a5f0dc", 0.06)
 }
 
+// Picks out one place, and the neighbors that it was judged by.
+pub fn spotlight(pen: Pen, center: Vector, neighbors: [Vector]) {
+  for neighbor in neighbors {
+    way = (neighbor - center) / (neighbor - center).length()
+    line(pen, center + way * ball_radius, neighbor - way * ball_radius)
+    outline(pen, "white", 0.1)
+    circle(pen, neighbor, ball_radius)
+    outline(pen, "rgb(255 255 255 / 0.7)", 0.04)
+  }
+
+  circle(pen, center, ball_radius)
+  outline(pen, "white", 0.07)
+}
+
 fn warmth(pen: Pen, ball: Ball) {
   if ball.heat > 0.05 {
     glow(pen, ball.position, 1.2, "255 70 40", 0.55 * ball.heat * ball.opacity)

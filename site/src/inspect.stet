@@ -1,0 +1,48 @@
+// Explains why the atom or the hole under the pointer has its color.
+import ./bonds
+import ./flaws { Flaws }
+import ./point { Point }
+import ./vector { Vector }
+
+const pick_distance = 500
+
+pub data Inspection { center: Vector, neighbors: List<Vector>, words: Text }
+
+pub fn at(spot: Point, atoms: [Point], found: Flaws) -> Inspection? {
+  if atoms.find_where(atom => atom.is_within(pick_distance, spot)) is some(index) {
+    return of_atom(atoms, index, found.seam_atoms.has(index))
+  }
+
+  hole = try found.holes.first_where(hole => hole.is_within(pick_distance, spot))
+  neighbors = atoms.filter(atom => atom.is_within(bonds.reach, hole)).map(atom => atom.vector())
+  words =
+    "This is a hole, with {neighbors.size} atoms around it. Press here and pull back to aim at it."
+  Inspection { center: hole.vector(), neighbors, words }
+}
+
+fn of_atom(atoms: [Point], index: Int, is_on_seam: Bool) -> Inspection {
+  center = atoms[index].vector()
+  neighbors = bonds.neighbors(atoms, index).map(other => atoms[other].vector())
+  count = "This atom has {neighbors.size.with_noun("neighbor", "neighbors")}"
+  words = if is_on_seam {
+    "{count}. Two are {worst_angle(center, neighbors).to_fixed(0)}° apart, which is no multiple of 60°."
+  } else {
+    "{count}, with none out of line."
+  }
+
+  Inspection { center, neighbors, words }
+}
+
+// Of the angles between two neighbors, this is the one that's furthest from a multiple of 60°.
+fn worst_angle(center: Vector, neighbors: [Vector]) -> F64 {
+  var angles = List<F64>()
+  for a in neighbors {
+    for b in neighbors { angles.push(degrees_between(a - center, b - center)) }
+  }
+
+  angles.min_by(angle => (angle.floor_mod(60.0) - 30.0).abs()) else 0.0
+}
+
+fn degrees_between(a: Vector, b: Vector) -> F64 {
+  (a.x * b.y - a.y * b.x).atan2(a.along(b)).abs().to_degrees()
+}
