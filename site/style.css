@@ -12,10 +12,16 @@
   --original: #4aa3e8;
   --fired: #a5f0dc;
   --header-height: 4rem;
+  --above-stage: var(--header-height);
+  --font-size: 15px;
+  color-scheme: dark;
   background: var(--night);
 }
 
 body { background: var(--night) }
+
+.lab button:not(.primary, [role=tab]) { border-color: transparent; background: #1b2c4b }
+.lab button:not(.primary, [role=tab], :disabled, [aria-disabled=true]):hover { background: #27406b }
 
 /* The frame */
 
@@ -59,13 +65,21 @@ h1 { margin: 0 auto 0 0; font-size: 1.25rem }
 .lab .bench {
   display: grid;
   grid-template-columns: 16.5rem minmax(0, 1fr) 16.5rem;
-  gap: 1rem;
+  grid-template-rows: auto 1fr;
+  grid-template-areas: "brief stage desk" "replay stage desk";
+  gap: 0 1rem;
   align-items: start;
   margin: 0;
   padding: 0;
 }
 
 .bench > section { display: grid; gap: 1rem; padding-block: 1rem }
+
+.bench > * { margin: 0 }
+.brief { grid-area: brief }
+.stage { grid-area: stage }
+.desk { grid-area: desk }
+.replay { grid-area: replay }
 
 .eyebrow {
   margin: 0;
@@ -81,7 +95,7 @@ h1 { margin: 0 auto 0 0; font-size: 1.25rem }
 .stage {
   position: relative;
   justify-self: center;
-  width: min(100%, max(20rem, 100dvh - var(--header-height) - 4rem));
+  width: min(100%, max(20rem, 100dvh - var(--above-stage) - 4rem));
 }
 
 canvas {
@@ -170,7 +184,7 @@ canvas {
 .controls.hard { --charge: #ff7a59 }
 
 .slider { grid-template-columns: 1fr auto; gap: 0.15rem; margin: 0 }
-.slider input { grid-column: 1 / -1; width: 100%; accent-color: var(--charge); --primary: var(--charge) }
+.slider input { grid-column: 1 / -1; width: 100% }
 .reading { color: var(--charge); font-variant-numeric: tabular-nums }
 
 .controls .fire {
@@ -209,9 +223,57 @@ canvas {
 
 .replay { gap: 0.4rem }
 .replay p { margin: 0 }
-.replay svg { width: calc(100% - 1rem); height: auto; margin-inline: 0.5rem; overflow: visible }
+.replay > svg { width: calc(100% - 1rem); height: auto; margin-inline: 0.5rem; overflow: visible }
 .replay polygon { stroke-width: 1; stroke-linejoin: round }
 .replay .so-far { fill: #ff6a4566; stroke: #ff8a66 }
 .replay .to-come { fill: #93a7c422 }
 .replay input { width: 100% }
 .summary { font-size: 0.85rem }
+
+/* The help */
+
+.lab dialog.help { width: min(44rem, 100vw - 2rem); max-width: none; background: var(--panel) }
+.help h2 { outline: 0 }
+.legend { display: grid; gap: 0.4rem; padding: 0; list-style: none }
+.legend li { display: grid; grid-template-columns: auto 1fr; gap: 0.65rem; margin: 0 }
+.legend .swatch { margin-top: 0.15rem }
+.help dl.shortcuts { display: grid; grid-template-columns: 1fr 1fr; gap: 0 2rem; font-size: 0.85rem }
+
+/* Smaller screens */
+
+@media (max-width: 68rem) {
+  :root { --above-stage: 12.5rem }
+
+  .lab .bench {
+    grid-template-columns: minmax(0, 1fr) 16.5rem;
+    grid-template-rows: auto auto 1fr;
+    grid-template-areas: "brief brief" "stage desk" "stage replay";
+  }
+
+  .bench > .brief { gap: 0.5rem; padding-block: 0.5rem 0 }
+  .brief h2 { font-size: 1.4rem }
+  .goals { grid-template-columns: repeat(3, 1fr) }
+}
+
+@media (max-width: 50rem) {
+  .lab > header { padding-top: 0.5rem }
+  .lab [role=tablist] { order: 1; gap: 0; width: 100% }
+  .lab [role=tab] { flex: 1; width: auto; min-width: 0 }
+}
+
+@media (max-width: 42rem) {
+  :root { --above-stage: 0rem }
+  .lab { padding: 0 0.75rem 1rem }
+
+  .lab .bench {
+    grid-template-columns: minmax(0, 1fr);
+    grid-template-rows: none;
+    grid-template-areas: "brief" "stage" "desk" "replay";
+  }
+
+  .goals { font-size: 0.8rem; line-height: 1.2 }
+  .goals li { grid-template-columns: auto 1fr; gap: 0.4rem; min-height: 2.8rem; padding: 0.3rem 0.5rem }
+  .goals .met svg { display: none }
+  .footer { min-height: 5rem }
+  .caption { font-size: 0.9rem }
+}

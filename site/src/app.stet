@@ -5,6 +5,7 @@ import ./brief { Brief }
 import ./chamber { Chamber }
 import ./controls { Controls }
 import ./game
+import ./help { Help }
 import ./keys
 import ./puzzles { Puzzle }
 import ./replay { Replay }
@@ -15,12 +16,14 @@ view Page() {
     <header>
       <h1>"One Atom at a Time"</h1>
       <PuzzleTabs/>
+      <Help/>
     </header>
     <main>
       <tabs.Panel id="puzzles" class="bench">
         <Brief/>
         <div class="stage"><Chamber/></div>
-        <section class="desk" aria-label="The gun"><Controls/><Books/><Replay/></section>
+        <section class="desk" aria-label="The gun"><Controls/><Books/></section>
+        <Replay/>
       </tabs.Panel>
     </main>
   </div>

@@ -60,6 +60,13 @@ test "a cluster that has shrunk has had fewer than none added" {
   expect books(tab)[0] == "1 fired = −2 added + 3 lost"
 }
 
+test "a crystal that's larger than it has to be says so" {
+  tab = open_game()
+  open_puzzle(tab, 5)
+  shoot(tab, 0, 0, 1)
+  expect goals(tab)[2] == "43 atoms, 42 needed"
+}
+
 test "a double click fires one atom" {
   tab = open_game()
   tab.double_click("Fire")
@@ -117,5 +124,26 @@ test "the same hard shot has the same result, at any frame rate, and if it's ski
     expect books(tab)[0].ends_with(" + {expected.lost()} lost")
     expect_picture_of(tab, expected)
     tab.click("Undo")
+  }
+}
+
+test "the help opens and closes, and keys don't fire from behind it" {
+  tab = open_game()
+  tab.click("How it works")
+  expect tab.count(css(".legend li")) == 4
+  tab.press("f")
+  tab.click("Back to the lab")
+  expect tab.count(css("dialog")) == 0
+  expect is_cool(tab) and books(tab)[0] == "0 fired = 0 added + 0 lost"
+}
+
+test "the page fits phones, tablets and laptops, and its chamber stays square" {
+  tab = open_game()
+  shoot(tab, 70, 0, 2)
+  for (width, height) in [(320, 640), (390, 800), (820, 1100), (1100, 700), (1280, 800)] {
+    tab.resize(width, height)
+    expect not tab.overflows_horizontally(css("html"))
+    chamber = tab.bounding_box(css("canvas"))
+    expect chamber.width > 280.0 and chamber.width.is_near(chamber.height, 1.0)
   }
 }

@@ -25,7 +25,13 @@ pub view Brief() {
           "{seam_atoms.with_noun("atom", "atoms")} on a seam"
         }
       </Goal>
-      <Goal swatch="original" is_met={size >= puzzle.goal}>"{size} of {puzzle.goal} atoms"</Goal>
+      <Goal swatch="original" is_met={size >= puzzle.goal}>
+        if size <= puzzle.goal {
+          "{size} of {puzzle.goal} atoms"
+        } else {
+          "{size} atoms, {puzzle.goal} needed"
+        }
+      </Goal>
     </ul>
   </section>
 }

@@ -20,6 +20,11 @@ live shown = if projector.reel is some(film) and projector.frame is some(frame) 
 
 live is_celebrating = game.is_solved and projector.frame is none and hand.grip is none
 
+live needs_cue = game.puzzle == :one_gap
+  and game.cluster.fired == 0
+  and projector.frame is none
+  and hand.grip is none
+
 // Where a mouse or a pen is hovering.
 var hover: Vector? = none
 
@@ -40,6 +45,7 @@ fn draw(pen: paint.Pen) {
     gun.line_of_fire(pen, game.aim, @shown)
   }
 
+  if @needs_cue and @shown.holes.first() is some(gap) { gun.cue(pen, gap) }
   if hand.grip is some(grip) and grip.is_armed() { gun.band(pen, grip.target, grip.hand, game.aim) }
 }
 
@@ -97,5 +103,7 @@ fn caption() -> Text {
   }
 
   if game.is_full { return "The chamber is full, at {game.max_atoms} atoms." }
-  coach.message else @inspection?.words else "Press on your target, pull back like a slingshot, and let go."
+  coach.message
+    else @inspection?.words
+    else "Press on your target, pull back like a slingshot, and let go."
 }

@@ -58,14 +58,33 @@ pub fn band(pen: Pen, target: Vector, hand: Vector, aim: Shot) {
   pen.fill()
   circle(pen, hand, 0.48)
   pen.fill()
+  label(pen, "{aim.speed}", hand, 0.56, "#070c18")
+}
 
+// Shows a new player which way to pull.
+pub fn cue(pen: Pen, target: Vector) {
+  outward = target / target.length()
+  tip = target + outward * 1.9
+  line(pen, target + outward * 0.6, tip)
+  for barb in [150.0, -150.0] {
+    end = tip + outward.turned(barb) * 0.35
+    pen.move_to(tip.x, tip.y)
+    pen.line_to(end.x, end.y)
+  }
+
+  outline(pen, "white", 0.07)
+  label(pen, "Press the gap,", tip + Vector { x: -0.05, y: -1.2 }, 0.34, "white")
+  label(pen, "and pull back", tip + Vector { x: -0.05, y: -0.72 }, 0.34, "white")
+}
+
+fn label(pen: Pen, text: Str, center: Vector, height: F64, color: Str) {
   // Some browsers won't set a font that's under a pixel high, so this scales a larger one down.
   pen.save()
-  pen.translate(hand.x, hand.y)
-  pen.scale(0.02, 0.02)
+  pen.translate(center.x, center.y)
+  pen.scale(height / 28.0, height / 28.0)
   pen.font = "bold 28px system-ui, sans-serif"
   pen.text_align = :center
-  pen.fill_style = "#070c18"
-  pen.fill_text("{aim.speed}", 0, 10)
+  pen.fill_style = color
+  pen.fill_text(text, 0, 10)
   pen.restore()
 }

@@ -19,14 +19,14 @@ pub type Action =
   | hint
 
 pub const commands = [
-  Command { id: Action.fire, label: "Fire", keys: "f" },
   Command { id: Action.faster, label: "Faster", keys: "w" },
   Command { id: Action.slower, label: "Slower", keys: "s" },
   Command { id: Action.clockwise, label: "Turn the gun clockwise", keys: "d" },
   Command { id: Action.counterclockwise, label: "Turn it counterclockwise", keys: "a" },
   Command { id: Action.slide_ahead, label: "Slide it clockwise, off center", keys: "e" },
   Command { id: Action.slide_back, label: "Slide it the other way", keys: "q" },
-  Command { id: Action.skip, label: "Cancel a pull, or skip a film", keys: "escape" },
+  Command { id: Action.fire, label: "Fire", keys: "f" },
+  Command { id: Action.skip, label: "Cancel a pull, or skip ahead", keys: "escape" },
   Command { id: Action.undo, label: "Undo", keys: "z" },
   Command { id: Action.replay, label: "Replay slowly, or pause", keys: "r" },
   Command { id: Action.hint, label: "Hint", keys: "h" },

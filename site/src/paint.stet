@@ -110,7 +110,7 @@ pub fn atom(pen: Pen, ball: Ball) {
   sphere(pen, ball.position, shades(ball.look))
   if ball.heat > 0.05 {
     // Blending blue with red would give gray, so the hue turns through violet instead.
-    hue = 205.0 + 180.0 * ball.heat
+    hue = 205.0 + 165.0 * ball.heat
     pen.global_alpha = ball.opacity * min(1.0, 2.5 * ball.heat)
     sphere(pen, ball.position, ("hsl({hue} 100% 92%)", "hsl({hue} 92% 64%)", "hsl({hue} 75% 34%)"))
   }

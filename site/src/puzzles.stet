@@ -30,7 +30,7 @@ pub table lesson(puzzle: Puzzle) -> Str {
   :seam         => "Two crystals met at the wrong angle. Gentle shots won't move them. Heat the seam with a hard one."
   :moth_eaten   => "Some holes can be filled and some must be pushed. Too hard a push knocks atoms out of the far side."
   :three_grains => "Three crystals disagree about which way rows run. Shake them until one wins, and then repair the damage."
-  :flash_frozen => "This one cooled too fast to get anything right. You'll need every trick."
+  :flash_frozen => "This one cooled too fast to get anything right. Shake it, see what's left, and mend that."
   :seed         => "Grow your own from seven atoms. Once it's solved, keep going for as long as you like."
 }
 
