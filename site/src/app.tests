@@ -147,3 +147,10 @@ test "the page fits phones, tablets and laptops, and its chamber stays square" {
     expect chamber.width > 280.0 and chamber.width.is_near(chamber.height, 1.0)
   }
 }
+
+test "random clicks and keys break nothing" {
+  set_time_limit(120s)
+  tab = open_game()
+  tab.set_frame_rate(2)
+  tab.run_random_steps(60)
+}

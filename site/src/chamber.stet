@@ -1,6 +1,6 @@
-// The canvas.
+// The canvas: what it shows, and the pointer on it.
 import browser
-import ./coach
+import ./footer { Footer }
 import ./game
 import ./gun
 import ./hand
@@ -10,15 +10,12 @@ import ./point { Point }
 import ./projector
 import ./scene
 import ./vector { Vector }
-import ./verdict { Verdict }
 
 live shown = if projector.reel is some(film) and projector.frame is some(frame) {
   film.scene_at(frame)
 } else {
   scene.at_rest(game.cluster)
 }
-
-live is_celebrating = game.is_solved and projector.frame is none and hand.grip is none
 
 live needs_cue = game.puzzle == :one_gap
   and game.cluster.fired == 0
@@ -36,7 +33,7 @@ live inspection = if @hover is some(spot) and projector.frame is none and hand.g
 
 fn draw(pen: paint.Pen) {
   paint.chamber(pen, @shown)
-  if @is_celebrating { paint.halo(pen, @shown.radius) }
+  if footer.is_celebrating { paint.halo(pen, @shown.radius) }
   if @inspection is some(seen) { paint.spotlight(pen, seen.center, seen.neighbors) }
   if projector.reel is some(film) and projector.frame is not none {
     gun.barrel(pen, film.shot, @shown.radius)
@@ -65,7 +62,7 @@ pub view Chamber() {
   var pen: paint.Pen? = none
 
   task repaint {
-    restart on @pen, @shown, game.aim, hand.grip, @is_celebrating, @inspection
+    restart on @pen, @shown, game.aim, hand.grip, footer.is_celebrating, @inspection
 
     if @pen is some(pen) { draw(pen) }
   }
@@ -82,28 +79,5 @@ pub view Chamber() {
     on.pointercancel={hand.cancel()}
     on.mount={@pen = element.get_context("2d")}
   ></canvas>
-  <div class="footer">
-    <div role="status">
-      if @is_celebrating { <Verdict/> }
-    </div>
-    if not @is_celebrating { <p class="caption">{caption()}</p> }
-  </div>
-}
-
-fn caption() -> Text {
-  if hand.grip is some(grip) {
-    if grip.is_on_rim { return "Slide the gun around the rim." }
-    if grip.is_armed() { return "Let go to fire, or move back to call it off." }
-    return "Now pull back. The further you pull, the faster it flies."
-  }
-
-  if projector.premiere is not none { return "Cooling… Click the chamber to skip ahead." }
-  if projector.frame is not none {
-    return "This is a replay. Click the chamber to go back to aiming."
-  }
-
-  if game.is_full { return "The chamber is full, at {game.max_atoms} atoms." }
-  coach.message
-    else @inspection?.words
-    else "Press on your target, pull back like a slingshot, and let go."
+  <Footer remark={@inspection?.words}/>
 }

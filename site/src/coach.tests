@@ -1,4 +1,4 @@
-import test_tabs { BrowserTab, becomes_true, wait }
+import test_tabs { BrowserTab, becomes_true }
 import ./player { caption, goals, let_cool, open_game, open_puzzle, readings }
 
 with test_tabs

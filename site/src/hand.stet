@@ -16,7 +16,9 @@ pub fn Grip.is_armed(self) -> Bool { not @is_on_rim and sights.is_stretched(@tar
 pub var grip: Grip? = none
 
 pub fn press(pointer: Int, at: Vector) {
-  if @grip is not none { return }
+  // A second finger is ignored. If it's the same pointer, its release went unheard, so start
+  // afresh.
+  if @grip is some(held) and held.pointer != pointer { return }
 
   projector.stop()
   is_on_rim = at.length() > chamber_radius(game.cluster.atoms) - rim_grip

@@ -31,7 +31,7 @@ pub table lesson(puzzle: Puzzle) -> Str {
   :moth_eaten   => "Some holes can be filled and some must be pushed. Too hard a push knocks atoms out of the far side."
   :three_grains => "Three crystals disagree about which way rows run. Shake them until one wins, and then repair the damage."
   :flash_frozen => "This one cooled too fast to get anything right. Shake it, see what's left, and mend that."
-  :seed         => "Grow your own from seven atoms. Once it's solved, keep going for as long as you like."
+  :seed         => "Grow your own from seven atoms. Once it's solved, see if you can fill the chamber."
 }
 
 pub fn Puzzle.number(self) -> Int { Int(self) + 1 }

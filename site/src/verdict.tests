@@ -1,5 +1,9 @@
+import json
 import test_tabs { BrowserTab, css, wait }
 import ./player { books, expect_picture_of, goals, open_game, open_puzzle, set_gun, shoot }
+import ./cluster { Cluster }
+import ./point { from_picture }
+import ./progress { Progress }
 import ./shot { Shot }
 
 with test_tabs
@@ -86,4 +90,23 @@ test "the game goes on when nothing can be saved" {
   tab.set_storage_full(true)
   shoot(tab, 70, 0, 2)
   expect verdict(tab) == ["Flawless in 1 shot! Par is 1."]
+}
+
+test "a full chamber takes no more atoms, and says so" {
+  set_time_limit(120s)
+  rows = List.filled_by(13, row => " ".repeat(row % 2) + "o ".repeat(12))
+  var progress = Progress()
+  progress.last_opened = :seed
+  progress.keep(:seed, Cluster(from_picture(rows.join("\n"))[..149]))
+
+  tab = open_game()
+  tab.store(:local, "one-atom-at-a-time", json.encode(progress))
+  tab.reload()
+  set_gun(tab, 0, 0, 2)
+  tab.click("Fire")
+  tab.press("escape")
+  tab.press("f")
+  wait(1s)
+  expect books(tab)[0] == "1 fired = 1 added + 0 lost"
+  expect tab.texts(css(".caption")) == ["The chamber is full, at 150 atoms."]
 }
