@@ -1,4 +1,5 @@
 // A game in which the player mends a tiny crystal by firing single atoms at it.
+import site
 import widgets/tabs
 import ./books { Books }
 import ./brief { Brief }
@@ -10,6 +11,9 @@ import ./keys
 import ./puzzles { Puzzle }
 import ./replay { Replay }
 import ./verdict { Stars }
+
+// As Wasm, a shot is worked out about five times as fast, with the same result.
+const config = site.Config { wasm: ["site/src/impact"] }
 
 view Page() {
   <div class="lab dark" on.keydown={keys.press(event)}>

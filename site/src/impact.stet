@@ -31,7 +31,7 @@ pub data Frame { positions: List<Vector>, energies: List<F64>, temperature: F64 
 // `resting` has where each atom ended up, including any that flew away.
 pub data Impact { frames: List<Frame>, resting: List<Point> }
 
-pub fn play_out(atoms: [Point], shot: Shot) -> Impact {
+export fn play_out(atoms: [Point], shot: Shot) -> Impact {
   // No atom appears or vanishes along the way.
   claim result.resting.size == atoms.size + 1
 
@@ -49,7 +49,7 @@ pub fn play_out(atoms: [Point], shot: Shot) -> Impact {
 }
 
 // Lets atoms that were placed by hand find their own distances, with no heat to shake them.
-pub fn relax(atoms: [Point]) -> List<Point> {
+export fn relax(atoms: [Point]) -> List<Point> {
   var swarm = Swarm(atoms.map(atom => Body { position: atom.vector() }))
   for _ in 0..1000 { swarm.step(4.0) }
 
