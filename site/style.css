@@ -101,7 +101,7 @@ h1 { margin: 0 auto 0 0; font-size: 1.25rem }
 canvas {
   display: block;
   width: 100%;
-  height: auto;
+  aspect-ratio: 1;
   cursor: crosshair;
   touch-action: none;
   user-select: none;

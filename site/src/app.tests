@@ -142,9 +142,11 @@ test "the page fits phones, tablets and laptops, and its chamber stays square" {
   shoot(tab, 70, 0, 2)
   for (width, height) in [(320, 640), (390, 800), (820, 1100), (1100, 700), (1280, 800)] {
     tab.resize(width, height)
+    wait(200ms)
     expect not tab.overflows_horizontally(css("html"))
     chamber = tab.bounding_box(css("canvas"))
     expect chamber.width > 280.0 and chamber.width.is_near(chamber.height, 1.0)
+    expect hue_at(tab, 2.5, -0.87) == "mint"
   }
 }
 

@@ -11,6 +11,8 @@ import ./projector
 import ./scene
 import ./vector { Vector }
 
+const max_pixels = 2000
+
 live shown = if projector.reel is some(film) and projector.frame is some(frame) {
   film.scene_at(frame)
 } else {
@@ -61,6 +63,17 @@ fn position_of(event: PointerEvent) -> Vector {
 pub view Chamber() {
   var pen: paint.Pen? = none
 
+  // The canvas has one pixel for each of the screen's, which keeps it both sharp and quick.
+  fn attach(canvas: HTMLCanvasElement) {
+    @pen = canvas.get_context("2d")
+    ResizeObserver(_ => {
+      pixels = F64(canvas.client_width) * window.device_pixel_ratio
+      canvas.width = pixels.round().to_int_clamped(1, max_pixels)
+      canvas.height = canvas.width
+      if @pen is some(pen) { draw(pen) }
+    }).observe(canvas)
+  }
+
   task repaint {
     restart on @pen, @shown, game.aim, hand.grip, footer.is_celebrating, @inspection
 
@@ -68,8 +81,6 @@ pub view Chamber() {
   }
 
   <canvas
-    width="1400"
-    height="1400"
     role="img"
     aria-label="A cluster of {game.cluster.atoms.size.with_noun("atom", "atoms")}"
     on.pointerdown={if event.button == 0 { hand.press(event.id, position_of(event)) }}
@@ -77,7 +88,7 @@ pub view Chamber() {
     on.pointerleave={@hover = none}
     on.pointerup={hand.release(event.id)}
     on.pointercancel={hand.cancel()}
-    on.mount={@pen = element.get_context("2d")}
+    on.mount={attach(element)}
   ></canvas>
   <Footer remark={@inspection?.words}/>
 }

@@ -4,14 +4,13 @@ import math { tau }
 import ./scene { Ball, Bond, Look, Scene }
 import ./vector { Vector }
 
-pub const canvas_size = 1400.0
-
 const ball_radius = 0.43
 const hole_color = "#ff5fa8"
 
 pub type Pen = CanvasRenderingContext2D
 
 pub fn chamber(pen: Pen, scene: Scene) {
+  canvas_size = F64(pen.canvas.width)
   pen.reset_transform()
   pen.clear_rect(0, 0, canvas_size, canvas_size)
   scale = canvas_size / (2.0 * scene.half_width())
