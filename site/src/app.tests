@@ -156,3 +156,14 @@ test "random clicks and keys break nothing" {
   tab.set_frame_rate(2)
   tab.run_random_steps(60)
 }
+
+test "the gun and the end of its line of fire are painted where it's aimed" {
+  tab = open_game()
+  set_gun(tab, 270, 20, 2)
+
+  // From the left, clockwise is up. The second row's first atom is at (-1.93, -1.75), and a
+  // line that's 0.25 above it comes within one width at x = -2.9. The ring there has a radius of
+  // 0.4.
+  expect hue_at(tab, -6.45, -2.0) == "mint" and hue_at(tab, -6.45, 2.0) == "dark"
+  expect hue_at(tab, -2.9, -2.4) == "mint"
+}

@@ -1,3 +1,4 @@
+import ./puzzles { Puzzle }
 import ./samples { hexagon }
 
 fn books(cluster: Cluster) -> (Int, Int, Int) { (cluster.fired, cluster.added(), cluster.lost()) }
@@ -40,4 +41,13 @@ test "after any shots, the cluster is one centered piece with no atoms overlappi
 
 test "a lone atom can be shot at" (shot: Shot) {
   expect Cluster([Point { x: 0, y: 0 }]).after(shot).atoms.size >= 1
+}
+
+test "a large cluster takes the hardest shots without overlapping or staying warm" {
+  var cluster = Puzzle.flash_frozen.start()
+  for n in 0..12 {
+    outcome = cluster.fire(Shot { bearing: n * 137 % 360, offset: (n % 5 - 2) * 9, speed: 10 })
+    expect (outcome.frames.last()?.temperature else 1.0) < 0.0001
+    expect cluster.atoms.all(atom => cluster.atoms.count(other => atom.is_within(900, other)) == 1)
+  }
 }

@@ -120,6 +120,11 @@ fn holes_among(atoms: [Point], spots: [Point]) -> List<Point> {
 }
 
 fn is_hole(atoms: [Point], spot: Point) -> Bool {
+  spec is_empty = every atom in atoms { not atom.is_within(800, spot) }
+  spec around = atoms.count(atom => atom.is_within(1250, spot))
+  claim if is_empty and around >= 4 { result }
+  claim if result { is_empty and around >= 3 }
+
   if atoms.any(atom => atom.is_within(elbow_room, spot)) { return false }
 
   touching = atoms.filter(atom => atom.is_within(reach, spot))

@@ -122,3 +122,12 @@ test "hovering over an atom counts its neighbors, until the pointer leaves" {
   tab.hover("Fire")
   expect caption(tab) == "Press on your target, pull back like a slingshot, and let go."
 }
+
+test "switching to another tab in the middle of a pull cancels it" {
+  tab = open_game()
+  pull_from_gap(tab, 4.0)
+  tab.hide()
+  tab.show()
+  tab.pointer_up()
+  expect is_cool(tab) and books(tab)[0] == nothing_fired
+}
