@@ -61,6 +61,7 @@ test "scrubbing to the start shows the gap still empty, and aiming comes back to
   shoot(tab, 70, 0, 2)
   expect hue_at(tab, 2.5, -0.87) == "mint"
   tab.type("Moment", "0")
+  expect peak(tab) == 0.0
   expect hue_at(tab, 2.56, -0.89) == "dark"
   expect caption(tab) == "This is a replay. Click the chamber to go back to aiming."
   tab.type("Speed", "3")
