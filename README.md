@@ -55,8 +55,8 @@ more atoms were knocked out than stuck. *Lost* counts those that flew off and th
 A shot is worked out in full, in fixed steps, before its film is shown.
 
 - **Checked by the compiler:** firing can't use the clock, random numbers or the window.
-- **Only tested:** that a shot repeats exactly, and that the page draws the cluster that the native
-  build works out, at several frame rates and when the film is skipped.
+- **Only tested:** that a shot repeats exactly, and that the page draws the cluster that the rules
+  give, at several frame rates and when the film is skipped.
 
 ### The rest
 

@@ -21,6 +21,11 @@ pub fn best_shot(puzzle: Puzzle, cluster: Cluster) -> Shot? {
   var shots = candidates(puzzle, cluster.atoms)
   shots.truncate(effort / max(1, cluster.atoms.size))
   for shot in shots {
+    invariant least <= work_left(puzzle, cluster)
+    invariant if best is some(found) {
+      work_left(puzzle, cluster.after(found)) < work_left(puzzle, cluster)
+    }
+
     if least == 0 { break }
     left = work_left(puzzle, cluster.after(shot))
     if left < least { (best, least) = (shot, left) }

@@ -110,7 +110,12 @@ fn spots_beside_bonds(atoms: [Point]) -> List<Point> {
 // Several bonds border each hole, and only the first of their spots is kept.
 fn holes_among(atoms: [Point], spots: [Point]) -> List<Point> {
   var holes = List<Point>()
-  for spot in spots {
+  for done, spot in spots {
+    invariant every hole in holes { is_hole(atoms, hole) }
+    invariant every seen in spots[..done] {
+      not is_hole(atoms, seen) or holes.any(hole => hole.is_within(elbow_room, seen))
+    }
+
     if is_hole(atoms, spot) and not holes.any(hole => hole.is_within(elbow_room, spot)) {
       holes.push(spot)
     }
