@@ -241,6 +241,12 @@ canvas {
 
 /* Smaller screens */
 
+/* A short window makes the chamber narrow, but there's room beside it to keep the verdict on one line. */
+@media (min-width: 52rem) {
+  .footer { justify-content: center }
+  .verdict { width: max-content }
+}
+
 @media (max-width: 68rem) {
   :root { --above-stage: 12.5rem }
 
