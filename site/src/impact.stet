@@ -1,4 +1,4 @@
-// Plays out one shot, from the muzzle until the cluster has cooled.
+// Plays out one shot, from the muzzle until the cluster has come to rest.
 //
 // The whole shot is worked out before any of it is shown, in steps of a fixed length. So neither
 // the clock nor the screen's frame rate can change how it ends.
@@ -13,10 +13,13 @@ const hot_friction = 0.2
 const friction_rise = 0.3
 const cold_friction = 1.5
 
-// The cluster has cooled once no atom has more energy than this.
-const resting_energy = 0.00005
+// No movement can be seen once no atom has more energy than this.
+const visible_energy = 0.00005
 
-// A shot usually takes about 3,000 steps.
+// An atom with this much energy is rolling, and not just ringing.
+const rolling_energy = 0.01
+
+// Cooling and coming to rest each give up after this many. Together they usually take about 3,000.
 const max_steps = 20_000
 
 // Without this sideways speed, a dead-center shot would balance on one atom like a pencil on its
@@ -43,7 +46,11 @@ export fn play_out(atoms: [Point], shot: Shot) -> Impact {
   has_arrived = fly(edit bodies, radius, edit frames)
   bodies[atoms.size].velocity += shot.sideways() * wobble
   var swarm = Swarm(bodies)
-  if has_arrived { cool(edit swarm, hot_time, edit frames) }
+  if has_arrived {
+    cool(edit swarm, hot_time, edit frames)
+    bring_to_rest(edit swarm, edit frames)
+    frames.push(frame_of(swarm.bodies, swarm.temperature()))
+  }
 
   Impact { frames, resting: swarm.bodies.map(body => Point.nearest(body.position)) }
 }
@@ -78,6 +85,7 @@ fn fly(edit bodies: [Body], radius: F64, edit frames: List<Frame>) -> Bool {
   false
 }
 
+// Applies friction until no movement can be seen.
 fn cool(edit swarm: Swarm, hot_for: F64, edit frames: List<Frame>) {
   claim swarm.bodies.size == old swarm.bodies.size
 
@@ -88,16 +96,33 @@ fn cool(edit swarm: Swarm, hot_for: F64, edit frames: List<Frame>) {
     if step < next_frame { continue }
 
     energy = swarm.top_energy()
-    if energy >= resting_energy {
+    if energy >= visible_energy {
       frames.push(frame_of(swarm.bodies, swarm.temperature()))
-    } else if cooling_time > 1.0 and not swarm.has_perched_atom() {
+    } else if cooling_time > 1.0 {
       break
     }
 
     next_frame = step + steps_in_a_frame(energy)
   }
+}
 
-  frames.push(frame_of(swarm.bodies, swarm.temperature()))
+// A cluster that looks still may yet give way. If it does, friction takes over again, and the film
+// goes on.
+fn bring_to_rest(edit swarm: Swarm, edit frames: List<Frame>) {
+  claim swarm.bodies.size == old swarm.bodies.size
+  claim swarm.is_at_rest() or Swarm.step.calls.size >= 20_000
+
+  var next_frame = 0, is_rolling = false
+  for step in 0..max_steps {
+    if is_rolling { swarm.step(cold_friction) } else { swarm.settle() }
+    if step < next_frame { continue }
+    if swarm.is_at_rest() { return }
+
+    energy = swarm.top_energy()
+    is_rolling = energy >= rolling_energy
+    if energy >= visible_energy { frames.push(frame_of(swarm.bodies, swarm.temperature())) }
+    next_frame = step + steps_in_a_frame(energy)
+  }
 }
 
 // The film speeds up as the cluster calms down, so that nobody has to watch it do nothing.

@@ -10,7 +10,12 @@ pub const range = 2.2
 const touching = 1.25
 
 // Pairs are listed while they're still this far out of range, so that a list lasts for many steps.
-const margin = 0.6
+// Any more would take in a crystal's fourth ring of neighbors, which is 2.65 away.
+const margin = 0.4
+
+// An atom at rest is slower than this, and the forces on it cancel to within this.
+const resting_speed = 0.0001
+const resting_force = 0.0001
 
 pub data Body {
   position: Vector,
@@ -54,6 +59,21 @@ pub fn Swarm.step(edit self, friction: F64) {
   @slack -= 2.0 * top_speed_squared.sqrt() * time_step
 }
 
+// Takes a step with no friction, but stops the touching atoms dead as soon as they start to slow
+// down, which is at the bottom of a swing. That ends a faint ringing far sooner than friction does,
+// and doesn't hold back an atom that's starting to roll.
+pub fn Swarm.settle(edit self) {
+  claim @bodies.size == old @bodies.size
+
+  before = @temperature()
+  @step(0.0)
+  if @temperature() > before { return }
+
+  for edit body in @bodies {
+    if body.touches > 0 { body.velocity = Vector {} }
+  }
+}
+
 // The energy of the liveliest atom, leaving out those that are flying free.
 pub fn Swarm.top_energy(self) -> F64 {
   var top = 0.0
@@ -70,9 +90,35 @@ pub fn Swarm.temperature(self) -> F64 {
   total / F64(max(1, @bodies.count(body => body.touches > 0)))
 }
 
+// Whether nothing is left to happen. Being slow isn't enough: an atom creeps over the top of a
+// ridge before it rolls down the far side, and stands still at the end of each swing.
+pub fn Swarm.is_at_rest(self) -> Bool {
+  @bodies.all(body => if body.feels > 0 { body.is_still() } else { not @is_in_path_of(body) })
+    and not @has_perched_atom()
+    and net_forces(@bodies).all(force => force.length() < resting_force)
+}
+
 // Whether an atom is perched on just one other, from which it has still to roll off.
-pub fn Swarm.has_perched_atom(self) -> Bool {
+fn Swarm.has_perched_atom(self) -> Bool {
   @bodies.any(body => body.touches == 1 and body.feels > 1)
+}
+
+fn Body.is_still(self) -> Bool { @velocity.length() < resting_speed }
+
+// Whether an atom that's flying free will come within range of one that isn't.
+fn Swarm.is_in_path_of(self, flyer: Body) -> Bool {
+  heading = flyer.velocity
+  @bodies.any(body => {
+    way = body.position - flyer.position
+    aside = way.x * heading.y - way.y * heading.x
+    body.feels > 0 and way.along(heading) > 0.0 and aside.abs() < range * heading.length()
+  })
+}
+
+fn net_forces(bodies: [Body]) -> List<Vector> {
+  var probes = bodies.map(body => Body { position: body.position })
+  apply_forces(edit probes, nearby_pairs(probes))
+  probes.map(probe => probe.velocity / time_step)
 }
 
 fn nearby_pairs(bodies: [Body]) -> List<(u16, u16)> {

@@ -51,3 +51,48 @@ test "keeping a list of pairs moves atoms exactly as listing them at every step 
 
   expect quick.bodies == plain.bodies
 }
+
+// Takes a step, so that each atom knows which others it feels.
+fn is_at_rest(take bodies: List<Body>) -> Bool {
+  var swarm = Swarm(bodies)
+  swarm.step(1.0 / time_step)
+  swarm.is_at_rest()
+}
+
+fn settled_pair() -> List<Body> {
+  var swarm = pair(1.1)
+  for _ in 0..1000 { swarm.settle() }
+  swarm.bodies
+}
+
+test "a settled pair is at rest, but a stretched one that's standing still isn't" {
+  expect is_at_rest(settled_pair())
+  expect not is_at_rest(pair(each(1.001, 1.2, 2.1)).bodies)
+}
+
+test "a pair that's drifting isn't at rest, though its forces cancel" {
+  var swarm = Swarm(settled_pair().map(body => Body { ..body, velocity: Vector { y: 0.001 } }))
+  swarm.step(0.0)
+  expect not swarm.is_at_rest()
+}
+
+test "a free atom is waited for just when it will come within range" {
+  (height, speed, will_arrive) = each(
+    (0.0, 0.5, true),
+    (2.1, 0.5, true),
+    (-2.1, 0.5, true),
+    (2.3, 0.5, false),
+    (-2.3, 0.5, false),
+    (0.0, -0.5, false),
+  )
+
+  flyer = Body { position: Vector { x: -9.0, y: height }, velocity: Vector { x: speed } }
+  expect is_at_rest(settled_pair() + [flyer]) == not will_arrive
+}
+
+test "three atoms in a line aren't at rest, however well they're balanced" {
+  var swarm = Swarm([0.0, 1.0, 2.0].map(x => Body { position: Vector { x } }))
+  for _ in 0..1000 { swarm.settle() }
+  expect net_forces(swarm.bodies).all(force => force.length() < 1e-9)
+  expect not swarm.is_at_rest()
+}

@@ -60,7 +60,8 @@ pub fn Puzzle.start(self) -> Cluster {
     :seam => grown_together(two_grains, 3.6)
     :moth_eaten => drawn(moth_eaten)
     :three_grains => grown_together(three_grains, 4.2)
-    :flash_frozen => grown_together(five_grains, 4.9)
+    // This one is still creeping when it's first relaxed, by enough to take an atom off a seam.
+    :flash_frozen => impact.relax(grown_together(five_grains, 4.9))
     :seed => drawn(seed)
   })
 }

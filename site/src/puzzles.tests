@@ -11,7 +11,7 @@ fn solution(puzzle: Puzzle) -> List<(Int, Int, Int)> {
     :seam => [(45, 0, 7)]
     :moth_eaten => [(15, -9, 5), (90, 9, 7), (0, -27, 2), (60, 0, 2), (180, 0, 2)]
     :three_grains => [(0, 18, 5)]
-    :flash_frozen => [(300, 9, 7)]
+    :flash_frozen => [(305, 9, 7)]
     :seed => seed_bearings.map(bearing => (bearing, 0, 2))
   }
 }

@@ -1,5 +1,9 @@
 // Clusters for tests to share.
+import random
+import ./cluster { Cluster }
 import ./point { Point, from_picture, middle_of }
+import ./puzzles { Puzzle }
+import ./shot { Shot }
 
 pub fn centered(picture: Str) -> List<Point> {
   atoms = from_picture(picture)
@@ -26,4 +30,24 @@ pub fn chipped_hexagon() -> List<Point> {
      o o o o
       o o o
     """)
+}
+
+// Each shot is a bearing, an offset and a speed.
+pub fn played(puzzle: Puzzle, shots: [(Int, Int, Int)]) -> Cluster {
+  var cluster = puzzle.start()
+  for (bearing, offset, speed) in shots { cluster = cluster.after(Shot { bearing, offset, speed }) }
+
+  cluster
+}
+
+// Generated numbers lean toward the ends of their ranges, where a shot misses. These shots are
+// spread evenly over those that can hit.
+pub fn shots_from(seed: u32, count: Int) -> List<(Int, Int, Int)> {
+  var rng = random.new(u64(seed))
+  var shots = List<(Int, Int, Int)>()
+  for _ in 0..count {
+    shots.push((rng.below(360), rng.below(81) - 40, 1 + rng.below(10)))
+  }
+
+  shots
 }

@@ -1,0 +1,65 @@
+// Flaws are judged on a cluster at rest. These tests don't ask the game's own idea of rest. They
+// leave the cluster alone for a long while, under plain friction, and see what happens.
+import ./flaws
+import ./physics { Body, Swarm }
+import ./point { Point }
+import ./puzzles { Puzzle }
+import ./samples { played, shots_from }
+
+// This is about four times as long as a shot takes.
+fn left_alone(atoms: [Point]) -> List<Point> {
+  var swarm = Swarm(atoms.map(atom => Body { position: atom.vector() }))
+  for _ in 0..12_000 { swarm.step(1.5) }
+  swarm.bodies.map(body => Point.nearest(body.position))
+}
+
+// In thousandths of a width, of which rounding alone accounts for up to 2.
+fn longest_move(from: [Point], to: [Point]) -> F64 {
+  moves = List.filled_by(from.size, index => (to[index].vector() - from[index].vector()).length())
+  1000.0 * (moves.max() else 0.0)
+}
+
+fn tally(atoms: [Point]) -> (Int, List<Int>) {
+  found = flaws.find(atoms)
+  (found.holes.size, found.seam_atoms)
+}
+
+test "a shot waits for an atom that's still on its way" {
+  expect tally(played(:seam, [(72, 20, 9)]).atoms) == (1, [])
+}
+
+test "a piece that's being drawn back to the cluster isn't counted as lost" {
+  // Its five atoms come to a halt near the end of the cluster's range.
+  expect played(:moth_eaten, [(180, -1, 9)]).atoms.size == 57
+}
+
+test "shots that once ended too soon leave a cluster at rest, with the flaws that it keeps" {
+  (puzzle, shots): (Puzzle, List<(Int, Int, Int)>) = each(
+    (Puzzle.seam, [(72, 20, 9)]),
+    (Puzzle.seam, [(184, -6, 7)]),
+    (Puzzle.three_grains, [(249, -22, 6)]),
+    (Puzzle.flash_frozen, [(126, -46, 5)]),
+    (Puzzle.flash_frozen, [(110, -39, 8)]),
+  )
+
+  atoms = played(puzzle, shots).atoms
+  later = left_alone(atoms)
+  expect longest_move(atoms, later) < 2.5
+  expect tally(later) == tally(atoms)
+}
+
+test "whatever the shots, no atom moves once they're over" (puzzle: Puzzle, seed: u32) {
+  set_time_limit(120s)
+
+  // The first shot is aimed at the middle, since a miss would leave the puzzle as it starts.
+  shots = shots_from(seed, 3)
+  atoms = played(puzzle, [(shots[0].0, shots[0].1 / 4, shots[0].2)] + shots[1..]).atoms
+  expect longest_move(atoms, left_alone(atoms)) < 2.5
+}
+
+test "each puzzle starts with the flaws that it would keep" {
+  atoms = each(Puzzle.all).start().atoms
+  later = left_alone(atoms)
+  expect longest_move(atoms, later) < 5.0
+  expect tally(later) == tally(atoms)
+}
