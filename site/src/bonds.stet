@@ -1,5 +1,5 @@
 // Which atoms touch, and which hang together.
-import ./point { Point }
+import ./point { Point, is_nearer }
 
 // Atoms are neighbors if they're closer than this. It allows for a stretched bond, and is well
 // short of the diagonal of a square, which is 1414.
@@ -22,9 +22,7 @@ pub fn neighbors(atoms: [Point], index: Int) -> List<Int> {
 }
 
 // Two atoms are close if their centers are less than one and a quarter widths apart.
-spec fn are_close(a: Point, b: Point) -> Bool {
-  (a.x - b.x) * (a.x - b.x) + (a.y - b.y) * (a.y - b.y) < 1250 * 1250
-}
+spec fn are_close(a: Point, b: Point) -> Bool { is_nearer(a, b, 1250) }
 
 pub proof fn neighbors_are_mutual(atoms: [Point], a: Int, b: Int) {
   require 0 <= a < atoms.size, 0 <= b < atoms.size

@@ -1,7 +1,7 @@
 // Finds a cluster's flaws. There's no ideal lattice to compare with: each flaw comes from where an
 // atom's neighbors really are, so a perfect crystal is perfect however it's turned.
 import ./bonds { neighbors, reach }
-import ./point { Point }
+import ./point { Point, is_nearer }
 
 // A spot is empty if no atom's center is this close, which leaves room to squeeze one in.
 const elbow_room = 800
@@ -22,20 +22,26 @@ pub fn find(atoms: [Point]) -> Flaws {
 
   claim every index in result.seam_atoms { 0 <= index < atoms.size }
 
-  // Every hole is empty and surrounded, and no such spot beside a bond is missed.
-  claim every hole in result.holes { is_hole(atoms, hole) }
-  claim every spot in spots_beside_bonds(atoms) {
-    not is_hole(atoms, spot) or result.holes.any(hole => hole.is_within(elbow_room, spot))
+  // Every mark is on a hole, and no hole is missed where an atom could sit on two neighbors.
+  claim every hole in result.holes { is_surrounded_gap(atoms, hole) }
+  claim every a in 0..atoms.size {
+    every b in 0..atoms.size {
+      if a != b and is_nearer(atoms[a], atoms[b], 1250) {
+        if third_corner(atoms[a], atoms[b]) returns spot {
+          is_marked_if_hole(atoms, result.holes, spot)
+        }
+      }
+    }
   }
 
   // Nobody is asked to fill a hole that an atom is in, or to fill the same hole twice.
   claim every hole in result.holes {
-    every atom in atoms { not atom.is_within(800, hole) }
+    every atom in atoms { not is_nearer(atom, hole, 800) }
   }
 
   claim every later in 0..result.holes.size {
     every earlier in 0..later {
-      not result.holes[earlier].is_within(800, result.holes[later])
+      not is_nearer(result.holes[earlier], result.holes[later], 800)
     }
   }
 
@@ -68,6 +74,43 @@ spec fn is_wrong_angle(a: Point, corner: Point, b: Point) -> Bool {
   cosine < 970 * scale and (cosine > 413 * scale or cosine < 117 * scale)
 }
 
+// A hole is an empty spot that touches four atoms or more, or touches three and is walled in.
+spec fn is_surrounded_gap(atoms: [Point], spot: Point) -> Bool {
+  opaque
+
+  is_empty = every atom in atoms { not is_nearer(atom, spot, 800) }
+  touching = atoms.filter(atom => is_nearer(atom, spot, 1250))
+  is_empty
+    and (touching.size >= 4 or (touching.size == 3 and is_walled_in(atoms, spot, touching[0])))
+}
+
+// There's an atom in each of six directions, which are 60° apart and start from one that it
+// touches.
+spec fn is_walled_in(atoms: [Point], spot: Point, touched: Point) -> Bool {
+  every turns in 0..6 {
+    meets_an_atom(atoms, spot, turned(touched.minus(spot), turns))
+  }
+}
+
+spec fn turned(way: Point, sixths: Int) -> Point {
+  if sixths <= 0 { way } else { turned(way, sixths - 1).turned_sixty() }
+}
+
+// Some atom is ahead, and is less than half the length of `way` to one side.
+spec fn meets_an_atom(atoms: [Point], start: Point, way: Point) -> Bool {
+  opaque
+
+  any atom in atoms {
+    (x, y) = (atom.x - start.x, atom.y - start.y)
+    x * way.x + y * way.y > 0
+      and (x * way.y - y * way.x).abs() < (way.x * way.x + way.y * way.y) / 2
+  }
+}
+
+spec fn is_marked_if_hole(atoms: [Point], holes: [Point], spot: Point) -> Bool {
+  not is_surrounded_gap(atoms, spot) or any hole in holes { is_nearer(hole, spot, 800) }
+}
+
 fn is_on_seam(atoms: [Point], index: Int) -> Bool {
   require 0 <= index < atoms.size
   claim result == has_crooked_neighbors(atoms, index)
@@ -97,24 +140,60 @@ fn is_crooked(a: Point, corner: Point, b: Point) -> Bool {
 
 // The places where one more atom would make a triangle with two neighbors.
 fn spots_beside_bonds(atoms: [Point]) -> List<Point> {
+  claim has_corners(result, atoms, atoms.size)
+
   var spots = List<Point>()
   for index, atom in atoms {
-    for neighbor in neighbors(atoms, index) {
-      spots.push(atom.plus(atoms[neighbor].minus(atom).turned_sixty()))
+    invariant has_corners(spots, atoms, index)
+
+    around = neighbors(atoms, index)
+    for done, neighbor in around {
+      invariant has_corners(spots, atoms, index)
+      invariant every seen in around[..done] { has_corner(spots, atom, atoms[seen]) }
+
+      spots.push(third_corner(atom, atoms[neighbor]))
     }
   }
 
   spots
 }
 
+// The spots include those beside each bond of the first `count` atoms.
+spec fn has_corners(spots: [Point], atoms: [Point], count: Int) -> Bool {
+  require count <= atoms.size
+
+  every a in 0..count {
+    every b in 0..atoms.size {
+      if a != b and is_nearer(atoms[a], atoms[b], 1250) { has_corner(spots, atoms[a], atoms[b]) }
+    }
+  }
+}
+
+spec fn has_corner(spots: [Point], a: Point, b: Point) -> Bool {
+  if third_corner(a, b) returns corner { spots.has(corner) }
+}
+
+// Completes a triangle with equal sides. Swapping a and b gives the one on the other side.
+fn third_corner(a: Point, b: Point) -> Point {
+  // It's 0.866 of their distance from the point between them, to within rounding.
+  claim (1000 * result.x - (500 * (a.x + b.x) - 866 * (b.y - a.y))).abs() < 1500
+  claim (1000 * result.y - (500 * (a.y + b.y) + 866 * (b.x - a.x))).abs() < 1500
+
+  a.plus(b.minus(a).turned_sixty())
+}
+
 // Several bonds border each hole, and only the first of their spots is kept.
 fn holes_among(atoms: [Point], spots: [Point]) -> List<Point> {
+  claim every hole in result { is_surrounded_gap(atoms, hole) }
+  claim every spot in spots { is_marked_if_hole(atoms, result, spot) }
+  claim every later in 0..result.size {
+    every earlier in 0..later { not is_nearer(result[earlier], result[later], 800) }
+  }
+
   var holes = List<Point>()
   for done, spot in spots {
-    invariant every hole in holes { is_hole(atoms, hole) }
-    invariant every seen in spots[..done] {
-      not is_hole(atoms, seen) or holes.any(hole => hole.is_within(elbow_room, seen))
-    }
+    invariant every hole in holes { is_surrounded_gap(atoms, hole) }
+    invariant every seen in spots[..done] { is_marked_if_hole(atoms, holes, seen) }
 
     if is_hole(atoms, spot) and not holes.any(hole => hole.is_within(elbow_room, spot)) {
       holes.push(spot)
@@ -125,10 +204,7 @@ fn holes_among(atoms: [Point], spots: [Point]) -> List<Point> {
 }
 
 fn is_hole(atoms: [Point], spot: Point) -> Bool {
-  spec is_empty = every atom in atoms { not atom.is_within(800, spot) }
-  spec around = atoms.count(atom => atom.is_within(1250, spot))
-  claim if is_empty and around >= 4 { result }
-  claim if result { is_empty and around >= 3 }
+  claim result == is_surrounded_gap(atoms, spot)
 
   if atoms.any(atom => atom.is_within(elbow_room, spot)) { return false }
 
@@ -137,7 +213,12 @@ fn is_hole(atoms: [Point], spot: Point) -> Bool {
 
   // The corner of a wide cave looks like a step on the outside, except that there's no way out.
   var heading = touching[0].minus(spot)
-  for _ in 0..6 {
+  for turns in 0..6 {
+    invariant heading == turned(touching[0].minus(spot), turns)
+    invariant every earlier in 0..turns {
+      meets_an_atom(atoms, spot, turned(touching[0].minus(spot), earlier))
+    }
+
     if not is_blocked(atoms, spot, heading) { return false }
     heading = heading.turned_sixty()
   }
@@ -148,6 +229,8 @@ fn is_hole(atoms: [Point], spot: Point) -> Bool {
 // Whether a line from `start` passes within about half a width of an atom's center. `heading` is
 // about a width long.
 fn is_blocked(atoms: [Point], start: Point, heading: Point) -> Bool {
+  claim result == meets_an_atom(atoms, start, heading)
+
   atoms.any(atom => {
     way = atom.minus(start)
     way.dot(heading) > 0 and way.cross(heading).abs() < heading.dot(heading) / 2

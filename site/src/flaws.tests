@@ -33,6 +33,18 @@ test "a cave is found, though each of its corners touches only three atoms" {
   expect holes_in(cave) == [(2, 2), (3, 1), (3, 3), (5, 1), (5, 3), (6, 2)]
 }
 
+test "a corner of a cave stops being a hole once there's a straight way out" {
+  cave = """
+      o o o
+     o     o
+    o
+     o     o
+      o o o
+    """
+  expect not holes_in(cave).has((2, 2))
+  expect holes_in(cave).has((3, 1)) and holes_in(cave).has((3, 3))
+}
+
 test "atoms that stand in a square are on a seam" {
   square = [(0, 0), (1000, 0), (0, 1000), (1000, 1000)].map(((x, y)) => Point { x, y })
   roof = Point { x: 500, y: -866 }

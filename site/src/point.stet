@@ -22,8 +22,16 @@ pub fn Point.turned_sixty(self) -> Point {
 }
 
 pub fn Point.is_within(self, distance: Int, other: Point) -> Bool {
+  claim result == is_nearer(self, other, distance)
+
   (across, down) = (@x - other.x, @y - other.y)
   across * across + down * down < distance * distance
+}
+
+pub spec fn is_nearer(a: Point, b: Point, distance: Int) -> Bool {
+  opaque
+
+  (a.x - b.x) * (a.x - b.x) + (a.y - b.y) * (a.y - b.y) < distance * distance
 }
 
 pub fn Point.vector(self) -> Vector { Vector { x: F64(@x), y: F64(@y) } / F64(atom_width) }
