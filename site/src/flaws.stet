@@ -1,7 +1,7 @@
 // Finds a cluster's flaws. There's no ideal lattice to compare with: each flaw comes from where an
 // atom's neighbors really are, so a perfect crystal is perfect however it's turned.
 import ./bonds { neighbors, reach }
-import ./point { Point, is_nearer }
+import ./point { Point, is_nearer, middle_of }
 
 // A spot is empty if no atom's center is this close, which leaves room to squeeze one in.
 const elbow_room = 800
@@ -9,6 +9,9 @@ const elbow_room = 800
 // A spot on a straight edge touches two atoms, and one at a step touches three. With more than
 // that, the crystal has grown around it.
 const most_touching_on_an_edge = 3
+
+// Of the six atoms around a spot, two with one between them are 1732 apart. Opposite ones are 2000.
+const across_a_corner = 1850
 
 pub data Flaws { holes: List<Point> = [], seam_atoms: List<Int> = [] }
 
@@ -50,7 +53,8 @@ pub fn find(atoms: [Point]) -> Flaws {
     if is_on_seam(atoms, index) { seam_atoms.push(index) }
   }
 
-  Flaws { holes: holes_among(atoms, spots_beside_bonds(atoms)), seam_atoms }
+  spots = spots_beside_bonds(atoms) + spots_across_gaps(atoms)
+  Flaws { holes: holes_among(atoms, spots), seam_atoms }
 }
 
 spec fn has_crooked_neighbors(atoms: [Point], index: Int) -> Bool {
@@ -180,6 +184,26 @@ fn third_corner(a: Point, b: Point) -> Point {
   claim (1000 * result.y - (500 * (a.y + b.y) + 866 * (b.x - a.x))).abs() < 1500
 
   a.plus(b.minus(a).turned_sixty())
+}
+
+// The places between atoms that face each other across a gap. These find a hole that a seam has
+// squeezed out of shape, and the middle of a cave that no bond borders.
+fn spots_across_gaps(atoms: [Point]) -> List<Point> {
+  var exposed = List<Point>()
+  for index, atom in atoms {
+    if neighbors(atoms, index).size < 6 { exposed.push(atom) }
+  }
+
+  var spots = List<Point>()
+  for a in exposed {
+    for b in exposed {
+      if a.is_within(2 * elbow_room, b) or not a.is_within(2 * reach, b) { continue }
+      spots.push(middle_of([a, b]))
+      if a.is_within(across_a_corner, b) { spots.push(middle_of([a, b, third_corner(a, b)])) }
+    }
+  }
+
+  spots
 }
 
 // Several bonds border each hole, and only the first of their spots is kept.

@@ -33,6 +33,17 @@ test "a cave is found, though each of its corners touches only three atoms" {
   expect holes_in(cave) == [(2, 2), (3, 1), (3, 3), (5, 1), (5, 3), (6, 2)]
 }
 
+test "the middle of a three-armed cave is a hole, though no bond borders it" {
+  cave = """
+      o o o
+     o   o o
+    o o     o
+     o   o o
+      o o o
+    """
+  expect holes_in(cave) == [(3, 1), (3, 3), (4, 2), (6, 2)]
+}
+
 test "a corner of a cave stops being a hole once there's a straight way out" {
   cave = """
       o o o
@@ -82,9 +93,9 @@ test "holes match a count on the grid, however the crystal is turned" (
 
     if filled.has(site) {
       atoms.push(spot)
-    } else if touching >= 4 {
+    } else if touching >= 4 or (touching == 3 and is_walled_in) {
       surrounded.push(spot)
-    } else if touching < 3 or not is_walled_in {
+    } else {
       open.push(spot)
     }
   }
@@ -92,5 +103,6 @@ test "holes match a count on the grid, however the crystal is turned" (
   found = find(atoms)
   expect found.seam_atoms == []
   expect surrounded.all(spot => found.holes.count(hole => hole.is_within(10, spot)) == 1)
+  expect found.holes.size == surrounded.size
   expect open.all(spot => not found.holes.any(hole => hole.is_within(10, spot)))
 }
