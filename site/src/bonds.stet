@@ -9,6 +9,10 @@ pub const reach = 1250
 pub fn neighbors(atoms: [Point], index: Int) -> List<Int> {
   require 0 <= index < atoms.size
   claim every other in result { 0 <= other < atoms.size }
+  claim every later in 0..result.size {
+    every earlier in 0..later { result[earlier] < result[later] }
+  }
+
   claim every other in 0..atoms.size {
     result.has(other) == (other != index and are_close(atoms[index], atoms[other]))
   }
@@ -29,32 +33,107 @@ pub proof fn neighbors_are_mutual(atoms: [Point], a: Int, b: Int) {
   claim neighbors(atoms, a).has(b) == neighbors(atoms, b).has(a)
 }
 
-// Says of each atom whether it's in the largest piece that bonds hold together. If there's a tie,
-// that's the piece with the earliest atom.
+// A group of atoms hangs together if it can be listed so that each one touches an earlier one.
+pub spec fn hangs_together(atoms: [Point], group: [Int]) -> Bool {
+  (every index in group { 0 <= index < atoms.size })
+    and (every later in 0..group.size {
+      every earlier in 0..later { group[earlier] != group[later] }
+    })
+    and every later in 1..group.size {
+      any earlier in 0..later { are_close(atoms[group[earlier]], atoms[group[later]]) }
+    }
+}
+
+// No atom outside the group touches one that's in it.
+pub spec fn is_whole(atoms: [Point], group: [Int]) -> Bool {
+  every inside in group {
+    0 <= inside < atoms.size and every other in 0..atoms.size {
+      if are_close(atoms[inside], atoms[other]) { group.has(other) }
+    }
+  }
+}
+
+// Says of each atom whether it's in the largest piece.
 pub fn in_largest_piece(atoms: [Point]) -> List<Bool> {
   claim result.size == atoms.size
+  claim every index in 0..atoms.size { result[index] == largest_piece(atoms).has(index) }
 
-  var largest = Set<Int>()
-  for index in 0..atoms.size {
-    if largest.has(index) { continue }
-    piece = piece_around(atoms, index)
-    if piece.size > largest.size { largest = piece }
-  }
-
+  largest = largest_piece(atoms)
   List.filled_by(atoms.size, index => largest.has(index))
 }
 
-fn piece_around(atoms: [Point], first: Int) -> Set<Int> {
-  var piece = Set.of([first])
-  var waiting: List<Int> = [first]
-  while waiting.pop() is some(index) {
-    for neighbor in neighbors(atoms, index) {
-      if not piece.has(neighbor) {
-        piece.add(neighbor)
-        waiting.push(neighbor)
+// The indexes of the largest piece that bonds hold together. If there's a tie, that's the piece
+// with the earliest atom.
+pub fn largest_piece(atoms: [Point]) -> List<Int> {
+  claim hangs_together(atoms, result) and is_whole(atoms, result)
+  claim every rival: List<Int> {
+    if hangs_together(atoms, rival) { rival.size <= result.size }
+  }
+
+  var largest = List<Int>()
+  for index in 0..atoms.size {
+    invariant hangs_together(atoms, largest) and is_whole(atoms, largest)
+    invariant largest.is_empty() or largest[0] < index
+    invariant every rival: List<Int> {
+      if hangs_together(atoms, rival) and rival.size > 0 and rival[0] < index {
+        rival.size < largest.size or (rival.size == largest.size and largest[0] <= rival[0])
       }
     }
+
+    if largest.has(index) {
+      proof holds_any_group_from(atoms, largest, index)
+      continue
+    }
+
+    piece = piece_around(atoms, index)
+    proof holds_any_group_from(atoms, piece, index)
+    if piece.size > largest.size { largest = piece }
+  }
+
+  largest
+}
+
+fn piece_around(atoms: [Point], first: Int) -> List<Int> {
+  require 0 <= first < atoms.size
+  claim result.first() == first and hangs_together(atoms, result) and is_whole(atoms, result)
+
+  var piece: List<Int> = [first]
+  var done = 0
+  while done < piece.size {
+    invariant 0 <= done <= piece.size and piece.first() == first and hangs_together(atoms, piece)
+    invariant every at in 0..done {
+      every other in 0..atoms.size {
+        if are_close(atoms[piece[at]], atoms[other]) { piece.has(other) }
+      }
+    }
+
+    around = neighbors(atoms, piece[done])
+    piece.append(around.filter(neighbor => not piece.has(neighbor)))
+    done += 1
   }
 
   piece
+}
+
+// A group that starts in a whole piece can't leave it, so it's no larger.
+proof fn holds_any_group_from(atoms: [Point], piece: [Int], start: Int) {
+  require is_whole(atoms, piece), piece.has(start)
+  claim every group: List<Int> {
+    if hangs_together(atoms, group) and group.size > 0 and group[0] == start {
+      group.size <= piece.size
+    }
+  } by {
+    stays_inside(atoms, piece, group, group.size)
+    pigeonhole(group, index => index, piece)
+  }
+}
+
+proof fn stays_inside(atoms: [Point], piece: [Int], group: [Int], count: Int) {
+  require is_whole(atoms, piece),
+    hangs_together(atoms, group),
+    1 <= count <= group.size,
+    piece.has(group[0])
+  claim every at in 0..count { piece.has(group[at]) }
+
+  if count > 1 { stays_inside(atoms, piece, group, count - 1) }
 }

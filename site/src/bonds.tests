@@ -24,3 +24,20 @@ test "of two equal pieces, the earlier is kept" {
 }
 
 expect in_largest_piece([]) == []
+
+// The model lets each atom copy its neighbors' lowest label, until every piece has just one.
+test "the largest piece is the one that most atoms share a label with" (places: List<(u8, u8)>) {
+  atoms = places.map(((x, y)) => Point { x: Int(x) % 7 * 700, y: Int(y) % 7 * 700 })
+  var labels = List.filled_by(atoms.size, index => index)
+  for _ in atoms {
+    for a, one in atoms {
+      for b, other in atoms {
+        is_touching = (one.x - other.x).abs() <= 700 and (one.y - other.y).abs() <= 700
+        if is_touching { labels[a] = min(labels[a], labels[b]) }
+      }
+    }
+  }
+
+  winner = labels.min_by(label => (-labels.count(other => other == label), label))
+  expect in_largest_piece(atoms) == labels.map(label => label == winner)
+}
