@@ -65,6 +65,22 @@ pub fn Cluster.fire(edit self, shot: Shot) -> Outcome {
   claim @stuck == old @stuck + (if result.did_stick() { 1 } else { 0 })
   claim @knocked_out == old @knocked_out + result.knocked_out()
 
+  // The atoms that stay are the largest piece that the shot left.
+  spec resting = impact.play_out(old @atoms, shot).resting
+  claim every index in 0..resting.size {
+    result.stayed[index] == bonds.largest_piece(resting).has(index)
+  }
+
+  // They keep their order and the places where they came to rest, all shifted by the same amount.
+  claim every index in 0..resting.size {
+    if result.stayed[index] {
+      @atoms.get(staying_before(result.stayed, index)) is some(atom)
+        and is_shifted(atom, resting[index], result.middle)
+    }
+  }
+
+  claim @originals_left == staying_before(result.stayed, old @originals_left)
+
   played = impact.play_out(@atoms, shot)
   stayed = bonds.in_largest_piece(played.resting)
   kept = those_that_stay(played.resting, stayed)
@@ -78,6 +94,16 @@ pub fn Cluster.fire(edit self, shot: Shot) -> Outcome {
   outcome
 }
 
+spec fn staying_before(stayed: [Bool], index: Int) -> Int {
+  require 0 <= index <= stayed.size
+
+  stayed[..index].count(is_staying => is_staying)
+}
+
+spec fn is_shifted(now: Point, was: Point, shift: Point) -> Bool {
+  now.x == was.x - shift.x and now.y == was.y - shift.y
+}
+
 pub fn Cluster.after(self, shot: Shot) -> Cluster {
   var next = copy self
   _ = next.fire(shot)
@@ -87,6 +113,9 @@ pub fn Cluster.after(self, shot: Shot) -> Cluster {
 fn those_that_stay(atoms: [Point], stayed: [Bool]) -> List<Point> {
   require stayed.size == atoms.size
   claim result.size == stayed.count(is_staying => is_staying)
+  claim every index in 0..atoms.size {
+    if stayed[index] { result.get(staying_before(stayed, index)) == atoms[index] }
+  }
 
   var kept = List<Point>()
   for index, is_staying in stayed {

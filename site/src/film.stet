@@ -23,6 +23,9 @@ pub type Film {
 }
 
 pub fn Film.new(before: Cluster, shot: Shot) -> Film {
+  // The page gets the same cluster that a hint foresaw.
+  claim result.before == before and result.after == before.after(shot)
+
   var after = copy before
   outcome = after.fire(shot)
   Film { before, shot, after, outcome }
