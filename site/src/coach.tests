@@ -1,5 +1,5 @@
 import test_tabs { BrowserTab, becomes_true }
-import ./player { caption, goals, let_cool, open_game, open_puzzle, readings }
+import ./player { caption, goals, let_cool, open_game, open_puzzle, point_at, readings, shoot }
 
 with test_tabs
 
@@ -31,4 +31,67 @@ test "the page stops vouching for a shot once the gun or the puzzle changes" {
   expect caption(tab) == ready
   open_puzzle(tab, 2)
   expect caption(tab) != ready
+}
+
+// In a test, a worker answers after 10 ms, and no time passes until the test waits.
+const searching = "Trying shots on a copy of your cluster…"
+const first_aim: List<Text> = ["2 · gentle", "320°", "0.0"]
+
+fn is_searching(tab: BrowserTab) -> Bool { tab.attribute("Hint", "aria-busy") == "true" }
+
+fn ask_without_waiting(tab: BrowserTab) {
+  tab.click("Hint")
+  expect caption(tab) == searching
+}
+
+fn let_hint_arrive(tab: BrowserTab) {
+  expect is_searching(tab)
+  expect becomes_true(30s, () => not is_searching(tab))
+}
+
+test "a hint that arrives in another puzzle is dropped" {
+  tab = open_game()
+  ask_without_waiting(tab)
+  open_puzzle(tab, 2)
+  let_hint_arrive(tab)
+  expect readings(tab) == first_aim and caption(tab) != ready
+}
+
+test "a hint that arrives during or after another shot is dropped" {
+  tab = open_game()
+  ask_without_waiting(tab)
+  tab.click("Fire")
+  if each(false, true) { tab.press("escape") }
+  let_hint_arrive(tab)
+  expect readings(tab) == first_aim
+  let_cool(tab)
+  expect readings(tab) == first_aim and caption(tab) != ready
+}
+
+test "a hint that arrives after Undo is dropped" {
+  tab = open_game()
+  shoot(tab, 320, 0, 2)
+  ask_without_waiting(tab)
+  tab.click("Undo")
+  let_hint_arrive(tab)
+  expect readings(tab) == first_aim and caption(tab) != ready
+}
+
+test "a hint that arrives in the middle of a pull doesn't move the gun" {
+  tab = open_game()
+  ask_without_waiting(tab)
+  point_at(tab, 0.0, 0.0)
+  tab.pointer_down()
+  point_at(tab, -1.9, 0.0)
+  let_hint_arrive(tab)
+  expect readings(tab) == ["3 · gentle", "270°", "0.0"]
+}
+
+test "a hint is still given if the player has gone away and come back" {
+  tab = open_game()
+  ask_without_waiting(tab)
+  open_puzzle(tab, 2)
+  open_puzzle(tab, 1)
+  let_hint_arrive(tab)
+  expect readings(tab) == ["2 · gentle", "71°", "0.0"] and caption(tab) == ready
 }
