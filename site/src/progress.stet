@@ -33,6 +33,14 @@ pub fn Progress.keep(edit self, puzzle: Puzzle, cluster: Cluster) {
     @fewest_shots.get(name) is some(now) and now <= shots
   }
 
+  // The cluster is kept, and nothing changes for any other puzzle.
+  claim @cluster_in(puzzle) == cluster
+  claim every other: Puzzle {
+    other == puzzle
+      or (@best(other) == old @best(other)
+        and @clusters.get(other.name) == (old @clusters).get(other.name))
+  }
+
   @clusters[puzzle.name] = cluster
   if puzzle.is_solved_by(cluster) {
     @fewest_shots[puzzle.name] = min(cluster.fired, @best(puzzle) else cluster.fired)

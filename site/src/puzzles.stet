@@ -38,6 +38,10 @@ pub fn Puzzle.number(self) -> Int { Int(self) + 1 }
 pub fn Puzzle.next(self) -> Puzzle? { Puzzle.all.get(Int(self) + 1) }
 
 pub fn Puzzle.is_solved_by(self, cluster: Cluster) -> Bool {
+  spec found = flaws.find(cluster.atoms)
+  claim result
+    == (cluster.atoms.size >= @goal and found.holes.is_empty() and found.seam_atoms.is_empty())
+
   cluster.atoms.size >= @goal and flaws.find(cluster.atoms).count() == 0
 }
 
