@@ -61,3 +61,16 @@ test "a dead-center shot doesn't balance on one atom" {
 
   expect bonds.neighbors(play_out(hexagon(), shot).resting, 19).size >= 2
 }
+
+test "a struck cluster comes to rest long before the steps run out" {
+  var bodies = hexagon().map(atom => Body { position: atom.vector() })
+  bodies[0].velocity = Vector { y: each(1.0, 4.0, 8.0) }
+
+  // A far-off atom that flies away at a speed of 1 serves as a clock.
+  bodies.push(Body { position: Vector { x: 100.0 }, velocity: Vector { x: 1.0 } })
+  var swarm = Swarm(bodies), frames = List<Frame>()
+  cool(edit swarm, hot_time, edit frames)
+  bring_to_rest(edit swarm, edit frames)
+  expect swarm.is_at_rest()
+  expect (swarm.bodies[19].position.x - 100.0) / time_step < 4000.0
+}

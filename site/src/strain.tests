@@ -54,7 +54,7 @@ fn expect_no_gap_missed(points: [Point]) {
 }
 
 test "a hole that a seam has squeezed out of shape is still marked" {
-  shot = each((87, -2, 5), (328, -26, 8), (31, -34, 4), (288, 10, 10))
+  shot = each((87, -2, 5), (328, -26, 8), (31, -34, 4), (288, 10, 10), (236, 36, 8))
   expect_no_gap_missed(played(:flash_frozen, [shot]).atoms)
 }
 

@@ -64,6 +64,14 @@ test "a shot that was undone stays undone after a reload" {
   expect goals(tab)[2] == "36 of 37 atoms"
 }
 
+test "a puzzle that was started over is still fresh after a reload" {
+  tab = open_game()
+  shoot(tab, 200, 0, 2)
+  tab.click("Start over")
+  tab.reload()
+  expect goals(tab)[2] == "36 of 37 atoms"
+}
+
 test "two tabs that fire at once keep each other's stars" {
   (first, second) = (open_game(), open_game())
   open_puzzle(second, 5)
