@@ -22,6 +22,8 @@ pub fn best_shot(puzzle: Puzzle, cluster: Cluster) -> Shot? {
   shots.truncate(effort / max(1, cluster.atoms.size))
   for shot in shots {
     invariant least <= work_left(puzzle, cluster)
+
+    // Whichever shot is best so far is one that helps.
     invariant if best is some(found) {
       work_left(puzzle, cluster.after(found)) < work_left(puzzle, cluster)
     }

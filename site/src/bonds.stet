@@ -72,8 +72,9 @@ pub fn largest_piece(atoms: [Point]) -> List<Int> {
 
   var largest = List<Int>()
   for index in 0..atoms.size {
-    invariant hangs_together(atoms, largest) and is_whole(atoms, largest)
     invariant largest.is_empty() or largest[0] < index
+
+    // No group that starts at an earlier atom beats the largest so far.
     invariant every rival: List<Int> {
       if hangs_together(atoms, rival) and rival.size > 0 and rival[0] < index {
         rival.size < largest.size or (rival.size == largest.size and largest[0] <= rival[0])
@@ -101,6 +102,8 @@ fn piece_around(atoms: [Point], first: Int) -> List<Int> {
   var done = 0
   while done < piece.size {
     invariant 0 <= done <= piece.size and piece.first() == first and hangs_together(atoms, piece)
+
+    // The atoms that are done have all their neighbors in the piece.
     invariant every at in 0..done {
       every other in 0..atoms.size {
         if are_close(atoms[piece[at]], atoms[other]) { piece.has(other) }

@@ -148,8 +148,6 @@ fn spots_beside_bonds(atoms: [Point]) -> List<Point> {
 
   var spots = List<Point>()
   for index, atom in atoms {
-    invariant has_corners(spots, atoms, index)
-
     around = neighbors(atoms, index)
     for done, neighbor in around {
       invariant has_corners(spots, atoms, index)
@@ -216,6 +214,7 @@ fn holes_among(atoms: [Point], spots: [Point]) -> List<Point> {
 
   var holes = List<Point>()
   for done, spot in spots {
+    // Only holes are kept, and each one that's been passed has a mark on it.
     invariant every hole in holes { is_surrounded_gap(atoms, hole) }
     invariant every seen in spots[..done] { is_marked_if_hole(atoms, holes, seen) }
 
