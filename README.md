@@ -32,14 +32,30 @@ change of puzzle. The chamber holds 150 atoms.
 Atoms are neighbors if their centers are less than 1.25 widths apart. An atom is *on a seam* if two
 of its neighbors are more than 10° from a multiple of 60° apart. A *hole* is an empty spot that
 touches four atoms or more, or that touches three and is walled in on all six sides. So a step in an
-edge isn't a flaw, and nor is a shallow dent that's two atoms wide.
+edge isn't a flaw, and nor is a shallow dent that's two atoms wide. A spot is empty if no atom's
+center is within 0.8 widths, and it touches those within 1.25.
 
 - **Proved:** an atom's neighbors are exactly the atoms that close to it, and it's marked exactly
-  when two of them are at a wrong angle. Each hole is empty, touches at least three atoms and isn't
-  counted twice. Of the spots that are looked at, each empty one that touches four is marked.
-- **Only tested:** that the right spots are looked at, the test for being walled in, that the proof's
-  squared cosines mean 10°, and that the cluster is cold by then. A shot stops after 20,000 steps
-  even if it isn't.
+  when two of them are at a wrong angle. Every pink mark is on a hole, and no two are within 0.8
+  widths. Each spot that makes an even triangle with two neighbors is looked at, and if it's a hole,
+  there's a mark within 0.8 widths.
+- **Only tested:** that the proof's squared cosines mean 10°, and that holes elsewhere are found. On
+  perfect lattices, the marks match a count on the grid. In clusters that shots have strained, a
+  fine scan finds a mark beside every gap that an atom would fit, with 0.9 widths of room.
+- **Open question:** should a gap that no atom would fit be pink? Seams leave some, such as a tight
+  ring of five or a dent that's an atom and a half wide. They touch four atoms, but are only marked
+  if a spot that's looked at lands in them. The scan tests that each has a colored flaw within 2.5
+  widths, so that its cluster doesn't count as solved.
+
+A shot goes on until the cluster is *at rest*: the atoms are still, the forces on them cancel, none
+is perched on just one other, and no free atom is heading for the rest.
+
+- **Proved:** the last stage of a shot ends only when the game's test of rest passes, or after
+  20,000 steps. In that case the flaws are judged anyway.
+- **Only tested:** that a shot which hits goes through that stage, and that the test of rest is
+  right. Left alone for four more shots' time, no atom moves 0.0025 widths after a hit, or 0.005 in
+  a fresh puzzle. Positions are rounded to 0.001 widths, so a flaw that's right at one of the limits
+  above can fall on either side of it.
 
 ### Atoms fired equal those added plus those lost
 
@@ -47,28 +63,36 @@ The cluster is the largest piece that's left. *Added* is how much it has grown, 
 more atoms were knocked out than stuck. *Lost* counts those that flew off and those knocked out.
 
 - **Proved:** fired = added + lost for every cluster. A shot neither makes nor destroys an atom, and
-  each one either stays or is counted as lost. A saved cluster is checked as it's read.
-- **Only tested:** that the atoms that stay are the largest piece.
+  each one either stays or is counted as lost. Those that stay hang together, touch none that's
+  lost, and are as many as any group that hangs together. Of equal pieces, the one with the earliest
+  atom stays. They keep their order, and the places that the physics gave them, apart from one shift
+  of the whole cluster.
+- **Only tested:** that those places are where the film ends, and that the shift centers the cluster.
+- **Checked at run time:** that a saved cluster's counts balance, as it's read. Its atoms' places
+  aren't checked.
 
 ### The same shot at the same cluster has the same result
 
 A shot is worked out in full, in fixed steps, before its film is shown.
 
 - **Checked by the compiler:** firing can't use the clock, random numbers or the window.
+- **Proved:** a shot's film leads to the same cluster that a hint foresees for that shot.
 - **Only tested:** that a shot repeats exactly, and that the page draws the cluster that the rules
   give, at several frame rates and when the film is skipped.
 
 ### The rest
 
-- **Proved:** a record is only set by solving a puzzle, and a later shot never makes it worse. A hint
-  always brings the cluster nearer to solved, by the search's own rough measure. That doesn't say
-  that one is found.
+- **Proved:** a puzzle is solved exactly when it has enough atoms, and no hole or seam is marked. A
+  record is only set by solving that puzzle, and a later shot never makes it worse. Keeping one
+  puzzle's cluster changes nothing for the others. A hint always brings the cluster that it was
+  asked about nearer to solved, by the search's own rough measure. That doesn't say that one is
+  found.
 - **Only tested:** the physics, such as that slow atoms stick and fast ones heat. That every puzzle
-  can be solved within par, and that the hints do so. And all that the page draws or says.
+  can be solved within par, and that the hints do so. That a hint is dropped if it arrives after the
+  cluster has changed, during a shot or during a pull. And all that the page draws, says or saves.
 
-The proofs say nothing about a call that panics, as one would on coordinates of millions of widths.
-The tests run a hint's search on the page's own thread, so none covers a hint that arrives after the
-player has moved on. That was tried by hand, on the built page.
+The proofs say nothing about a call that panics, as one would on coordinates of millions of widths,
+or about one that never ends.
 
 ## The code
 
@@ -83,7 +107,8 @@ It's all in site/src.
 | The views | `app`, `chamber` and the panels around it |
 
 It's a flat toy of a real crystal. The pair energy is 1/r¹⁶ − 2/r⁸, and cooling is friction on the
-atoms that touch.
+atoms that touch. The last ringing, which is too faint to see, is ended by stopping them at the
+bottom of each swing.
 
 The page uses Stet's look, tabs, dialog, shortcuts, icons and extra/undo. It leaves out
 extra/gestures, which is for panning and pinching, since a slingshot has to ignore a second finger.
