@@ -22,8 +22,8 @@ pub data Body {
   velocity: Vector = Vector {},
 
   // How many others it touches, and how many it feels.
-  touches: Size = 0,
-  feels: Size = 0,
+  touches: u32 = 0,
+  feels: u32 = 0,
 }
 
 pub fn Body.energy(self) -> F64 { @velocity.length_squared() / 2.0 }
@@ -155,8 +155,11 @@ fn apply_forces(edit bodies: [Body], pairs: [(u16, u16)]) {
 
 fn Body.feel(edit self, kick: Vector, is_touching: Bool) {
   @velocity += kick
-  @feels += 1
-  if is_touching { @touches += 1 }
+
+  // Atoms are numbered in 16 bits, so these can't wrap. Guarding them added a tenth to a shot's
+  // work.
+  @feels +%= 1
+  if is_touching { @touches +%= 1 }
 }
 
 // The force between two atoms, divided by their distance. It's negative where they attract.
