@@ -1,6 +1,10 @@
 // Nothing that a player has built is lost, unless they ask for that.
-import test_tabs
-import ./player { books, open_game, shoot }
+import random
+import test_tabs { BrowserTab, css, open_tab }
+import ./cluster { Cluster }
+import ./player { books, open_game, open_puzzle, shoot }
+import ./puzzles { Puzzle }
+import ./shot { Shot }
 
 with test_tabs
 
@@ -11,4 +15,108 @@ test "a shot in a second tab builds on the first tab's shots" {
   shoot(second, 0, 60, 9)
   first.reload()
   expect books(first)[0] == "3 fired = 2 added + 1 lost"
+}
+
+test "a tab that slept through another's shots catches up when it's shown" {
+  (awake, asleep) = (open_tab("/", browser: "other"), open_game())
+  shoot(awake, 200, 0, 2)
+  asleep.hide()
+  asleep.store(
+    :local,
+    "one-atom-at-a-time",
+    awake.stored(:local, "one-atom-at-a-time"),
+    is_heard: false,
+  )
+  asleep.show()
+  shoot(asleep, 0, 60, 9)
+  expect books(asleep)[0] == "2 fired = 1 added + 1 lost"
+}
+
+type Move = fire(bearing: Int) | undo | start_over | open(Puzzle) | reload
+
+// What one tab should have. `earlier` is what Undo would bring back, with the latest last.
+data Seat { puzzle: Puzzle = :one_gap, earlier: List<Cluster> = [], has_film: Bool = false }
+
+// Each puzzle has one cluster, which all tabs share. A tab can only undo or replay its own moves,
+// and only until another tab builds on them.
+data Model { clusters: List<Cluster>, last_opened: Puzzle, seats: List<Seat> }
+
+fn Model.play(edit self, player: Int, move: Move) {
+  puzzle = @seats[player].puzzle
+  before = copy @clusters[Int(puzzle)]
+  edit seat = @seats[player]
+  match move {
+    :fire(bearing) => {
+      seat.earlier.push(before)
+      seat.has_film = true
+      @clusters[Int(puzzle)] = before.after(Shot { bearing, offset: 0, speed: 2 })
+    }
+    :undo => if seat.earlier.pop() is some(cluster) {
+      seat.has_film = false
+      @clusters[Int(puzzle)] = cluster
+    }
+    :start_over => if before.fired > 0 {
+      seat.earlier.push(before)
+      seat.has_film = false
+      @clusters[Int(puzzle)] = puzzle.start()
+    }
+    :open(chosen) => if chosen != puzzle {
+      seat = Seat { puzzle: chosen }
+      @last_opened = chosen
+    }
+    :reload => seat = Seat { puzzle: @last_opened }
+  }
+
+  edit other = @seats[1 - player]
+  if other.puzzle == puzzle and @clusters[Int(puzzle)] != before { other = Seat { puzzle } }
+}
+
+fn play(tab: BrowserTab, move: Move) {
+  match move {
+    :fire(bearing) => {
+      tab.type("Direction", "{bearing}")
+      tab.press("f")
+      tab.press("escape")
+    }
+    :undo => tab.press("z")
+    :start_over => if not tab.is_disabled("Start over") { tab.click("Start over") }
+    :open(puzzle) => open_puzzle(tab, puzzle.number())
+    :reload => tab.reload()
+  }
+}
+
+fn expect_to_show(tab: BrowserTab, seat: Seat, cluster: Cluster) {
+  expect tab.texts(css("h2")) == [seat.puzzle.title]
+  expect books(tab)[0] == "{cluster.fired} fired = {cluster.added()} added + {cluster.lost()} lost"
+  expect tab.is_disabled("Undo") == seat.earlier.is_empty()
+  expect tab.is_visible("Replay slowly") == seat.has_film
+}
+
+test "whatever two tabs do, each shows the latest cluster, and undoes only its own moves" {
+  set_time_limit(120s)
+  var rng = random.new(u64(each(1, 2, 3)))
+  tabs = [open_game(), open_game()]
+  var model = Model {
+    clusters: [Puzzle.one_gap.start(), Puzzle.chipped.start()],
+    last_opened: :one_gap,
+    seats: [Seat {}, Seat {}],
+  }
+
+  var player = 0
+  for _ in 0..50 {
+    if rng.below(4) == 0 { player = 1 - player }
+    move: Move = match rng.below(20) {
+      0..=7 => :fire(rng.below(360))
+      8..=11 => :undo
+      12 | 13 => :start_over
+      14..=18 => :open(Puzzle.all[rng.below(2)])
+      else => :reload
+    }
+
+    play(tabs[player], move)
+    model.play(player, move)
+    for index, seat in model.seats {
+      expect_to_show(tabs[index], seat, model.clusters[Int(seat.puzzle)])
+    }
+  }
 }
