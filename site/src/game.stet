@@ -12,7 +12,9 @@ import ./shot { Shot }
 // Shots get slow to work out beyond this, and the atoms get too small to aim at.
 pub const max_atoms = 150
 
-live saved = storage.slot("one-atom-at-a-time", Progress())
+// A tab that the browser froze may have missed another's saves, so each move reads this again
+// first.
+live saved = storage.slot("one-atom-at-a-time", Progress(), on.outside_change: catch_up())
 
 pub var puzzle = @saved.value.last_opened
 pub var aim = Shot { bearing: 320, offset: 0, speed: 2 }
@@ -39,6 +41,7 @@ pub fn best(asked: Puzzle) -> Int? {
 }
 
 pub fn open(chosen: Puzzle) {
+  @saved.read_again()
   if chosen == @puzzle { return }
 
   projector.eject()
@@ -55,6 +58,7 @@ pub fn set_aim(shot: Shot) {
 }
 
 pub fn fire() {
+  @saved.read_again()
   if not @can_fire { return }
 
   film = Film(@latest, @aim)
@@ -66,6 +70,7 @@ pub fn fire() {
 }
 
 pub fn take_back() {
+  @saved.read_again()
   if not @history.undo(edit @latest) { return }
 
   projector.eject()
@@ -74,12 +79,24 @@ pub fn take_back() {
 
 // This can be undone too, so it needn't ask first.
 pub fn start_over() {
+  @saved.read_again()
   if not @can_start_over { return }
 
   projector.eject()
   @history.record(@latest)
   @latest = @puzzle.start()
   save()
+}
+
+// Another tab has saved. If it changed this cluster, Undo would now erase its work, and the film
+// would be of a shot that no longer leads here.
+fn catch_up() {
+  newest = @saved.value.cluster_in(@puzzle)
+  if newest == @latest { return }
+
+  projector.eject()
+  @history.clear()
+  @latest = newest
 }
 
 fn save() {

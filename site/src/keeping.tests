@@ -8,6 +8,8 @@ import ./shot { Shot }
 
 with test_tabs
 
+const slot_key = "one-atom-at-a-time"
+
 test "a shot in a second tab builds on the first tab's shots" {
   (first, second) = (open_game(), open_game())
   shoot(first, 200, 0, 2)
@@ -17,19 +19,40 @@ test "a shot in a second tab builds on the first tab's shots" {
   expect books(first)[0] == "3 fired = 2 added + 1 lost"
 }
 
-test "a tab that slept through another's shots catches up when it's shown" {
+// Its gun is set to miss, and it hasn't heard that another tab saved a cluster with two atoms
+// added.
+fn open_sleeper() -> BrowserTab {
   (awake, asleep) = (open_tab("/", browser: "other"), open_game())
-  shoot(awake, 200, 0, 2)
-  asleep.hide()
-  asleep.store(
-    :local,
-    "one-atom-at-a-time",
-    awake.stored(:local, "one-atom-at-a-time"),
-    is_heard: false,
-  )
-  asleep.show()
   shoot(asleep, 0, 60, 9)
-  expect books(asleep)[0] == "2 fired = 1 added + 1 lost"
+  for bearing in [200, 100] { play(awake, :fire(bearing)) }
+  asleep.store(:local, slot_key, awake.stored(:local, slot_key), is_heard: false)
+  asleep
+}
+
+test "a tab that slept through another's shots catches up before its next move" {
+  (moves, expected): (List<Move>, Text) = each(
+    ([Move.fire(0)], "3 fired = 2 added + 1 lost"),
+    ([Move.undo], "2 fired = 2 added + 0 lost"),
+    ([Move.start_over, Move.undo], "2 fired = 2 added + 0 lost"),
+    ([Move.open(:chipped), Move.open(:one_gap)], "2 fired = 2 added + 0 lost"),
+  )
+
+  tab = open_sleeper()
+  for move in moves { play(tab, move) }
+  expect books(tab)[0] == expected
+  tab.reload()
+  expect books(tab)[0] == expected
+}
+
+test "when nothing can be saved, the shots still add up, and outlast a change of puzzle" {
+  tab = open_game()
+  play(tab, :fire(200))
+  tab.set_storage_full(true)
+  for move in [Move.fire(100), Move.fire(0), Move.open(:chipped), Move.open(:one_gap)] {
+    play(tab, move)
+  }
+
+  expect books(tab)[0] == "3 fired = 3 added + 0 lost"
 }
 
 type Move = fire(bearing: Int) | undo | start_over | open(Puzzle) | reload
