@@ -143,3 +143,13 @@ test "whatever two tabs do, each shows the latest cluster, and undoes only its o
     }
   }
 }
+
+test "starting over can still be undone after a look at another puzzle" {
+  tab = open_game()
+  shoot(tab, 200, 0, 2)
+  tab.click("Start over")
+  open_puzzle(tab, 2)
+  open_puzzle(tab, 1)
+  tab.press("z")
+  expect books(tab)[0] == "1 fired = 1 added + 0 lost"
+}
