@@ -57,8 +57,12 @@ test "when nothing can be saved, the shots still add up, and outlast a change of
 
 type Move = fire(bearing: Int) | undo | start_over | open(Puzzle) | reload
 
-// What one tab should have. `earlier` is what Undo would bring back, with the latest last.
-data Seat { puzzle: Puzzle = :one_gap, earlier: List<Cluster> = [], has_film: Bool = false }
+// What one tab should have. `earlier` has what Undo would bring back in each puzzle, latest last.
+data Seat {
+  puzzle: Puzzle = :one_gap,
+  earlier: List<List<Cluster>> = [[], []],
+  has_film: Bool = false,
+}
 
 // Each puzzle has one cluster, which all tabs share. A tab can only undo or replay its own moves,
 // and only until another tab builds on them.
@@ -70,28 +74,32 @@ fn Model.play(edit self, player: Int, move: Move) {
   edit seat = @seats[player]
   match move {
     :fire(bearing) => {
-      seat.earlier.push(before)
+      seat.earlier[Int(puzzle)].push(before)
       seat.has_film = true
       @clusters[Int(puzzle)] = before.after(Shot { bearing, offset: 0, speed: 2 })
     }
-    :undo => if seat.earlier.pop() is some(cluster) {
+    :undo => if seat.earlier[Int(puzzle)].pop() is some(cluster) {
       seat.has_film = false
       @clusters[Int(puzzle)] = cluster
     }
     :start_over => if before.fired > 0 {
-      seat.earlier.push(before)
+      seat.earlier[Int(puzzle)].push(before)
       seat.has_film = false
       @clusters[Int(puzzle)] = puzzle.start()
     }
     :open(chosen) => if chosen != puzzle {
-      seat = Seat { puzzle: chosen }
+      seat.puzzle = chosen
+      seat.has_film = false
       @last_opened = chosen
     }
     :reload => seat = Seat { puzzle: @last_opened }
   }
 
+  if @clusters[Int(puzzle)] == before { return }
+
   edit other = @seats[1 - player]
-  if other.puzzle == puzzle and @clusters[Int(puzzle)] != before { other = Seat { puzzle } }
+  other.earlier[Int(puzzle)].clear()
+  if other.puzzle == puzzle { other.has_film = false }
 }
 
 fn play(tab: BrowserTab, move: Move) {
@@ -111,7 +119,7 @@ fn play(tab: BrowserTab, move: Move) {
 fn expect_to_show(tab: BrowserTab, seat: Seat, cluster: Cluster) {
   expect tab.texts(css("h2")) == [seat.puzzle.title]
   expect books(tab)[0] == "{cluster.fired} fired = {cluster.added()} added + {cluster.lost()} lost"
-  expect tab.is_disabled("Undo") == seat.earlier.is_empty()
+  expect tab.is_disabled("Undo") == seat.earlier[Int(seat.puzzle)].is_empty()
   expect tab.is_visible("Replay slowly") == seat.has_film
 }
 
