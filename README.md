@@ -22,8 +22,9 @@ It's written in Stet, whose pages are experimental, and it has only been tried i
 - **Replay** the last shot slowly, or scrub through it under the curve of its heat.
 - **Undo** is free. So is **Hint**, which tries shots on a copy and aims the gun at the best.
 
-The browser keeps your stars and each puzzle's cluster, and all its tabs share them. Undo doesn't
-reach back past a reload, a change of puzzle or another tab's move. The chamber holds 150 atoms.
+The browser keeps your stars and each puzzle's cluster, and all its tabs share them. Each puzzle has
+its own Undo, which doesn't reach back past a reload, or past another tab's move in that puzzle. The
+chamber holds 150 atoms.
 
 ## The rules that it keeps
 

@@ -25,6 +25,11 @@ var latest = @saved.value.cluster_in(@puzzle)
 var history = History<Cluster>.new()
 var best_before_shot: Int? = none
 
+// The Undo steps of a puzzle that isn't open, and the cluster that they lead to.
+data Shelved { history: History<Cluster>, latest: Cluster }
+
+var shelf = Map<Puzzle, Shelved>()
+
 // The page doesn't give away how a shot ends until its film has played.
 pub live cluster = if projector.premiere is some(film) { film.before } else { @latest }
 
@@ -45,7 +50,11 @@ pub fn open(chosen: Puzzle) {
   if chosen == @puzzle { return }
 
   projector.eject()
-  @history.clear()
+  if @can_undo {
+    @shelf[@puzzle] = Shelved { history: @history, latest: @latest }
+  }
+
+  @history = @shelf.swap_remove(chosen)?.history else History<Cluster>.new()
   @puzzle = chosen
   @latest = @saved.value.cluster_in(chosen)
   @saved.change(it => it.last_opened = chosen)
@@ -88,10 +97,13 @@ pub fn start_over() {
   save()
 }
 
-// Another tab has saved. If it changed this cluster, Undo would now erase its work, and the film
-// would be of a shot that no longer leads here.
+// Another tab has saved. Wherever it changed the cluster, Undo would now erase its work, and a film
+// would be of a shot that no longer leads there.
 fn catch_up() {
-  newest = @saved.value.cluster_in(@puzzle)
+  progress = @saved.value
+  @shelf.retain((closed, shelved) => shelved.latest == progress.cluster_in(closed))
+
+  newest = progress.cluster_in(@puzzle)
   if newest == @latest { return }
 
   projector.eject()
