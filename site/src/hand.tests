@@ -1,5 +1,7 @@
 import test_tabs { BrowserTab, css, wait }
-import ./player { books, caption, goals, is_cool, let_cool, open_game, pixels, point_at, readings }
+import ./player {
+  books, caption, goals, is_cool, let_cool, open_game, pixels, point_at, readings, set_gun,
+}
 
 with test_tabs
 
@@ -98,6 +100,22 @@ test "a click on the chamber skips to the end of a shot" {
   expect caption(tab) == "Cooling… Click the chamber to skip ahead."
   tab.click(css("canvas"))
   expect is_cool(tab) and books(tab)[0] == "1 fired = 1 added + 0 lost"
+}
+
+test "a shot that was skipped by a click can be undone and fired again, with the same result" {
+  tab = open_game()
+  set_gun(tab, 70, 0, 2)
+  tab.click("Fire")
+  wait(300ms)
+  point_at(tab, -3.0, 3.0)
+  tab.pointer_down()
+  tab.pointer_up()
+  expect goals(tab)[0] == "No holes"
+
+  tab.click("Undo")
+  tab.click("Fire")
+  let_cool(tab)
+  expect goals(tab)[0] == "No holes"
 }
 
 test "the keys set the gun and fire it" {
