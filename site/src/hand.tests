@@ -118,6 +118,70 @@ test "a shot that was skipped by a click can be undone and fired again, with the
   expect goals(tab)[0] == "No holes"
 }
 
+type Showing = premiere | replay | paused
+const careful_aim: List<Text> = ["3 · gentle", "123°", "-0.7"]
+
+fn show_film(tab: BrowserTab, showing: Showing) {
+  set_gun(tab, 123, -7, 3)
+  tab.press("f")
+  if showing != :premiere {
+    for key in ["escape", "r"] { tab.press(key) }
+  }
+
+  wait(200ms)
+  if showing == :paused { tab.press("r") }
+  expect caption(tab).contains("Click the chamber")
+}
+
+test "however a film is ended, the gun stays as it was set" {
+  set_time_limit(120s)
+  tab = open_game()
+  showing = each(Showing.all)
+
+  // These are on an atom, beside the cluster, on the rim and outside it. No hand is quite steady.
+  for (x, y) in [(0.0, 0.0), (-4.0, 2.0), (0.0, -7.0), (7.5, 7.5)] {
+    for way in ["mouse", "finger", "escape"] {
+      show_film(tab, showing)
+      match way {
+        "mouse" => {
+          point_at(tab, x, y)
+          tab.pointer_down()
+          point_at(tab, x + 0.2, y)
+          tab.pointer_up()
+        }
+        "finger" => {
+          touch(tab, x, y)
+          slide(tab, x + 0.2, y)
+          tab.finger_up()
+        }
+        else => tab.press("escape")
+      }
+
+      expect not caption(tab).contains("Click the chamber")
+      expect readings(tab) == careful_aim and books(tab)[0].starts_with("1 fired")
+      tab.press("z")
+    }
+  }
+}
+
+test "a drag that starts during a film aims as any other does" {
+  tab = open_game()
+  show_film(tab, each(Showing.all))
+  point_at(tab, 0.0, -7.0)
+  tab.pointer_down()
+  point_at(tab, -7.0, 0.0)
+  point_at(tab, 0.0, -7.0)
+  tab.pointer_up()
+  expect readings(tab) == ["3 · gentle", "0°", "0.0"]
+
+  tab.press("r")
+  pull_from_gap(tab, 1.4)
+  expect readings(tab) == ["2 · gentle", "90°", "-0.9"]
+  tab.pointer_up()
+  let_cool(tab)
+  expect books(tab)[0].starts_with("2 fired")
+}
+
 test "the keys set the gun and fire it" {
   tab = open_game()
   for key in ["w", "w", "s", "d", "d", "a", "e", "q", "q"] { tab.press(key) }
