@@ -8,7 +8,16 @@ import ./vector { Vector }
 // A press this near the rim takes hold of the gun, and slides it around without firing.
 const rim_grip = 0.9
 
-pub data Grip { pointer: Int, target: Vector, hand: Vector, is_on_rim: Bool, aim_before: Shot }
+pub data Grip {
+  pointer: Int,
+  target: Vector,
+  hand: Vector,
+  is_on_rim: Bool,
+  aim_before: Shot,
+
+  // A press that ends a film leaves the gun alone, until it turns into a drag.
+  is_aiming: Bool,
+}
 
 // Whether letting go would fire.
 pub fn Grip.is_armed(self) -> Bool { not @is_on_rim and sights.is_stretched(@target, @hand) }
@@ -20,9 +29,10 @@ pub fn press(pointer: Int, at: Vector) {
   // afresh.
   if @grip is some(held) and held.pointer != pointer { return }
 
+  is_aiming = projector.frame is none
   projector.stop()
   is_on_rim = at.length() > chamber_radius(game.cluster.atoms) - rim_grip
-  @grip = Grip { pointer, target: at, hand: at, is_on_rim, aim_before: game.aim }
+  @grip = Grip { pointer, target: at, hand: at, is_on_rim, aim_before: game.aim, is_aiming }
   move(pointer, at)
 }
 
@@ -30,8 +40,11 @@ pub fn move(pointer: Int, to: Vector) {
   held = @grip else return
   if held.pointer != pointer { return }
 
-  moved = Grip { ..held, hand: to }
+  is_aiming = held.is_aiming or sights.is_stretched(held.target, to)
+  moved = Grip { ..held, hand: to, is_aiming }
   @grip = moved
+  if not is_aiming { return }
+
   game.set_aim(
     if moved.is_armed() {
       sights.pulled_back(moved.target, to)
