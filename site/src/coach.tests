@@ -95,3 +95,13 @@ test "a hint is still given if the player has gone away and come back" {
   let_hint_arrive(tab)
   expect readings(tab) == ["2 · gentle", "71°", "0.0"] and caption(tab) == ready
 }
+
+test "a hint that's asked for while another puzzle's is being worked out still arrives" {
+  tab = open_game()
+  open_puzzle(tab, 2)
+  ask_without_waiting(tab)
+  open_puzzle(tab, 1)
+  ask_without_waiting(tab)
+  let_hint_arrive(tab)
+  expect readings(tab) == ["2 · gentle", "71°", "0.0"] and caption(tab) == ready
+}
