@@ -1,5 +1,8 @@
 import test_tabs { BrowserTab, becomes_true }
+import ./advice
 import ./player { caption, goals, let_cool, open_game, open_puzzle, point_at, readings, shoot }
+import ./puzzles { Puzzle }
+import ./samples { played }
 
 with test_tabs
 
@@ -104,4 +107,39 @@ test "a hint that's asked for while another puzzle's is being worked out still a
   ask_without_waiting(tab)
   let_hint_arrive(tab)
   expect readings(tab) == ["2 · gentle", "71°", "0.0"] and caption(tab) == ready
+}
+
+type Interruption = nothing | other_puzzle | undo | start_over | another_shot
+
+test "whatever came between, the latest press of Hint gets the advice for the cluster on show" {
+  set_time_limit(120s)
+  tab = open_game()
+  shoot(tab, 320, 0, 2)
+  ask_without_waiting(tab)
+
+  interruption = each(Interruption.all)
+  match interruption {
+    :nothing => tab.press("escape")
+    :other_puzzle => open_puzzle(tab, 2)
+    :undo => tab.click("Undo")
+    :start_over => tab.click("Start over")
+    :another_shot => for key in ["f", "escape"] { tab.press(key) }
+  }
+
+  expect (caption(tab) == searching) == (interruption == :nothing)
+  ask_without_waiting(tab)
+  let_hint_arrive(tab)
+
+  puzzle = if interruption == :other_puzzle { Puzzle.chipped } else { Puzzle.one_gap }
+  shots = match interruption {
+    :nothing => 1
+    :another_shot => 2
+    else => 0
+  }
+
+  cluster = played(puzzle, List.filled(shots, (320, 0, 2)))
+  best = advice.best_shot(puzzle, cluster) else panic("no shot helps")
+  expect caption(tab) == ready
+  expect ["Direction", "Off center", "Speed"].map(slider => tab.value(slider))
+    == ["{best.bearing}", "{best.offset}", "{best.speed}"]
 }
