@@ -11,11 +11,14 @@ import ./shot { Shot }
 data Hint { cluster: Cluster, shot: Shot? }
 
 var hint: Hint? = none
+var asked_about: Cluster? = none
+
+live is_searching_here = search.running and @asked_about == game.cluster
 
 pub live can_ask = game.can_fire and not game.is_solved
 
 // A hint is only spoken of while it still applies.
-pub live message: Str? = if ask.running {
+pub live message: Str? = if @is_searching_here {
   "Trying shots on a copy of your cluster…"
 } else if @hint is some(given) and given.cluster == game.cluster {
   match given.shot {
@@ -30,11 +33,15 @@ pub live message: Str? = if ask.running {
   none
 }
 
-pub action ask() {
-  skip if running
+pub fn ask() {
+  if @can_ask and not @is_searching_here { search() }
+}
 
-  if not @can_ask { return }
+action search() {
+  restart if running
+
   (puzzle, cluster) = (game.puzzle, game.cluster)
+  @asked_about = cluster
 
   // If the worker can't be loaded, the page does the work itself.
   shot =
@@ -47,7 +54,7 @@ pub action ask() {
 }
 
 pub view HintButton() {
-  <button aria-disabled={not @can_ask} aria-busy={ask.running} on.click={ask()}>
+  <button aria-disabled={not @can_ask} aria-busy={search.running} on.click={ask()}>
     <Icon name={icons.lightbulb}/>"Hint"
   </button>
 }
