@@ -1,4 +1,4 @@
-import test_tabs { css, open_tab, wait }
+import test_tabs { BrowserTab, css, open_tab, wait }
 import ./shot { Shot }
 import ./player {
   expect_picture_of, books, goals, hue_at, is_cool, let_cool, open_game, open_puzzle, readings,
@@ -166,4 +166,14 @@ test "the gun and the end of its line of fire are painted where it's aimed" {
   // 0.4.
   expect hue_at(tab, -6.45, -2.0) == "mint" and hue_at(tab, -6.45, 2.0) == "dark"
   expect hue_at(tab, -2.9, -2.4) == "mint"
+}
+
+// The cue's arrow points straight out from the gap.
+fn shows_cue(tab: BrowserTab) -> Bool { hue_at(tab, 3.75, -1.3) == "rgb(255 255 255)" }
+
+test "the first cue comes back when a miss is undone" {
+  tab = open_game()
+  shoot(tab, 0, 60, 9)
+  tab.click("Undo")
+  expect shows_cue(tab)
 }
