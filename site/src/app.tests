@@ -1,8 +1,8 @@
 import test_tabs { BrowserTab, css, open_tab, wait }
 import ./shot { Shot }
 import ./player {
-  expect_picture_of, books, goals, hue_at, is_cool, let_cool, open_game, open_puzzle, readings,
-  set_gun, shoot,
+  expect_picture_of, books, caption, goals, hue_at, is_cool, let_cool, open_game, open_puzzle,
+  readings, set_gun, shoot,
 }
 
 with test_tabs
@@ -176,4 +176,26 @@ test "the first cue comes back when a miss is undone" {
   shoot(tab, 0, 60, 9)
   tab.click("Undo")
   expect shows_cue(tab)
+}
+
+// These are on the cue, the gap, the rim, and the gun in both of its places.
+fn hues(tab: BrowserTab) -> List<Text> {
+  [(3.75, -1.3), (2.5, -0.87), (0.0, 7.0), (6.0, -3.6), (6.58, -2.39)].map(
+    ((x, y)) => hue_at(tab, x, y)
+  )
+}
+
+test "after any move, the canvas already has what painting it afresh would give" {
+  set_time_limit(120s)
+  tab = open_game()
+  (bearing, offset) = each((0, 60), (70, 0))
+  set_gun(tab, bearing, offset, 2)
+  for move in ["f", "escape", "r", "escape", "z", "f", "escape", "Start over", "z", "z"] {
+    if move == "Start over" { tab.click(move) } else { tab.press(move) }
+    if caption(tab).contains("Click the chamber") { continue }
+
+    painted = hues(tab)
+    for key in ["w", "s"] { tab.press(key) }
+    expect hues(tab) == painted
+  }
 }
