@@ -75,7 +75,7 @@ pub view Chamber() {
   }
 
   task repaint {
-    restart on @pen, @shown, game.aim, hand.grip, footer.is_celebrating, @inspection
+    restart on @pen, @shown, @needs_cue, game.aim, hand.grip, footer.is_celebrating, @inspection
 
     if @pen is some(pen) { draw(pen) }
   }
