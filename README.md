@@ -18,7 +18,8 @@ It's written in Stet, whose pages are experimental, and it has only been tried i
 
 - **Press on your target, pull back and let go.** A longer pull is a faster shot. Moving back to the
   target, or Escape, calls it off. The sliders and the keys can set up any shot too.
-- **Hover over an atom** to see the neighbors that it was judged by.
+- **Hover over an atom** to see the neighbors that it was judged by. N and P step through the holes
+  and atoms too, with the flaws first.
 - **Replay** the last shot slowly, or scrub through it under the curve of its heat.
 - **Undo** is free. So is **Hint**, which tries shots on a copy and aims the gun at the best.
 

@@ -4,9 +4,8 @@ import ./footer { Footer }
 import ./game
 import ./gun
 import ./hand
-import ./inspect
+import ./lens
 import ./paint
-import ./point { Point }
 import ./projector
 import ./scene
 import ./vector { Vector }
@@ -24,19 +23,10 @@ live needs_cue = game.puzzle == :one_gap
   and projector.frame is none
   and hand.grip is none
 
-// Where a mouse or a pen is hovering.
-var hover: Vector? = none
-
-live inspection = if @hover is some(spot) and projector.frame is none and hand.grip is none {
-  inspect.at(Point.nearest(spot), game.cluster.atoms, game.found)
-} else {
-  none
-}
-
 fn draw(pen: paint.Pen) {
   paint.chamber(pen, @shown)
   if footer.is_celebrating { paint.halo(pen, @shown.radius) }
-  if @inspection is some(seen) { paint.spotlight(pen, seen.center, seen.neighbors) }
+  if lens.inspection is some(seen) { paint.spotlight(pen, seen.center, seen.neighbors) }
   if projector.reel is some(film) and projector.frame is not none {
     gun.barrel(pen, film.shot, @shown.radius)
   } else {
@@ -50,7 +40,7 @@ fn draw(pen: paint.Pen) {
 
 fn follow(event: PointerEvent) {
   position = position_of(event)
-  @hover = if event.touch { none } else { position }
+  lens.point_at(if event.touch { none } else { position })
   hand.move(event.id, position)
 }
 
@@ -75,7 +65,7 @@ pub view Chamber() {
   }
 
   task repaint {
-    restart on @pen, @shown, @needs_cue, game.aim, hand.grip, footer.is_celebrating, @inspection
+    restart on @pen, @shown, @needs_cue, game.aim, hand.grip, footer.is_celebrating, lens.inspection
 
     if @pen is some(pen) { draw(pen) }
   }
@@ -85,10 +75,10 @@ pub view Chamber() {
     aria-label="A cluster of {game.cluster.atoms.size.with_noun("atom", "atoms")}"
     on.pointerdown={if event.button == 0 { hand.press(event.id, position_of(event)) }}
     on.pointermove={follow(event)}
-    on.pointerleave={@hover = none}
+    on.pointerleave={lens.point_at(none)}
     on.pointerup={hand.release(event.id)}
     on.pointercancel={hand.cancel()}
     on.mount={attach(element)}
   ></canvas>
-  <Footer remark={@inspection?.words}/>
+  <Footer remark={lens.inspection?.words}/>
 }

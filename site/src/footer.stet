@@ -7,7 +7,7 @@ import ./verdict { Verdict }
 
 pub live is_celebrating = game.is_solved and projector.frame is none and hand.grip is none
 
-// `remark` is about whatever the pointer is over.
+// `remark` is about whatever is being looked at.
 pub view Footer(remark: Str?) {
   <div class="footer">
     <div role="status">

@@ -1,4 +1,4 @@
-// Explains why the atom or the hole under the pointer has its color.
+// Explains why the atom or the hole that's picked has its color.
 import ./bonds
 import ./flaws { Flaws }
 import ./point { Point }
@@ -18,6 +18,12 @@ pub fn at(spot: Point, atoms: [Point], found: Flaws) -> Inspection? {
   words =
     "This is a hole, with {neighbors.size} atoms around it. Press here and pull back to aim at it."
   Inspection { center: hole.vector(), neighbors, words }
+}
+
+// Every place that there's something to say about, with the flaws first.
+pub fn tour(atoms: [Point], found: Flaws) -> List<Point> {
+  on_seams = found.seam_atoms.map(index => atoms[index])
+  found.holes + on_seams + atoms.filter(atom => not on_seams.has(atom))
 }
 
 fn of_atom(atoms: [Point], index: Int, is_on_seam: Bool) -> Inspection {

@@ -3,6 +3,7 @@ import widgets/shortcuts { Command }
 import ./coach
 import ./game
 import ./hand
+import ./lens
 import ./projector
 
 pub type Action =
@@ -17,6 +18,8 @@ pub type Action =
   | undo
   | replay
   | hint
+  | look_ahead
+  | look_back
 
 pub const commands = [
   Command { id: Action.faster, label: "Faster", keys: "w" },
@@ -30,6 +33,8 @@ pub const commands = [
   Command { id: Action.undo, label: "Undo", keys: "z" },
   Command { id: Action.replay, label: "Replay slowly, or pause", keys: "r" },
   Command { id: Action.hint, label: "Hint", keys: "h" },
+  Command { id: Action.look_ahead, label: "Look at the next flaw or atom", keys: "n" },
+  Command { id: Action.look_back, label: "Look at the one before", keys: "p" },
 ]
 
 var listener = shortcuts.Listener()
@@ -50,6 +55,11 @@ pub fn press(event: KeyEvent) {
     :undo => game.take_back()
     :replay => projector.toggle_replay()
     :hint => coach.ask()
-    :skip => projector.stop()
+    :look_ahead => lens.next()
+    :look_back => lens.previous()
+    :skip => {
+      projector.stop()
+      lens.end_tour()
+    }
   }
 }

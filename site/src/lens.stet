@@ -1,0 +1,45 @@
+// Which atom or hole is being looked at, whether it was picked by the pointer or by the keys.
+import ./game
+import ./hand
+import ./inspect
+import ./point { Point }
+import ./projector
+import ./vector { Vector }
+
+// Where a mouse or a pen is hovering.
+var hover: Vector? = none
+
+// How far along the tour the keys have gone.
+var stop: Int? = none
+
+live tour = inspect.tour(game.cluster.atoms, game.found)
+live spot = if @stop is some(index) { @tour.get(index) } else { @hover.map(Point.nearest) }
+
+pub live inspection = if @spot is some(spot) and projector.frame is none and hand.grip is none {
+  inspect.at(spot, game.cluster.atoms, game.found)
+} else {
+  none
+}
+
+pub fn point_at(position: Vector?) {
+  @hover = position
+  end_tour()
+}
+
+pub fn next() { go_to((@stop else -1) + 1) }
+pub fn previous() { go_to((@stop else 0) - 1) }
+pub fn end_tour() { @stop = none }
+
+// A film has no flaws to look at, so this ends a replay, as aiming does.
+fn go_to(index: Int) {
+  if projector.premiere is not none { return }
+
+  projector.stop()
+  @stop = index.floor_mod(@tour.size)
+}
+
+task end_tour_of_old_cluster {
+  restart on game.cluster
+
+  end_tour()
+}
