@@ -70,6 +70,13 @@ pub fn largest_piece(atoms: [Point]) -> List<Int> {
     if hangs_together(atoms, rival) { rival.size <= result.size }
   }
 
+  // A group can be listed from any of its atoms, so none that's as large has an earlier one.
+  claim every rival: List<Int> {
+    if hangs_together(atoms, rival) and rival.size == result.size and rival.size > 0 {
+      result[0] <= rival[0]
+    }
+  }
+
   var largest = List<Int>()
   for index in 0..atoms.size {
     invariant largest.is_empty() or largest[0] < index
