@@ -27,6 +27,18 @@ The browser keeps your stars and each puzzle's cluster, and all its tabs share t
 its own Undo, which doesn't reach back past a reload, or past another tab's move in that puzzle. The
 chamber holds 150 atoms.
 
+## Open questions
+
+- **Should a gap that no atom would fit be pink?** Seams leave some, such as a tight ring of five or
+  a dent that's an atom and a half wide. They touch four atoms, but are only sometimes marked. About
+  a third of the clusters with a seam have one that isn't.
+- **Should Undo and Start over be harder to regret?** There's no Redo, and holding Z takes back shot
+  after shot. Start over doesn't ask, and a reload makes it final. Stars are never lost this way.
+- **Should a save that was edited by hand be checked further?** One with an atom far out of place
+  can count as flawless, or stop the page at every load until the site's data is cleared. One that
+  can't be read at all is set aside whole, stars included. Playing can't make either.
+- **Should a finger be able to ask about an atom?** Only a mouse, a pen or the keys can.
+
 ## The rules that it keeps
 
 ### Flaws come from each atom's actual neighbors, after cooling
@@ -43,11 +55,9 @@ center is within 0.8 widths, and it touches those within 1.25.
   there's a mark within 0.8 widths.
 - **Only tested:** that the proof's squared cosines mean 10°, and that holes elsewhere are found. On
   perfect lattices, the marks match a count on the grid. In clusters that shots have strained, a
-  fine scan finds a mark beside every gap that an atom would fit, with 0.9 widths of room.
-- **Open question:** should a gap that no atom would fit be pink? Seams leave some, such as a tight
-  ring of five or a dent that's an atom and a half wide. They touch four atoms, but are only marked
-  if a spot that's looked at lands in them. The scan tests that each has a colored flaw within 2.5
-  widths, so that its cluster doesn't count as solved.
+  fine scan finds a mark beside every gap that an atom would fit, with 0.9 widths of room. Every
+  other gap that touches four atoms has a colored flaw within 2.5 widths, so that its cluster
+  doesn't count as solved.
 
 A shot goes on until the cluster is *at rest*: the atoms are still, the forces on them cancel, none
 is perched on just one other, and no free atom is heading for the rest.
@@ -91,7 +101,8 @@ A shot is worked out in full, in fixed steps, before its film is shown.
   found.
 - **Only tested:** the physics, such as that slow atoms stick and fast ones heat. That every puzzle
   can be solved within par, and that the hints do so. That a hint is dropped if it arrives after the
-  cluster has changed, during a shot or during a pull. And all that the page draws, says or saves.
+  cluster has changed, during a shot or during a pull. That two tabs don't erase each other's work.
+  And all that the page draws, says or saves.
 
 The proofs say nothing about a call that panics, as one would on coordinates of millions of widths,
 or about one that never ends.
@@ -105,7 +116,7 @@ It's all in site/src.
 | The rules | `physics` moves atoms, `impact` plays out a `shot`, `bonds` and `flaws` judge the result, and `cluster` keeps the books |
 | The game | `puzzles`, `grains`, `progress` and `advice` |
 | What's shown | `scene`, `film`, `sights` and `inspect` work it out, and `paint` and `gun` put it on the canvas |
-| The state | `game`, `projector`, `hand`, `keys` and `coach` |
+| The state | `game`, `projector`, `hand`, `keys`, `lens` and `coach` |
 | The views | `app`, `chamber` and the panels around it |
 
 It's a flat toy of a real crystal. The pair energy is 1/r¹⁶ − 2/r⁸, and cooling is friction on the
