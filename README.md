@@ -20,24 +20,17 @@ It's written in Stet, whose pages are experimental, and it has only been tried i
   target, or Escape, calls it off. The sliders and the keys can set up any shot too.
 - **Hover over an atom** to see the neighbors that it was judged by. N and P step through the holes
   and atoms too, with the flaws first.
+- **Tap an atom or a hole** with a finger, without pulling, to see the same. That stays until the
+  next press in the chamber, Escape, N or P, or a change of cluster or puzzle. A tap aims too, and
+  never fires. One that ends a film does nothing else.
 - **Replay** the last shot slowly, or scrub through it under the curve of its heat.
-- **Undo** is free. So is **Hint**, which tries shots on a copy and aims the gun at the best.
+- **Undo** is free, and takes back Start over too, which doesn't ask first. **Redo**, or Y, brings
+  back what Undo took, a step at a time and with no film. A shot or Start over clears it.
+- **Hint** is free too. It tries shots on a copy, and aims the gun at the best.
 
 The browser keeps your stars and each puzzle's cluster, and all its tabs share them. Each puzzle has
-its own Undo, which doesn't reach back past a reload, or past another tab's move in that puzzle. The
-chamber holds 150 atoms.
-
-## Open questions
-
-- **Should a gap that no atom would fit be pink?** Seams leave some, such as a tight ring of five or
-  a dent that's an atom and a half wide. They touch four atoms, but are only sometimes marked. About
-  a third of the clusters with a seam have one that isn't.
-- **Should Undo and Start over be harder to regret?** There's no Redo, and holding Z takes back shot
-  after shot. Start over doesn't ask, and a reload makes it final. Stars are never lost this way.
-- **Should a save that was edited by hand be checked further?** One with an atom far out of place
-  can count as flawless, or stop the page at every load until the site's data is cleared. One that
-  can't be read at all is set aside whole, stars included. Playing can't make either.
-- **Should a finger be able to ask about an atom?** Only a mouse, a pen or the keys can.
+its own Undo and Redo, which last through a look at another puzzle, but not past a reload or another
+tab's move in that puzzle. The chamber holds 150 atoms.
 
 ## The rules that it keeps
 
@@ -48,6 +41,9 @@ of its neighbors are more than 10° from a multiple of 60° apart. A *hole* is a
 touches four atoms or more, or that touches three and is walled in on all six sides. So a step in an
 edge isn't a flaw, and nor is a shallow dent that's two atoms wide. A spot is empty if no atom's
 center is within 0.8 widths, and it touches those within 1.25.
+
+Pink says "fill this", so a gap that no atom would fit needn't be pink. A tight ring or a loose dent
+beside a seam may have no mark, so long as its cluster doesn't count as solved.
 
 - **Proved:** an atom's neighbors are exactly the atoms that close to it, and it's marked exactly
   when two of them are at a wrong angle. Every pink mark is on a hole, and no two are within 0.8
