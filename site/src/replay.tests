@@ -1,5 +1,8 @@
 import test_tabs { BrowserTab, css, wait }
+import ./film { Film }
 import ./player { books, caption, goals, hue_at, let_cool, open_game, open_puzzle, set_gun, shoot }
+import ./samples { played }
+import ./shot { Shot }
 
 with test_tabs
 
@@ -76,4 +79,25 @@ test "firing in a paused replay fires at the cluster as it is now" {
   tab.click("Fire")
   let_cool(tab)
   expect goals(tab)[2] == "43 of 44 atoms"
+}
+
+test "the one atom that a hard shot leaves is in the picture at every moment of the replay" {
+  tab = open_game()
+  open_puzzle(tab, 9)
+  shoot(tab, 45, 0, 10)
+  shoot(tab, 90, 0, 10)
+
+  film = Film(played(:seed, [(45, 0, 10)]), Shot { bearing: 90, offset: 0, speed: 10 })
+  expect film.outcome.stayed == [true, false, false] and moment(tab) == film.last_frame()
+  for frame in 0..=film.last_frame() {
+    tab.type("Moment", "{frame}")
+    shown = film.scene_at(frame)
+    atom = shown.balls[0].position
+    expect atom.length() < shown.radius
+    expect hue_at(tab, atom.x, atom.y, radius: shown.radius) != "dark"
+  }
+
+  tab.reload()
+  expect goals(tab)[2] == "1 of 37 atoms" and books(tab)[0] == "2 fired = −6 added + 8 lost"
+  expect not tab.has_text(css("body"), "damaged")
 }
