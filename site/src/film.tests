@@ -1,25 +1,70 @@
 import ./puzzles { Puzzle }
-import ./samples { chipped_hexagon, hexagon }
+import ./samples { chipped_hexagon, hexagon, shots_from }
 
 fn filmed(cluster: Cluster, bearing: Int, offset: Int, speed: Int) -> Film {
   Film(cluster, Shot { bearing, offset, speed })
 }
 
-test "a film starts at the old cluster, and ends at the new one with the lost atoms faded out" (
-  shot: Shot,
-) {
-  film = Film(Cluster(chipped_hexagon()), shot)
+fn expect_right_ends(film: Film) {
+  size = film.before.atoms.size
   opening = film.scene_at(0)
-  expect opening.balls[..18].map(ball => Point.nearest(ball.position)) == film.before.atoms
-  expect opening.balls[18].position == shot.muzzle(opening.radius)
+  expect opening.radius == scene.at_rest(film.before).radius
+  expect opening.balls[..size].map(ball => Point.nearest(ball.position)) == film.before.atoms
+  expect opening.balls[size].position == film.shot.muzzle(opening.radius)
 
   ending = film.scene_at(film.last_frame())
   visible = ending.balls.filter(ball => ball.opacity > 0.0)
+  expect ending.radius == scene.at_rest(film.after).radius
   expect visible.size == film.after.atoms.size
   for index, ball in visible {
     expect Point.nearest(ball.position).is_within(2, film.after.atoms[index])
     expect ball.look == scene.origin_of(film.after, index)
   }
+}
+
+test "a film starts at the old cluster, and ends at the new one with the lost atoms faded out" (
+  shot: Shot,
+) {
+  expect_right_ends(Film(Cluster(chipped_hexagon()), shot))
+}
+
+// The whole of each ball has to show, and not just its center.
+fn expect_stayers_in_view(film: Film) {
+  expect_right_ends(film)
+  for frame in 0..=film.last_frame() {
+    shown = film.scene_at(frame)
+    for index, ball in shown.balls {
+      if not film.outcome.stayed[index] { continue }
+      expect max(ball.position.x.abs(), ball.position.y.abs()) + 0.5 <= shown.half_width()
+      expect ball.opacity == 1.0
+    }
+  }
+}
+
+// The lighter a cluster is, the further a shot can knock it.
+type FewAtoms = Int where 1 <= it <= 7
+
+test "whatever hits a small cluster, the atoms that stay are always in the picture" (
+  size: FewAtoms,
+  seed: u32,
+) {
+  set_time_limit(120s)
+  var cluster = Cluster(Puzzle.seed.start().atoms[..size])
+  for (bearing, offset, speed) in shots_from(seed, 4) {
+    film = filmed(cluster, bearing, offset / 3, speed)
+    expect_stayers_in_view(film)
+    cluster = film.after
+  }
+}
+
+test "they're in the picture when they're knocked far, or far apart, and in every puzzle" {
+  set_time_limit(120s)
+  seed = Puzzle.seed.start().atoms
+  for (size, bearing, offset, speed) in [(2, 50, 6, 9), (3, 209, 1, 7), (4, 119, 6, 9)] {
+    expect_stayers_in_view(filmed(Cluster(seed[..size]), bearing, offset, speed))
+  }
+
+  for puzzle in Puzzle.all { expect_stayers_in_view(filmed(puzzle.start(), 170, 0, 9)) }
 }
 
 test "no flaw is colored while the cluster is hot" {
