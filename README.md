@@ -23,7 +23,8 @@ It's written in Stet, whose pages are experimental, and it has only been tried i
 - **Tap an atom or a hole** with a finger, without pulling, to see the same. That stays until the
   next press in the chamber, Escape, N or P, or a change of cluster or puzzle. A tap aims too, and
   never fires. One that ends a film does nothing else.
-- **Replay** the last shot slowly, or scrub through it under the curve of its heat.
+- **Replay** the last shot slowly, or scrub through it under the curve of its heat. In a film or a
+  replay, the view follows the atoms that stay, so that they're always in the picture.
 - **Undo** is free, and takes back Start over too, which doesn't ask first. **Redo**, or Y, brings
   back what Undo took, a step at a time and with no film. A shot or Start over clears it.
 - **Hint** is free too. It tries shots on a copy, and aims the gun at the best.

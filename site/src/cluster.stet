@@ -51,6 +51,11 @@ pub fn Outcome.knocked_out(self) -> Int {
   @stayed[..@stayed.size - 1].count(is_staying => not is_staying)
 }
 
+// Where the atoms that stay are in one frame.
+pub fn Outcome.staying_at(self, frame: Int) -> List<Point> {
+  those_that_stay(@frames[frame].positions.map(Point.nearest), @stayed)
+}
+
 pub fn Cluster.fire(edit self, shot: Shot) -> Outcome {
   // Nothing but the cluster and the shot can decide what happens.
   claim never uses Clock

@@ -1,9 +1,10 @@
 // The record of one shot, from which any moment of it can be shown.
 import ./cluster { Cluster, Outcome }
 import ./flaws
-import ./point { Point }
+import ./point { Point, middle_of }
 import ./scene { Ball, Scene }
 import ./shot { Shot, chamber_radius }
+import ./vector { Vector }
 
 pub const frames_a_second = 60.0
 
@@ -14,6 +15,12 @@ const afterglow_frames = 5
 const glowing_energy = 0.8
 
 const fading_frames = 15.0
+
+// The view follows a cluster that comes this near the rim.
+const rim_clearance = 1.0
+
+// An atom this far outside the rim is still well inside the picture.
+const rim_overhang = 0.5
 
 pub type Film {
   pub readonly before: Cluster,
@@ -37,14 +44,10 @@ pub fn Film.last_frame(self) -> Int { @outcome.frames.size - 1 }
 pub fn Film.scene_at(self, frame: Int) -> Scene {
   require 0 <= frame <= @last_frame()
 
-  // A hit shoves the cluster aside. In the film's second half, the view glides after it.
-  glide = ease(2.0 * F64(frame) / F64(max(1, @last_frame())) - 1.0)
-  (from, to) = (chamber_radius(@before.atoms), chamber_radius(@after.atoms))
-  radius = from + (to - from) * glide
-
+  (center, radius) = @view_at(frame)
   var balls = List.filled_by(@outcome.stayed.size, index => @ball_at(frame, index))
   for index, edit ball in balls {
-    ball.position -= @outcome.middle.vector() * glide
+    ball.position -= center
     if not @outcome.stayed[index] {
       time_left = F64(@last_frame() - frame) / fading_frames
       room_left = radius + 1.0 - ball.position.length()
@@ -57,6 +60,31 @@ pub fn Film.scene_at(self, frame: Int) -> Scene {
     balls,
     bonds: scene.bonds_between(balls.map(ball => Point.nearest(ball.position))),
   }
+}
+
+// Where the view is centered, and the chamber's radius. It always takes in the atoms that stay.
+fn Film.view_at(self, frame: Int) -> (Vector, F64) {
+  staying = @outcome.staying_at(frame)
+  middle = middle_of(staying).vector()
+
+  // A hit shoves the cluster aside. In the film's second half, the view glides after it.
+  glide = ease(2.0 * F64(frame) / F64(max(1, @last_frame())) - 1.0)
+  (from, to) = (chamber_radius(@before.atoms), chamber_radius(@after.atoms))
+  radius = from + (to - from) * glide
+
+  // A light cluster can outrun the glide, and then drags the view along. The fired atom doesn't,
+  // since it starts on the rim.
+  targets = if @outcome.did_stick() { staying[..staying.size - 1] } else { staying[..] }
+  overrun = farthest(targets, middle * glide) - (radius - rim_clearance)
+  share = if overrun > 0.0 { min(1.0, glide + overrun / middle.length()) } else { glide }
+  center = middle * share
+
+  // Atoms can fly far apart and still end up together, and only a wider view shows them all.
+  (center, max(radius, farthest(staying, center) - rim_overhang))
+}
+
+fn farthest(atoms: [Point], center: Vector) -> F64 {
+  atoms.map(atom => (atom.vector() - center).length()).max() else 0.0
 }
 
 fn Film.ball_at(self, frame: Int, index: Int) -> Ball {

@@ -57,7 +57,7 @@ test "whatever hits a small cluster, the atoms that stay are always in the pictu
   }
 }
 
-test "they're in the picture when they're knocked far, or far apart, and in every puzzle" {
+test "they're in the picture when a cluster outruns the glide, and in every puzzle" {
   set_time_limit(120s)
   seed = Puzzle.seed.start().atoms
   for (size, bearing, offset, speed) in [(2, 50, 6, 9), (3, 209, 1, 7), (4, 119, 6, 9)] {
@@ -65,6 +65,24 @@ test "they're in the picture when they're knocked far, or far apart, and in ever
   }
 
   for puzzle in Puzzle.all { expect_stayers_in_view(filmed(puzzle.start(), 170, 0, 9)) }
+}
+
+// Real shots that need this are too rare to draw, so one frame of a film is forged.
+test "the view widens for an atom that strays far from the others, and still stays" {
+  film = filmed(Cluster(hexagon()), 10, 0, 1)
+  expect film.outcome.stayed.all(is_staying => is_staying)
+
+  var outcome = copy film.outcome
+  outcome.frames[film.last_frame() / 2].positions[each(0, 19)] = Vector { x: 30.0, y: -20.0 }
+  expect_stayers_in_view(Film { ..film, outcome })
+}
+
+test "a heavy cluster is seen to be shoved aside, in a view that holds still at first" {
+  film = filmed(Puzzle.buried.start(), 90, 0, 5)
+  for frame in 0..=film.last_frame() / 2 {
+    expect film.scene_at(frame).balls.map(ball => ball.position)
+      == film.outcome.frames[frame].positions
+  }
 }
 
 test "no flaw is colored while the cluster is hot" {
