@@ -2,13 +2,11 @@
 import random
 import test_tabs { BrowserTab, css, open_tab }
 import ./cluster { Cluster }
-import ./player { books, open_game, open_puzzle, shoot }
+import ./player { books, open_game, open_puzzle, shoot, slot_key }
 import ./puzzles { Puzzle }
 import ./shot { Shot }
 
 with test_tabs
-
-const slot_key = "one-atom-at-a-time"
 
 test "a shot in a second tab builds on the first tab's shots" {
   (first, second) = (open_game(), open_game())

@@ -4,6 +4,8 @@ import ./cluster { Cluster }
 import ./flaws
 import ./shot { chamber_radius }
 
+pub const slot_key = "one-atom-at-a-time"
+
 pub fn open_puzzle(tab: BrowserTab, number: Int) {
   tab.click(css("[role=tab]:nth-of-type({number})"))
 }
@@ -74,3 +76,9 @@ pub fn point_at(tab: BrowserTab, x: F64, y: F64) {
 }
 
 pub fn caption(tab: BrowserTab) -> Text { tab.texts(css(".caption")).join("") }
+
+pub fn verdict(tab: BrowserTab) -> List<Text> { tab.texts(css(".verdict p")) }
+
+pub fn stars(tab: BrowserTab, number: Int) -> Int {
+  tab.texts(css("[role=tab]:nth-of-type({number}) .earned")).join("").char_count()
+}

@@ -1,18 +1,14 @@
 import json
-import test_tabs { BrowserTab, css, wait }
-import ./player { books, expect_picture_of, goals, open_game, open_puzzle, set_gun, shoot }
+import test_tabs { css, wait }
+import ./player {
+  books, expect_picture_of, goals, open_game, open_puzzle, set_gun, shoot, stars, verdict,
+}
 import ./cluster { Cluster }
 import ./point { from_picture }
 import ./progress { Progress }
 import ./shot { Shot }
 
 with test_tabs
-
-fn verdict(tab: BrowserTab) -> List<Text> { tab.texts(css(".verdict p")) }
-
-fn stars(tab: BrowserTab, number: Int) -> Int {
-  tab.texts(css("[role=tab]:nth-of-type({number}) .earned")).join("").char_count()
-}
 
 test "solving a puzzle earns stars, once the cluster has cooled, and offers the next" {
   tab = open_game()

@@ -1,0 +1,38 @@
+// Saves that were edited by hand.
+import test_tabs { BrowserTab, css }
+import ./player { books, goals, open_game, open_puzzle, shoot, slot_key, stars, verdict }
+
+with test_tabs
+
+const nothing_fired = "0 fired = 0 added + 0 lost"
+
+fn saved_text(tab: BrowserTab) -> Text {
+  tab.stored(:local, slot_key) else panic("nothing was saved")
+}
+
+fn says_damaged(tab: BrowserTab) -> Bool { tab.has_text(css("body"), "saved crystal was damaged") }
+
+test "a damaged crystal starts afresh, and the stars and the other crystals are kept" {
+  set_time_limit(120s)
+  tab = open_game()
+  open_puzzle(tab, 4)
+  shoot(tab, 90, 0, 5)
+  open_puzzle(tab, 1)
+  shoot(tab, 70, 0, 2)
+  (head, some(one_gap)) = saved_text(tab).cut_text(`"one_gap":{"atoms":[{"x":-1494,`) else {
+    panic("the first atom has moved")
+  }
+
+  for (x, fired) in [(-20_000, 1), (-9_000_000_000_000, 1), (-495, 1), (-1494, 2)] {
+    rest = one_gap.replace(`"fired":1`, `"fired":` + "{fired}")
+    tab.store(:local, slot_key, head + `"one_gap":{"atoms":[{"x":` + "{x},{rest}", is_heard: false)
+    tab.reload()
+    expect goals(tab) == ["1 hole to fill", "No seams", "36 of 37 atoms"]
+    expect books(tab)[0] == nothing_fired and says_damaged(tab)
+    expect stars(tab, 1) == 3 and stars(tab, 4) == 3
+
+    open_puzzle(tab, 4)
+    expect verdict(tab) == ["Flawless in 1 shot! Par is 2."]
+    expect books(tab)[0] == "1 fired = 1 added + 0 lost" and not says_damaged(tab)
+  }
+}
