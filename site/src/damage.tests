@@ -1,5 +1,7 @@
 // Saves that were edited by hand.
+import json
 import test_tabs { BrowserTab, css }
+import ./edits { Edit, edited, save_with }
 import ./player { books, goals, open_game, open_puzzle, shoot, slot_key, stars, verdict }
 
 with test_tabs
@@ -34,5 +36,41 @@ test "a damaged crystal starts afresh, and the stars and the other crystals are 
     open_puzzle(tab, 4)
     expect verdict(tab) == ["Flawless in 1 shot! Par is 2."]
     expect books(tab)[0] == "1 fired = 1 added + 0 lost" and not says_damaged(tab)
+  }
+}
+
+// How the page comes to see a save. A frozen tab hears nothing, and finds it at its next move.
+type Arrival = reload | other_tab | while_frozen | while_in_another_puzzle
+
+test "however a save is edited and arrives, a cluster starts afresh exactly if it's damaged" {
+  set_time_limit(120s)
+  tab = open_game()
+  arrival = each(Arrival.all)
+  for round in 0..3 {
+    for kind in Edit.all {
+      cluster = edited(kind, u64(100 * Int(arrival) + 10 * round + Int(kind)))
+      open_puzzle(tab, if arrival == :while_in_another_puzzle { 4 } else { 1 })
+      is_heard = arrival is :other_tab | :while_in_another_puzzle
+      tab.store(:local, slot_key, save_with(json.encode(cluster)), is_heard: is_heard)
+      match arrival {
+        :reload => tab.reload()
+        :other_tab => {}
+        :while_frozen => tab.press("z")
+        :while_in_another_puzzle => open_puzzle(tab, 1)
+      }
+
+      (size, fired) = if cluster.is_damaged() {
+        (36, 0)
+      } else {
+        (cluster.atoms.size, cluster.fired)
+      }
+
+      expect goals(tab)[2].starts_with("{size} ") and books(tab)[0].starts_with("{fired} fired")
+      expect says_damaged(tab) == cluster.is_damaged()
+      expect stars(tab, 1) == 3 and stars(tab, 4) == 3
+
+      open_puzzle(tab, 4)
+      expect goals(tab)[2] == "5 of 37 atoms" and not says_damaged(tab)
+    }
   }
 }
