@@ -77,8 +77,6 @@ more atoms were knocked out than stuck. *Lost* counts those that flew off and th
   atom stays. They keep their order, and the places that the physics gave them, apart from one shift
   of the whole cluster.
 - **Only tested:** that those places are where the film ends, and that the shift centers the cluster.
-- **Checked at run time:** that a saved cluster's counts balance, as it's read. Its atoms' places
-  aren't checked.
 
 ### The same shot at the same cluster has the same result
 
@@ -88,6 +86,22 @@ A shot is worked out in full, in fixed steps, before its film is shown.
 - **Proved:** a shot's film leads to the same cluster that a hint foresees for that shot.
 - **Only tested:** that a shot repeats exactly, and that the page draws the cluster that the rules
   give, at several frame rates and when the film is skipped.
+
+### A damaged crystal costs only its own puzzle
+
+A saved cluster is *damaged* if its counts don't balance, it has no atoms or more than 150, it isn't
+one piece, two centers are less than 0.8 widths apart, or one is over 150 widths from the middle of
+the chamber. So is one that can't be read as a cluster, in a save that's otherwise readable. That
+puzzle starts afresh, and says why whenever it's open, until the next move there. All stars and all
+other clusters are kept, and the same goes for a save that another tab writes. Any other cluster is
+judged as it was saved. A save that can't be read at all is set aside whole, stars included.
+
+- **Proved:** once a save has been split into its clusters and the rest, each cluster is kept as it
+  was saved unless it's damaged, and is otherwise dropped and listed as damaged. That changes no
+  record. The check of where the atoms are passes exactly those that keep to the limits above.
+- **Checked at run time:** that a saved cluster's counts balance, as it's read.
+- **Only tested:** splitting the save, that the check can't overflow, and that playing never makes a
+  damaged cluster.
 
 ### The rest
 
@@ -111,7 +125,7 @@ It's all in site/src.
 | | |
 |-|-|
 | The rules | `physics` moves atoms, `impact` plays out a `shot`, `bonds` and `flaws` judge the result, and `cluster` keeps the books |
-| The game | `puzzles`, `grains`, `progress` and `advice` |
+| The game | `puzzles`, `grains`, `progress`, `damage` and `advice` |
 | What's shown | `scene`, `film`, `sights` and `inspect` work it out, and `paint` and `gun` put it on the canvas |
 | The state | `game`, `projector`, `hand`, `keys`, `lens` and `coach` |
 | The views | `app`, `chamber` and the panels around it |
@@ -122,4 +136,5 @@ bottom of each swing.
 
 The page uses Stet's look, tabs, dialog, shortcuts, icons and extra/undo. It leaves out
 extra/gestures, which is for panning and pinching, since a slingshot has to ignore a second finger.
-It leaves out tooltips too, since an atom on a canvas isn't an element.
+It leaves out tooltips too, since an atom on a canvas isn't an element, and toasts, since the
+notice of damage belongs to one puzzle, and has to be there whenever that's opened.

@@ -141,6 +141,7 @@ canvas {
 
 .brief h2 { margin: 0; font-size: 1.9rem }
 .lesson { margin: 0; line-height: 1.55 }
+.brief .alert { margin: 0 }
 
 .goals { display: grid; gap: 0.4rem; margin: 0; padding: 0; list-style: none }
 

@@ -13,6 +13,11 @@ pub view Brief() {
       <p class="eyebrow">"Puzzle {puzzle.number()} · par {puzzle.par}"</p>
       <h2>{puzzle.title}</h2>
     </hgroup>
+    if game.was_damaged {
+      <p class="alert warning" role="alert">
+        "This puzzle's saved crystal was damaged, so it has started afresh. Your stars are safe."
+      </p>
+    }
     <p class="lesson">{puzzles.lesson(puzzle)}</p>
     <ul class="goals" aria-label="Goals">
       <Goal swatch="hole" is_met={holes == 0}>

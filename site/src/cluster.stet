@@ -6,6 +6,9 @@ import ./impact { Frame }
 import ./point { Point, middle_of }
 import ./shot { Shot }
 
+// Shots get slow to work out beyond this, and the atoms get too small to aim at.
+pub const max_atoms = 150
+
 pub type Cluster {
   // These are in the order that they arrived, so the ones that were there at the start come first.
   pub readonly atoms: List<Point>,

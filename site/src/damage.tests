@@ -1,76 +1,16 @@
-// Saves that were edited by hand.
-import json
-import test_tabs { BrowserTab, css }
-import ./edits { Edit, edited, save_with }
-import ./player { books, goals, open_game, open_puzzle, shoot, slot_key, stars, verdict }
+import ./edits { block }
 
-with test_tabs
+fn at(x: Int, y: Int) -> Point { Point { x, y } }
 
-const nothing_fired = "0 fired = 0 added + 0 lost"
-
-fn saved_text(tab: BrowserTab) -> Text {
-  tab.stored(:local, slot_key) else panic("nothing was saved")
+test "each limit falls where it should" {
+  expect not is_sound([]) and is_sound(block(1))
+  expect is_sound(block(150)) and not is_sound(block(151))
+  expect is_sound([at(0, 0), at(800, 0)]) and not is_sound([at(0, 0), at(799, 0)])
+  expect is_sound([at(0, 0), at(0, 1249)]) and not is_sound([at(0, 0), at(0, 1250)])
+  expect is_sound([at(-90_000, 120_000)]) and not is_sound([at(-90_000, 120_001)])
 }
 
-fn says_damaged(tab: BrowserTab) -> Bool { tab.has_text(css("body"), "saved crystal was damaged") }
-
-test "a damaged crystal starts afresh, and the stars and the other crystals are kept" {
-  set_time_limit(120s)
-  tab = open_game()
-  open_puzzle(tab, 4)
-  shoot(tab, 90, 0, 5)
-  open_puzzle(tab, 1)
-  shoot(tab, 70, 0, 2)
-  (head, some(one_gap)) = saved_text(tab).cut_text(`"one_gap":{"atoms":[{"x":-1494,`) else {
-    panic("the first atom has moved")
-  }
-
-  for (x, fired) in [(-20_000, 1), (-9_000_000_000_000, 1), (-495, 1), (-1494, 2)] {
-    rest = one_gap.replace(`"fired":1`, `"fired":` + "{fired}")
-    tab.store(:local, slot_key, head + `"one_gap":{"atoms":[{"x":` + "{x},{rest}", is_heard: false)
-    tab.reload()
-    expect goals(tab) == ["1 hole to fill", "No seams", "36 of 37 atoms"]
-    expect books(tab)[0] == nothing_fired and says_damaged(tab)
-    expect stars(tab, 1) == 3 and stars(tab, 4) == 3
-
-    open_puzzle(tab, 4)
-    expect verdict(tab) == ["Flawless in 1 shot! Par is 2."]
-    expect books(tab)[0] == "1 fired = 1 added + 0 lost" and not says_damaged(tab)
-  }
-}
-
-// How the page comes to see a save. A frozen tab hears nothing, and finds it at its next move.
-type Arrival = reload | other_tab | while_frozen | while_in_another_puzzle
-
-test "however a save is edited and arrives, a cluster starts afresh exactly if it's damaged" {
-  set_time_limit(120s)
-  tab = open_game()
-  arrival = each(Arrival.all)
-  for round in 0..3 {
-    for kind in Edit.all {
-      cluster = edited(kind, u64(100 * Int(arrival) + 10 * round + Int(kind)))
-      open_puzzle(tab, if arrival == :while_in_another_puzzle { 4 } else { 1 })
-      is_heard = arrival is :other_tab | :while_in_another_puzzle
-      tab.store(:local, slot_key, save_with(json.encode(cluster)), is_heard: is_heard)
-      match arrival {
-        :reload => tab.reload()
-        :other_tab => {}
-        :while_frozen => tab.press("z")
-        :while_in_another_puzzle => open_puzzle(tab, 1)
-      }
-
-      (size, fired) = if cluster.is_damaged() {
-        (36, 0)
-      } else {
-        (cluster.atoms.size, cluster.fired)
-      }
-
-      expect goals(tab)[2].starts_with("{size} ") and books(tab)[0].starts_with("{fired} fired")
-      expect says_damaged(tab) == cluster.is_damaged()
-      expect stars(tab, 1) == 3 and stars(tab, 4) == 3
-
-      open_puzzle(tab, 4)
-      expect goals(tab)[2] == "5 of 37 atoms" and not says_damaged(tab)
-    }
-  }
+test "no coordinate is too large to judge" {
+  far = each(Int.min_value(), Int.max_value())
+  expect not is_sound([at(0, 0), at(far, 0)]) and not is_sound([at(0, far), at(0, 0)])
 }

@@ -1,4 +1,5 @@
 // The line under the chamber, which says what to do next.
+import ./cluster { max_atoms }
 import ./coach
 import ./game
 import ./hand
@@ -24,7 +25,7 @@ fn caption(remark: Str?) -> Text {
     return "This is a replay. Click the chamber to go back to aiming."
   }
 
-  if game.is_full { return "The chamber is full, at {game.max_atoms} atoms." }
+  if game.is_full { return "The chamber is full, at {max_atoms} atoms." }
   if hand.grip is some(grip) {
     if grip.is_on_rim { return "Slide the gun around the rim." }
     if grip.is_armed() { return "Let go to fire, or move back to call it off." }

@@ -1,7 +1,7 @@
 // The state of play, and everything that a player can do to it.
 import storage
 import extra/undo { History }
-import ./cluster { Cluster }
+import ./cluster { Cluster, max_atoms }
 import ./film { Film }
 import ./flaws
 import ./progress { Progress }
@@ -9,12 +9,14 @@ import ./projector
 import ./puzzles { Puzzle }
 import ./shot { Shot }
 
-// Shots get slow to work out beyond this, and the atoms get too small to aim at.
-pub const max_atoms = 150
-
 // A tab that the browser froze may have missed another's saves, so each move reads this again
 // first.
-live saved = storage.slot("one-atom-at-a-time", Progress(), on.outside_change: catch_up())
+live saved = storage.slot(
+  "one-atom-at-a-time",
+  Progress(),
+  from_text: Progress.from_saved,
+  on.outside_change: catch_up(),
+)
 
 pub var puzzle = @saved.value.last_opened
 pub var aim = Shot { bearing: 320, offset: 0, speed: 2 }
@@ -35,6 +37,7 @@ pub live cluster = if projector.premiere is some(film) { film.before } else { @l
 
 pub live found = flaws.find(@cluster.atoms)
 pub live is_solved = @puzzle.is_solved_by(@cluster)
+pub live was_damaged = @saved.value.was_damaged(@puzzle)
 pub live can_undo = @history.can_undo()
 pub live can_start_over = @latest.fired > 0
 pub live is_full = @cluster.atoms.size >= max_atoms

@@ -1,0 +1,62 @@
+// Tells whether a saved cluster's atoms are where playing could have left them.
+import ./bonds { hangs_together }
+import ./cluster { max_atoms }
+import ./point { Point, is_nearer }
+
+const least_spacing = 800
+const furthest_out = 150_000
+
+pub fn is_sound(atoms: [Point]) -> Bool {
+  claim result == is_undamaged(atoms)
+
+  // The later tests would be slow for too many atoms, and overflow for one that's too far out.
+  1 <= atoms.size <= max_atoms
+    and atoms.all(is_in_bounds)
+    and are_spaced(atoms)
+    and is_one_piece(atoms)
+}
+
+// There are 1 to 150 atoms, in one piece. None is over 150 widths from the middle of the chamber,
+// and no two are less than 0.8 apart.
+pub spec fn is_undamaged(atoms: [Point]) -> Bool {
+  1 <= atoms.size <= 150
+    and (every atom in atoms { atom.x * atom.x + atom.y * atom.y <= 150_000 * 150_000 })
+    and are_apart(atoms)
+    and all_hang_together(atoms)
+}
+
+spec fn all_hang_together(atoms: [Point]) -> Bool {
+  any group: List<Int> { group.size == atoms.size and hangs_together(atoms, group) }
+}
+
+spec fn are_apart(atoms: [Point]) -> Bool {
+  every later in 0..atoms.size {
+    every earlier in 0..later { not is_nearer(atoms[earlier], atoms[later], 800) }
+  }
+}
+
+fn is_in_bounds(atom: Point) -> Bool {
+  claim result == (atom.x * atom.x + atom.y * atom.y <= 150_000 * 150_000)
+
+  -furthest_out <= atom.x <= furthest_out
+    and -furthest_out <= atom.y <= furthest_out
+    and atom.dot(atom) <= furthest_out * furthest_out
+}
+
+fn are_spaced(atoms: [Point]) -> Bool {
+  claim result == are_apart(atoms)
+
+  for later, atom in atoms {
+    if atoms[..later].any(earlier => earlier.is_within(least_spacing, atom)) { return false }
+  }
+
+  true
+}
+
+fn is_one_piece(atoms: [Point]) -> Bool {
+  claim result == all_hang_together(atoms)
+
+  largest = bonds.largest_piece(atoms)
+  proof pigeonhole_in_range(largest, index => index, 0, atoms.size)
+  largest.size == atoms.size
+}
