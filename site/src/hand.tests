@@ -1,6 +1,7 @@
 import test_tabs { BrowserTab, css, wait }
 import ./player {
-  books, caption, goals, is_cool, let_cool, open_game, pixels, point_at, readings, set_gun,
+  books, caption, goals, is_cool, let_cool, open_game, open_puzzle, pixels, point_at, readings,
+  set_gun,
 }
 
 with test_tabs
@@ -212,4 +213,21 @@ test "switching to another tab in the middle of a pull cancels it" {
   tab.show()
   tab.pointer_up()
   expect is_cool(tab) and books(tab)[0] == nothing_fired
+}
+
+test "a pull that's held while another puzzle is opened fires in neither" {
+  tab = open_game()
+  touch(tab, 2.56, -0.89)
+  slide(tab, 3.96, -0.89)
+  match each("mouse", "arrow") {
+    "mouse" => open_puzzle(tab, 2)
+    else => tab.press_in(css("[role=tab][aria-selected=true]"), "right")
+  }
+
+  tab.finger_up()
+  let_cool(tab)
+  expect tab.texts(css("h2")) == ["Chipped"] and books(tab)[0] == nothing_fired
+  expect readings(tab) == first_aim
+  open_puzzle(tab, 1)
+  expect books(tab)[0] == nothing_fired
 }
