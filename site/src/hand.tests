@@ -1,7 +1,9 @@
+import json
 import test_tabs { BrowserTab, css, wait }
+import ./edits { block, save_with, written }
 import ./player {
   books, caption, goals, is_cool, let_cool, open_game, open_puzzle, pixels, point_at, readings,
-  set_gun,
+  set_gun, slot_key,
 }
 
 with test_tabs
@@ -230,4 +232,63 @@ test "a pull that's held while another puzzle is opened fires in neither" {
   expect readings(tab) == first_aim
   open_puzzle(tab, 1)
   expect books(tab)[0] == nothing_fired
+}
+
+// What happens while a pull is held, whether the pull outlasts it, and how many atoms have then
+// been fired. One had been before.
+table Meanwhile       | is_kept: Bool | fired: Int {
+  nothing             | true          | 2
+  same_puzzle         | true          | 2
+  other_tab_elsewhere | true          | 2
+  other_puzzle        | false         | 0
+  there_and_back      | false         | 1
+  undo                | false         | 0
+  start_over          | false         | 0
+  fire                | false         | 2
+  fire_and_undo       | false         | 1
+  other_tab           | false         | 1
+  other_tab_unheard   | false         | 1
+  damage              | false         | 0
+}
+
+fn interrupt(tab: BrowserTab, meanwhile: Meanwhile) {
+  saved = tab.stored(:local, slot_key) else panic("nothing was saved")
+  other = save_with(json.encode(written(block(4))))
+  match meanwhile {
+    :nothing => {}
+    :same_puzzle => open_puzzle(tab, 1)
+    :other_tab_elsewhere =>
+      tab.store(:local, slot_key, saved.replace(`"fewest_shots":{`, `"fewest_shots":{"well":3`))
+    :other_puzzle => open_puzzle(tab, 2)
+    :there_and_back => for number in [2, 1] { open_puzzle(tab, number) }
+    :undo => tab.click("Undo")
+    :start_over => tab.click("Start over")
+    :fire => tab.click("Fire")
+    :fire_and_undo => for button in ["Fire", "Undo"] { tab.click(button) }
+    :other_tab => tab.store(:local, slot_key, other)
+    :other_tab_unheard => tab.store(:local, slot_key, other, is_heard: false)
+    :damage => tab.store(:local, slot_key, save_with("null"))
+  }
+}
+
+test "a pull is called off exactly if the puzzle or its cluster changes under it" {
+  set_time_limit(120s)
+  tab = open_game()
+  for key in ["f", "escape"] { tab.press(key) }
+  touch(tab, 2.56, -0.89)
+  slide(tab, 3.96, -0.89)
+
+  meanwhile = each(Meanwhile.all)
+  interrupt(tab, meanwhile)
+  if meanwhile != :other_tab_unheard {
+    expect caption(tab).starts_with("Let go to fire") == meanwhile.is_kept
+  }
+
+  let_cool(tab)
+  slide(tab, 4.5, -0.89)
+  tab.finger_up()
+  let_cool(tab)
+  expect books(tab)[0].starts_with("{meanwhile.fired} fired")
+  expect readings(tab)
+    == (if meanwhile.is_kept { ["3 · gentle", "90°", "-0.9"] } else { first_aim })
 }
