@@ -17,7 +17,8 @@ It's written in Stet, whose pages are experimental, and it has only been tried i
 ## Playing
 
 - **Press on your target, pull back and let go.** A longer pull is a faster shot. Moving back to the
-  target, or Escape, calls it off. The sliders and the keys can set up any shot too.
+  target calls it off. So does Escape, or any change of puzzle or cluster, and those put the gun
+  back as it was. The sliders and the keys can set up any shot too.
 - **Hover over an atom** to see the neighbors that it was judged by. N and P step through the holes
   and atoms too, with the flaws first.
 - **Tap an atom or a hole** with a finger, without pulling, to see the same. That stays until the

@@ -32,6 +32,9 @@ data Shelved { history: History<Cluster>, latest: Cluster }
 
 var shelf = Map<Puzzle, Shelved>()
 
+// What the next shot would be fired at.
+pub live board = (@puzzle, @latest)
+
 // The page doesn't give away how a shot ends until its film has played.
 pub live cluster = if projector.premiere is some(film) { film.before } else { @latest }
 
@@ -98,6 +101,13 @@ pub fn start_over() {
   @history.record(@latest)
   @latest = @puzzle.start()
   save()
+}
+
+// Reads the save again, and returns true if another tab had changed the open puzzle's cluster.
+pub fn was_out_of_date() -> Bool {
+  before = @latest
+  @saved.read_again()
+  @latest != before
 }
 
 // Another tab has saved. Wherever it changed the cluster, Undo would now erase its work, and a film

@@ -58,6 +58,9 @@ pub fn release(pointer: Int) {
   held = @grip else return
   if held.pointer != pointer { return }
 
+  // A tab that the browser froze may only now find that the cluster has changed.
+  if game.was_out_of_date() { return cancel() }
+
   @grip = none
   if held.is_armed() { game.fire() }
 }
@@ -66,6 +69,13 @@ pub fn cancel() {
   held = @grip else return
   game.set_aim(held.aim_before)
   @grip = none
+}
+
+// A pull is only meant for the cluster that it was aimed at.
+task cancel_on_change {
+  restart on game.board
+
+  cancel()
 }
 
 // A button that's let go in another window may never be reported.
