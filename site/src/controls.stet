@@ -41,6 +41,9 @@ pub view Controls() {
       <button disabled={not game.can_undo} on.click={game.take_back()}>
         <Icon name={icons.undo_2}/>"Undo"
       </button>
+      <button disabled={not game.can_redo} on.click={game.bring_back()}>
+        <Icon name={icons.redo_2}/>"Redo"
+      </button>
       <HintButton/>
       <button disabled={not game.can_start_over} on.click={game.start_over()}>
         <Icon name={icons.rotate_ccw}/>"Start over"

@@ -27,7 +27,7 @@ var latest = @saved.value.cluster_in(@puzzle)
 var history = History<Cluster>.new()
 var best_before_shot: Int? = none
 
-// The Undo steps of a puzzle that isn't open, and the cluster that they lead to.
+// The Undo and Redo steps of a puzzle that isn't open, and the cluster that they start from.
 data Shelved { history: History<Cluster>, latest: Cluster }
 
 var shelf = Map<Puzzle, Shelved>()
@@ -42,6 +42,7 @@ pub live found = flaws.find(@cluster.atoms)
 pub live is_solved = @puzzle.is_solved_by(@cluster)
 pub live was_damaged = @saved.value.was_damaged(@puzzle)
 pub live can_undo = @history.can_undo()
+pub live can_redo = @history.can_redo()
 pub live can_start_over = @latest.fired > 0
 pub live is_full = @cluster.atoms.size >= max_atoms
 pub live can_fire = projector.premiere is none and not @is_full
@@ -56,7 +57,7 @@ pub fn open(chosen: Puzzle) {
   if chosen == @puzzle { return }
 
   projector.eject()
-  if @can_undo {
+  if @can_undo or @can_redo {
     @shelf[@puzzle] = Shelved { history: @history, latest: @latest }
   }
 
@@ -92,6 +93,12 @@ pub fn take_back() {
   save()
 }
 
+// Undo took the film away, so there's none to show or to eject.
+pub fn bring_back() {
+  @saved.read_again()
+  if @history.redo(edit @latest) { save() }
+}
+
 // This can be undone too, so it needn't ask first.
 pub fn start_over() {
   @saved.read_again()
@@ -110,7 +117,7 @@ pub fn was_out_of_date() -> Bool {
   @latest != before
 }
 
-// Another tab has saved. Wherever it changed the cluster, Undo would now erase its work, and a film
+// Another tab has saved. Wherever it changed the cluster, Undo or Redo would now erase its work, and a film
 // would be of a shot that no longer leads there.
 fn catch_up() {
   progress = @saved.value

@@ -243,6 +243,7 @@ table Meanwhile       | is_kept: Bool | fired: Int {
   other_puzzle        | false         | 0
   there_and_back      | false         | 1
   undo                | false         | 0
+  undo_and_redo       | false         | 1
   start_over          | false         | 0
   fire                | false         | 2
   fire_and_undo       | false         | 1
@@ -262,6 +263,7 @@ fn interrupt(tab: BrowserTab, meanwhile: Meanwhile) {
     :other_puzzle => open_puzzle(tab, 2)
     :there_and_back => for number in [2, 1] { open_puzzle(tab, number) }
     :undo => tab.click("Undo")
+    :undo_and_redo => for button in ["Undo", "Redo"] { tab.click(button) }
     :start_over => tab.click("Start over")
     :fire => tab.click("Fire")
     :fire_and_undo => for button in ["Fire", "Undo"] { tab.click(button) }

@@ -2,7 +2,7 @@
 import random
 import test_tabs { BrowserTab, css, open_tab }
 import ./cluster { Cluster }
-import ./player { books, open_game, open_puzzle, shoot, slot_key }
+import ./player { books, open_game, open_puzzle, saved_cluster, shoot, slot_key }
 import ./puzzles { Puzzle }
 import ./shot { Shot }
 
@@ -53,17 +53,19 @@ test "when nothing can be saved, the shots still add up, and outlast a change of
   expect books(tab)[0] == "3 fired = 3 added + 0 lost"
 }
 
-type Move = fire(bearing: Int) | undo | start_over | open(Puzzle) | reload
+type Move = fire(bearing: Int) | undo | redo | start_over | open(Puzzle) | reload
 
-// What one tab should have. `earlier` has what Undo would bring back in each puzzle, latest last.
+// What one tab should have. `earlier` has what Undo would bring back in each puzzle, and `undone`
+// what Redo would. The next step is last.
 data Seat {
   puzzle: Puzzle = :one_gap,
   earlier: List<List<Cluster>> = [[], []],
+  undone: List<List<Cluster>> = [[], []],
   has_film: Bool = false,
 }
 
-// Each puzzle has one cluster, which all tabs share. A tab can only undo or replay its own moves,
-// and only until another tab builds on them.
+// Each puzzle has one cluster, which all tabs share. A tab can only undo, redo or replay its own
+// moves, and only until another tab builds on them.
 data Model { clusters: List<Cluster>, last_opened: Puzzle, seats: List<Seat> }
 
 fn Model.play(edit self, player: Int, move: Move) {
@@ -73,15 +75,23 @@ fn Model.play(edit self, player: Int, move: Move) {
   match move {
     :fire(bearing) => {
       seat.earlier[Int(puzzle)].push(before)
+      seat.undone[Int(puzzle)].clear()
       seat.has_film = true
       @clusters[Int(puzzle)] = before.after(Shot { bearing, offset: 0, speed: 2 })
     }
     :undo => if seat.earlier[Int(puzzle)].pop() is some(cluster) {
+      seat.undone[Int(puzzle)].push(before)
+      seat.has_film = false
+      @clusters[Int(puzzle)] = cluster
+    }
+    :redo => if seat.undone[Int(puzzle)].pop() is some(cluster) {
+      seat.earlier[Int(puzzle)].push(before)
       seat.has_film = false
       @clusters[Int(puzzle)] = cluster
     }
     :start_over => if before.fired > 0 {
       seat.earlier[Int(puzzle)].push(before)
+      seat.undone[Int(puzzle)].clear()
       seat.has_film = false
       @clusters[Int(puzzle)] = puzzle.start()
     }
@@ -97,6 +107,7 @@ fn Model.play(edit self, player: Int, move: Move) {
 
   edit other = @seats[1 - player]
   other.earlier[Int(puzzle)].clear()
+  other.undone[Int(puzzle)].clear()
   if other.puzzle == puzzle { other.has_film = false }
 }
 
@@ -108,6 +119,7 @@ fn play(tab: BrowserTab, move: Move) {
       tab.press("escape")
     }
     :undo => tab.press("z")
+    :redo => tab.press("y")
     :start_over => if not tab.is_disabled("Start over") { tab.click("Start over") }
     :open(puzzle) => open_puzzle(tab, puzzle.number())
     :reload => tab.reload()
@@ -118,10 +130,12 @@ fn expect_to_show(tab: BrowserTab, seat: Seat, cluster: Cluster) {
   expect tab.texts(css("h2")) == [seat.puzzle.title]
   expect books(tab)[0] == "{cluster.fired} fired = {cluster.added()} added + {cluster.lost()} lost"
   expect tab.is_disabled("Undo") == seat.earlier[Int(seat.puzzle)].is_empty()
+  expect tab.is_disabled("Redo") == seat.undone[Int(seat.puzzle)].is_empty()
+  expect saved_cluster(tab, seat.puzzle) == cluster
   expect tab.is_visible("Replay slowly") == seat.has_film
 }
 
-test "whatever two tabs do, each shows the latest cluster, and undoes only its own moves" {
+test "whatever two tabs do, each shows the latest cluster, and undoes and redoes only its own moves" {
   set_time_limit(120s)
   var rng = random.new(u64(each(1, 2, 3)))
   tabs = [open_game(), open_game()]
@@ -132,13 +146,14 @@ test "whatever two tabs do, each shows the latest cluster, and undoes only its o
   }
 
   var player = 0
-  for _ in 0..50 {
+  for _ in 0..70 {
     if rng.below(4) == 0 { player = 1 - player }
-    move: Move = match rng.below(20) {
+    move: Move = match rng.below(28) {
       0..=7 => :fire(rng.below(360))
-      8..=11 => :undo
-      12 | 13 => :start_over
-      14..=18 => :open(Puzzle.all[rng.below(2)])
+      8..=14 => :undo
+      15..=19 => :redo
+      20 | 21 => :start_over
+      22..=26 => :open(Puzzle.all[rng.below(2)])
       else => :reload
     }
 

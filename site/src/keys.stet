@@ -16,6 +16,7 @@ pub type Action =
   | slide_back
   | skip
   | undo
+  | redo
   | replay
   | hint
   | look_ahead
@@ -31,6 +32,7 @@ pub const commands = [
   Command { id: Action.fire, label: "Fire", keys: "f" },
   Command { id: Action.skip, label: "Cancel a pull, or skip ahead", keys: "escape" },
   Command { id: Action.undo, label: "Undo", keys: "z" },
+  Command { id: Action.redo, label: "Redo", keys: "y" },
   Command { id: Action.replay, label: "Replay slowly, or pause", keys: "r" },
   Command { id: Action.hint, label: "Hint", keys: "h" },
   Command { id: Action.look_ahead, label: "Look at the next flaw or atom", keys: "n" },
@@ -53,6 +55,7 @@ pub fn press(event: KeyEvent) {
     :slide_ahead => game.set_aim(game.aim.nudged(offset: 1))
     :slide_back => game.set_aim(game.aim.nudged(offset: -1))
     :undo => game.take_back()
+    :redo => game.bring_back()
     :replay => projector.toggle_replay()
     :hint => coach.ask()
     :look_ahead => lens.next()

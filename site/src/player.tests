@@ -2,6 +2,8 @@
 import test_tabs { BrowserTab, TestColor, becomes_true, css, open_tab }
 import ./cluster { Cluster }
 import ./flaws
+import ./progress { Progress }
+import ./puzzles { Puzzle }
 import ./shot { chamber_radius }
 
 pub const slot_key = "one-atom-at-a-time"
@@ -81,4 +83,9 @@ pub fn verdict(tab: BrowserTab) -> List<Text> { tab.texts(css(".verdict p")) }
 
 pub fn stars(tab: BrowserTab, number: Int) -> Int {
   tab.texts(css("[role=tab]:nth-of-type({number}) .earned")).join("").char_count()
+}
+
+pub fn saved_cluster(tab: BrowserTab, puzzle: Puzzle) -> Cluster {
+  text = tab.stored(:local, slot_key) else return puzzle.start()
+  (Progress.from_saved(text) else panic("the save can't be read")).cluster_in(puzzle)
 }
