@@ -38,6 +38,16 @@ fn draw(pen: paint.Pen) {
   if hand.grip is some(grip) and grip.is_armed() { gun.band(pen, grip.target, grip.hand, game.aim) }
 }
 
+fn press(event: PointerEvent) {
+  lens.forget_tap()
+  if event.button == 0 { hand.press(event.id, position_of(event)) }
+}
+
+// A finger can't hover, so it asks about an atom by tapping.
+fn release(event: PointerEvent) {
+  if hand.release(event.id) is some(place) and event.touch { lens.tap(place) }
+}
+
 fn follow(event: PointerEvent) {
   position = position_of(event)
   lens.point_at(if event.touch { none } else { position })
@@ -73,10 +83,10 @@ pub view Chamber() {
   <canvas
     role="img"
     aria-label="A cluster of {game.cluster.atoms.size.with_noun("atom", "atoms")}"
-    on.pointerdown={if event.button == 0 { hand.press(event.id, position_of(event)) }}
+    on.pointerdown={press(event)}
     on.pointermove={follow(event)}
     on.pointerleave={lens.point_at(none)}
-    on.pointerup={hand.release(event.id)}
+    on.pointerup={release(event)}
     on.pointercancel={hand.cancel()}
     on.mount={attach(element)}
   ></canvas>

@@ -117,8 +117,8 @@ pub fn was_out_of_date() -> Bool {
   @latest != before
 }
 
-// Another tab has saved. Wherever it changed the cluster, Undo or Redo would now erase its work, and a film
-// would be of a shot that no longer leads there.
+// Another tab has saved. Wherever it changed the cluster, Undo or Redo would now erase its work,
+// and a film would be of a shot that no longer leads there.
 fn catch_up() {
   progress = @saved.value
   @shelf.retain((closed, shelved) => shelved.latest == progress.cluster_in(closed))

@@ -17,6 +17,9 @@ pub data Grip {
 
   // A press that ends a film leaves the gun alone, until it turns into a drag.
   is_aiming: Bool,
+
+  // A press is a tap if it ended no film, and has never been pulled.
+  is_tap: Bool,
 }
 
 // Whether letting go would fire.
@@ -29,10 +32,19 @@ pub fn press(pointer: Int, at: Vector) {
   // afresh.
   if @grip is some(held) and held.pointer != pointer { return }
 
-  is_aiming = projector.frame is none
+  ends_film = projector.frame is not none
   projector.stop()
   is_on_rim = at.length() > chamber_radius(game.cluster.atoms) - rim_grip
-  @grip = Grip { pointer, target: at, hand: at, is_on_rim, aim_before: game.aim, is_aiming }
+  @grip = Grip {
+    pointer,
+    target: at,
+    hand: at,
+    is_on_rim,
+    aim_before: game.aim,
+    is_aiming: not ends_film,
+    is_tap: not ends_film,
+  }
+
   move(pointer, at)
 }
 
@@ -40,8 +52,9 @@ pub fn move(pointer: Int, to: Vector) {
   held = @grip else return
   if held.pointer != pointer { return }
 
-  is_aiming = held.is_aiming or sights.is_stretched(held.target, to)
-  moved = Grip { ..held, hand: to, is_aiming }
+  is_pulled = sights.is_stretched(held.target, to)
+  is_aiming = held.is_aiming or is_pulled
+  moved = Grip { ..held, hand: to, is_aiming, is_tap: held.is_tap and not is_pulled }
   @grip = moved
   if not is_aiming { return }
 
@@ -54,15 +67,20 @@ pub fn move(pointer: Int, to: Vector) {
   )
 }
 
-pub fn release(pointer: Int) {
-  held = @grip else return
-  if held.pointer != pointer { return }
+// Returns the place that was pressed, if this ends a tap.
+pub fn release(pointer: Int) -> Vector? {
+  held = try @grip
+  if held.pointer != pointer { return none }
 
   // A tab that the browser froze may only now find that the cluster has changed.
-  if game.was_out_of_date() { return cancel() }
+  if game.was_out_of_date() {
+    cancel()
+    return none
+  }
 
   @grip = none
   if held.is_armed() { game.fire() }
+  if held.is_tap { held.target } else { none }
 }
 
 pub fn cancel() {

@@ -2,8 +2,8 @@ import json
 import test_tabs { BrowserTab, css, wait }
 import ./edits { block, save_with, written }
 import ./player {
-  books, caption, goals, is_cool, let_cool, open_game, open_puzzle, pixels, point_at, readings,
-  set_gun, slot_key,
+  books, caption, goals, is_cool, let_cool, open_game, open_puzzle, point_at, readings, set_gun,
+  slide, slot_key, touch,
 }
 
 with test_tabs
@@ -16,16 +16,6 @@ fn pull_from_gap(tab: BrowserTab, length: F64) {
   point_at(tab, 2.56, -0.89)
   tab.pointer_down()
   point_at(tab, 2.56 + length, -0.89)
-}
-
-fn touch(tab: BrowserTab, x: F64, y: F64, finger: Int = 1) {
-  (across, down) = pixels(tab, x, y)
-  tab.finger_down(css("canvas"), across, down, finger: finger)
-}
-
-fn slide(tab: BrowserTab, x: F64, y: F64, finger: Int = 1) {
-  (across, down) = pixels(tab, x, y)
-  tab.finger_move(css("canvas"), across, down, finger: finger)
 }
 
 test "pulling back from the gap and letting go fills it" {

@@ -27,6 +27,7 @@ pub view Help() {
         <Key swatch="original" name="A blue atom">"was there at the start."</Key>
         <Key swatch="fired" name="A pale green atom">"is one that you fired."</Key>
       </ul>
+      <p>"Tap an atom or a hole, or hover over it, to see the neighbors that it was judged by."</p>
       <p>
         "Clear every hole and seam, and end with enough atoms. Do it within par for three stars. "
         "There's no luck: the same shot at the same cluster always has the same result, so undo, "

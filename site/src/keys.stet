@@ -63,6 +63,7 @@ pub fn press(event: KeyEvent) {
     :skip => {
       projector.stop()
       lens.end_tour()
+      lens.forget_tap()
     }
   }
 }

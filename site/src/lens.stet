@@ -1,4 +1,4 @@
-// Which atom or hole is being looked at, whether it was picked by the pointer or by the keys.
+// Which atom or hole is being looked at, whether it was picked by hovering, a tap or the keys.
 import ./game
 import ./hand
 import ./inspect
@@ -9,11 +9,19 @@ import ./vector { Vector }
 // Where a mouse or a pen is hovering.
 var hover: Vector? = none
 
+// What a finger has picked. It stays after the finger has gone, wherever a mouse may be.
+var tapped: Point? = none
+
 // How far along the tour the keys have gone.
 var stop: Int? = none
 
 live tour = inspect.tour(game.cluster.atoms, game.found)
-live spot = if @stop is some(index) { @tour.get(index) } else { @hover.map(Point.nearest) }
+
+live spot = if @stop is some(index) {
+  @tour.get(index)
+} else {
+  @tapped else @hover.map(Point.nearest)
+}
 
 pub live inspection = if @spot is some(spot) and projector.frame is none and hand.grip is none {
   inspect.at(spot, game.cluster.atoms, game.found)
@@ -26,6 +34,14 @@ pub fn point_at(position: Vector?) {
   end_tour()
 }
 
+pub fn tap(position: Vector) {
+  point_at(none)
+  place = Point.nearest(position)
+  if inspect.at(place, game.cluster.atoms, game.found) is not none { @tapped = place }
+}
+
+pub fn forget_tap() { @tapped = none }
+
 pub fn next() { go_to((@stop else -1) + 1) }
 pub fn previous() { go_to((@stop else 0) - 1) }
 pub fn end_tour() { @stop = none }
@@ -35,6 +51,7 @@ fn go_to(index: Int) {
   if projector.premiere is not none { return }
 
   projector.stop()
+  forget_tap()
   @stop = index.floor_mod(@tour.size)
 }
 
@@ -42,4 +59,10 @@ task end_tour_of_old_cluster {
   restart on game.cluster
 
   end_tour()
+}
+
+task forget_tap_on_old_cluster {
+  restart on game.board
+
+  forget_tap()
 }

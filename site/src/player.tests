@@ -89,3 +89,13 @@ pub fn saved_cluster(tab: BrowserTab, puzzle: Puzzle) -> Cluster {
   text = tab.stored(:local, slot_key) else return puzzle.start()
   (Progress.from_saved(text) else panic("the save can't be read")).cluster_in(puzzle)
 }
+
+pub fn touch(tab: BrowserTab, x: F64, y: F64, finger: Int = 1) {
+  (across, down) = pixels(tab, x, y)
+  tab.finger_down(css("canvas"), across, down, finger: finger)
+}
+
+pub fn slide(tab: BrowserTab, x: F64, y: F64, finger: Int = 1) {
+  (across, down) = pixels(tab, x, y)
+  tab.finger_move(css("canvas"), across, down, finger: finger)
+}

@@ -1,0 +1,142 @@
+import json
+import test_tabs { BrowserTab, css, wait }
+import ./flaws
+import ./edits { block, save_with, written }
+import ./player {
+  books, caption, hue_at, is_cool, let_cool, open_game, open_puzzle, point_at, readings, slide,
+  slot_key, touch,
+}
+import ./puzzles { Puzzle }
+import ./vector { Vector }
+
+with test_tabs
+
+const usual_caption = "Press on your target, pull back like a slingshot, and let go."
+const about_the_middle = "This atom has 6 neighbors, with none out of line."
+
+fn tap_at(tab: BrowserTab, x: F64, y: F64) {
+  touch(tab, x, y)
+  tab.finger_up()
+}
+
+// Counts the white lines that lead from the first puzzle's middle atom to its neighbors.
+fn spokes(tab: BrowserTab) -> Int {
+  middle = Puzzle.one_gap.start().atoms[17].vector()
+  places = List.filled_by(6, n => middle + Vector { x: 0.5 }.turned(60.0 * F64(n)))
+  places.count(place => hue_at(tab, place.x, place.y) == "rgb(255 255 255)")
+}
+
+test "a tap shows an atom's neighbors or a hole's, and aims without firing" {
+  tab = open_game()
+  expect spokes(tab) == 0
+  tap_at(tab, 0.0, 0.0)
+  wait(2s)
+  expect caption(tab) == about_the_middle and spokes(tab) == 6
+
+  tap_at(tab, 2.56, -0.89)
+  expect caption(tab).starts_with("This is a hole, with 4 atoms around it.") and spokes(tab) == 0
+  expect readings(tab) == ["2 · gentle", "71°", "0.0"]
+
+  tap_at(tab, -5.0, 0.0)
+  expect caption(tab) == usual_caption
+  expect is_cool(tab) and books(tab)[0] == "0 fired = 0 added + 0 lost"
+
+  // A tap that picked nothing doesn't get in the way of a mouse.
+  point_at(tab, 0.0, 0.0)
+  expect caption(tab) == about_the_middle
+}
+
+test "an unsteady tap on an amber atom says what hovering does" {
+  tab = open_game()
+  open_puzzle(tab, 5)
+  atoms = Puzzle.seam.start().atoms
+  amber = atoms[flaws.find(atoms).seam_atoms[0]].vector()
+  point_at(tab, amber.x, amber.y)
+  by_hovering = caption(tab)
+  expect by_hovering.ends_with("which is no multiple of 60°.")
+
+  tab.hover("Fire")
+  tab.press("p")
+  touch(tab, amber.x, amber.y)
+  slide(tab, amber.x + 0.6, amber.y)
+  tab.finger_up()
+  expect caption(tab) == by_hovering
+}
+
+test "what a tap picked stays through all that leaves the chamber and the cluster alone" {
+  tab = open_game()
+  for key in ["f", "escape"] { tab.press(key) }
+  tap_at(tab, 0.0, 0.0)
+  point_at(tab, 3.0, 0.0)
+  expect caption(tab) == about_the_middle
+
+  tab.hover("Fire")
+  tab.type("Speed", "5")
+  tab.press("d")
+  open_puzzle(tab, 1)
+  expect caption(tab) == about_the_middle
+}
+
+type Ending = click | escape | next | previous | shot | undone_shot | undo | puzzle | other_tab
+
+test "it goes at the next press, Escape, N or P, or a change of cluster or puzzle" {
+  set_time_limit(120s)
+  tab = open_game()
+  for key in ["f", "escape"] { tab.press(key) }
+  tap_at(tab, 0.0, 0.0)
+  expect caption(tab) == about_the_middle
+
+  match each(Ending.all) {
+    :click => tab.click(css("canvas"))
+    :escape => tab.press("escape")
+    :next => tab.press("n")
+    :previous => tab.press("p")
+    :shot => tab.press("f")
+    :undone_shot => for key in ["f", "z"] { tab.press(key) }
+    :undo => tab.press("z")
+    :puzzle => for number in [2, 1] { open_puzzle(tab, number) }
+    :other_tab => tab.store(:local, slot_key, save_with(json.encode(written(block(4)))))
+  }
+
+  // This ends a tour by the keys, and would leave a tap's pick in place.
+  let_cool(tab)
+  point_at(tab, -5.0, 0.0)
+  expect caption(tab) == usual_caption
+}
+
+test "a touch that was pulled, interrupted or called off picks nothing" {
+  tab = open_game()
+  touch(tab, 0.0, 0.0)
+  match each("pulled", "interrupted", "called off") {
+    "pulled" => {
+      for x in [2.0, 0.0] { slide(tab, x, 0.0) }
+      tab.finger_up()
+    }
+    "interrupted" => tab.cancel_touch()
+    else => {
+      open_puzzle(tab, 4)
+      tab.finger_up()
+    }
+  }
+
+  expect caption(tab) == usual_caption and is_cool(tab)
+}
+
+test "a tap that ends a film picks nothing, and the next one does" {
+  tab = open_game()
+  for key in each<List<Text>>(["f"], ["f", "escape", "r"], ["f", "escape", "r", "r"]) {
+    tab.press(key)
+  }
+
+  expect caption(tab).contains("Click the chamber")
+  tap_at(tab, 0.0, 0.0)
+  expect caption(tab) == usual_caption
+  tap_at(tab, 0.0, 0.0)
+  expect caption(tab) == about_the_middle
+}
+
+test "the help mentions tapping" {
+  tab = open_game()
+  tab.click("How it works")
+  expect tab.has_text(css("dialog"), "Tap an atom or a hole")
+}
