@@ -3,8 +3,8 @@ import test_tabs { BrowserTab, css, wait }
 import ./flaws
 import ./edits { block, save_with, written }
 import ./player {
-  books, caption, hue_at, is_cool, let_cool, open_game, open_puzzle, point_at, readings, slide,
-  slot_key, touch,
+  books, caption, hue_at, is_cool, let_cool, open_game, open_puzzle, point_at, readings, set_gun,
+  slide, slot_key, touch,
 }
 import ./puzzles { Puzzle }
 import ./vector { Vector }
@@ -139,4 +139,15 @@ test "the help mentions tapping" {
   tab = open_game()
   tab.click("How it works")
   expect tab.has_text(css("dialog"), "Tap an atom or a hole")
+}
+
+test "a tap that ends the film of a shot that widened the chamber doesn't fire" {
+  tab = open_game()
+  open_puzzle(tab, 6)
+  set_gun(tab, 270, 0, 1)
+  tab.press("f")
+  touch(tab, 6.0, 0.0)
+  slide(tab, 6.05, 0.0)
+  tab.finger_up()
+  expect is_cool(tab) and books(tab)[0] == "1 fired = 1 added + 0 lost"
 }
