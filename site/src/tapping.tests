@@ -6,6 +6,7 @@ import ./player {
   books, caption, hue_at, is_cool, let_cool, open_game, open_puzzle, point_at, readings, set_gun,
   slide, slot_key, touch,
 }
+import ./point { Point }
 import ./puzzles { Puzzle }
 import ./vector { Vector }
 
@@ -150,4 +151,27 @@ test "a tap that ends the film of a shot that widened the chamber doesn't fire" 
   slide(tab, 6.05, 0.0)
   tab.finger_up()
   expect is_cool(tab) and books(tab)[0] == "1 fired = 1 added + 0 lost"
+}
+
+test "whatever a film's scale, a press that ends it lands on the picture that follows" {
+  set_time_limit(120s)
+
+  // This cluster is off center, so the chamber shrinks from 15 to 7 as the film follows a miss.
+  off_center = block(4).map(atom => atom.plus(Point { x: 9000, y: 0 }))
+  tab = open_game()
+  tab.store(:local, slot_key, save_with(json.encode(written(off_center))))
+  set_gun(tab, 0, 0, 2)
+  tab.press("f")
+  if each(false, true) {
+    tab.press("escape")
+    tab.type("Moment", "3")
+  }
+
+  (x, y) = each((1.5, 0.0), (-3.0, 5.0))
+  is_pulled = each(false, true)
+  touch(tab, x, y)
+  slide(tab, x, y - (if is_pulled { 1.4 } else { 0.2 }))
+  tab.finger_up()
+  expect is_cool(tab) != is_pulled
+  expect readings(tab) == ["2 · gentle", "0°", (if is_pulled { x } else { 0.0 }).to_fixed(1)]
 }
