@@ -8,6 +8,7 @@ import ./lens
 import ./paint
 import ./projector
 import ./scene
+import ./shot { chamber_radius }
 import ./vector { Vector }
 
 const max_pixels = 2000
@@ -54,10 +55,14 @@ fn follow(event: PointerEvent) {
   hand.move(event.id, position)
 }
 
+// A film may have another scale, but a press ends it. So the pointer is always measured against the
+// cooled cluster's picture.
+live half_width_at_rest = scene.half_width_for(chamber_radius(game.latest.atoms))
+
 // An event gives pixels on the screen, and the canvas may be shown at any size.
 fn position_of(event: PointerEvent) -> Vector {
   from_middle = Vector { x: event.x - event.width / 2.0, y: event.y - event.height / 2.0 }
-  from_middle * (2.0 * @shown.half_width() / event.width)
+  from_middle * (2.0 * @half_width_at_rest / event.width)
 }
 
 pub view Chamber() {

@@ -22,7 +22,7 @@ pub var puzzle = @saved.value.last_opened
 pub var aim = Shot { bearing: 320, offset: 0, speed: 2 }
 
 // A shot changes this all at once, as it's fired, so nothing can leave one half done.
-var latest = @saved.value.cluster_in(@puzzle)
+pub var latest = @saved.value.cluster_in(@puzzle)
 
 var history = History<Cluster>.new()
 var best_before_shot: Int? = none

@@ -29,7 +29,8 @@ pub data Scene { radius: F64, balls: List<Ball>, bonds: List<Bond>, holes: List<
 const border = 1.25
 
 // The distance from the middle of the picture to its edge.
-pub fn Scene.half_width(self) -> F64 { @radius + border }
+pub fn half_width_for(radius: F64) -> F64 { radius + border }
+pub fn Scene.half_width(self) -> F64 { half_width_for(@radius) }
 
 pub fn at_rest(cluster: Cluster) -> Scene {
   found = flaws.find(cluster.atoms)
