@@ -53,9 +53,10 @@ beside a seam may have no mark, so long as its cluster doesn't count as solved.
   there's a mark within 0.8 widths.
 - **Only tested:** that the proof's squared cosines mean 10°, and that holes elsewhere are found. On
   perfect lattices, the marks match a count on the grid. In clusters that shots have strained, a
-  fine scan finds a mark beside every gap that an atom would fit, with 0.9 widths of room. Every
-  other gap that touches four atoms has a colored flaw within 2.5 widths, so that its cluster
-  doesn't count as solved.
+  fine scan looks at the gaps that touch four atoms. One with 0.9 widths of room has a mark within
+  1.25 widths if it's inside the cluster, or if four atoms are within 1.1. A tighter gap, or a
+  looser dent in the edge, may have none. Each has a colored flaw within 2.5 widths, so that its
+  cluster doesn't count as solved.
 
 A shot goes on until the cluster is *at rest*: the atoms are still, the forces on them cancel, none
 is perched on just one other, and no free atom is heading for the rest.

@@ -58,6 +58,17 @@ test "a hole that a seam has squeezed out of shape is still marked" {
   expect_no_gap_missed(played(:flash_frozen, [shot]).atoms)
 }
 
+test "a loose dent in the edge has room for an atom and no mark, but its cluster isn't solved" {
+  cluster = played(:seam, [(161, 5, 3)])
+  atoms = cluster.atoms.map(point => point.vector())
+  dent = gaps_in(atoms).max_by(gap => gap.nearest) else panic("there's no gap")
+  expect dent.nearest.is_near(0.95, 0.005) and dent.fourth.is_near(1.23, 0.005)
+  expect not is_inside(atoms, dent.place)
+
+  expect flaws.find(cluster.atoms).holes.is_empty() and not Puzzle.seam.is_solved_by(cluster)
+  expect_no_gap_missed(cluster.atoms)
+}
+
 // These are the puzzles that shots leave the most seams in.
 type Strained = Puzzle where it is :well | :seam | :three_grains | :flash_frozen
 

@@ -37,6 +37,14 @@ test "a miss costs a star, which a better try wins back for good" {
   expect verdict(tab) == ["Flawless in 2 shots! Your best is 1."] and stars(tab, 1) == 3
 }
 
+test "a dent that isn't pink still leaves its puzzle unsolved, by the seam beside it" {
+  tab = open_game()
+  open_puzzle(tab, 5)
+  shoot(tab, 161, 5, 3)
+  expect goals(tab)[..2] == ["No holes", "9 atoms on a seam"]
+  expect verdict(tab) == [] and stars(tab, 5) == 0
+}
+
 test "a reload keeps the stars and each puzzle's cluster, even in the middle of a shot" {
   tab = open_game()
   shoot(tab, 70, 0, 2)
