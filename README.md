@@ -115,7 +115,9 @@ judged as it was saved. A save that can't be read at all is set aside whole, sta
 - **Only tested:** the physics, such as that slow atoms stick and fast ones heat. That every puzzle
   can be solved within par, and that the hints do so. That a hint is dropped if it arrives after the
   cluster has changed, during a shot or during a pull. That two tabs don't erase each other's work.
-  And all that the page draws, says or saves.
+  That Undo and then Redo give back the same atoms and counts, that a pull is called off when its
+  cluster changes, and that a film keeps the atoms that stay in the picture. And all that the page
+  draws, says or saves.
 
 The proofs say nothing about a call that panics, as one would on coordinates of millions of widths,
 or about one that never ends.
