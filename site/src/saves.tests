@@ -109,6 +109,20 @@ test "a cluster that's only just undamaged can be shot at, and what that leaves 
   expect books(tab)[0].starts_with("2 fired") and not says_damaged(tab)
 }
 
+test "no number in a saved cluster is so large that it stops the page, or costs a star" {
+  set_time_limit(120s)
+  tab = open_game()
+  sound = json.encode(written(block(2)))
+  for number in ["9007199254740993", "{Int.max_value()}", "{Int.min_value()}", "1e400"] {
+    counts = sound.replace(`stuck":1`, `stuck":` + number).replace(`stuck":0`, `stuck":` + number)
+    for cluster in [sound.replace("1000", number), counts] {
+      tab.store(:local, slot_key, save_with(cluster), is_heard: false)
+      tab.reload()
+      expect says_damaged(tab) and stars(tab, 1) == 3 and stars(tab, 4) == 3
+    }
+  }
+}
+
 test "a save that can't be read at all is set aside" {
   tab = open_game()
   tab.store(:local, slot_key, "not a save")
