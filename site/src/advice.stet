@@ -3,7 +3,7 @@ import ./bonds
 import ./cluster { Cluster }
 import ./flaws
 import ./point { Point }
-import ./puzzles { Puzzle }
+import ./puzzles
 import ./shot { Bearing, Shot }
 import ./sights
 
@@ -11,25 +11,25 @@ import ./sights
 const effort = 9000
 
 // Returns the best of the shots that it tried, or none if none of them helped.
-pub fn best_shot(puzzle: Puzzle, cluster: Cluster) -> Shot? {
+pub fn best_shot(goal: Int, cluster: Cluster) -> Shot? {
   claim if result is some(shot) {
-    work_left(puzzle, cluster.after(shot)) < work_left(puzzle, cluster)
+    work_left(goal, cluster.after(shot)) < work_left(goal, cluster)
   }
 
   var best: Shot? = none
-  var least = work_left(puzzle, cluster)
-  var shots = candidates(puzzle, cluster.atoms)
+  var least = work_left(goal, cluster)
+  var shots = candidates(goal, cluster.atoms)
   shots.truncate(effort / max(1, cluster.atoms.size))
   for shot in shots {
-    invariant least <= work_left(puzzle, cluster)
+    invariant least <= work_left(goal, cluster)
 
     // Whichever shot is best so far is one that helps.
     invariant if best is some(found) {
-      work_left(puzzle, cluster.after(found)) < work_left(puzzle, cluster)
+      work_left(goal, cluster.after(found)) < work_left(goal, cluster)
     }
 
     if least == 0 { break }
-    left = work_left(puzzle, cluster.after(shot))
+    left = work_left(goal, cluster.after(shot))
     if left < least { (best, least) = (shot, left) }
   }
 
@@ -37,21 +37,21 @@ pub fn best_shot(puzzle: Puzzle, cluster: Cluster) -> Shot? {
 }
 
 // A rough measure of how far a puzzle is from solved. It's zero just when it is.
-fn work_left(puzzle: Puzzle, cluster: Cluster) -> Int {
-  claim (result == 0) == puzzle.is_solved_by(cluster)
+fn work_left(goal: Int, cluster: Cluster) -> Int {
+  claim (result == 0) == puzzles.is_solved(cluster.atoms, goal)
 
   found = flaws.find(cluster.atoms)
-  (holes, missing) = (found.holes.size, max(0, puzzle.goal - cluster.atoms.size))
+  (holes, missing) = (found.holes.size, max(0, goal - cluster.atoms.size))
 
   // One shot can both fill a hole and supply a missing atom, so the larger count matters most.
   4 * max(holes, missing) + min(holes, missing) + found.seam_atoms.size
 }
 
 // Of two shots that help equally, the earlier wins, so the plainest come first.
-fn candidates(puzzle: Puzzle, atoms: [Point]) -> List<Shot> {
+fn candidates(goal: Int, atoms: [Point]) -> List<Shot> {
   found = flaws.find(atoms)
   var shots = found.holes.map(hole => sights.straight_in(hole.vector(), 2))
-  if atoms.size < puzzle.goal {
+  if atoms.size < goal {
     for n in 0..12 {
       shots.push(Shot { bearing: spread(atoms.size + n), offset: 0, speed: 2 })
     }

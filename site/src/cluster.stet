@@ -34,6 +34,14 @@ pub fn Cluster.new(atoms: [Point]) -> Cluster {
   Cluster { atoms: centered(atoms), originals_left: atoms.size, starting_size: atoms.size }
 }
 
+// A puzzle that a player has made starts with its atoms just where they were, centered or not.
+pub fn Cluster.exactly(atoms: [Point]) -> Cluster {
+  claim result.atoms == atoms and result.originals_left == atoms.size
+  claim result.fired == 0 and result.added() == 0 and result.lost() == 0
+
+  Cluster { atoms, originals_left: atoms.size, starting_size: atoms.size }
+}
+
 // How much the cluster has grown. It's negative if more atoms were knocked out than stuck.
 pub fn Cluster.added(self) -> Int { @atoms.size - @starting_size }
 

@@ -40,12 +40,12 @@ pub fn ask() {
 action search() {
   restart if running
 
-  (puzzle, cluster) = (game.puzzle, game.cluster)
+  (goal, cluster) = (game.puzzle.goal, game.cluster)
   @asked_about = cluster
 
   // If the worker can't be loaded, the page does the work itself.
   shot =
-    await worker.run(() => advice.best_shot(puzzle, cluster)) else advice.best_shot(puzzle, cluster)
+    await worker.run(() => advice.best_shot(goal, cluster)) else advice.best_shot(goal, cluster)
 
   // The player may have moved on meanwhile.
   if game.cluster != cluster or not game.can_fire or hand.grip is not none { return }

@@ -138,7 +138,7 @@ test "whatever came between, the latest press of Hint gets the advice for the cl
   }
 
   cluster = played(puzzle, List.filled(shots, (320, 0, 2)))
-  best = advice.best_shot(puzzle, cluster) else panic("no shot helps")
+  best = advice.best_shot(puzzle.goal, cluster) else panic("no shot helps")
   expect caption(tab) == ready
   expect ["Direction", "Off center", "Speed"].map(slider => tab.value(slider))
     == ["{best.bearing}", "{best.offset}", "{best.speed}"]

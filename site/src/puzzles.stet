@@ -42,17 +42,25 @@ pub fn Puzzle.is_solved_by(self, cluster: Cluster) -> Bool {
   claim result
     == (cluster.atoms.size >= @goal and found.holes.is_empty() and found.seam_atoms.is_empty())
 
-  cluster.atoms.size >= @goal and flaws.find(cluster.atoms).count() == 0
+  is_solved(cluster.atoms, @goal)
+}
+
+// The same rule holds for a puzzle that a player has made.
+pub fn is_solved(atoms: [Point], goal: Int) -> Bool {
+  spec found = flaws.find(atoms)
+  claim result == (atoms.size >= goal and found.holes.is_empty() and found.seam_atoms.is_empty())
+
+  atoms.size >= goal and flaws.find(atoms).count() == 0
 }
 
 // Up to twice par, and one shot more, still earns two stars.
-pub fn Puzzle.stars_for(self, shots: Int) -> Int {
-  if shots <= @par { 3 } else if shots <= 2 * @par + 1 { 2 } else { 1 }
+pub fn stars_for(shots: Int, par: Size) -> Int {
+  if shots <= par { 3 } else if shots <= 2 * par + 1 { 2 } else { 1 }
 }
 
-pub proof fn fewer_shots_never_cost_a_star(puzzle: Puzzle, fewer: Int, more: Int) {
+pub proof fn fewer_shots_never_cost_a_star(par: Size, fewer: Int, more: Int) {
   require fewer <= more
-  claim 3 >= puzzle.stars_for(fewer) >= puzzle.stars_for(more) >= 1
+  claim 3 >= stars_for(fewer, par) >= stars_for(more, par) >= 1
 }
 
 pub fn Puzzle.start(self) -> Cluster {

@@ -31,7 +31,7 @@ test "every puzzle starts unsolved, and can be solved within par" {
   }
 
   expect puzzle.is_solved_by(cluster)
-  expect puzzle.stars_for(cluster.fired) == 3
+  expect stars_for(cluster.fired, puzzle.par) == 3
 }
 
 test "gentle shots don't heal the seam, as its lesson says" {
@@ -45,5 +45,5 @@ test "a flawless crystal that's an atom short doesn't count" {
   expect not Puzzle.buried.is_solved_by(cluster)
 }
 
-expect [3, 4, 7, 8].map(shots => Puzzle.chipped.stars_for(shots)) == [3, 2, 2, 1]
+expect [3, 4, 7, 8].map(shots => stars_for(shots, Puzzle.chipped.par)) == [3, 2, 2, 1]
 expect Puzzle.one_gap.next() == :chipped and Puzzle.seed.next() is none

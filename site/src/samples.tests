@@ -1,5 +1,6 @@
 // Clusters for tests to share.
 import random
+import ./challenge { Challenge }
 import ./cluster { Cluster }
 import ./point { Point, from_picture, middle_of }
 import ./puzzles { Puzzle }
@@ -50,4 +51,19 @@ pub fn shots_from(seed: u32, count: Int) -> List<(Int, Int, Int)> {
   }
 
   shots
+}
+
+pub const miss = Shot { bearing: 0, offset: 60, speed: 9 }
+
+// This fills the hole in "Buried".
+pub const push = Shot { bearing: 90, offset: 0, speed: 5 }
+
+// The puzzle of "Buried", as a player might share it.
+pub fn buried_challenge() -> Challenge {
+  Challenge {
+    title: "<b>Año 7</b> & fizzy #1 🙂",
+    goal: 37,
+    atoms: Puzzle.buried.start().atoms,
+    solution: [push],
+  }
 }

@@ -1,4 +1,5 @@
 // How the gun is set. It rides on the rim of a round chamber, which has the cluster in its middle.
+import json { Json }
 import ./point { Point }
 import ./vector { Vector }
 
@@ -15,6 +16,7 @@ pub type Offset = Int where -max_offset <= it <= max_offset
 pub type Speed = Int where 1 <= it <= max_speed
 
 pub data Shot { bearing: Bearing, offset: Offset, speed: Speed }
+pub Shot is Json
 
 // The bearing goes on around the rim, and the others stop at their limits.
 pub fn Shot.nudged(self, bearing: Int = 0, offset: Int = 0, speed: Int = 0) -> Shot {

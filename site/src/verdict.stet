@@ -4,7 +4,7 @@ import ./game
 import ./puzzles { Puzzle }
 
 pub view Stars(puzzle: Puzzle) {
-  earned = if game.best(puzzle) is some(shots) { puzzle.stars_for(shots) } else { 0 }
+  earned = if game.best(puzzle) is some(shots) { puzzles.stars_for(shots, puzzle.par) } else { 0 }
 
   <span class="stars" role="img" aria-label="{earned} of 3 stars">
     <span class="earned">{"★".repeat(earned)}</span>

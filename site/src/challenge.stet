@@ -1,0 +1,60 @@
+// A puzzle that a player has made, with the shots that are said to solve it.
+import json { Json }
+import ./cluster { Cluster, max_atoms }
+import ./damage
+import ./point { Point }
+import ./puzzles { is_solved }
+import ./shot { Shot }
+
+pub const max_title_length = 40
+pub const max_par = 40
+
+pub type Title = Text where 1 <= it.char_count() <= max_title_length
+pub type Goal = Int where 1 <= it <= max_atoms
+pub type Solution = List<Shot> where 1 <= it.size <= max_par
+
+pub data Challenge { title: Title, goal: Goal, atoms: List<Point>, solution: Solution }
+pub Challenge is Json
+
+pub type Refusal = unreadable | over_a_limit | starts_damaged | starts_solved | not_solved
+
+// Fires the maker's shots, so it can take seconds. Returns none if there's nothing wrong.
+pub fn Challenge.fault(self) -> Refusal? {
+  claim (result is none) == is_fair(self)
+
+  if not damage.is_sound(@atoms) { return :starts_damaged }
+  if is_solved(@atoms, @goal) { return :starts_solved }
+
+  end = replay(@atoms, @solution) else return :not_solved
+  if is_solved(end.atoms, @goal) { none } else { :not_solved }
+}
+
+// It starts undamaged and unsolved, and a player who fires the maker's shots solves it.
+pub spec fn is_fair(challenge: Challenge) -> Bool {
+  damage.is_undamaged(challenge.atoms)
+    and not is_solved(challenge.atoms, challenge.goal)
+    and played(challenge.atoms, challenge.solution, challenge.solution.size) is some(end)
+    and is_solved(end.atoms, challenge.goal)
+}
+
+// What a player has after the first `count` shots, or none if the gun wouldn't fire one of them.
+spec fn played(atoms: [Point], shots: [Shot], count: Int) -> Cluster? {
+  require 0 <= count <= shots.size
+
+  if count == 0 { return Cluster.exactly(atoms) }
+  before = try played(atoms, shots, count - 1)
+  if before.atoms.size >= 150 { none } else { before.after(shots[count - 1]) }
+}
+
+// Returns none if a shot is fired at a full chamber, which no player could do.
+pub fn replay(atoms: [Point], shots: [Shot]) -> Cluster? {
+  claim result == played(atoms, shots, shots.size)
+
+  var cluster = Cluster.exactly(atoms)
+  for shot in shots {
+    if cluster.atoms.size >= max_atoms { return none }
+    cluster = cluster.after(shot)
+  }
+
+  cluster
+}
