@@ -1,0 +1,76 @@
+import ./cluster { Cluster }
+import ./edits { block }
+import ./puzzles { Puzzle }
+import ./samples { buried_challenge, miss, push }
+
+// A link in the page's own form, whatever it holds.
+pub fn forged(title: Str, goal: Int, atoms: [Point], shots: [Shot]) -> Text {
+  codec.base64_url(pack(Contents { title, goal, atoms, shots }))
+}
+
+test "a link opens the puzzle that it was written from" {
+  expect open(write(buried_challenge())) == buried_challenge()
+}
+
+test "the form of a link stays as it is, since links are kept" {
+  puzzle = Challenge {
+    title: "ñ",
+    goal: 3,
+    atoms: [Point { x: -500, y: 1 }, Point { x: 500, y: 0 }],
+    solution: [push],
+  }
+
+  expect codec.from_base64(write(puzzle))
+    == codec.from_hex("0103020102" + "7ffe0c8001f4" + "800001800000" + "02d3c5" + "c3b1")
+}
+
+test "any title, goal and shots read back" (title: Title, goal: Goal, solution: Solution) {
+  puzzle = Challenge { title, goal, atoms: block(9), solution }
+  expect read(write(puzzle)) == puzzle
+}
+
+test "the largest puzzle reads back, from a link that leaves 400 characters for the address" {
+  puzzle = Challenge {
+    title: "🙂".repeat(40),
+    goal: 150,
+    atoms: block(150).map(atom => atom.plus(Point { x: -105_000, y: 90_000 })),
+    solution: List.filled(40, Shot { bearing: 359, offset: 60, speed: 10 }),
+  }
+
+  expect write(puzzle).size == 1580 and read(write(puzzle)) == puzzle
+}
+
+test "a link that's cut short anywhere, or has anything added, can't be read" {
+  whole = write(buried_challenge())
+  for size in 0..whole.size { expect open(whole[..size]) fails Refusal.unreadable }
+  for extra in ["A", "AAAA", "=", " ", "."] { expect open(whole + extra) fails Refusal.unreadable }
+}
+
+test "a link that's written correctly is refused if it breaks a limit" {
+  atoms = Puzzle.buried.start().atoms
+  expect open(forged("A", 37, atoms, List.filled(39, miss) + [push])).solution.size == 40
+  for text in [
+    forged("A", 37, atoms, List.filled(40, miss) + [push]),
+    forged("A", 37, atoms, []),
+    forged("A", 0, atoms, [push]),
+    forged("A", 151, atoms, [push]),
+    forged("", 37, atoms, [push]),
+    forged("A".repeat(41), 37, atoms, [push]),
+  ] {
+    expect open(text) fails Refusal.over_a_limit
+  }
+
+  expect open(forged("A", 37, block(151), [push])) fails Refusal.starts_damaged
+}
+
+test "a link with any byte changed is refused or is fair, and never panics" (at: u8, byte: u8) {
+  set_time_limit(120s)
+  var bytes = pack(contents_of(buried_challenge()))
+  bytes[at % bytes.size] = byte
+  opened = open(codec.base64_url(bytes)) catch _ { return }
+
+  var cluster = Cluster.exactly(opened.atoms)
+  expect not puzzles.is_solved(cluster.atoms, opened.goal)
+  for shot in opened.solution { _ = cluster.fire(shot) }
+  expect puzzles.is_solved(cluster.atoms, opened.goal)
+}
