@@ -16,6 +16,13 @@ pub type Solution = List<Shot> where 1 <= it.size <= max_par
 pub data Challenge { title: Title, goal: Goal, atoms: List<Point>, solution: Solution }
 pub Challenge is Json
 
+// Links that agree on these are one puzzle, whatever their shots.
+pub data Identity { title: Title, goal: Goal, atoms: List<Point>, par: Size }
+
+pub fn Challenge.identity(self) -> Identity {
+  Identity { title: @title, goal: @goal, atoms: @atoms, par: @solution.size }
+}
+
 pub type Refusal = unreadable | over_a_limit | starts_damaged | starts_solved | not_solved
 
 // Fires the maker's shots, so it can take seconds. Returns none if there's nothing wrong.

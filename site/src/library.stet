@@ -1,0 +1,128 @@
+// The puzzles that links have opened, and how far the player has got with each.
+import json { Json, RawJson }
+import ./challenge { Challenge, Identity }
+import ./cluster { Cluster }
+import ./damage
+import ./puzzles { is_solved }
+
+pub data Entry {
+  puzzle: Challenge,
+  cluster: Cluster,
+
+  // The fewest shots that have ever solved it.
+  best: Int? = none,
+
+  // Its cluster was dropped as damaged, and there's been no move since.
+  was_damaged: Bool = false,
+}
+
+pub Entry is Json
+
+pub type Library {
+  // The newest is first.
+  pub readonly entries: List<Entry> = [],
+
+  // A puzzle was dropped as damaged, and the player has yet to dismiss the sentence about it.
+  pub has_dropped: Bool = false,
+}
+
+pub Library is Json { is_saved = true }
+
+pub fn Library.new() -> Library { Library {} }
+
+pub fn Library.find(self, wanted: Identity) -> Entry? {
+  @entries.first_where(entry => entry.puzzle.identity() == wanted)
+}
+
+pub fn Library.add(edit self, puzzle: Challenge) {
+  // A puzzle that's there already is left as it is, and a new one goes first, with no stars.
+  claim if old @find(puzzle.identity()) is none {
+    @entries == [Entry { puzzle, cluster: Cluster.exactly(puzzle.atoms) }] + old @entries
+  } else {
+    identical(self, old self)
+  }
+
+  claim every other: Identity {
+    other == puzzle.identity() or @find(other) == old @find(other)
+  }
+
+  if @find(puzzle.identity()) is none { @entries.insert(0, fresh(puzzle)) }
+}
+
+fn fresh(puzzle: Challenge) -> Entry { Entry { puzzle, cluster: Cluster.exactly(puzzle.atoms) } }
+
+pub fn Library.remove(edit self, removed: Identity) {
+  claim @find(removed) is none
+  claim every other: Identity { other == removed or @find(other) == old @find(other) }
+
+  @entries.retain(entry => entry.puzzle.identity() != removed)
+}
+
+pub fn Library.keep(edit self, played: Identity, cluster: Cluster) {
+  // A move doesn't bring back a puzzle that's been removed, or change any other.
+  claim if old @find(played) is some(entry) {
+    @find(played) == entry.after_move(cluster)
+  } else {
+    identical(self, old self)
+  }
+
+  claim every other: Identity { other == played or @find(other) == old @find(other) }
+
+  index = @entries.find_where(entry => entry.puzzle.identity() == played) else return
+  @entries[index] = @entries[index].after_move(cluster)
+}
+
+fn Entry.after_move(self, cluster: Cluster) -> Entry {
+  claim result.puzzle == @puzzle and result.cluster == cluster and not result.was_damaged
+
+  // A record is only set by solving the puzzle, and is never lost or made worse.
+  claim if not is_solved(cluster.atoms, @puzzle.goal) { result.best == @best }
+  claim if is_solved(cluster.atoms, @puzzle.goal) {
+    result.best == min(cluster.fired, @best else cluster.fired)
+  }
+
+  var next = Entry { ..self, cluster, was_damaged: false }
+  if is_solved(cluster.atoms, @puzzle.goal) {
+    next.best = min(cluster.fired, @best else cluster.fired)
+  }
+
+  next
+}
+
+// Each part of a save is read apart from the rest, so that it can't spoil that.
+data Unread is Json { entries: List<RawJson>, has_dropped: Bool = false }
+data JustPuzzle is Json { puzzle: Challenge }
+data JustBest is Json { best: Int? }
+
+// Returns none if the text can't be read at all.
+pub fn Library.from_saved(text: Str) -> Library? {
+  saved = try json.try_decode<Unread>(text)
+  var library = Library { has_dropped: saved.has_dropped }
+  for raw in saved.entries {
+    if read_entry(raw.text()) is some(entry) and library.find(entry.puzzle.identity()) is none {
+      library.entries.push(entry)
+    } else {
+      library.has_dropped = true
+    }
+  }
+
+  library
+}
+
+// Returns none if the puzzle's start is damaged.
+fn read_entry(text: Str) -> Entry? {
+  claim if result is some(entry) {
+    damage.is_undamaged(entry.puzzle.atoms)
+      and not is_solved(entry.puzzle.atoms, entry.puzzle.goal)
+      and damage.is_undamaged(entry.cluster.atoms)
+  }
+
+  JustPuzzle { puzzle } = try json.try_decode<JustPuzzle>(text)
+  if not damage.is_sound(puzzle.atoms) or is_solved(puzzle.atoms, puzzle.goal) { return none }
+
+  if json.try_decode<Entry>(text) is some(entry) and damage.is_sound(entry.cluster.atoms) {
+    return Entry { ..entry, puzzle }
+  }
+
+  Entry { ..fresh(puzzle), best: json.try_decode<JustBest>(text)?.best, was_damaged: true }
+}
