@@ -90,6 +90,10 @@ h1 { margin: 0 auto 0 0; font-size: 1.25rem }
   text-transform: uppercase;
 }
 
+.notices .alert { margin: 0.25rem 0 }
+.notice { display: flex; align-items: center; justify-content: space-between; gap: 1rem }
+.notice p { margin: 0 }
+
 /* The chamber */
 
 .stage {
@@ -140,6 +144,7 @@ canvas {
 /* The brief */
 
 .brief h2 { margin: 0; font-size: 1.9rem }
+.title { overflow-wrap: anywhere; white-space: pre-wrap }
 .lesson { margin: 0; line-height: 1.55 }
 .brief .alert { margin: 0 }
 

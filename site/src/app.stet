@@ -8,6 +8,8 @@ import ./controls { Controls }
 import ./game
 import ./help { Help }
 import ./keys
+import ./notices { Notices }
+import ./place { Place }
 import ./puzzles { Puzzle }
 import ./replay { Replay }
 import ./verdict { Stars }
@@ -23,6 +25,7 @@ view Page() {
       <Help/>
     </header>
     <main>
+      <Notices/>
       <tabs.Panel id="puzzles" class="bench">
         <Brief/>
         <div class="stage"><Chamber/></div>
@@ -37,14 +40,16 @@ view PuzzleTabs() {
   <tabs.Tabs
     id="puzzles"
     aria-label="Puzzles"
-    items={Puzzle.all}
-    selected={game.puzzle}
+    items={Puzzle.all.map(puzzle => Place.numbered(puzzle))}
+    selected={game.place}
     on.select={game.open(value)}
   >
-    view label(puzzle) {
+    view label(place) {
+      :numbered(puzzle) = place else return
+
       <span>{puzzle.number()}</span>
       <span class="sr-only">" {puzzle.title} "</span>
-      <Stars puzzle={puzzle}/>
+      <Stars place={place}/>
     }
   </tabs.Tabs>
 }

@@ -4,41 +4,51 @@ import ./game
 import ./puzzles
 
 pub view Brief() {
-  puzzle = game.puzzle
+  <section class="brief">
+    match game.place {
+      :numbered(puzzle) => {
+        <Heading kind="Puzzle {puzzle.number()} · par {puzzle.par}" title={puzzle.title}/>
+        <p class="lesson">{puzzles.lesson(puzzle)}</p>
+      }
+      :shared(puzzle) => {
+        <Heading kind="Shared puzzle · par {puzzle.par}" title={puzzle.title}/>
+        <p class="lesson">
+          "Its maker solved it in {puzzle.par.with_noun("shot", "shots")}. Solve it to see how."
+        </p>
+      }
+    }
+    <Goals goal={game.place.goal()}/>
+  </section>
+}
+
+view Heading(kind: Str, title: Str) {
+  <hgroup>
+    <p class="eyebrow">{kind}</p>
+    <h2 class="title"><bdi>{title}</bdi></h2>
+  </hgroup>
+  if game.was_damaged {
+    <p class="alert warning" role="alert">
+      "This puzzle's saved crystal was damaged, so it has started afresh."
+      if game.place is :numbered(_) or game.best(game.place) is not none { " Your stars are safe." }
+    </p>
+  }
+}
+
+view Goals(goal: Int) {
   (holes, seam_atoms) = (game.found.holes.size, game.found.seam_atoms.size)
   size = game.cluster.atoms.size
 
-  <section class="brief">
-    <hgroup>
-      <p class="eyebrow">"Puzzle {puzzle.number()} · par {puzzle.par}"</p>
-      <h2>{puzzle.title}</h2>
-    </hgroup>
-    if game.was_damaged {
-      <p class="alert warning" role="alert">
-        "This puzzle's saved crystal was damaged, so it has started afresh. Your stars are safe."
-      </p>
-    }
-    <p class="lesson">{puzzles.lesson(puzzle)}</p>
-    <ul class="goals" aria-label="Goals">
-      <Goal swatch="hole" is_met={holes == 0}>
-        if holes == 0 { "No holes" } else { "{holes.with_noun("hole", "holes")} to fill" }
-      </Goal>
-      <Goal swatch="seam" is_met={seam_atoms == 0}>
-        if seam_atoms == 0 {
-          "No seams"
-        } else {
-          "{seam_atoms.with_noun("atom", "atoms")} on a seam"
-        }
-      </Goal>
-      <Goal swatch="original" is_met={size >= puzzle.goal}>
-        if size <= puzzle.goal {
-          "{size} of {puzzle.goal} atoms"
-        } else {
-          "{size} atoms, {puzzle.goal} needed"
-        }
-      </Goal>
-    </ul>
-  </section>
+  <ul class="goals" aria-label="Goals">
+    <Goal swatch="hole" is_met={holes == 0}>
+      if holes == 0 { "No holes" } else { "{holes.with_noun("hole", "holes")} to fill" }
+    </Goal>
+    <Goal swatch="seam" is_met={seam_atoms == 0}>
+      if seam_atoms == 0 { "No seams" } else { "{seam_atoms.with_noun("atom", "atoms")} on a seam" }
+    </Goal>
+    <Goal swatch="original" is_met={size >= goal}>
+      if size <= goal { "{size} of {goal} atoms" } else { "{size} atoms, {goal} needed" }
+    </Goal>
+  </ul>
 }
 
 view Goal(swatch: HtmlName, is_met: Bool, children: view()) {

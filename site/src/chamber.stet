@@ -19,7 +19,7 @@ live shown = if projector.reel is some(film) and projector.frame is some(frame) 
   scene.at_rest(game.cluster)
 }
 
-live needs_cue = game.puzzle == :one_gap
+live needs_cue = game.place == :numbered(:one_gap)
   and game.cluster.fired == 0
   and projector.frame is none
   and hand.grip is none

@@ -5,22 +5,27 @@ import ./advice
 import ./cluster { Cluster }
 import ./game
 import ./hand
+import ./place { Place }
 import ./shot { Shot }
 
+// Two puzzles can have the same cluster, and different goals.
+data Question { place: Place, cluster: Cluster }
+
 // The shot is none if the search found nothing.
-data Hint { cluster: Cluster, shot: Shot? }
+data Hint { question: Question, shot: Shot? }
 
 var hint: Hint? = none
-var asked_about: Cluster? = none
+var asked_about: Question? = none
 
-live is_searching_here = search.running and @asked_about == game.cluster
+live question = Question { place: game.place, cluster: game.cluster }
+live is_searching_here = search.running and @asked_about == @question
 
 pub live can_ask = game.can_fire and not game.is_solved
 
 // A hint is only spoken of while it still applies.
 pub live message: Str? = if @is_searching_here {
   "Trying shots on a copy of your cluster…"
-} else if @hint is some(given) and given.cluster == game.cluster {
+} else if @hint is some(given) and given.question == @question {
   match given.shot {
     none => "None of the shots that were tried helps. Undo, or shake things up with a hard one."
     some(shot) => if shot == game.aim {
@@ -40,16 +45,17 @@ pub fn ask() {
 action search() {
   restart if running
 
-  (goal, cluster) = (game.puzzle.goal, game.cluster)
-  @asked_about = cluster
+  (goal, cluster) = (game.place.goal(), game.cluster)
+  asked = @question
+  @asked_about = asked
 
   // If the worker can't be loaded, the page does the work itself.
   shot =
     await worker.run(() => advice.best_shot(goal, cluster)) else advice.best_shot(goal, cluster)
 
   // The player may have moved on meanwhile.
-  if game.cluster != cluster or not game.can_fire or hand.grip is not none { return }
-  @hint = Hint { cluster, shot }
+  if @question != asked or not game.can_fire or hand.grip is not none { return }
+  @hint = Hint { question: asked, shot }
   if shot is some(found) { game.set_aim(found) }
 }
 

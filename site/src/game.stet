@@ -1,28 +1,19 @@
 // The state of play, and everything that a player can do to it.
-import storage
 import extra/undo { History }
 import ./cluster { Cluster, max_atoms }
 import ./film { Film }
 import ./flaws
-import ./progress { Progress }
+import ./place { Place }
 import ./projector
-import ./puzzles { Puzzle }
+import ./puzzles
+import ./saves
 import ./shot { Shot }
 
-// A tab that the browser froze may have missed another's saves, so each move reads this again
-// first.
-live saved = storage.slot(
-  "one-atom-at-a-time",
-  Progress(),
-  from_text: Progress.from_saved,
-  on.outside_change: catch_up(),
-)
-
-pub var puzzle = @saved.value.last_opened
+pub var place = saves.last_opened()
 pub var aim = Shot { bearing: 320, offset: 0, speed: 2 }
 
 // A shot changes this all at once, as it's fired, so nothing can leave one half done.
-pub var latest = @saved.value.cluster_in(@puzzle)
+pub var latest = saved_cluster()
 
 var history = History<Cluster>.new()
 var best_before_shot: Int? = none
@@ -30,41 +21,49 @@ var best_before_shot: Int? = none
 // The Undo and Redo steps of a puzzle that isn't open, and the cluster that they start from.
 data Shelved { history: History<Cluster>, latest: Cluster }
 
-var shelf = Map<Puzzle, Shelved>()
+var shelf = Map<Place, Shelved>()
 
 // What the next shot would be fired at.
-pub live board = (@puzzle, @latest)
+pub live board = (@place, @latest)
 
 // The page doesn't give away how a shot ends until its film has played.
 pub live cluster = if projector.premiere is some(film) { film.before } else { @latest }
 
 pub live found = flaws.find(@cluster.atoms)
-pub live is_solved = @puzzle.is_solved_by(@cluster)
-pub live was_damaged = @saved.value.was_damaged(@puzzle)
+pub live is_solved = puzzles.is_solved(@cluster.atoms, @place.goal())
+pub live was_damaged = saves.was_damaged(@place)
 pub live can_undo = @history.can_undo()
 pub live can_redo = @history.can_redo()
 pub live can_start_over = @latest.fired > 0
 pub live is_full = @cluster.atoms.size >= max_atoms
 pub live can_fire = projector.premiere is none and not @is_full
 
-pub fn best(asked: Puzzle) -> Int? {
-  is_pending = asked == @puzzle and projector.premiere is not none
-  if is_pending { @best_before_shot } else { @saved.value.best(asked) }
+pub fn best(asked: Place) -> Int? {
+  is_pending = asked == @place and projector.premiere is not none
+  if is_pending { @best_before_shot } else { saves.best(asked) }
 }
 
-pub fn open(chosen: Puzzle) {
-  @saved.read_again()
-  if chosen == @puzzle { return }
+pub fn open(chosen: Place) {
+  saves.read_again()
+  go_to(saves.nearest(chosen))
+  saves.note_opened(@place)
+}
+
+fn go_to(chosen: Place) {
+  if chosen == @place { return }
 
   projector.eject()
   if @can_undo or @can_redo {
-    @shelf[@puzzle] = Shelved { history: @history, latest: @latest }
+    @shelf[@place] = Shelved { history: @history, latest: @latest }
   }
 
   @history = @shelf.swap_remove(chosen)?.history else History<Cluster>.new()
-  @puzzle = chosen
-  @latest = @saved.value.cluster_in(chosen)
-  @saved.change(it => it.last_opened = chosen)
+  @place = chosen
+  @latest = saved_cluster()
+}
+
+fn saved_cluster() -> Cluster {
+  saves.cluster_in(@place) else panic("the open place isn't saved")
 }
 
 // A replay hides the line of fire, so aiming ends it.
@@ -74,20 +73,18 @@ pub fn set_aim(shot: Shot) {
 }
 
 pub fn fire() {
-  @saved.read_again()
-  if not @can_fire { return }
+  if has_gone() or not @can_fire { return }
 
   film = Film(@latest, @aim)
   @history.record(@latest)
-  @best_before_shot = best(@puzzle)
+  @best_before_shot = best(@place)
   @latest = film.after
   projector.load(film)
   save()
 }
 
 pub fn take_back() {
-  @saved.read_again()
-  if not @history.undo(edit @latest) { return }
+  if has_gone() or not @history.undo(edit @latest) { return }
 
   projector.eject()
   save()
@@ -95,35 +92,40 @@ pub fn take_back() {
 
 // Undo took the film away, so there's none to show or to eject.
 pub fn bring_back() {
-  @saved.read_again()
-  if @history.redo(edit @latest) { save() }
+  if not has_gone() and @history.redo(edit @latest) { save() }
 }
 
 // This can be undone too, so it needn't ask first.
 pub fn start_over() {
-  @saved.read_again()
-  if not @can_start_over { return }
+  if has_gone() or not @can_start_over { return }
 
   projector.eject()
   @history.record(@latest)
-  @latest = @puzzle.start()
+  @latest = @place.start()
   save()
 }
 
-// Reads the save again, and returns true if another tab had changed the open puzzle's cluster.
+// Reads the save again, and returns true if another tab had removed the open puzzle. A move that
+// was meant for that one mustn't land in the one that takes its place.
+fn has_gone() -> Bool {
+  before = @place
+  saves.read_again()
+  @place != before
+}
+
+// The same, but it's also true if another tab had changed the open puzzle's cluster.
 pub fn was_out_of_date() -> Bool {
   before = @latest
-  @saved.read_again()
-  @latest != before
+  has_gone() or @latest != before
 }
 
 // Another tab has saved. Wherever it changed the cluster, Undo or Redo would now erase its work,
 // and a film would be of a shot that no longer leads there.
-fn catch_up() {
-  progress = @saved.value
-  @shelf.retain((closed, shelved) => shelved.latest == progress.cluster_in(closed))
+pub fn catch_up() {
+  go_to(saves.nearest(@place))
+  @shelf.retain((closed, shelved) => shelved.latest == saves.cluster_in(closed))
 
-  newest = progress.cluster_in(@puzzle)
+  newest = saved_cluster()
   if newest == @latest { return }
 
   projector.eject()
@@ -131,7 +133,4 @@ fn catch_up() {
   @latest = newest
 }
 
-fn save() {
-  (opened, kept) = (@puzzle, @latest)
-  @saved.change(it => it.keep(opened, kept))
-}
+fn save() { saves.keep(@place, @latest) }

@@ -1,10 +1,10 @@
 // Steps and questions that the page's tests share.
-import test_tabs { BrowserTab, TestColor, becomes_true, css, open_tab }
+import test_tabs { BrowserTab, TestColor, becomes_true, css, open_blank_tab, open_tab }
 import ./cluster { Cluster }
 import ./flaws
 import ./progress { Progress }
 import ./puzzles { Puzzle }
-import ./shot { chamber_radius }
+import ./shot { Shot, chamber_radius }
 
 pub const slot_key = "one-atom-at-a-time"
 
@@ -98,4 +98,32 @@ pub fn touch(tab: BrowserTab, x: F64, y: F64, finger: Int = 1) {
 pub fn slide(tab: BrowserTab, x: F64, y: F64, finger: Int = 1) {
   (across, down) = pixels(tab, x, y)
   tab.finger_move(css("canvas"), across, down, finger: finger)
+}
+
+pub const shared_key = "one-atom-at-a-time/shared"
+
+pub fn heading(tab: BrowserTab) -> Text { tab.texts(css(".brief h2")).join("") }
+pub fn notices(tab: BrowserTab) -> List<Text> { tab.texts(css(".notice p")) }
+
+// Fires a shot, and skips its film.
+pub fn fire(tab: BrowserTab, shot: Shot) {
+  set_gun(tab, shot.bearing, shot.offset, shot.speed)
+  for key in ["f", "escape"] { tab.press(key) }
+}
+
+// Pastes an address into the tab, and waits until its link has been opened or refused.
+pub fn follow(tab: BrowserTab, address: Str) {
+  tab.visit(address)
+  expect becomes_true(30s, () => tab.address() == "/")
+}
+
+pub fn open_link(address: Str, browser: Str = "tab") -> BrowserTab {
+  tab = open_blank_tab(browser: browser)
+  follow(tab, address)
+  tab.set_frame_rate(10)
+  tab
+}
+
+pub fn all_that_is_saved(tab: BrowserTab) -> List<(Text, Text?)> {
+  tab.stored_keys(:local).sorted().map(key => (key, tab.stored(:local, key)))
 }

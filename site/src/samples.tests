@@ -2,6 +2,7 @@
 import random
 import ./challenge { Challenge }
 import ./cluster { Cluster }
+import ./link
 import ./point { Point, from_picture, middle_of }
 import ./puzzles { Puzzle }
 import ./shot { Shot }
@@ -67,3 +68,5 @@ pub fn buried_challenge() -> Challenge {
     solution: [push],
   }
 }
+
+pub fn address_of(puzzle: Challenge) -> Text { "/#{link.write(puzzle)}" }

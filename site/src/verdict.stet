@@ -1,10 +1,11 @@
 // The stars, and the bar that announces a solved puzzle.
 import icons { Icon }
 import ./game
-import ./puzzles { Puzzle }
+import ./place { Place }
+import ./puzzles
 
-pub view Stars(puzzle: Puzzle) {
-  earned = if game.best(puzzle) is some(shots) { puzzles.stars_for(shots, puzzle.par) } else { 0 }
+pub view Stars(place: Place) {
+  earned = if game.best(place) is some(shots) { puzzles.stars_for(shots, place.par()) } else { 0 }
 
   <span class="stars" role="img" aria-label="{earned} of 3 stars">
     <span class="earned">{"★".repeat(earned)}</span>
@@ -14,16 +15,16 @@ pub view Stars(puzzle: Puzzle) {
 
 pub view Verdict() {
   shots = game.cluster.fired
-  best = game.best(game.puzzle) else shots
+  best = game.best(game.place) else shots
 
   <div class="verdict">
     <p>
       <b>"Flawless in {shots.with_noun("shot", "shots")}!"</b>
-      if best < shots { " Your best is {best}." } else { " Par is {game.puzzle.par}." }
+      if best < shots { " Your best is {best}." } else { " Par is {game.place.par()}." }
     </p>
-    <Stars puzzle={game.puzzle}/>
-    if game.puzzle.next() is some(next) {
-      <button class="primary" on.click={game.open(next)}>
+    <Stars place={game.place}/>
+    if game.place is :numbered(puzzle) and puzzle.next() is some(next) {
+      <button class="primary" on.click={game.open(:numbered(next))}>
         "Next puzzle"<Icon name={icons.arrow_right}/>
       </button>
     }

@@ -6,6 +6,7 @@ import ./player {
 import ./cluster { Cluster }
 import ./point { from_picture }
 import ./progress { Progress }
+import ./puzzles { Puzzle }
 import ./shot { Shot }
 
 with test_tabs

@@ -1,0 +1,33 @@
+// The sentences that belong to no one puzzle. Each stays until it's dismissed.
+import ./arrival
+import ./challenge { Refusal }
+
+pub view Notices() {
+  <div class="notices">
+    <div role="status">
+      if arrival.is_checking {
+        <p class="alert">"Checking that the link's puzzle can be solved…"</p>
+      }
+    </div>
+    if arrival.refusal is some(refusal) {
+      <Notice on.dismiss={arrival.dismiss()}>
+        "That link wasn't opened, because {reason_for(refusal)}. Nothing has changed."
+      </Notice>
+    }
+  </div>
+}
+
+table reason_for(refusal: Refusal) -> Str {
+  :unreadable     => "it's cut short or can't be read"
+  :over_a_limit   => "its title, its goal or its number of shots breaks a limit"
+  :starts_damaged => "its crystal is damaged"
+  :starts_solved  => "its puzzle starts out solved"
+  :not_solved     => "its shots don't solve its puzzle"
+}
+
+view Notice(children: view(), on.dismiss) {
+  <div class="alert warning notice">
+    <p role="alert">children()</p>
+    <button class="small" on.click={on.dismiss()}>"Dismiss"</button>
+  </div>
+}

@@ -1,0 +1,91 @@
+// What the browser keeps, for all its tabs. The nine puzzles have a slot of their own, so that
+// nothing done to another puzzle can reach them.
+import json { Json }
+import storage
+import ./challenge { Challenge, Identity }
+import ./cluster { Cluster }
+import ./game
+import ./library { Library }
+import ./place { Place }
+import ./progress { Progress }
+
+live nine = storage.slot(
+  "one-atom-at-a-time",
+  Progress(),
+  from_text: Progress.from_saved,
+  on.outside_change: game.catch_up(),
+)
+
+live shared = storage.slot(
+  "one-atom-at-a-time/shared",
+  Library(),
+  from_text: Library.from_saved,
+  on.outside_change: game.catch_up(),
+)
+
+// What was last opened, unless that was one of the nine.
+data Bookmark is Json { place: Place? = none }
+
+live bookmark = storage.slot("one-atom-at-a-time/open", Bookmark {})
+
+pub live library = @shared.value
+
+// A tab that the browser froze may have missed another's saves, so each move calls this first.
+pub fn read_again() {
+  @nine.read_again()
+  @shared.read_again()
+  @bookmark.read_again()
+}
+
+pub fn last_opened() -> Place {
+  nearest(@bookmark.value.place else :numbered(@nine.value.last_opened))
+}
+
+pub fn note_opened(place: Place) {
+  if place is :numbered(puzzle) {
+    @nine.change(it => it.last_opened = puzzle)
+    if @bookmark.value.place is not none { @bookmark.set(Bookmark {}) }
+  } else {
+    @bookmark.set(Bookmark { place })
+  }
+}
+
+// The place itself, or where to go if it's no longer there.
+pub fn nearest(place: Place) -> Place {
+  match place {
+    :shared(puzzle) if @library.find(puzzle) is none => :numbered(:one_gap)
+    else => place
+  }
+}
+
+// Returns none if the place is no longer there.
+pub fn cluster_in(place: Place) -> Cluster? {
+  match place {
+    :numbered(puzzle) => @nine.value.cluster_in(puzzle)
+    :shared(puzzle) => @library.find(puzzle)?.cluster
+  }
+}
+
+// The fewest shots that have ever solved it.
+pub fn best(place: Place) -> Int? {
+  match place {
+    :numbered(puzzle) => @nine.value.best(puzzle)
+    :shared(puzzle) => @library.find(puzzle)?.best
+  }
+}
+
+pub fn was_damaged(place: Place) -> Bool {
+  match place {
+    :numbered(puzzle) => @nine.value.was_damaged(puzzle)
+    :shared(puzzle) => @library.find(puzzle)?.was_damaged == true
+  }
+}
+
+pub fn keep(place: Place, cluster: Cluster) {
+  match place {
+    :numbered(puzzle) => @nine.change(it => it.keep(puzzle, cluster))
+    :shared(puzzle) => @shared.change(it => it.keep(puzzle, cluster))
+  }
+}
+
+pub fn add_shared(puzzle: Challenge) { @shared.change(it => it.add(puzzle)) }
