@@ -20,8 +20,8 @@
 
 body { background: var(--night) }
 
-.lab button:not(.primary, [role=tab]) { border-color: transparent; background: #1b2c4b }
-.lab button:not(.primary, [role=tab], :disabled, [aria-disabled=true]):hover { background: #27406b }
+.lab button:not(.primary, .danger, .link, [role=tab]) { border-color: transparent; background: #1b2c4b }
+.lab button:not(.primary, .danger, .link, [role=tab], :disabled, [aria-disabled=true]):hover { background: #27406b }
 
 /* The frame */
 
@@ -176,7 +176,7 @@ canvas {
 
 /* The gun's controls */
 
-.controls, .books, .replay {
+.controls, .books, .replay, .panel {
   display: grid;
   gap: 0.75rem;
   padding: 1rem;
@@ -236,6 +236,20 @@ canvas {
 .replay input { width: 100% }
 .summary { font-size: 0.85rem }
 
+/* Sharing */
+
+.lab > header nav { display: flex; flex-wrap: wrap; gap: 0.4rem }
+
+.shots { max-height: 11rem; margin: 0; padding-left: 1.75rem; overflow-y: auto; font-size: 0.85rem }
+.shots li { margin: 0 }
+
+.lab dialog.catalog { width: min(32rem, 100vw - 2rem); background: var(--panel) }
+.catalog h2, .catalog ul { outline: 0 }
+.catalog li > div { flex: 1; min-width: 0 }
+.catalog .title { text-align: start }
+.catalog .stars { font-size: 1rem }
+dialog.confirm { overflow-wrap: anywhere }
+
 /* The help */
 
 .lab dialog.help { width: min(44rem, 100vw - 2rem); max-width: none; background: var(--panel) }
@@ -270,6 +284,7 @@ canvas {
 @media (max-width: 50rem) {
   .lab > header { padding-top: 0.5rem }
   .lab [role=tablist] { order: 1; gap: 0; width: 100% }
+  .lab > header nav { order: 2; width: 100% }
   .lab [role=tab] { flex: 1; width: auto; min-width: 0 }
 }
 

@@ -1,8 +1,10 @@
 // A game in which the player mends a tiny crystal by firing single atoms at it.
 import site
+import widgets/dialog
 import widgets/tabs
 import ./books { Books }
 import ./brief { Brief }
+import ./catalog { Catalog }
 import ./chamber { Chamber }
 import ./controls { Controls }
 import ./game
@@ -12,7 +14,7 @@ import ./notices { Notices }
 import ./place { Place }
 import ./puzzles { Puzzle }
 import ./replay { Replay }
-import ./verdict { Stars }
+import ./verdict { MakersShots, Stars }
 
 // As Wasm, a shot is worked out about five times as fast, with the same result.
 const config = site.Config { wasm: ["site/src/impact"] }
@@ -22,6 +24,7 @@ view Page() {
     <header>
       <h1>"One Atom at a Time"</h1>
       <PuzzleTabs/>
+      <nav aria-label="Making and sharing"><Catalog/></nav>
       <Help/>
     </header>
     <main>
@@ -29,10 +32,11 @@ view Page() {
       <tabs.Panel id="puzzles" class="bench">
         <Brief/>
         <div class="stage"><Chamber/></div>
-        <section class="desk" aria-label="The gun"><Controls/><Books/></section>
+        <section class="desk" aria-label="The gun"><Controls/><Books/><MakersShots/></section>
         <Replay/>
       </tabs.Panel>
     </main>
+    <dialog.ConfirmDialog/>
   </div>
 }
 

@@ -27,7 +27,7 @@ pub view Controls() {
     />
     <Slider
       label="Off center"
-      reading={(F64(aim.offset) / 10.0).to_fixed(1)}
+      reading={aim.offset_in_widths()}
       low={-max_offset}
       high={max_offset}
       at={aim.offset}

@@ -94,9 +94,9 @@ data Unread is Json { entries: List<RawJson>, has_dropped: Bool = false }
 data JustPuzzle is Json { puzzle: Challenge }
 data JustBest is Json { best: Int? }
 
-// Returns none if the text can't be read at all.
+// This never returns none, so that even the loss of the whole list is told.
 pub fn Library.from_saved(text: Str) -> Library? {
-  saved = try json.try_decode<Unread>(text)
+  saved = json.try_decode<Unread>(text) else return Library { has_dropped: true }
   var library = Library { has_dropped: saved.has_dropped }
   for raw in saved.entries {
     if read_entry(raw.text()) is some(entry) and library.find(entry.puzzle.identity()) is none {

@@ -83,4 +83,4 @@ test "a puzzle whose start is damaged is dropped, and costs no other" {
   expect after.entries == [before.entries[1]] and after.has_dropped
 }
 
-expect ["", "[]", "\{}", `{"entries":7}`].all(text => Library.from_saved(text) is none)
+expect ["", "[]", "\{}", `{"entries":7}`].all(text => read(text) == Library { has_dropped: true })

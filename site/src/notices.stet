@@ -1,6 +1,7 @@
 // The sentences that belong to no one puzzle. Each stays until it's dismissed.
 import ./arrival
 import ./challenge { Refusal }
+import ./saves
 
 pub view Notices() {
   <div class="notices">
@@ -12,6 +13,11 @@ pub view Notices() {
     if arrival.refusal is some(refusal) {
       <Notice on.dismiss={arrival.dismiss()}>
         "That link wasn't opened, because {reason_for(refusal)}. Nothing has changed."
+      </Notice>
+    }
+    if saves.library.has_dropped {
+      <Notice on.dismiss={saves.dismiss_lost_shared()}>
+        "A shared puzzle's save was damaged, so it has been dropped. Its link will bring it back."
       </Notice>
     }
   </div>

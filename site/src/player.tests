@@ -1,5 +1,5 @@
 // Steps and questions that the page's tests share.
-import test_tabs { BrowserTab, TestColor, becomes_true, css, open_blank_tab, open_tab }
+import test_tabs { BrowserTab, TestColor, becomes_true, css, in_row, open_blank_tab, open_tab }
 import ./cluster { Cluster }
 import ./flaws
 import ./progress { Progress }
@@ -126,4 +126,25 @@ pub fn open_link(address: Str, browser: Str = "tab") -> BrowserTab {
 
 pub fn all_that_is_saved(tab: BrowserTab) -> List<(Text, Text?)> {
   tab.stored_keys(:local).sorted().map(key => (key, tab.stored(:local, key)))
+}
+
+pub fn listed_shots(tab: BrowserTab) -> List<Text> { tab.texts(css(".shots li")) }
+
+// Each shared puzzle's title, par, goal and stars.
+pub fn shared_list(tab: BrowserTab) -> List<Text> {
+  tab.click("Shared puzzles")
+  rows = List.filled_by(tab.count(css(".catalog li")), index => {
+    parts = tab.texts(css(".catalog li:nth-of-type({index + 1}) :is(.title, small, .earned)"))
+    parts.filter(part => not part.is_empty()).join(" | ")
+  })
+
+  tab.click("Back to the lab")
+  rows
+}
+
+pub fn remove_shared(tab: BrowserTab, title: Str, answer: Str = "Remove it") {
+  tab.click("Shared puzzles")
+  tab.click(in_row(title, "Remove"))
+  tab.click(answer)
+  tab.click("Back to the lab")
 }

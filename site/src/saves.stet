@@ -89,3 +89,14 @@ pub fn keep(place: Place, cluster: Cluster) {
 }
 
 pub fn add_shared(puzzle: Challenge) { @shared.change(it => it.add(puzzle)) }
+
+pub fn remove_shared(puzzle: Identity) {
+  @shared.change(it => it.remove(puzzle))
+
+  // The bookmark may hold a copy.
+  @bookmark.read_again()
+  if @bookmark.value.place == :shared(puzzle) { note_opened(:numbered(:one_gap)) }
+  game.catch_up()
+}
+
+pub fn dismiss_lost_shared() { @shared.change(it => it.has_dropped = false) }

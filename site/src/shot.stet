@@ -27,6 +27,8 @@ pub fn Shot.nudged(self, bearing: Int = 0, offset: Int = 0, speed: Int = 0) -> S
   }
 }
 
+pub fn Shot.offset_in_widths(self) -> Text { (F64(@offset) / 10.0).to_fixed(1) }
+
 pub type Strength = gentle | firm | hard
 
 pub table strength_of(speed: Speed) -> Strength {

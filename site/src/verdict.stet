@@ -1,8 +1,10 @@
-// The stars, and the bar that announces a solved puzzle.
+// The stars, the bar that announces a solved puzzle, and what solving a shared one reveals.
 import icons { Icon }
 import ./game
 import ./place { Place }
 import ./puzzles
+import ./saves
+import ./shots { Shots }
 
 pub view Stars(place: Place) {
   earned = if game.best(place) is some(shots) { puzzles.stars_for(shots, place.par()) } else { 0 }
@@ -29,4 +31,15 @@ pub view Verdict() {
       </button>
     }
   </div>
+}
+
+pub view MakersShots() {
+  :shared(puzzle) = game.place else return
+
+  if game.best(game.place) is not none and saves.library.find(puzzle) is some(entry) {
+    <div class="panel">
+      <h3 class="eyebrow">"The maker's shots"</h3>
+      <Shots shots={entry.puzzle.solution}/>
+    </div>
+  }
 }

@@ -1,0 +1,146 @@
+import test_tabs { BrowserTab, css, wait }
+import ./challenge { Challenge }
+import ./player {
+  books, fire, follow, heading, listed_shots, notices, open_game, open_link, open_puzzle,
+  remove_shared, set_gun, shared_key, shared_list, slide, stars, touch, verdict,
+}
+import ./samples { address_of, buried_challenge, miss, push }
+import ./shot { Shot }
+
+with test_tabs
+
+const nothing_fired = "0 fired = 0 added + 0 lost"
+const fill = Shot { bearing: 70, offset: 0, speed: 2 }
+
+fn link_to(title: Str) -> Text { address_of(Challenge { ..buried_challenge(), title }) }
+
+fn change_save(tab: BrowserTab, from: Str, to: Str) {
+  text = tab.stored(:local, shared_key) else panic("nothing was saved")
+  expect text.contains(from)
+  (before, after) = text.cut_text(from)
+  tab.store(:local, shared_key, "{before}{to}{after else ""}", is_heard: false)
+  tab.reload()
+}
+
+test "the list has each puzzle once, newest first, with its stars, and opens any of them" {
+  tab = open_game()
+  expect shared_list(tab) == []
+  follow(tab, link_to("A"))
+  for shot in [miss, push] { fire(tab, shot) }
+  for title in ["B", "A", "C"] { follow(tab, link_to(title)) }
+  expect shared_list(tab)
+    == ["C | Par 1 · goal 37", "B | Par 1 · goal 37", "A | Par 1 · goal 37 | ★★"]
+
+  tab.click("Shared puzzles")
+  tab.click("A")
+  expect heading(tab) == "A" and books(tab)[0] == "2 fired = 1 added + 1 lost"
+  tab.click("Undo")
+  expect books(tab)[0] == "1 fired = 0 added + 1 lost"
+}
+
+test "the maker's shots are listed once the player's own have solved it and cooled" {
+  tab = open_link(address_of(Challenge { ..buried_challenge(), solution: [miss, push] }))
+  set_gun(tab, 90, 0, 5)
+  tab.click("Fire")
+  wait(300ms)
+  expect listed_shots(tab) == []
+  tab.press("escape")
+  tab.click("Start over")
+  expect listed_shots(tab) == ["0°, 6.0 off center, speed 9", "90°, 0.0 off center, speed 5"]
+  open_puzzle(tab, 4)
+  expect listed_shots(tab) == []
+}
+
+test "Remove asks first, and forgets just that puzzle, with its stars and its Undo" {
+  tab = open_game()
+  for title in ["A", "B"] {
+    follow(tab, link_to(title))
+    fire(tab, push)
+  }
+
+  remove_shared(tab, "A", answer: "Cancel")
+  expect shared_list(tab).size == 2
+  remove_shared(tab, "A")
+  expect shared_list(tab) == ["B | Par 1 · goal 37 | ★★★"] and heading(tab) == "B"
+  follow(tab, link_to("A"))
+  expect shared_list(tab)[0] == "A | Par 1 · goal 37"
+  expect books(tab)[0] == nothing_fired and tab.is_disabled("Undo")
+}
+
+test "two tabs share a puzzle, and both go to the first of the nine when it's removed" {
+  set_time_limit(120s)
+  first = open_game()
+  fire(first, fill)
+  follow(first, link_to("A"))
+  fire(first, miss)
+  open_puzzle(first, 2)
+  first.reload()
+  expect heading(first) == "Chipped"
+
+  second = open_link(link_to("A"))
+  expect shared_list(second).size == 1 and books(second)[0] == "1 fired = 0 added + 1 lost"
+  change_save(second, `"fired":1`, `"fired":2`)
+  expect books(second)[0] == nothing_fired
+  expect second.texts(css(".brief .alert"))
+    == ["This puzzle's saved crystal was damaged, so it has started afresh."]
+
+  follow(first, link_to("A"))
+  fire(second, push)
+  expect books(first)[0] == "1 fired = 1 added + 0 lost" and first.count(css(".brief .alert")) == 0
+
+  remove_shared(first, "A")
+  for tab in [first, second] {
+    expect heading(tab) == "One gap" and stars(tab, 1) == 3
+    expect verdict(tab) == ["Flawless in 1 shot! Par is 1."]
+    tab.reload()
+    expect shared_list(tab) == [] and heading(tab) == "One gap"
+  }
+}
+
+test "a move in a puzzle that was removed while its tab slept doesn't land in another" {
+  set_time_limit(120s)
+  tab = open_game()
+  for shot in [miss, miss] { fire(tab, shot) }
+  tab.click("Undo")
+  follow(tab, link_to("A"))
+  for shot in [miss, miss] { fire(tab, shot) }
+  tab.click("Undo")
+
+  tab.store(:local, shared_key, none, is_heard: false)
+  move = each("Fire", "Undo", "Redo", "Start over", "pull")
+  if move == "pull" {
+    touch(tab, 0.0, 0.0)
+    slide(tab, 2.0, 0.0)
+    tab.finger_up()
+  } else {
+    tab.click(move)
+  }
+
+  tab.press("escape")
+  expect heading(tab) == "One gap" and books(tab)[0] == "1 fired = 0 added + 1 lost"
+}
+
+test "a puzzle whose start is damaged is dropped, and the page says so until that's dismissed" {
+  tab = open_link(link_to("A"))
+  fire(tab, push)
+  follow(tab, link_to("B"))
+  change_save(tab, `"x":`, `"x":-99999,"was":`)
+  expect heading(tab) == "One gap" and shared_list(tab) == ["A | Par 1 · goal 37 | ★★★"]
+
+  follow(tab, link_to("C"))
+  tab.reload()
+  expect notices(tab).size == 1 and notices(tab)[0].contains("has been dropped")
+  tab.click("Dismiss")
+  tab.reload()
+  expect notices(tab) == []
+}
+
+test "a list that can't be read at all is dropped with a sentence, and costs the nine nothing" {
+  tab = open_game()
+  fire(tab, fill)
+  tab.store(:local, shared_key, "not a save")
+  follow(tab, link_to("A"))
+  expect notices(tab).size == 1 and stars(tab, 1) == 3
+  tab.click("Dismiss")
+  expect notices(tab) == [] and tab.stored(:local, "{shared_key}.replaced") == "not a save"
+}
