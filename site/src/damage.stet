@@ -1,4 +1,4 @@
-// Tells whether a saved cluster's atoms are where playing could have left them.
+// Tells whether a cluster's atoms are where playing could have left them.
 import ./bonds { hangs_together }
 import ./cluster { max_atoms }
 import ./point { Point, is_nearer }
@@ -6,14 +6,23 @@ import ./point { Point, is_nearer }
 const least_spacing = 800
 const furthest_out = 150_000
 
+pub type Damage = no_atoms | too_many | too_far_out | too_close | in_pieces
+
 pub fn is_sound(atoms: [Point]) -> Bool {
   claim result == is_undamaged(atoms)
 
+  find(atoms) is none
+}
+
+pub fn find(atoms: [Point]) -> Damage? {
+  claim (result is none) == is_undamaged(atoms)
+
   // The later tests would be slow for too many atoms, and overflow for one that's too far out.
-  1 <= atoms.size <= max_atoms
-    and atoms.all(is_in_bounds)
-    and are_spaced(atoms)
-    and is_one_piece(atoms)
+  if atoms.is_empty() { return :no_atoms }
+  if atoms.size > max_atoms { return :too_many }
+  if not atoms.all(is_in_bounds) { return :too_far_out }
+  if not are_spaced(atoms) { return :too_close }
+  if is_one_piece(atoms) { none } else { :in_pieces }
 }
 
 // There are 1 to 150 atoms, in one piece. None is over 150 widths from the middle of the chamber,

@@ -57,6 +57,11 @@ pub fn find(atoms: [Point]) -> Flaws {
   Flaws { holes: holes_among(atoms, spots), seam_atoms }
 }
 
+// The empty places where one more atom would make a triangle with two neighbors.
+pub fn empty_corners(atoms: [Point]) -> List<Point> {
+  spots_beside_bonds(atoms).filter(spot => not atoms.any(atom => atom.is_within(elbow_room, spot)))
+}
+
 spec fn has_crooked_neighbors(atoms: [Point], index: Int) -> Bool {
   require 0 <= index < atoms.size
 

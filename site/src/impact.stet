@@ -65,6 +65,21 @@ export fn relax(atoms: [Point]) -> List<Point> {
   swarm.bodies.map(body => Point.nearest(body.position))
 }
 
+// Brings the atoms all the way to rest after one was put in or taken out by hand. The friction
+// starts so thick that even an atom that was squeezed in makes no heat.
+export fn quench(atoms: [Point]) -> List<Point> {
+  claim result.size == atoms.size
+
+  var swarm = Swarm(atoms.map(atom => Body { position: atom.vector() }))
+  for friction in [100.0, 40.0, 15.0, 4.0] {
+    for _ in 0..400 { swarm.step(friction) }
+  }
+
+  var frames = List<Frame>()
+  bring_to_rest(edit swarm, edit frames)
+  swarm.bodies.map(body => Point.nearest(body.position))
+}
+
 // Carries the last body in a straight line until it feels another, or else returns false once it
 // has left the chamber. The others are left alone, so a miss changes nothing.
 fn fly(edit bodies: [Body], radius: F64, edit frames: List<Frame>) -> Bool {

@@ -7,14 +7,14 @@ import ./puzzles { Puzzle }
 import ./samples { played, shots_from }
 
 // This is about four times as long as a shot takes.
-fn left_alone(atoms: [Point]) -> List<Point> {
+pub fn left_alone(atoms: [Point]) -> List<Point> {
   var swarm = Swarm(atoms.map(atom => Body { position: atom.vector() }))
   for _ in 0..12_000 { swarm.step(1.5) }
   swarm.bodies.map(body => Point.nearest(body.position))
 }
 
 // In thousandths of a width, of which rounding alone accounts for up to 2.
-fn longest_move(from: [Point], to: [Point]) -> F64 {
+pub fn longest_move(from: [Point], to: [Point]) -> F64 {
   moves = List.filled_by(from.size, index => (to[index].vector() - from[index].vector()).length())
   1000.0 * (moves.max() else 0.0)
 }
