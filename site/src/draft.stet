@@ -1,0 +1,156 @@
+// The puzzle that the player is making, their try at it, and the solution that lets them share it.
+import json { Json, RawJson }
+import ./challenge { Challenge, Goal, Solution, Title }
+import ./cluster { Cluster }
+import ./damage
+import ./point { Point }
+import ./puzzles { is_solved }
+import ./shot { Shot }
+
+// All that decides whether some shots solve a draft.
+pub data Setup { atoms: List<Point>, goal: Goal }
+
+pub fn Setup.starts_solved(self) -> Bool { is_solved(@atoms, @goal) }
+
+// A cluster, and the shots that led to it. Only a try at the draft keeps its shots.
+pub data Run { cluster: Cluster, shots: List<Shot> = [] }
+pub Run is Json
+
+// A solution stays with the setup that it was found for, so that it can return with that.
+pub data Found { setup: Setup, shots: Solution }
+
+pub type Draft {
+  pub title: Title,
+  pub readonly setup: Setup,
+  pub readonly run: Run,
+  pub readonly found: Found? = none,
+
+  // The try was started afresh as damaged, and there's been no move in it since.
+  pub readonly try_was_damaged: Bool = false,
+
+  // The solution was dropped as damaged, and the player has yet to dismiss the sentence about it.
+  pub has_lost_solution: Bool = false,
+}
+
+pub Draft is Json
+
+pub fn Draft.new(setup: Setup) -> Draft {
+  claim result.title == "My puzzle" and result.setup == setup and result.solution() is none
+  claim is_at_start(result)
+
+  Draft { title: "My puzzle", setup, run: first_run(setup) }
+}
+
+fn first_run(setup: Setup) -> Run { Run { cluster: Cluster.exactly(setup.atoms) } }
+
+// The try has the draft's very atoms, none of which counts as the player's.
+spec fn is_at_start(draft: Draft) -> Bool {
+  draft.run.shots.is_empty()
+    and draft.run.cluster.fired == 0
+    and draft.run.cluster.atoms == draft.setup.atoms
+    and draft.run.cluster.originals_left == draft.setup.atoms.size
+}
+
+pub fn Draft.solution(self) -> Solution? {
+  if @found is some(found) and found.setup == @setup { found.shots } else { none }
+}
+
+// What a link to the draft would hold, or none if there's no solution.
+pub fn Draft.to_share(self) -> Challenge? {
+  claim (result is none) == (@solution() is none)
+  claim if result is some(puzzle) {
+    puzzle.title == @title
+      and puzzle.goal == @setup.goal
+      and puzzle.atoms == @setup.atoms
+      and @found == Found { setup: @setup, shots: puzzle.solution }
+  }
+
+  Challenge { title: @title, goal: @setup.goal, atoms: @setup.atoms, solution: try @solution() }
+}
+
+pub fn Draft.set_up(edit self, setup: Setup) {
+  // The solution is only set aside, so it's there if its setup is restored.
+  claim @setup == setup and @found == old @found and @title == old @title
+  claim if setup == old @setup { self == old self } else { is_at_start(self) }
+
+  if setup == @setup { return }
+
+  @setup = setup
+  @run = first_run(setup)
+  @try_was_damaged = false
+}
+
+// Keeps a move in a try at `tried`, which another tab may have changed since.
+pub fn Draft.keep(edit self, tried: Setup, run: Run) {
+  claim @setup == old @setup and @title == old @title
+  claim if tried == @setup { @run == run } else { self == old self }
+
+  // The solution is the first of the shortest runs that have solved it, in 40 shots at most.
+  spec is_shortest = tried == old @setup
+    and is_solved(run.cluster.atoms, tried.goal)
+    and 1 <= run.shots.size <= 40
+    and (if old @solution() is some(shots) { run.shots.size < shots.size })
+  claim if is_shortest { @solution() == run.shots } else { @found == old @found }
+
+  // No move takes the maker's link away, or raises its par.
+  claim if old @solution() is some(was) { @solution() is some(now) and now.size <= was.size }
+
+  if tried != @setup { return }
+
+  @run = run
+  @try_was_damaged = false
+  shots = Solution.of(run.shots) else return
+  if @solution() is some(best) and best.size <= shots.size { return }
+  if is_solved(run.cluster.atoms, @setup.goal) { @found = Found { setup: @setup, shots } }
+}
+
+// What's saved of the workshop.
+pub data Bench {
+  draft: Draft? = none,
+
+  // The draft was dropped as damaged, and the player has yet to dismiss the sentence about it.
+  has_lost_draft: Bool = false,
+}
+
+pub Bench is Json { is_saved = true }
+
+// Each part of a save is read apart from the rest, so that it can't spoil that.
+data Unread is Json { draft: RawJson?, has_lost_draft: Bool = false }
+data JustStart is Json { title: Title, setup: Setup }
+data JustTry is Json { run: Run, try_was_damaged: Bool = false }
+data JustSolution is Json { found: Found?, has_lost_solution: Bool = false }
+
+// This never returns none, so that even the loss of the whole draft is told.
+pub fn Bench.from_saved(text: Str) -> Bench? {
+  saved = json.try_decode<Unread>(text) else return Bench { has_lost_draft: true }
+  raw = saved.draft else return Bench { has_lost_draft: saved.has_lost_draft }
+  draft = read_draft(raw.text())
+  Bench { draft, has_lost_draft: saved.has_lost_draft or draft is none }
+}
+
+// Returns none if the draft's start is damaged.
+fn read_draft(text: Str) -> Draft? {
+  claim if result is some(draft) {
+    damage.is_undamaged(draft.setup.atoms) and damage.is_undamaged(draft.run.cluster.atoms)
+  }
+
+  JustStart { title, setup } = try json.try_decode<JustStart>(text)
+  if not damage.is_sound(setup.atoms) { return none }
+
+  var draft = Draft { title, setup, run: first_run(setup) }
+  if json.try_decode<JustTry>(text) is some(saved)
+      and saved.run.shots.size == saved.run.cluster.fired
+      and damage.is_sound(saved.run.cluster.atoms) {
+    (draft.run, draft.try_was_damaged) = (saved.run, saved.try_was_damaged)
+  } else {
+    draft.try_was_damaged = true
+  }
+
+  if json.try_decode<JustSolution>(text) is some(saved) {
+    (draft.found, draft.has_lost_solution) = (saved.found, saved.has_lost_solution)
+  } else {
+    draft.has_lost_solution = true
+  }
+
+  draft
+}
