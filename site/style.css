@@ -111,8 +111,12 @@ canvas {
   user-select: none;
 }
 
+/* Nothing is dragged in the workshop, so a finger can scroll and zoom. */
+canvas.editing { cursor: pointer; touch-action: manipulation; -webkit-tap-highlight-color: transparent }
+
 .footer { display: grid; align-content: center; justify-items: center; min-height: 3.25rem }
 .caption { margin: 0; color: var(--dim); font-size: 1rem; text-align: center }
+.caption.refused { color: var(--seam) }
 
 .verdict {
   display: flex;
@@ -239,6 +243,10 @@ canvas {
 /* Sharing */
 
 .lab > header nav { display: flex; flex-wrap: wrap; gap: 0.4rem }
+
+.lab > header nav [aria-current=true] { border-color: var(--original) }
+
+.panel label, .panel p { margin: 0 }
 
 .shots { max-height: 11rem; margin: 0; padding-left: 1.75rem; overflow-y: auto; font-size: 0.85rem }
 .shots li { margin: 0 }

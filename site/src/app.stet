@@ -14,7 +14,10 @@ import ./notices { Notices }
 import ./place { Place }
 import ./puzzles { Puzzle }
 import ./replay { Replay }
+import ./saves
 import ./verdict { MakersShots, Stars }
+import ./workbench { Workbench, WorkshopButtons }
+import ./workshop
 
 // As Wasm, a shot is worked out about five times as fast, with the same result.
 const config = site.Config { wasm: ["site/src/impact"] }
@@ -24,7 +27,7 @@ view Page() {
     <header>
       <h1>"One Atom at a Time"</h1>
       <PuzzleTabs/>
-      <nav aria-label="Making and sharing"><Catalog/></nav>
+      <nav aria-label="Making and sharing"><WorkshopButtons/><Catalog/></nav>
       <Help/>
     </header>
     <main>
@@ -32,8 +35,12 @@ view Page() {
       <tabs.Panel id="puzzles" class="bench">
         <Brief/>
         <div class="stage"><Chamber/></div>
-        <section class="desk" aria-label="The gun"><Controls/><Books/><MakersShots/></section>
-        <Replay/>
+        if not workshop.is_open {
+          <section class="desk" aria-label="The gun"><Controls/><Books/><MakersShots/></section>
+          <Replay/>
+        } else if saves.bench.draft is some(draft) {
+          <section class="desk" aria-label="The draft"><Workbench draft={draft}/></section>
+        }
       </tabs.Panel>
     </main>
     <dialog.ConfirmDialog/>

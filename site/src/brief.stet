@@ -2,6 +2,7 @@
 import icons { Icon }
 import ./game
 import ./puzzles
+import ./saves
 
 pub view Brief() {
   <section class="brief">
@@ -16,8 +17,15 @@ pub view Brief() {
           "Its maker solved it in {puzzle.par.with_noun("shot", "shots")}. Solve it to see how."
         </p>
       }
+      :workshop => if saves.bench.draft is some(draft) {
+        <Heading kind="Workshop" title={draft.title}/>
+        <p class="lesson">
+          "Take atoms out and put them in, until there's something to mend. Then solve it to share it."
+        </p>
+        <Goals goal={draft.setup.goal}/>
+      }
     }
-    <Goals goal={game.place.goal()}/>
+    if game.place.goal() is some(goal) { <Goals goal={goal}/> }
   </section>
 }
 

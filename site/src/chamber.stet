@@ -10,8 +10,12 @@ import ./projector
 import ./scene
 import ./shot { chamber_radius }
 import ./vector { Vector }
+import ./workshop
 
 const max_pixels = 2000
+
+// A press that has moved further than this many pixels is a drag, and edits nothing.
+const click_slack = 12.0
 
 live shown = if projector.reel is some(film) and projector.frame is some(frame) {
   film.scene_at(frame)
@@ -28,7 +32,9 @@ fn draw(pen: paint.Pen) {
   paint.chamber(pen, @shown)
   if footer.is_celebrating { paint.halo(pen, @shown.radius) }
   if lens.inspection is some(seen) { paint.spotlight(pen, seen.center, seen.neighbors) }
-  if projector.reel is some(film) and projector.frame is not none {
+  if workshop.is_open {
+    for spot in workshop.spots[game.found.holes.size..] { paint.open_spot(pen, spot.vector()) }
+  } else if projector.reel is some(film) and projector.frame is not none {
     gun.barrel(pen, film.shot, @shown.radius)
   } else {
     gun.barrel(pen, game.aim, @shown.radius)
@@ -41,11 +47,19 @@ fn draw(pen: paint.Pen) {
 
 fn press(event: PointerEvent) {
   lens.forget_tap()
-  if event.button == 0 { hand.press(event.id, position_of(event)) }
+  if event.button != 0 { return }
+
+  if workshop.is_open {
+    workshop.press(event.id, position_of(event))
+  } else {
+    hand.press(event.id, position_of(event))
+  }
 }
 
 // A finger can't hover, so it asks about an atom by tapping.
 fn release(event: PointerEvent) {
+  slack = click_slack * 2.0 * @half_width_at_rest / event.width
+  workshop.release(event.id, position_of(event), slack)
   if hand.release(event.id) is some(place) and event.touch { lens.tap(place) }
 }
 
@@ -80,12 +94,21 @@ pub view Chamber() {
   }
 
   task repaint {
-    restart on @pen, @shown, @needs_cue, game.aim, hand.grip, footer.is_celebrating, lens.inspection
+    restart on @pen,
+      @shown,
+      workshop.spots,
+      workshop.is_open,
+      @needs_cue,
+      game.aim,
+      hand.grip,
+      footer.is_celebrating,
+      lens.inspection
 
     if @pen is some(pen) { draw(pen) }
   }
 
   <canvas
+    class.editing={workshop.is_open}
     role="img"
     aria-label="A cluster of {game.cluster.atoms.size.with_noun("atom", "atoms")}"
     on.pointerdown={press(event)}

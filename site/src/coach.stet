@@ -45,7 +45,7 @@ pub fn ask() {
 action search() {
   restart if running
 
-  (goal, cluster) = (game.place.goal(), game.cluster)
+  (goal, cluster) = (game.place.goal() else return, game.cluster)
   asked = @question
   @asked_about = asked
 

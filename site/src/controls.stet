@@ -38,18 +38,22 @@ pub view Controls() {
       "Fire"
     </button>
     <div class="buttons">
-      <button disabled={not game.can_undo} on.click={game.take_back()}>
-        <Icon name={icons.undo_2}/>"Undo"
-      </button>
-      <button disabled={not game.can_redo} on.click={game.bring_back()}>
-        <Icon name={icons.redo_2}/>"Redo"
-      </button>
+      <UndoButtons/>
       <HintButton/>
       <button disabled={not game.can_start_over} on.click={game.start_over()}>
         <Icon name={icons.rotate_ccw}/>"Start over"
       </button>
     </div>
   </div>
+}
+
+pub view UndoButtons() {
+  <button disabled={not game.can_undo} on.click={game.take_back()}>
+    <Icon name={icons.undo_2}/>"Undo"
+  </button>
+  <button disabled={not game.can_redo} on.click={game.bring_back()}>
+    <Icon name={icons.redo_2}/>"Redo"
+  </button>
 }
 
 view Slider(label: Str, reading: Str, low: Int, high: Int, at: Int, on.move: Int) {

@@ -1,10 +1,12 @@
 // The line under the chamber, which says what to do next.
 import ./cluster { max_atoms }
 import ./coach
+import ./damage { Damage }
 import ./game
 import ./hand
 import ./projector
 import ./verdict { Verdict }
+import ./workshop
 
 pub live is_celebrating = game.is_solved and projector.frame is none and hand.grip is none
 
@@ -14,9 +16,30 @@ pub view Footer(remark: Str?) {
     <div role="status">
       if @is_celebrating { <Verdict/> }
       <span class="sr-only">{coach.message else ""}</span>
+      if workshop.is_open { <EditingCaption remark={remark}/> }
     </div>
-    if game.is_full or not @is_celebrating { <p class="caption">{caption(remark)}</p> }
+    if not workshop.is_open and (game.is_full or not @is_celebrating) {
+      <p class="caption">{caption(remark)}</p>
+    }
   </div>
+}
+
+view EditingCaption(remark: Str?) {
+  <p class="caption" class.refused={workshop.refusal is not none}>
+    if workshop.refusal is some(damage) {
+      "That edit was refused, because {reason_for(damage)}."
+    } else {
+      {remark else "Click or tap an atom to remove it, or a ring to fill it."}
+    }
+  </p>
+}
+
+table reason_for(damage: Damage) -> Text {
+  :no_atoms    => "a crystal needs at least one atom"
+  :too_many    => "the chamber is full, at {max_atoms} atoms"
+  :too_far_out => "an atom would be too far from the middle"
+  :too_close   => "two atoms would be too close together"
+  :in_pieces   => "the crystal would be left in pieces"
 }
 
 fn caption(remark: Str?) -> Text {

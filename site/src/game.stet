@@ -4,6 +4,7 @@ import ./cluster { Cluster, max_atoms }
 import ./film { Film }
 import ./flaws
 import ./place { Place }
+import ./point { Point }
 import ./projector
 import ./puzzles
 import ./saves
@@ -30,13 +31,13 @@ pub live board = (@place, @latest)
 pub live cluster = if projector.premiere is some(film) { film.before } else { @latest }
 
 pub live found = flaws.find(@cluster.atoms)
-pub live is_solved = puzzles.is_solved(@cluster.atoms, @place.goal())
+pub live is_solved = @place.goal() is some(goal) and puzzles.is_solved(@cluster.atoms, goal)
 pub live was_damaged = saves.was_damaged(@place)
 pub live can_undo = @history.can_undo()
 pub live can_redo = @history.can_redo()
 pub live can_start_over = @latest.fired > 0
 pub live is_full = @cluster.atoms.size >= max_atoms
-pub live can_fire = projector.premiere is none and not @is_full
+pub live can_fire = @place != :workshop and projector.premiere is none and not @is_full
 
 pub fn best(asked: Place) -> Int? {
   is_pending = asked == @place and projector.premiere is not none
@@ -47,6 +48,12 @@ pub fn open(chosen: Place) {
   saves.read_again()
   go_to(saves.nearest(chosen))
   saves.note_opened(@place)
+}
+
+// A new draft has nothing to undo, even if its atoms are the old one's.
+pub fn open_new_draft() {
+  open(:workshop)
+  @history.clear()
 }
 
 fn go_to(chosen: Place) {
@@ -83,6 +90,13 @@ pub fn fire() {
   save()
 }
 
+// In the workshop, a move is an edit.
+pub fn rearrange(atoms: [Point]) {
+  @history.record(@latest)
+  @latest = Cluster.exactly(atoms)
+  save()
+}
+
 pub fn take_back() {
   if has_gone() or not @history.undo(edit @latest) { return }
 
@@ -99,9 +113,10 @@ pub fn bring_back() {
 pub fn start_over() {
   if has_gone() or not @can_start_over { return }
 
+  start = @place.start() else return
   projector.eject()
   @history.record(@latest)
-  @latest = @place.start()
+  @latest = start
   save()
 }
 
@@ -119,8 +134,8 @@ pub fn was_out_of_date() -> Bool {
   has_gone() or @latest != before
 }
 
-// Another tab has saved. Wherever it changed the cluster, Undo or Redo would now erase its work,
-// and a film would be of a shot that no longer leads there.
+// The save has changed, other than by a move here. Wherever that changed the cluster, Undo or Redo
+// would now erase its work, and a film would be of a shot that no longer leads there.
 pub fn catch_up() {
   go_to(saves.nearest(@place))
   @shelf.retain((closed, shelved) => shelved.latest == saves.cluster_in(closed))

@@ -5,6 +5,7 @@ import ./game
 import ./hand
 import ./lens
 import ./projector
+import ./workshop
 
 pub type Action =
   | fire
@@ -42,7 +43,14 @@ pub const commands = [
 var listener = shortcuts.Listener()
 
 pub fn press(event: KeyEvent) {
+  if event.in_text_field { return }
+
   action = @listener.press(event, commands) else return
+
+  // The workshop has no gun.
+  if workshop.is_open and action is not (:undo | :redo | :look_ahead | :look_back | :skip) {
+    return
+  }
 
   // Any shortcut ends a pull, so that letting go afterward doesn't fire a surprise.
   hand.cancel()

@@ -15,6 +15,11 @@ pub view Notices() {
         "That link wasn't opened, because {reason_for(refusal)}. Nothing has changed."
       </Notice>
     }
+    if saves.bench.has_lost_draft {
+      <Notice on.dismiss={saves.dismiss_lost_draft()}>
+        "Your draft's save was damaged, so it has been dropped."
+      </Notice>
+    }
     if saves.library.has_dropped {
       <Notice on.dismiss={saves.dismiss_lost_shared()}>
         "A shared puzzle's save was damaged, so it has been dropped. Its link will bring it back."

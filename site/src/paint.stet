@@ -97,6 +97,11 @@ fn hole(pen: Pen, position: Vector) {
   pen.set_line_dash([0.0; 0])
 }
 
+pub fn open_spot(pen: Pen, position: Vector) {
+  circle(pen, position, ball_radius - 0.12)
+  outline(pen, "#93a7c4", 0.05)
+}
+
 // A ball's highlight, its body and its shadow.
 table shades(look: Look) -> (Str, Str, Str) {
   :original => ("#bfe6ff", "#4aa3e8", "#1c4f8f")

@@ -4,6 +4,7 @@ import json { Json }
 import storage
 import ./challenge { Challenge, Identity }
 import ./cluster { Cluster }
+import ./draft { Bench, Draft, Setup }
 import ./game
 import ./library { Library }
 import ./place { Place }
@@ -23,17 +24,26 @@ live shared = storage.slot(
   on.outside_change: game.catch_up(),
 )
 
+live made = storage.slot(
+  "one-atom-at-a-time/draft",
+  Bench {},
+  from_text: Bench.from_saved,
+  on.outside_change: game.catch_up(),
+)
+
 // What was last opened, unless that was one of the nine.
 data Bookmark is Json { place: Place? = none }
 
 live bookmark = storage.slot("one-atom-at-a-time/open", Bookmark {})
 
 pub live library = @shared.value
+pub live bench = @made.value
 
 // A tab that the browser froze may have missed another's saves, so each move calls this first.
 pub fn read_again() {
   @nine.read_again()
   @shared.read_again()
+  @made.read_again()
   @bookmark.read_again()
 }
 
@@ -54,6 +64,7 @@ pub fn note_opened(place: Place) {
 pub fn nearest(place: Place) -> Place {
   match place {
     :shared(puzzle) if @library.find(puzzle) is none => :numbered(:one_gap)
+    :workshop if @bench.draft is none => :numbered(:one_gap)
     else => place
   }
 }
@@ -63,6 +74,7 @@ pub fn cluster_in(place: Place) -> Cluster? {
   match place {
     :numbered(puzzle) => @nine.value.cluster_in(puzzle)
     :shared(puzzle) => @library.find(puzzle)?.cluster
+    :workshop => Cluster.exactly(try @bench.draft?.setup.atoms)
   }
 }
 
@@ -71,6 +83,7 @@ pub fn best(place: Place) -> Int? {
   match place {
     :numbered(puzzle) => @nine.value.best(puzzle)
     :shared(puzzle) => @library.find(puzzle)?.best
+    :workshop => none
   }
 }
 
@@ -78,6 +91,7 @@ pub fn was_damaged(place: Place) -> Bool {
   match place {
     :numbered(puzzle) => @nine.value.was_damaged(puzzle)
     :shared(puzzle) => @library.find(puzzle)?.was_damaged == true
+    :workshop => false
   }
 }
 
@@ -85,6 +99,7 @@ pub fn keep(place: Place, cluster: Cluster) {
   match place {
     :numbered(puzzle) => @nine.change(it => it.keep(puzzle, cluster))
     :shared(puzzle) => @shared.change(it => it.keep(puzzle, cluster))
+    :workshop => change_draft(draft => draft.set_up(Setup { ..draft.setup, atoms: cluster.atoms }))
   }
 }
 
@@ -100,3 +115,15 @@ pub fn remove_shared(puzzle: Identity) {
 }
 
 pub fn dismiss_lost_shared() { @shared.change(it => it.has_dropped = false) }
+
+pub fn replace_draft(draft: Draft) {
+  @made.set(Bench { draft })
+  game.catch_up()
+}
+
+pub fn change_draft(change: pure fn(edit Draft)) {
+  @made.change(it => if edit it.draft is some(draft) { change(edit draft) })
+  game.catch_up()
+}
+
+pub fn dismiss_lost_draft() { @made.change(it => it.has_lost_draft = false) }

@@ -7,7 +7,8 @@ import ./saves
 import ./shots { Shots }
 
 pub view Stars(place: Place) {
-  earned = if game.best(place) is some(shots) { puzzles.stars_for(shots, place.par()) } else { 0 }
+  par = place.par() else return
+  earned = if game.best(place) is some(shots) { puzzles.stars_for(shots, par) } else { 0 }
 
   <span class="stars" role="img" aria-label="{earned} of 3 stars">
     <span class="earned">{"★".repeat(earned)}</span>
@@ -22,7 +23,11 @@ pub view Verdict() {
   <div class="verdict">
     <p>
       <b>"Flawless in {shots.with_noun("shot", "shots")}!"</b>
-      if best < shots { " Your best is {best}." } else { " Par is {game.place.par()}." }
+      if best < shots {
+        " Your best is {best}."
+      } else if game.place.par() is some(par) {
+        " Par is {par}."
+      }
     </p>
     <Stars place={game.place}/>
     if game.place is :numbered(puzzle) and puzzle.next() is some(next) {

@@ -1,0 +1,44 @@
+// Steps and questions that the workshop's tests share.
+import test_tabs { BrowserTab, css }
+import ./draft { Bench, Draft }
+import ./player { open_game, open_puzzle, pixels }
+import ./point { Point }
+import ./shot { chamber_radius }
+
+pub const draft_key = "one-atom-at-a-time/draft"
+
+pub fn make_from(number: Int) -> BrowserTab {
+  tab = open_game()
+  open_puzzle(tab, number)
+  tab.click("Make a puzzle")
+  tab
+}
+
+pub fn saved_draft(tab: BrowserTab) -> Draft {
+  text = tab.stored(:local, draft_key) else panic("nothing was saved")
+  Bench.from_saved(text)?.draft else panic("there's no draft")
+}
+
+pub fn draft_atoms(tab: BrowserTab) -> List<Point> { saved_draft(tab).setup.atoms }
+
+fn pixels_of(tab: BrowserTab, place: Point) -> (F64, F64) {
+  pixels(tab, place.vector().x, place.vector().y, radius: chamber_radius(draft_atoms(tab)))
+}
+
+pub fn click_at(tab: BrowserTab, place: Point) {
+  (across, down) = pixels_of(tab, place)
+  tab.point_at(css("canvas"), across, down)
+  tab.pointer_down()
+  tab.pointer_up()
+}
+
+pub fn tap_at(tab: BrowserTab, place: Point) {
+  (across, down) = pixels_of(tab, place)
+  tab.finger_down(css("canvas"), across, down)
+  tab.finger_up()
+}
+
+pub fn enter_goal(tab: BrowserTab, goal: Str) {
+  tab.type("Goal, in atoms", goal)
+  tab.press("enter")
+}

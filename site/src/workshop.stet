@@ -1,0 +1,79 @@
+// Everything that a maker can do to the draft.
+import widgets/dialog
+import ./challenge { Goal, Title }
+import ./damage { Damage }
+import ./draft { Draft, Setup }
+import ./editing
+import ./game
+import ./point { Point }
+import ./saves
+import ./vector { Vector }
+
+pub live is_open = game.place == :workshop
+pub live spots = if @is_open { editing.open_spots(game.latest.atoms) } else { List<Point>() }
+
+// Why the latest edit was refused.
+pub var refusal: Damage? = none
+
+data Press { pointer: Int, position: Vector }
+
+var held: Press? = none
+
+task forget_old_cluster {
+  restart on game.board
+
+  @refusal = none
+  @held = none
+}
+
+pub action make() {
+  skip if running
+
+  // This is what the player was looking at, whatever another tab does while they're being asked.
+  setup = Setup { atoms: game.latest.atoms, goal: game.place.goal() else return }
+  saves.read_again()
+  if saves.bench.draft is some(draft) {
+    is_sure = await dialog.confirm(
+      "Replace your draft?",
+      detail: "There's only one, so “{draft.title}” and any solution to it will be forgotten.",
+      accept: "Replace it",
+      is_destructive: true,
+    )
+
+    if not is_sure { return }
+  }
+
+  saves.replace_draft(Draft(setup))
+  game.open_new_draft()
+}
+
+pub fn press(pointer: Int, position: Vector) { @held = Press { pointer, position } }
+
+// It's a click if the pointer is within `slack` of where it was pressed.
+pub fn release(pointer: Int, position: Vector, slack: F64) {
+  pressed = @held.take() else return
+  if pressed.pointer == pointer and (position - pressed.position).length() <= slack {
+    edit_at(Point.nearest(pressed.position))
+  }
+}
+
+// Removes the atom that's there, or fills the open spot.
+pub fn edit_at(click: Point) {
+  // A tab that the browser froze may have been showing other atoms.
+  if not @is_open or game.was_out_of_date() { return }
+
+  @refusal = none
+  change = editing.change_at(click, game.latest.atoms, @spots) else return
+  atoms = editing.apply(game.latest.atoms, change) catch damage {
+    @refusal = damage
+    return
+  }
+
+  game.rearrange(atoms)
+}
+
+pub fn set_title(title: Title) { saves.change_draft(draft => draft.title = title) }
+
+pub fn set_goal(goal: Goal) {
+  saves.change_draft(draft => draft.set_up(Setup { ..draft.setup, goal }))
+}

@@ -1,0 +1,149 @@
+import test_tabs { css }
+import ./cluster { Cluster }
+import ./maker { click_at, draft_atoms, draft_key, make_from, saved_draft, enter_goal, tap_at }
+import ./player {
+  books, caption, expect_picture_of, fire, goals, heading, hue_at, notices, open_game, open_puzzle,
+  point_at, readings, saved_cluster,
+}
+import ./samples { miss, played }
+import ./shot { Shot }
+
+with test_tabs
+
+test "a draft has the open puzzle's very atoms and its goal, with no gun, and none is pale green" {
+  tab = open_game()
+  open_puzzle(tab, 5)
+  fire(tab, Shot { bearing: 161, offset: 5, speed: 3 })
+  tab.click("Make a puzzle")
+  seam = played(:seam, [(161, 5, 3)])
+  expect heading(tab) == "My puzzle" and draft_atoms(tab) == seam.atoms
+  expect goals(tab) == ["No holes", "9 atoms on a seam", "43 atoms, 42 needed"]
+  expect_picture_of(tab, Cluster.exactly(seam.atoms))
+
+  for key in ["f", "w", "h", "r"] { tab.press(key) }
+  expect tab.count("Fire") == 0 and draft_atoms(tab) == seam.atoms
+  click_at(tab, seam.atoms[0])
+  expect draft_atoms(tab).size == 42 and saved_cluster(tab, :seam) == seam
+  open_puzzle(tab, 5)
+  expect readings(tab) == ["3 · gentle", "161°", "0.5"]
+}
+
+test "a click or a tap fills a hole and removes an atom, and Undo and Redo step through that" {
+  set_time_limit(120s)
+  tab = make_from(1)
+  (is_finger, width) = each((false, 1280), (true, 1280), (true, 375))
+  tab.resize(width, 800)
+  start = draft_atoms(tab)
+  hole = editing.open_spots(start)[0].plus(Point { x: 300, y: 0 })
+  if is_finger { tap_at(tab, hole) } else { click_at(tab, hole) }
+  expect goals(tab) == ["No holes", "No seams", "37 of 37 atoms"]
+
+  whole = draft_atoms(tab)
+  if is_finger { tap_at(tab, whole[1]) } else { click_at(tab, whole[1]) }
+  expect goals(tab) == ["1 hole to fill", "No seams", "36 of 37 atoms"]
+  chipped = draft_atoms(tab)
+  for (button, atoms) in [("Undo", whole), ("Undo", start), ("Redo", whole), ("Redo", chipped)] {
+    tab.click(button)
+    expect draft_atoms(tab) == atoms
+  }
+
+  expect_picture_of(tab, Cluster.exactly(chipped))
+  expect not tab.overflows_horizontally(css("html"))
+}
+
+test "a drag edits nothing, and nor does a click that's far from any atom or spot" {
+  tab = make_from(9)
+  point_at(tab, 0.0, 0.0)
+  tab.pointer_down()
+  point_at(tab, 1.0, 0.0)
+  tab.pointer_up()
+  click_at(tab, Point { x: 1700, y: 0 })
+  expect goals(tab)[2] == "7 of 37 atoms" and tab.is_disabled("Undo")
+}
+
+test "the seed has six open spots, and its last atom can't be removed" {
+  tab = make_from(9)
+  for n in 0..12 {
+    ring = Vector { x: 1.732 + 0.31 }.turned(30.0 * F64(n))
+    expect (hue_at(tab, ring.x, ring.y) == "dark") == (n % 2 == 0)
+  }
+
+  for _ in 0..7 { click_at(tab, draft_atoms(tab)[0]) }
+  expect goals(tab)[2] == "1 of 37 atoms"
+  expect caption(tab) == "That edit was refused, because a crystal needs at least one atom."
+  tab.click("Undo")
+  expect goals(tab)[2] == "2 of 37 atoms" and not caption(tab).contains("refused")
+}
+
+test "a title or a goal that breaks a limit isn't taken, and nor is the part that came first" {
+  tab = make_from(9)
+  for goal in ["0", "151", "", "4.5"] {
+    enter_goal(tab, goal)
+    expect tab.texts(css("label small")) == ["A goal is 1 to 150 atoms, so it's still 37."]
+  }
+
+  enter_goal(tab, "150")
+  for title in ["", "a".repeat(41)] {
+    tab.type("Title", title)
+    expect heading(tab) == "My puzzle" and saved_draft(tab).title == "My puzzle"
+    expect tab.texts(css("label small"))
+      == ["A title has 1 to 40 characters, so it's still “My puzzle”."]
+  }
+
+  tab.type("Title", "🙂".repeat(40))
+  tab.reload()
+  expect heading(tab) == "🙂".repeat(40) and goals(tab)[2] == "7 of 150 atoms"
+}
+
+test "typing a title sets off no shortcut" {
+  tab = make_from(9)
+  click_at(tab, draft_atoms(tab)[0])
+  tab.type("Title", "znxpf z")
+  expect goals(tab)[2] == "6 of 37 atoms" and heading(tab) == "znxpf z"
+}
+
+test "replacing the draft asks first, and Workshop goes back to it, with its Undo" {
+  tab = make_from(9)
+  tab.type("Title", "Mine")
+  click_at(tab, draft_atoms(tab)[0])
+  open_puzzle(tab, 4)
+  tab.click("Make a puzzle")
+  tab.click("Cancel")
+  expect heading(tab) == "Buried"
+  tab.click("Workshop")
+  tab.click("Undo")
+  expect heading(tab) == "Mine" and goals(tab)[2] == "7 of 37 atoms"
+
+  open_puzzle(tab, 9)
+  tab.click("Make a puzzle")
+  tab.click("Replace it")
+  expect heading(tab) == "My puzzle" and tab.is_disabled("Redo")
+}
+
+test "two tabs share the draft, and neither undoes or builds on what it hasn't seen" {
+  first = make_from(9)
+  second = open_game()
+  click_at(first, draft_atoms(first)[0])
+  click_at(second, draft_atoms(second)[0])
+  expect goals(first)[2] == "5 of 37 atoms" and first.is_disabled("Undo")
+
+  five = second.stored(:local, draft_key)
+  second.click("Undo")
+  first.store(:local, draft_key, five, is_heard: false)
+  click_at(first, draft_atoms(first)[0])
+  expect goals(first)[2] == "5 of 37 atoms" and first.stored(:local, draft_key) == five
+}
+
+test "a draft whose atoms are damaged is dropped, with a sentence, and costs nothing else" {
+  tab = open_game()
+  fire(tab, miss)
+  tab.click("Make a puzzle")
+  text = tab.stored(:local, draft_key) else panic("nothing was saved")
+  is_heard = each(false, true)
+  tab.store(:local, draft_key, text.replace(`"x":-`, `"x":-9`), is_heard: is_heard)
+  if not is_heard { tab.reload() }
+  expect heading(tab) == "One gap" and books(tab)[0] == "1 fired = 0 added + 1 lost"
+  expect notices(tab) == ["Your draft's save was damaged, so it has been dropped."]
+  tab.click("Dismiss")
+  expect notices(tab) == [] and tab.count("Workshop") == 0
+}
