@@ -37,9 +37,11 @@ pub fn change_at(click: Point, atoms: [Point], spots: [Point]) -> Change? {
 }
 
 fn picked(click: Point, places: [Point]) -> Point? {
-  places
-    .filter(place => place.is_within(pick_distance, click))
-    .min_by(place => place.minus(click).dot(place.minus(click)))
+  nearest(click, places.filter(place => place.is_within(pick_distance, click)))
+}
+
+pub fn nearest(to: Point, places: [Point]) -> Point? {
+  places.min_by(place => place.minus(to).dot(place.minus(to)))
 }
 
 // Returns the atoms at rest after the change, or fails with the damage that it would do.

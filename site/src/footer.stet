@@ -29,7 +29,10 @@ view EditingCaption(remark: Str?) {
     if workshop.refusal is some(damage) {
       "That edit was refused, because {reason_for(damage)}."
     } else {
-      {remark else "Click or tap an atom to remove it, or a ring to fill it."}
+      {
+        remark
+          else "Click or tap an atom to remove it, or a ring to fill it. Or pick one with N and P, and press X."
+      }
     }
   </p>
 }

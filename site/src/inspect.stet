@@ -1,5 +1,6 @@
 // Explains why the atom or the hole that's picked has its color.
 import ./bonds
+import ./editing
 import ./flaws { Flaws }
 import ./point { Point }
 import ./vector { Vector }
@@ -14,10 +15,30 @@ pub fn at(spot: Point, atoms: [Point], found: Flaws) -> Inspection? {
   }
 
   hole = try found.holes.first_where(hole => hole.is_within(pick_distance, spot))
-  neighbors = atoms.filter(atom => atom.is_within(bonds.reach, hole)).map(atom => atom.vector())
+  neighbors = touching(hole, atoms)
   words =
     "This is a hole, with {neighbors.size} atoms around it. Press here and pull back to aim at it."
   Inspection { center: hole.vector(), neighbors, words }
+}
+
+// In the workshop, this shows what a click would do.
+pub fn for_editing(spot: Point, atoms: [Point], found: Flaws, open: [Point]) -> Inspection? {
+  match try editing.change_at(spot, atoms, open) {
+    :remove(atom) => {
+      seen = try at(atom, atoms, found)
+      Inspection { ..seen, words: "{seen.words} A click or X removes it." }
+    }
+    :fill(place) => {
+      neighbors = touching(place, atoms)
+      what = if found.holes.has(place) { "a hole" } else { "an open spot" }
+      words = "This is {what}, beside {neighbors.size} atoms. A click or X fills it."
+      Inspection { center: place.vector(), neighbors, words }
+    }
+  }
+}
+
+fn touching(spot: Point, atoms: [Point]) -> List<Vector> {
+  atoms.filter(atom => atom.is_within(bonds.reach, spot)).map(atom => atom.vector())
 }
 
 // Every place that there's something to say about, with the flaws first.

@@ -22,6 +22,7 @@ pub type Action =
   | hint
   | look_ahead
   | look_back
+  | rearrange
 
 pub const commands = [
   Command { id: Action.faster, label: "Faster", keys: "w" },
@@ -38,6 +39,7 @@ pub const commands = [
   Command { id: Action.hint, label: "Hint", keys: "h" },
   Command { id: Action.look_ahead, label: "Look at the next flaw or atom", keys: "n" },
   Command { id: Action.look_back, label: "Look at the one before", keys: "p" },
+  Command { id: Action.rearrange, label: "Fill or remove it, in the workshop", keys: "x" },
 ]
 
 var listener = shortcuts.Listener()
@@ -48,12 +50,14 @@ pub fn press(event: KeyEvent) {
   action = @listener.press(event, commands) else return
 
   // The workshop has no gun.
-  if workshop.is_open and action is not (:undo | :redo | :look_ahead | :look_back | :skip) {
+  if workshop.is_open
+      and action is not (:undo | :redo | :look_ahead | :look_back | :rearrange | :skip) {
     return
   }
 
   // Any shortcut ends a pull, so that letting go afterward doesn't fire a surprise.
   hand.cancel()
+  workshop.forget_refusal()
   match action {
     :fire => if not event.repeat { game.fire() }
     :faster => game.set_aim(game.aim.nudged(speed: 1))
@@ -68,6 +72,7 @@ pub fn press(event: KeyEvent) {
     :hint => coach.ask()
     :look_ahead => lens.next()
     :look_back => lens.previous()
+    :rearrange => if not event.repeat { lens.edit_picked() }
     :skip => {
       projector.stop()
       lens.end_tour()

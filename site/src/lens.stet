@@ -1,10 +1,13 @@
 // Which atom or hole is being looked at, whether it was picked by hovering, a tap or the keys.
+import ./cluster { Cluster }
+import ./editing
 import ./game
 import ./hand
 import ./inspect
 import ./point { Point }
 import ./projector
 import ./vector { Vector }
+import ./workshop
 
 // Where a mouse or a pen is hovering.
 var hover: Vector? = none
@@ -15,7 +18,14 @@ var tapped: Point? = none
 // How far along the tour the keys have gone.
 var stop: Int? = none
 
-live tour = inspect.tour(game.cluster.atoms, game.found)
+// The cluster that an edit by the keys has just left. The tour goes on in that one.
+var edited: Cluster? = none
+
+live tour = if workshop.is_open {
+  workshop.spots + game.cluster.atoms
+} else {
+  inspect.tour(game.cluster.atoms, game.found)
+}
 
 live spot = if @stop is some(index) {
   @tour.get(index)
@@ -24,7 +34,11 @@ live spot = if @stop is some(index) {
 }
 
 pub live inspection = if @spot is some(spot) and projector.frame is none and hand.grip is none {
-  inspect.at(spot, game.cluster.atoms, game.found)
+  if workshop.is_open {
+    inspect.for_editing(spot, game.cluster.atoms, game.found, workshop.spots)
+  } else {
+    inspect.at(spot, game.cluster.atoms, game.found)
+  }
 } else {
   none
 }
@@ -46,6 +60,15 @@ pub fn next() { go_to((@stop else -1) + 1) }
 pub fn previous() { go_to((@stop else 0) - 1) }
 pub fn end_tour() { @stop = none }
 
+// Fills or removes what's being looked at. The tour stays there, so the next edit can be near by.
+pub fn edit_picked() {
+  picked = @spot else return
+  if not workshop.edit_at(picked) or @stop is none { return }
+
+  @stop = @tour.find(editing.nearest(picked, @tour) else return)
+  @edited = game.cluster
+}
+
 // A film has no flaws to look at, so this ends a replay, as aiming does.
 fn go_to(index: Int) {
   if projector.premiere is not none { return }
@@ -56,9 +79,9 @@ fn go_to(index: Int) {
 }
 
 task end_tour_of_old_cluster {
-  restart on game.cluster
+  restart on game.cluster, game.place
 
-  end_tour()
+  if @edited.take() != game.cluster { end_tour() }
 }
 
 task forget_tap_on_old_cluster {

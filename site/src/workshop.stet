@@ -15,6 +15,8 @@ pub live spots = if @is_open { editing.open_spots(game.latest.atoms) } else { Li
 // Why the latest edit was refused.
 pub var refusal: Damage? = none
 
+pub fn forget_refusal() { @refusal = none }
+
 data Press { pointer: Int, position: Vector }
 
 var held: Press? = none
@@ -57,19 +59,20 @@ pub fn release(pointer: Int, position: Vector, slack: F64) {
   }
 }
 
-// Removes the atom that's there, or fills the open spot.
-pub fn edit_at(click: Point) {
+// Removes the atom that's there, or fills the open spot. Returns false if nothing changed.
+pub fn edit_at(click: Point) -> ignorable Bool {
   // A tab that the browser froze may have been showing other atoms.
-  if not @is_open or game.was_out_of_date() { return }
+  if not @is_open or game.was_out_of_date() { return false }
 
   @refusal = none
-  change = editing.change_at(click, game.latest.atoms, @spots) else return
+  change = editing.change_at(click, game.latest.atoms, @spots) else return false
   atoms = editing.apply(game.latest.atoms, change) catch damage {
     @refusal = damage
-    return
+    return false
   }
 
   game.rearrange(atoms)
+  true
 }
 
 pub fn set_title(title: Title) { saves.change_draft(draft => draft.title = title) }

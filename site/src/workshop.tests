@@ -1,4 +1,4 @@
-import test_tabs { css }
+import test_tabs { BrowserTab, css }
 import ./cluster { Cluster }
 import ./maker { click_at, draft_atoms, draft_key, make_from, saved_draft, enter_goal, tap_at }
 import ./player {
@@ -49,6 +49,47 @@ test "a click or a tap fills a hole and removes an atom, and Undo and Redo step 
 
   expect_picture_of(tab, Cluster.exactly(chipped))
   expect not tab.overflows_horizontally(css("html"))
+}
+
+// Presses Tab until the button has the focus, and then Enter.
+fn activate(tab: BrowserTab, button: Str) {
+  for _ in 0..20 {
+    if not tab.is_focused(button) { tab.press("tab") }
+  }
+
+  expect tab.is_focused(button)
+  tab.press("enter")
+}
+
+test "the same edits can be made by keys alone" {
+  set_time_limit(120s)
+  tab = open_game()
+  tab.resize(375, 800)
+  tab.press("x")
+  activate(tab, "Make a puzzle")
+  tab.press("x")
+  expect goals(tab)[2] == "36 of 37 atoms"
+
+  tab.press("n")
+  expect caption(tab) == "This is a hole, beside 4 atoms. A click or X fills it."
+  tab.press("x")
+  expect goals(tab) == ["No holes", "No seams", "37 of 37 atoms"]
+  expect caption(tab)
+    == "This atom has 4 neighbors, with none out of line. A click or X removes it."
+
+  // The new atom is the last, and the eighteen open spots come before the first.
+  whole = draft_atoms(tab)
+  tab.press("n")
+  expect caption(tab) == "This is an open spot, beside 2 atoms. A click or X fills it."
+  for _ in 0..19 { tab.press("n") }
+  tab.press("x")
+  chipped = editing.apply(whole, :remove(whole[1]))
+  expect draft_atoms(tab) == chipped and caption(tab).starts_with("This is a hole")
+
+  tab.press("z")
+  expect draft_atoms(tab) == whole and caption(tab).starts_with("Click or tap")
+  tab.press("y")
+  expect draft_atoms(tab) == chipped
 }
 
 test "a drag edits nothing, and nor does a click that's far from any atom or spot" {
