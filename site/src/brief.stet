@@ -1,5 +1,6 @@
 // The panel that says what the puzzle asks for, and how near the cluster is.
 import icons { Icon }
+import ./challenge { max_par }
 import ./game
 import ./puzzles
 import ./saves
@@ -15,6 +16,12 @@ pub view Brief() {
         <Heading kind="Shared puzzle · par {puzzle.par}" title={puzzle.title}/>
         <p class="lesson">
           "Its maker solved it in {puzzle.par.with_noun("shot", "shots")}. Solve it to see how."
+        </p>
+      }
+      :trial(_) => if saves.bench.draft is some(draft) {
+        <Heading kind="Trying your draft" title={draft.title}/>
+        <p class="lesson">
+          "Solve it in {max_par} shots at most, and you can share it. Your shortest run is its par."
         </p>
       }
       :workshop => if saves.bench.draft is some(draft) {
@@ -37,7 +44,11 @@ view Heading(kind: Str, title: Str) {
   if game.was_damaged {
     <p class="alert warning" role="alert">
       "This puzzle's saved crystal was damaged, so it has started afresh."
-      if game.place is :numbered(_) or game.best(game.place) is not none { " Your stars are safe." }
+      match game.place {
+        :numbered(_) => " Your stars are safe."
+        :shared(_) if game.best(game.place) is not none => " Your stars are safe."
+        else => ""
+      }
     </p>
   }
 }

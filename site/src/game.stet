@@ -1,6 +1,7 @@
 // The state of play, and everything that a player can do to it.
 import extra/undo { History }
 import ./cluster { Cluster, max_atoms }
+import ./draft { Run }
 import ./film { Film }
 import ./flaws
 import ./place { Place }
@@ -14,13 +15,14 @@ pub var place = saves.last_opened()
 pub var aim = Shot { bearing: 320, offset: 0, speed: 2 }
 
 // A shot changes this all at once, as it's fired, so nothing can leave one half done.
-pub var latest = saved_cluster()
+var run = saved_run()
+pub live latest = @run.cluster
 
-var history = History<Cluster>.new()
+var history = History<Run>.new()
 var best_before_shot: Int? = none
 
-// The Undo and Redo steps of a puzzle that isn't open, and the cluster that they start from.
-data Shelved { history: History<Cluster>, latest: Cluster }
+// The Undo and Redo steps of a puzzle that isn't open, and the run that they start from.
+data Shelved { history: History<Run>, run: Run }
 
 var shelf = Map<Place, Shelved>()
 
@@ -54,23 +56,22 @@ pub fn open(chosen: Place) {
 pub fn open_new_draft() {
   open(:workshop)
   @history.clear()
+  @shelf.retain((closed, _) => closed is not :trial(_))
 }
 
 fn go_to(chosen: Place) {
   if chosen == @place { return }
 
   projector.eject()
-  if @can_undo or @can_redo {
-    @shelf[@place] = Shelved { history: @history, latest: @latest }
-  }
+  if @can_undo or @can_redo { @shelf[@place] = Shelved { history: @history, run: @run } }
 
-  @history = @shelf.swap_remove(chosen)?.history else History<Cluster>.new()
+  @history = @shelf.swap_remove(chosen)?.history else History<Run>.new()
   @place = chosen
-  @latest = saved_cluster()
+  @run = saved_run()
 }
 
-fn saved_cluster() -> Cluster {
-  saves.cluster_in(@place) else panic("the open place isn't saved")
+fn saved_run() -> Run {
+  saves.run_in(@place) else panic("the open place isn't saved")
 }
 
 // A replay hides the line of fire, so aiming ends it.
@@ -83,22 +84,23 @@ pub fn fire() {
   if has_gone() or not @can_fire { return }
 
   film = Film(@latest, @aim)
-  @history.record(@latest)
+  @history.record(@run)
   @best_before_shot = best(@place)
-  @latest = film.after
+  shots = if @place is :trial(_) { @run.shots + [@aim] } else { List<Shot>() }
+  @run = Run { cluster: film.after, shots }
   projector.load(film)
   save()
 }
 
 // In the workshop, a move is an edit.
 pub fn rearrange(atoms: [Point]) {
-  @history.record(@latest)
-  @latest = Cluster.exactly(atoms)
+  @history.record(@run)
+  @run = Run { cluster: Cluster.exactly(atoms) }
   save()
 }
 
 pub fn take_back() {
-  if has_gone() or not @history.undo(edit @latest) { return }
+  if has_gone() or not @history.undo(edit @run) { return }
 
   projector.eject()
   save()
@@ -106,7 +108,7 @@ pub fn take_back() {
 
 // Undo took the film away, so there's none to show or to eject.
 pub fn bring_back() {
-  if not has_gone() and @history.redo(edit @latest) { save() }
+  if not has_gone() and @history.redo(edit @run) { save() }
 }
 
 // This can be undone too, so it needn't ask first.
@@ -115,8 +117,8 @@ pub fn start_over() {
 
   start = @place.start() else return
   projector.eject()
-  @history.record(@latest)
-  @latest = start
+  @history.record(@run)
+  @run = Run { cluster: start }
   save()
 }
 
@@ -138,14 +140,14 @@ pub fn was_out_of_date() -> Bool {
 // would now erase its work, and a film would be of a shot that no longer leads there.
 pub fn catch_up() {
   go_to(saves.nearest(@place))
-  @shelf.retain((closed, shelved) => shelved.latest == saves.cluster_in(closed))
+  @shelf.retain((closed, shelved) => shelved.run == saves.run_in(closed))
 
-  newest = saved_cluster()
-  if newest == @latest { return }
+  newest = saved_run()
+  if newest == @run { return }
 
   projector.eject()
   @history.clear()
-  @latest = newest
+  @run = newest
 }
 
-fn save() { saves.keep(@place, @latest) }
+fn save() { saves.keep(@place, @run) }

@@ -4,7 +4,7 @@ import json { Json }
 import storage
 import ./challenge { Challenge, Identity }
 import ./cluster { Cluster }
-import ./draft { Bench, Draft, Setup }
+import ./draft { Bench, Draft, Run, Setup }
 import ./game
 import ./library { Library }
 import ./place { Place }
@@ -65,17 +65,24 @@ pub fn nearest(place: Place) -> Place {
   match place {
     :shared(puzzle) if @library.find(puzzle) is none => :numbered(:one_gap)
     :workshop if @bench.draft is none => :numbered(:one_gap)
+    :trial(_) => match @bench.draft {
+      none => :numbered(:one_gap)
+      some(draft) => if draft.setup.starts_solved() { :workshop } else { :trial(draft.setup) }
+    }
     else => place
   }
 }
 
 // Returns none if the place is no longer there.
-pub fn cluster_in(place: Place) -> Cluster? {
-  match place {
+pub fn run_in(place: Place) -> Run? {
+  cluster = match place {
     :numbered(puzzle) => @nine.value.cluster_in(puzzle)
-    :shared(puzzle) => @library.find(puzzle)?.cluster
+    :shared(puzzle) => try @library.find(puzzle)?.cluster
     :workshop => Cluster.exactly(try @bench.draft?.setup.atoms)
+    :trial(setup) => return if @bench.draft?.setup == setup { @bench.draft?.run } else { none }
   }
+
+  Run { cluster }
 }
 
 // The fewest shots that have ever solved it.
@@ -84,6 +91,7 @@ pub fn best(place: Place) -> Int? {
     :numbered(puzzle) => @nine.value.best(puzzle)
     :shared(puzzle) => @library.find(puzzle)?.best
     :workshop => none
+    :trial(_) => @bench.draft?.solution()?.size
   }
 }
 
@@ -92,14 +100,17 @@ pub fn was_damaged(place: Place) -> Bool {
     :numbered(puzzle) => @nine.value.was_damaged(puzzle)
     :shared(puzzle) => @library.find(puzzle)?.was_damaged == true
     :workshop => false
+    :trial(_) => @bench.draft?.try_was_damaged == true
   }
 }
 
-pub fn keep(place: Place, cluster: Cluster) {
+pub fn keep(place: Place, run: Run) {
+  cluster = run.cluster
   match place {
     :numbered(puzzle) => @nine.change(it => it.keep(puzzle, cluster))
     :shared(puzzle) => @shared.change(it => it.keep(puzzle, cluster))
     :workshop => change_draft(draft => draft.set_up(Setup { ..draft.setup, atoms: cluster.atoms }))
+    :trial(setup) => change_draft(draft => draft.keep(setup, run))
   }
 }
 

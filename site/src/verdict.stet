@@ -1,5 +1,6 @@
 // The stars, the bar that announces a solved puzzle, and what solving a shared one reveals.
 import icons { Icon }
+import ./challenge { max_par }
 import ./game
 import ./place { Place }
 import ./puzzles
@@ -18,24 +19,32 @@ pub view Stars(place: Place) {
 
 pub view Verdict() {
   shots = game.cluster.fired
-  best = game.best(game.place) else shots
 
   <div class="verdict">
-    <p>
-      <b>"Flawless in {shots.with_noun("shot", "shots")}!"</b>
-      if best < shots {
-        " Your best is {best}."
-      } else if game.place.par() is some(par) {
-        " Par is {par}."
-      }
-    </p>
+    <p><b>"Flawless in {shots.with_noun("shot", "shots")}!"</b>" {comparison(shots)}"</p>
     <Stars place={game.place}/>
     if game.place is :numbered(puzzle) and puzzle.next() is some(next) {
       <button class="primary" on.click={game.open(:numbered(next))}>
         "Next puzzle"<Icon name={icons.arrow_right}/>
       </button>
     }
+    if game.place is :trial(_) {
+      <button class="primary" on.click={game.open(:workshop)}>
+        "Back to the workshop"<Icon name={icons.arrow_right}/>
+      </button>
+    }
   </div>
+}
+
+fn comparison(shots: Int) -> Text {
+  best = game.best(game.place)
+  if game.place.par() is some(par) {
+    if best is some(fewest) and fewest < shots { return "Your best is {fewest}." }
+    return "Par is {par}."
+  }
+
+  // A draft's par is its shortest run.
+  if best is some(par) { "Par is {par}." } else { "But {max_par} is the most that can be shared." }
 }
 
 pub view MakersShots() {

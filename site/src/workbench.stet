@@ -20,10 +20,18 @@ pub view WorkshopButtons() {
 }
 
 pub view Workbench(draft: Draft) {
+  is_solved = draft.setup.starts_solved()
+
   <div class="panel">
     <TitleField title={draft.title}/>
     <GoalField goal={draft.setup.goal}/>
     <div class="buttons"><UndoButtons/></div>
+    <button class="primary" disabled={is_solved} on.click={workshop.try_it()}>"Try it"</button>
+    if is_solved {
+      <p class="reason">
+        "It's solved already, so there's nothing to try. Make a flaw, or raise the goal."
+      </p>
+    }
   </div>
 }
 

@@ -80,3 +80,5 @@ pub fn set_title(title: Title) { saves.change_draft(draft => draft.title = title
 pub fn set_goal(goal: Goal) {
   saves.change_draft(draft => draft.set_up(Setup { ..draft.setup, goal }))
 }
+
+pub fn try_it() { game.open(:trial(saves.bench.draft?.setup else return)) }
