@@ -247,6 +247,8 @@ canvas.editing { cursor: pointer; touch-action: manipulation; -webkit-tap-highli
 .lab > header nav [aria-current=true] { border-color: var(--original) }
 
 .panel label, .panel p { margin: 0 }
+.panel input { width: 100% }
+.reason { color: var(--dim); font-size: 0.85rem }
 
 .shots { max-height: 11rem; margin: 0; padding-left: 1.75rem; overflow-y: auto; font-size: 0.85rem }
 .shots li { margin: 0 }

@@ -2,6 +2,7 @@
 import site
 import widgets/dialog
 import widgets/tabs
+import widgets/toasts
 import ./books { Books }
 import ./brief { Brief }
 import ./catalog { Catalog }
@@ -15,6 +16,7 @@ import ./place { Place }
 import ./puzzles { Puzzle }
 import ./replay { Replay }
 import ./saves
+import ./sharing { Sharing }
 import ./verdict { MakersShots, Stars }
 import ./workbench { Workbench, WorkshopButtons }
 import ./workshop
@@ -39,11 +41,15 @@ view Page() {
           <section class="desk" aria-label="The gun"><Controls/><Books/><MakersShots/></section>
           <Replay/>
         } else if saves.bench.draft is some(draft) {
-          <section class="desk" aria-label="The draft"><Workbench draft={draft}/></section>
+          <section class="desk" aria-label="The draft">
+            <Workbench draft={draft}/>
+            <Sharing draft={draft}/>
+          </section>
         }
       </tabs.Panel>
     </main>
     <dialog.ConfirmDialog/>
+    <toasts.ToastList/>
   </div>
 }
 

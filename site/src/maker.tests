@@ -42,3 +42,11 @@ pub fn enter_goal(tab: BrowserTab, goal: Str) {
   tab.type("Goal, in atoms", goal)
   tab.press("enter")
 }
+
+// Copies the link, and returns it as an address on this site.
+pub fn copy_link(tab: BrowserTab) -> Text {
+  tab.click("Copy link")
+  copied = tab.copied() else panic("nothing was copied")
+  expect copied == tab.value("Link") and copied.starts_with("http") and copied.size < 2000
+  "/#{copied.cut('#').1 else ""}"
+}
