@@ -3,6 +3,7 @@ import site
 import widgets/dialog
 import widgets/tabs
 import widgets/toasts
+import ./audit
 import ./books { Books }
 import ./brief { Brief }
 import ./catalog { Catalog }

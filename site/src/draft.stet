@@ -1,6 +1,6 @@
 // The puzzle that the player is making, their try at it, and the solution that lets them share it.
 import json { Json, RawJson }
-import ./challenge { Challenge, Goal, Solution, Title }
+import ./challenge { Challenge, Goal, Solution, Title, is_fair, max_par }
 import ./cluster { Cluster }
 import ./damage
 import ./point { Point }
@@ -102,6 +102,41 @@ pub fn Draft.keep(edit self, tried: Setup, run: Run) {
   shots = Solution.of(run.shots) else return
   if @solution() is some(best) and best.size <= shots.size { return }
   if is_solved(run.cluster.atoms, @setup.goal) { @found = Found { setup: @setup, shots } }
+}
+
+// The setup whose try isn't what its shots lead to, and the solution that doesn't solve its setup.
+pub data Findings { false_try: Setup? = none, false_solution: Found? = none }
+
+// Fires the shots again, so it can take seconds.
+pub fn Draft.audit(self) -> Findings {
+  // A solution that passes makes a link that opens.
+  claim if @to_share() is some(puzzle) { (result.false_solution is none) == is_fair(puzzle) }
+
+  var findings = Findings {}
+  if @found is some(found) {
+    Setup { atoms, goal } = found.setup
+    puzzle = Challenge { title: @title, goal, atoms, solution: found.shots }
+    if puzzle.fault() is not none { findings.false_solution = found }
+  }
+
+  // A longer try can't become a solution, and may have any number of shots.
+  if @run.shots.size <= max_par and challenge.replay(@setup.atoms, @run.shots) != @run.cluster {
+    findings.false_try = @setup
+  }
+
+  findings
+}
+
+// The draft may have changed since its audit, but a move in a false try leaves it false.
+pub fn Draft.drop_damaged(edit self, findings: Findings) {
+  claim @setup == old @setup and @title == old @title
+  claim if findings.false_try == @setup { is_at_start(self) } else { @run == old @run }
+  claim @found == if old @found == findings.false_solution { none } else { old @found }
+
+  if findings.false_try == @setup { (@run, @try_was_damaged) = (first_run(@setup), true) }
+  if @found is not none and @found == findings.false_solution {
+    (@found, @has_lost_solution) = (none, true)
+  }
 }
 
 // What's saved of the workshop.

@@ -20,6 +20,11 @@ pub view Notices() {
         "Your draft's save was damaged, so it has been dropped."
       </Notice>
     }
+    if saves.bench.draft?.has_lost_solution == true {
+      <Notice on.dismiss={saves.dismiss_lost_solution()}>
+        "Your draft's saved solution was damaged, so it has been dropped. Solve it again to share it."
+      </Notice>
+    }
     if saves.library.has_dropped {
       <Notice on.dismiss={saves.dismiss_lost_shared()}>
         "A shared puzzle's save was damaged, so it has been dropped. Its link will bring it back."

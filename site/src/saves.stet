@@ -28,8 +28,15 @@ live made = storage.slot(
   "one-atom-at-a-time/draft",
   Bench {},
   from_text: Bench.from_saved,
-  on.outside_change: game.catch_up(),
+  on.outside_change: take_in_draft(),
 )
+
+pub var outside_changes_to_draft = 0
+
+fn take_in_draft() {
+  @outside_changes_to_draft += 1
+  game.catch_up()
+}
 
 // What was last opened, unless that was one of the nine.
 data Bookmark is Json { place: Place? = none }
@@ -138,3 +145,4 @@ pub fn change_draft(change: pure fn(edit Draft)) {
 }
 
 pub fn dismiss_lost_draft() { @made.change(it => it.has_lost_draft = false) }
+pub fn dismiss_lost_solution() { change_draft(draft => draft.has_lost_solution = false) }
