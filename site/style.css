@@ -90,6 +90,7 @@ h1 { margin: 0 auto 0 0; font-size: 1.25rem }
   text-transform: uppercase;
 }
 
+.notices { position: sticky; top: 0; z-index: 1 }
 .notices .alert { margin: 0.25rem 0 }
 .notice { display: flex; align-items: center; justify-content: space-between; gap: 1rem }
 .notice p { margin: 0 }
@@ -244,10 +245,14 @@ canvas.editing { cursor: pointer; touch-action: manipulation; -webkit-tap-highli
 
 .lab > header nav { display: flex; flex-wrap: wrap; gap: 0.4rem }
 
-.lab > header nav [aria-current=true] { border-color: var(--original) }
+.lab > header nav button[aria-current=true] { box-shadow: inset 0 0 0 1px var(--original) }
 
 .panel label, .panel p { margin: 0 }
-.panel input { width: 100% }
+.panel input { width: 100%; background: var(--night) }
+
+/* A press on a disabled button still has to leave a field, whose new goal may enable it. */
+.panel button:disabled { pointer-events: none }
+
 .reason { color: var(--dim); font-size: 0.85rem }
 
 .shots { max-height: 11rem; margin: 0; padding-left: 1.75rem; overflow-y: auto; font-size: 0.85rem }
@@ -256,9 +261,9 @@ canvas.editing { cursor: pointer; touch-action: manipulation; -webkit-tap-highli
 .lab dialog.catalog { width: min(32rem, 100vw - 2rem); background: var(--panel) }
 .catalog h2, .catalog ul { outline: 0 }
 .catalog li > div { flex: 1; min-width: 0 }
-.catalog .title { text-align: start }
+.catalog .title { display: block; width: 100%; min-height: 1.5rem; text-align: start }
 .catalog .stars { font-size: 1rem }
-dialog.confirm { overflow-wrap: anywhere }
+.lab dialog.confirm { background: var(--panel); overflow-wrap: anywhere }
 
 /* The help */
 
@@ -277,8 +282,16 @@ dialog.confirm { overflow-wrap: anywhere }
   .verdict { width: max-content }
 }
 
+/* The header keeps to one row for as long as it can. */
+@media (max-width: 78rem) {
+  .lab > header { column-gap: 0.75rem }
+  .lab [role=tab] { width: 2.6rem }
+  .help-button .wide-only { display: none }
+}
+
 @media (max-width: 68rem) {
-  :root { --above-stage: 12.5rem }
+  :root { --above-stage: 14.5rem }
+  .lab > header nav { order: 2; width: 100% }
 
   .lab .bench {
     grid-template-columns: minmax(0, 1fr) 16.5rem;
@@ -294,7 +307,7 @@ dialog.confirm { overflow-wrap: anywhere }
 @media (max-width: 50rem) {
   .lab > header { padding-top: 0.5rem }
   .lab [role=tablist] { order: 1; gap: 0; width: 100% }
-  .lab > header nav { order: 2; width: 100% }
+  .lab > header nav button { flex: auto; padding-inline: 0.4rem }
   .lab [role=tab] { flex: 1; width: auto; min-width: 0 }
 }
 

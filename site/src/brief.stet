@@ -15,7 +15,8 @@ pub view Brief() {
       :shared(puzzle) => {
         <Heading kind="Shared puzzle · par {puzzle.par}" title={puzzle.title}/>
         <p class="lesson">
-          "Its maker solved it in {puzzle.par.with_noun("shot", "shots")}. Solve it to see how."
+          "Its maker solved it in {puzzle.par.with_noun("shot", "shots")}. "
+          "Once you've solved it too, you can see how."
         </p>
       }
       :trial(_) => if saves.bench.draft is some(draft) {

@@ -1,5 +1,4 @@
 // The list of shared puzzles.
-import icons { Icon }
 import widgets/dialog
 import ./challenge { Identity }
 import ./game
@@ -9,19 +8,17 @@ import ./verdict { Stars }
 pub view Catalog() {
   var is_open = false
 
+  fn show() {
+    saves.read_again()
+    @is_open = true
+  }
+
   fn open(puzzle: Identity) {
     @is_open = false
     game.open(:shared(puzzle))
   }
 
-  <button
-    on.click={
-      saves.read_again()
-      @is_open = true
-    }
-  >
-    <Icon name={icons.library}/>"Shared puzzles"
-  </button>
+  <button on.click={show()}>"Shared puzzles"</button>
   if @is_open {
     <dialog.Dialog class="catalog" aria-label="Shared puzzles" on.close={@is_open = false}>
       <h2 tabindex="-1" autofocus>"Shared puzzles"</h2>
@@ -47,7 +44,9 @@ view Row(puzzle: Identity, on.open) {
       <small>"Par {puzzle.par} · goal {puzzle.goal}"</small>
     </div>
     <Stars place={:shared(puzzle)}/>
-    <button class="small" on.click={ask_to_remove(puzzle)}>"Remove"</button>
+    <button class="small" aria-label="Remove {puzzle.title}" on.click={ask_to_remove(puzzle)}>
+      "Remove"
+    </button>
   </li>
 }
 

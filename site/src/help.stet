@@ -2,6 +2,7 @@
 import icons { Icon }
 import widgets/dialog
 import widgets/shortcuts
+import ./challenge { max_par }
 import ./keys
 
 pub view Help() {
@@ -32,6 +33,16 @@ pub view Help() {
         "Clear every hole and seam, and end with enough atoms. Do it within par for three stars. "
         "There's no luck: the same shot at the same cluster always has the same result, so undo, "
         "change one thing, and try again."
+      </p>
+      <h3>"Make a puzzle, and share it"</h3>
+      <p>
+        "“Make a puzzle” copies the crystal that's open into the workshop, where you can take atoms "
+        "out, put them in, and set a goal. Try it, and solve it in {max_par} shots at most. Your "
+        "shortest run is its par, and you can then copy its link."
+      </p>
+      <p>
+        "The link holds the whole puzzle, so just send it. Whoever opens it finds it under “Shared "
+        "puzzles” from then on, and sees your shots once they've solved it."
       </p>
       <div class="wide-only"><shortcuts.Sheet commands={keys.commands}/></div>
       <button class="primary" on.click={@is_open = false}>"Back to the lab"</button>

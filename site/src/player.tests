@@ -1,5 +1,5 @@
 // Steps and questions that the page's tests share.
-import test_tabs { BrowserTab, TestColor, becomes_true, css, in_row, open_blank_tab, open_tab }
+import test_tabs { BrowserTab, TestColor, becomes_true, css, open_blank_tab, open_tab }
 import ./cluster { Cluster }
 import ./flaws
 import ./progress { Progress }
@@ -144,7 +144,7 @@ pub fn shared_list(tab: BrowserTab) -> List<Text> {
 
 pub fn remove_shared(tab: BrowserTab, title: Str, answer: Str = "Remove it") {
   tab.click("Shared puzzles")
-  tab.click(in_row(title, "Remove"))
+  tab.click("Remove {title}")
   tab.click(answer)
   tab.click("Back to the lab")
 }

@@ -157,3 +157,28 @@ test "a needle of 110 atoms fits in a link, and can be grown until the chamber i
   click_at(other, full.min_by(atom => atom.y) else panic("there are no atoms"))
   expect goals(other)[2] == "149 of 150 atoms"
 }
+
+test "every puzzle leads to the list and the workshop, which fit any screen, whatever the title" {
+  set_time_limit(120s)
+  title = "W".repeat(40)
+  tab = open_link(samples.address_of(Challenge { ..samples.buried_challenge(), title }))
+  tab.click("Make a puzzle")
+  tab.type("Title", title)
+  tab.click("Try it")
+  fire(tab, push)
+  for (width, height) in [(320, 640), (375, 800), (820, 1100), (1100, 700), (1280, 800)] {
+    tab.resize(width, height)
+    for button in ["Shared puzzles", title, "Workshop", "Try it"] {
+      tab.click(button)
+      expect not tab.overflows_horizontally(css("html, dialog"))
+    }
+
+    if width >= 1100 { expect tab.bounding_box(css(".lab > header")).height < 70.0 }
+  }
+}
+
+test "the help explains sharing" {
+  tab = open_game()
+  tab.click("How it works")
+  expect tab.has_text(css("dialog"), "The link holds the whole puzzle")
+}

@@ -124,3 +124,15 @@ test "a try that's damaged starts afresh, says so until the next move, and keeps
   fire(tab, miss)
   expect tab.count(css(".brief .alert")) == 0 and saved_draft(tab).solution() == [push]
 }
+
+test "a goal that's been typed is taken by a press on Try it, even while that's disabled" {
+  tab = make_from(9)
+  enter_goal(tab, "7")
+  tab.type("Goal, in atoms", "8")
+  expect tab.is_disabled("Try it")
+  (desk, button) = (tab.bounding_box(css(".desk")), tab.bounding_box("Try it"))
+  tab.point_at(css(".desk"), button.x - desk.x + 20.0, button.y - desk.y + 10.0)
+  tab.pointer_down()
+  tab.pointer_up()
+  expect goals(tab)[2] == "7 of 8 atoms"
+}

@@ -1,5 +1,4 @@
 // The workshop's controls, and the buttons that lead there.
-import icons { Icon }
 import ./challenge { Goal, Title, max_title_length }
 import ./cluster { max_atoms }
 import ./controls { UndoButtons }
@@ -9,13 +8,9 @@ import ./saves
 import ./workshop
 
 pub view WorkshopButtons() {
-  <button aria-disabled={workshop.is_open} on.click={workshop.make()}>
-    <Icon name={icons.plus}/>"Make a puzzle"
-  </button>
+  <button aria-disabled={workshop.is_open} on.click={workshop.make()}>"Make a puzzle"</button>
   if saves.bench.draft is not none {
-    <button aria-current={workshop.is_open} on.click={game.open(:workshop)}>
-      <Icon name={icons.hammer}/>"Workshop"
-    </button>
+    <button aria-current={workshop.is_open} on.click={game.open(:workshop)}>"Workshop"</button>
   }
 }
 
