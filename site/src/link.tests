@@ -1,7 +1,9 @@
+import random
 import ./cluster { Cluster }
+import ./damage
 import ./edits { block }
 import ./puzzles { Puzzle }
-import ./samples { buried_challenge, miss, push }
+import ./samples { buried_challenge, miss, push, shots_from }
 
 // A link in the page's own form, whatever it holds.
 pub fn forged(title: Str, goal: Int, atoms: [Point], shots: [Shot]) -> Text {
@@ -74,3 +76,29 @@ test "a link with any byte changed is refused or is fair, and never panics" (at:
   for shot in opened.solution { _ = cluster.fire(shot) }
   expect puzzles.is_solved(cluster.atoms, opened.goal)
 }
+
+// A link's atoms needn't be at rest. These are as tight or as loose as they can be, in rows or
+// squares, and as far as they can be from the middle.
+fn expect_odd_start_to_be_judged(seed: u32) {
+  var rng = random.new(u64(seed))
+  (size, across) = (2 + rng.below(148), 1 + rng.below(13))
+  (step, shift, row) = [(800, 400, 693), (800, 0, 800), (1249, 624, 1081)][rng.below(3)]
+  away = [0, 0, -75_000][rng.below(3)]
+  atoms = List.filled_by(size, n => Point {
+    x: n % across * step + n / across % 2 * shift - across * step / 2,
+    y: n / across * row - size / across * row / 2 + away,
+  })
+
+  shots = shots_from(seed, 2).map(((bearing, offset, speed)) => Shot { bearing, offset, speed })
+  expect open(forged("A", 150, atoms, shots)) fails Refusal.not_solved | Refusal.starts_damaged
+  if damage.is_sound(atoms) and challenge.replay(atoms, shots[..1]) is some(cluster) {
+    expect damage.is_sound(cluster.atoms)
+  }
+}
+
+test "a start that no player could have made is judged without a panic" (seed: u32) {
+  set_time_limit(120s)
+  expect_odd_start_to_be_judged(seed)
+}
+
+test "so is the tight one whose bursting once overflowed" { expect_odd_start_to_be_judged(520) }

@@ -9,6 +9,11 @@ pub const range = 2.2
 // Only an atom that's touching another can pass its heat on, so only those feel friction.
 const touching = 1.25
 
+// The push between two atoms stops growing once they're this close. The hardest shot doesn't get
+// them so near, but a link can start with atoms packed so tightly that they burst apart, and steps
+// of a fixed length would then fling some away at absurd speeds.
+const hardest_at = 0.7
+
 // Pairs are listed while they're still this far out of range, so that a list lasts for many steps.
 // Any more would take in a crystal's fourth ring of neighbors, which is 2.65 away.
 const margin = 0.4
@@ -146,7 +151,9 @@ fn apply_forces(edit bodies: [Body], pairs: [(u16, u16)]) {
     distance_squared = gap.length_squared()
     if distance_squared >= range * range { continue }
 
-    kick = (repulsion(distance_squared) - repulsion_at_range) * time_step
+    is_crushed = distance_squared < hardest_at * hardest_at
+    push = if is_crushed { hardest_repulsion } else { repulsion(distance_squared) }
+    kick = (push - repulsion_at_range) * time_step
     is_touching = distance_squared < touching * touching
     bodies[a].feel(gap * kick, is_touching)
     bodies[b].feel(gap * -kick, is_touching)
@@ -174,3 +181,5 @@ fn repulsion(distance_squared: F64) -> F64 {
 
 // Taking this off makes the force fade to nothing at the end of its range.
 const repulsion_at_range = repulsion(range * range)
+
+const hardest_repulsion = repulsion(hardest_at * hardest_at)
