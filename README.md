@@ -3,7 +3,7 @@
 A game about how fussy crystals are. Fire single atoms at a tiny one: gentle shots fill its gaps, and
 hard ones heat it, so that its rows can slip into place. After each shot cools, the page colors the
 holes pink and the misaligned seams amber. There are nine puzzles, and each is solved by a crystal
-that has no flaws and enough atoms.
+that has no flaws and enough atoms. Players can make more, and hand them on as links.
 
 Nothing tells the atoms to make rows. They only attract at a distance and repel up close.
 
@@ -71,7 +71,8 @@ and forgets the puzzle and its stars. Any tab that's on it goes to puzzle 1.
 The draft, its solution, the try and the shared puzzles are kept, and shared by tabs, as the nine
 are. Damage to one costs only that one, with a sentence. A try or a shared puzzle starts afresh, and
 a solution is dropped. A draft or a shared puzzle is dropped if its start is damaged, which takes in
-its title and goal.
+its title and goal, and a shared puzzle's shots. The draft and the list are each saved apart from
+the nine, so a save that can't be read at all costs only what's in it.
 
 ## The rules that it keeps
 
@@ -144,6 +145,45 @@ judged as it was saved. A save that can't be read at all is set aside whole, sta
 - **Only tested:** splitting the save, that the check can't overflow, and that playing never makes a
   damaged cluster.
 
+### A link's puzzle starts unsolved, and can be solved within par
+
+- **Checked whenever a link is opened,** by firing its shots. That takes about a second and a half
+  for 40 shots at 110 atoms, and the page goes on meanwhile.
+- **Proved:** a link that can be read, within the limits, passes that check exactly when its atoms
+  are undamaged and unsolved, and its shots leave them solved, with none fired at a full chamber.
+- **Only tested:** that the page opens just the puzzles that pass, that a link which is cut short
+  can't be read, and that no link makes the check panic.
+
+### A link gives exactly the atoms that its maker started from
+
+- **Proved:** what's shared has the draft's title, goal and atoms, and a solution that was kept for
+  those atoms and that goal. Its link reads back as just that, with at most 1,600 characters after
+  the "#". A new try and a new shared puzzle both start with those very atoms.
+- **Only tested:** that the page copies the open cluster exactly, and shows and copies that link.
+
+### Making, opening or removing a puzzle changes no other
+
+- **Proved:** adding a shared puzzle, removing one or moving in one changes no other's cluster or
+  stars. Adding one that's there already changes nothing, and a move doesn't bring back one that's
+  been removed. Its record is only set by solving it, and a later shot never makes that worse.
+- **Only tested:** that none of this, and nothing in the workshop, changes the nine, and that the
+  workshop doesn't change a shared puzzle. That a move in a tab which slept through a removal doesn't
+  land in puzzle 1.
+
+### The workshop
+
+- **Proved:** a run becomes the solution exactly when its cluster is solved, it has 1 to 40 shots,
+  and any solution to those atoms and that goal is longer. Changing the atoms or the goal restarts
+  the try, and loses neither the solution nor the title. A click only removes an atom within half a
+  width, only fills a spot that near if there's no such atom, and otherwise does nothing.
+- **Checked at run time:** that an edit leaves no damage, and that a draft, a try or a shared puzzle
+  isn't damaged as it's read. It's proved that no damaged atoms get past those checks. The shots of
+  a saved solution, and of a try that has up to 40, are fired again on entering the workshop or the
+  try. A saved shared puzzle's aren't, so a hand that edits the save can make those wrong.
+- **Only tested:** that a run's shots are the ones that led to its cluster, where the open spots are,
+  that the nearest is picked, and that the atoms are at rest after an edit. That damage to one thing
+  leaves the others, and that what's undamaged is kept.
+
 ### The rest
 
 - **Proved:** a puzzle is solved exactly when it has enough atoms, and no hole or seam is marked. A
@@ -168,16 +208,19 @@ It's all in site/src.
 | | |
 |-|-|
 | The rules | `physics` moves atoms, `impact` plays out a `shot`, `bonds` and `flaws` judge the result, and `cluster` keeps the books |
-| The game | `puzzles`, `grains`, `progress`, `damage` and `advice` |
+| The game | `puzzles`, `place`, `grains`, `progress`, `damage` and `advice` |
+| Making and sharing | `editing` and `draft` make a puzzle, `challenge` checks it, `link` writes it, and `library` keeps it |
 | What's shown | `scene`, `film`, `sights` and `inspect` work it out, and `paint` and `gun` put it on the canvas |
-| The state | `game`, `projector`, `hand`, `keys`, `lens` and `coach` |
+| The state | `saves`, `game`, `projector`, `hand`, `keys`, `lens`, `coach`, `workshop`, `audit` and `arrival` |
 | The views | `app`, `chamber` and the panels around it |
 
 It's a flat toy of a real crystal. The pair energy is 1/r¹⁶ − 2/r⁸, and cooling is friction on the
 atoms that touch. The last ringing, which is too faint to see, is ended by stopping them at the
-bottom of each swing.
+bottom of each swing. The push between two atoms stops growing at 0.7 widths, which only matters to
+a start that was packed by hand.
 
-The page uses Stet's look, tabs, dialog, shortcuts, icons and extra/undo. It leaves out
+The page uses Stet's look, tabs, dialog, shortcuts, toasts, icons and extra/undo. It leaves out
 extra/gestures, which is for panning and pinching, since a slingshot has to ignore a second finger.
-It leaves out tooltips too, since an atom on a canvas isn't an element, and toasts, since the
-notice of damage belongs to one puzzle, and has to be there whenever that's opened.
+It leaves out tooltips too, since an atom on a canvas isn't an element, and extra/data_table, since
+the shared puzzles are a list in one fixed order. A notice of damage isn't a toast, since it has to
+outlast a reload, and a refused link's is shown beside those.
