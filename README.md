@@ -38,11 +38,14 @@ tab's move in that puzzle. The chamber holds 150 atoms.
 
 - **Make a puzzle** copies the open puzzle's cooled cluster and its goal into the *draft*, and opens
   the workshop. During a film, that's the cluster that the shot leaves. There's one draft, so
-  replacing it asks first, and forgets its title, its solution and its Undo. **Workshop** goes back
-  to it.
+  replacing it asks first, and forgets its title, its par, its solution and its Undo. **Workshop**
+  goes back to it.
 - **The title** has 1 to 40 Unicode characters, counted as code points, and is taken as it's typed.
   **The goal** is 1 to 150 atoms, and is taken at Enter or on leaving its field. Anything else leaves
   them as they were before the typing.
+- **The par** is the solution's length while its field is empty, as it is in a new draft. Otherwise
+  it's the number there, from 1 to 40, which is taken as the goal is. A chosen par stays through
+  edits, Undo, Redo, a new goal and a new solution, and choosing it changes no atom, try or solution.
 - **Click or tap** within half a width of an atom to remove it, or else of an *open spot* to fill the
   nearest. Those are the holes, and the empty spots that make an even triangle with two neighbors.
   Spots within 0.3 widths of each other are shown as one. N and P step through them and the atoms,
@@ -50,29 +53,33 @@ tab's move in that puzzle. The chamber holds 150 atoms.
 - **After an edit** the atoms come to rest with no heat, and are centered. If they'd then be damaged,
   it's refused with the reason. Undo and Redo step through edits, and leave the title and goal alone.
 - **Try it** plays the draft with no stars, unless it's solved already. The *solution* is the first
-  of the shortest runs that have solved it, in 40 shots at most, and its length is the par. Misses
-  count, and shots taken back don't. Changing the atoms or the goal restarts the try, Undo included,
-  and sets the solution aside. It returns if they're restored before another is found.
-- **Copy link** needs a solution. The link holds the title, goal, atoms and solution after its "#",
-  in under 2,000 characters.
+  of the shortest runs that have solved it, in 40 shots at most. Misses count, and shots taken back
+  don't. Changing the atoms or the goal restarts the try, Undo included, and sets the solution aside.
+  It returns if they're restored before another is found.
+- **Copy link** needs a solution that's within par. A lower par is taken and kept, but every link's
+  puzzle has to be solvable within its par, so the workshop says to solve it in fewer shots or raise
+  the par. The link holds the title, goal, atoms, solution and any chosen par after its "#", in under
+  2,000 characters.
 
 ## Opening a link
 
 A link works in a new tab, or pasted into an open one. It's refused with a sentence if it's cut short
-or unreadable, breaks a limit above, starts damaged or solved, or has shots that don't leave it
-solved. A shot at a full chamber solves nothing. The link is then taken out of the address, so a
-reload shows whatever was last open.
+or unreadable, breaks a limit above, starts damaged or solved, has more shots than its par, or has
+shots that don't leave it solved. A shot at a full chamber solves nothing. The link is then taken out
+of the address, so a reload shows whatever was last open.
 
 Its puzzle joins **Shared puzzles**, newest first, and plays like the nine, with no "Next puzzle".
-The maker's shots are listed once it's been solved. Links with the same title, goal, atoms and par
-are one puzzle, which keeps its place in the list and the first link's shots. **Remove** asks first,
-and forgets the puzzle and its stars. Any tab that's on it goes to puzzle 1.
+Its stars go by the link's par. The page says how many shots the maker took, and lists them once it's
+been solved. Links with the same title, goal, atoms and par are one puzzle, whether or not the par
+was chosen. It keeps its place in the list and the first link's shots. **Remove** asks first, and
+forgets the puzzle and its stars. Any tab that's on it goes to puzzle 1.
 
 The draft, its solution, the try and the shared puzzles are kept, and shared by tabs, as the nine
 are. Damage to one costs only that one, with a sentence. A try or a shared puzzle starts afresh, and
 a solution is dropped. A draft or a shared puzzle is dropped if its start is damaged, which takes in
-its title and goal, and a shared puzzle's shots. The draft and the list are each saved apart from
-the nine, so a save that can't be read at all costs only what's in it.
+its title, goal and par, and a shared puzzle's shots, which can't outnumber its par. The draft and
+the list are each saved apart from the nine, so a save that can't be read at all costs only what's in
+it. A link or a save from before a par could be chosen has none chosen.
 
 ## The rules that it keeps
 
