@@ -1,7 +1,8 @@
 import test_tabs { css }
+import ./challenge { Challenge }
 import ./player {
-  all_that_is_saved, books, caption, expect_picture_of, fire, follow, goals, heading, notices,
-  open_game, open_link, open_puzzle, stars, verdict,
+  all_that_is_saved, books, caption, expect_picture_of, fire, follow, goals, heading, listed_shots,
+  notices, open_game, open_link, open_puzzle, shared_list, stars, verdict,
 }
 import ./point { Point }
 import ./puzzles { Puzzle }
@@ -33,6 +34,24 @@ test "a link opens its puzzle, which plays like the nine, with stars of its own"
   expect books(tab)[0] == "0 fired = 0 added + 0 lost"
 }
 
+test "a chosen par decides the stars, and the page still gives the maker's own shots" {
+  set_time_limit(120s)
+  tab = open_link(address_of(Challenge { ..buried_challenge(), title: "Buried", chosen_par: 3 }))
+  expect tab.texts(css(".brief .eyebrow")) == ["Shared puzzle · par 3"]
+  expect shared_list(tab) == ["Buried | Par 3 · goal 37"] and listed_shots(tab) == []
+  expect tab.has_text(css(".lesson"), "Its maker solved it in 1 shot.")
+
+  for (misses, earned) in [(7, "★"), (6, "★★"), (2, "★★★")] {
+    for shot in List.filled(misses, miss) + [push] { fire(tab, shot) }
+    expect verdict(tab) == ["Flawless in {misses + 1} shots! Par is 3."]
+    expect tab.texts(css(".verdict .earned")) == [earned]
+    expect listed_shots(tab) == ["90°, 0.0 off center, speed 5"]
+    tab.click("Start over")
+    tab.reload()
+    expect shared_list(tab) == ["Buried | Par 3 · goal 37 | {earned}"]
+  }
+}
+
 test "a link that's pasted in again resumes its puzzle, and a reload doesn't open it" {
   tab = open_game()
   follow(tab, address_of(buried_challenge()))
@@ -49,7 +68,8 @@ test "a link that's cut short anywhere is refused, and the save is as it was" {
   tab = open_game()
   fire(tab, miss)
   before = all_that_is_saved(tab)
-  address = address_of(buried_challenge())
+  with_par = Challenge { ..buried_challenge(), title: "Buried", chosen_par: 3 }
+  address = address_of(each(buried_challenge(), with_par))
   for size in "/#A".size..address.size {
     follow(tab, address[..size])
     expect notices(tab) == [refused("it's cut short or can't be read")]
@@ -68,15 +88,15 @@ test "a link that's well written but unfair is refused, with the reason" {
   atoms = Puzzle.buried.start().atoms
   crowded = [atoms[1].plus(Point { x: -500, y: 0 })] + atoms[1..]
   gentle = Shot { bearing: 0, offset: 0, speed: 1 }
+  over_a_limit = "its title, its goal, its par or its number of shots breaks a limit"
   tab = open_game()
   for (text, why) in [
     (link.forged("A", 37, atoms, [miss]), "its shots don't solve its puzzle"),
     (link.forged("A", 38, atoms, [push]), "its shots don't solve its puzzle"),
     (link.forged("A", 37, crowded, [push]), "its crystal is damaged"),
-    (
-      link.forged("A", 37, atoms, List.filled(40, miss) + [push]),
-      "its title, its goal or its number of shots breaks a limit",
-    ),
+    (link.forged("A", 37, atoms, List.filled(40, miss) + [push]), over_a_limit),
+    (link.forged("Buried", 37, atoms, [push], par: 41), over_a_limit),
+    (link.forged("A", 37, atoms, [miss, push], par: 1), "its maker took more shots than its par"),
     (link.forged("A", 7, Puzzle.seed.start().atoms, [gentle]), "its puzzle starts out solved"),
     ("%E0%A4%", "it's cut short or can't be read"),
   ] {

@@ -12,10 +12,10 @@ pub view Brief() {
         <Heading kind="Puzzle {puzzle.number()} · par {puzzle.par}" title={puzzle.title}/>
         <p class="lesson">{puzzles.lesson(puzzle)}</p>
       }
-      :shared(puzzle) => {
+      :shared(puzzle) => if saves.library.find(puzzle) is some(entry) {
         <Heading kind="Shared puzzle · par {puzzle.par}" title={puzzle.title}/>
         <p class="lesson">
-          "Its maker solved it in {puzzle.par.with_noun("shot", "shots")}. "
+          "Its maker solved it in {entry.puzzle.solution.size.with_noun("shot", "shots")}. "
           "Once you've solved it too, you can see how."
         </p>
       }

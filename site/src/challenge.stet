@@ -11,24 +11,46 @@ pub const max_par = 40
 
 pub type Title = Text where 1 <= it.char_count() <= max_title_length
 pub type Goal = Int where 1 <= it <= max_atoms
+pub type Par = Int where 1 <= it <= max_par
 pub type Solution = List<Shot> where 1 <= it.size <= max_par
 
-pub data Challenge { title: Title, goal: Goal, atoms: List<Point>, solution: Solution }
+pub data Challenge {
+  title: Title,
+  goal: Goal,
+  atoms: List<Point>,
+  solution: Solution,
+  chosen_par: Par? = none,
+}
+
 pub Challenge is Json
 
-// Links that agree on these are one puzzle, whatever their shots.
+pub fn Challenge.par(self) -> Par { @chosen_par else @solution.size }
+pub fn Challenge.is_within_par(self) -> Bool { @solution.size <= @par() }
+
+// Links that agree on these are one puzzle, whatever their shots, and whether or not their par was
+// chosen.
 pub data Identity { title: Title, goal: Goal, atoms: List<Point>, par: Size }
 
 pub fn Challenge.identity(self) -> Identity {
-  Identity { title: @title, goal: @goal, atoms: @atoms, par: @solution.size }
+  Identity { title: @title, goal: @goal, atoms: @atoms, par: @par() }
 }
 
-pub type Refusal = unreadable | over_a_limit | starts_damaged | starts_solved | not_solved
+pub type Refusal =
+  | unreadable
+  | over_a_limit
+  | over_par
+  | starts_damaged
+  | starts_solved
+  | not_solved
 
 // Fires the maker's shots, so it can take seconds. Returns none if there's nothing wrong.
 pub fn Challenge.fault(self) -> Refusal? {
   claim (result is none) == is_fair(self)
 
+  // Three stars are never out of reach.
+  claim if result is none { puzzles.stars_for(@solution.size, @identity().par) == 3 }
+
+  if not @is_within_par() { return :over_par }
   if not damage.is_sound(@atoms) { return :starts_damaged }
   if is_solved(@atoms, @goal) { return :starts_solved }
 
@@ -36,12 +58,13 @@ pub fn Challenge.fault(self) -> Refusal? {
   if is_solved(end.atoms, @goal) { none } else { :not_solved }
 }
 
-// It starts undamaged and unsolved, and a player who fires the maker's shots solves it.
+// It starts undamaged and unsolved, and a player who fires the maker's shots solves it within par.
 pub spec fn is_fair(challenge: Challenge) -> Bool {
   damage.is_undamaged(challenge.atoms)
     and not is_solved(challenge.atoms, challenge.goal)
     and played(challenge.atoms, challenge.solution, challenge.solution.size) is some(end)
     and is_solved(end.atoms, challenge.goal)
+    and (if challenge.chosen_par is some(par) { challenge.solution.size <= par })
 }
 
 // What a player has after the first `count` shots, or none if the gun wouldn't fire one of them.

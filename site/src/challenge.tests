@@ -15,6 +15,14 @@ test "a puzzle is fair only if it starts undamaged and unsolved, and its shots s
   expect Challenge { ..fair, atoms: Puzzle.seed.start().atoms, goal: 7 }.fault() == :starts_solved
 }
 
+test "a puzzle is fair only if its shots are within its par" {
+  two_shots = Challenge { ..buried_challenge(), solution: [miss, push] }
+  expect Challenge { ..two_shots, chosen_par: 1 }.fault() == :over_par
+  for par in [2, 3, 40] {
+    expect Challenge { ..two_shots, chosen_par: par }.fault() is none
+  }
+}
+
 test "shots that solve a puzzle and then spoil it don't count" {
   spoiler = Shot { bearing: 90, offset: 3, speed: 10 }
   expect Challenge { ..buried_challenge(), solution: [push, spoiler] }.fault() == :not_solved

@@ -114,11 +114,13 @@ fn read_entry(text: Str) -> Entry? {
   claim if result is some(entry) {
     damage.is_undamaged(entry.puzzle.atoms)
       and not is_solved(entry.puzzle.atoms, entry.puzzle.goal)
+      and entry.puzzle.solution.size <= entry.puzzle.identity().par
       and damage.is_undamaged(entry.cluster.atoms)
   }
 
   JustPuzzle { puzzle } = try json.try_decode<JustPuzzle>(text)
   if not damage.is_sound(puzzle.atoms) or is_solved(puzzle.atoms, puzzle.goal) { return none }
+  if not puzzle.is_within_par() { return none }
 
   if json.try_decode<Entry>(text) is some(entry) and damage.is_sound(entry.cluster.atoms) {
     return Entry { ..entry, puzzle }

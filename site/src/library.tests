@@ -23,6 +23,8 @@ test "links are one puzzle just if they have the same title, goal, atoms and par
   var library = Library()
   library.add(first)
   library.add(Challenge { ..first, solution: [push, miss] })
+  library.add(Challenge { ..first, chosen_par: 2 })
+  library.add(Challenge { ..first, solution: [push], chosen_par: 2 })
   expect library.entries == [fresh(first)]
 
   others = [
@@ -30,6 +32,7 @@ test "links are one puzzle just if they have the same title, goal, atoms and par
     Challenge { ..first, goal: 36 },
     Challenge { ..first, atoms: first.atoms.map(atom => atom.plus(Point { x: 1, y: 0 })) },
     Challenge { ..first, solution: [push] },
+    Challenge { ..first, chosen_par: 3 },
   ]
 
   for other in others { library.add(other) }
@@ -67,6 +70,7 @@ test "a damaged cluster starts afresh, with its stars, and any other is kept" (
 test "a puzzle whose start is damaged is dropped, and costs no other" {
   before = played_twice()
   sound = json.encode(before.entries[0])
+  chosen = Entry { ..before.entries[0], puzzle: Challenge { ..titled("B"), chosen_par: 1 } }
   first_x = `"x":` + "{titled("B").atoms[0].x}"
   spoiled = each(
     "null",
@@ -74,6 +78,9 @@ test "a puzzle whose start is damaged is dropped, and costs no other" {
     sound.replace(first_x, `"x":90000`),
     sound.replace(first_x, `"x":1e400`),
     sound.replace(`"goal":37`, `"goal":0`),
+    json.encode(chosen).replace(`"chosen_par":1`, `"chosen_par":41`),
+    json.encode(chosen).replace(`"chosen_par":1`, `"chosen_par":"few"`),
+    json.encode(chosen).replace(json.encode([push]), json.encode([miss, push])),
     sound.replace(`"title":"B"`, `"title":""`),
     sound.replace(json.encode([push]), "[]"),
     sound.replace(json.encode(titled("B").atoms), json.encode(before.entries[0].cluster.atoms)),

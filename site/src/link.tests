@@ -6,8 +6,8 @@ import ./puzzles { Puzzle }
 import ./samples { buried_challenge, miss, push, shots_from }
 
 // A link in the page's own form, whatever it holds.
-pub fn forged(title: Str, goal: Int, atoms: [Point], shots: [Shot]) -> Text {
-  codec.base64_url(pack(Contents { title, goal, atoms, shots }))
+pub fn forged(title: Str, goal: Int, atoms: [Point], shots: [Shot], par: Int? = none) -> Text {
+  codec.base64_url(pack(Contents { title, goal, atoms, shots, par }))
 }
 
 test "a link opens the puzzle that it was written from" {
@@ -24,10 +24,17 @@ test "the form of a link stays as it is, since links are kept" {
 
   expect codec.from_base64(write(puzzle))
     == codec.from_hex("0103020102" + "7ffe0c8001f4" + "800001800000" + "02d3c5" + "c3b1")
+  expect codec.from_base64(write(Challenge { ..puzzle, chosen_par: 40 }))
+    == codec.from_hex("0203020102" + "7ffe0c8001f4" + "800001800000" + "02d3c5" + "c3b1" + "28")
 }
 
-test "any title, goal and shots read back" (title: Title, goal: Goal, solution: Solution) {
-  puzzle = Challenge { title, goal, atoms: block(9), solution }
+test "any title, goal, par and shots read back" (
+  title: Title,
+  goal: Goal,
+  solution: Solution,
+  chosen_par: Par?,
+) {
+  puzzle = Challenge { title, goal, atoms: block(9), solution, chosen_par }
   expect read(write(puzzle)) == puzzle
 }
 
@@ -40,10 +47,12 @@ test "the largest puzzle reads back, from a link that leaves 400 characters for 
   }
 
   expect write(puzzle).size == 1580 and read(write(puzzle)) == puzzle
+  with_par = Challenge { ..puzzle, chosen_par: 40 }
+  expect write(with_par).size == 1582 and read(write(with_par)) == with_par
 }
 
 test "a link that's cut short anywhere, or has anything added, can't be read" {
-  whole = write(buried_challenge())
+  whole = write(Challenge { ..buried_challenge(), chosen_par: each(none, some(3)) })
   for size in 0..whole.size { expect open(whole[..size]) fails Refusal.unreadable }
   for extra in ["A", "AAAA", "=", " ", "."] { expect open(whole + extra) fails Refusal.unreadable }
 }
@@ -56,6 +65,8 @@ test "a link that's written correctly is refused if it breaks a limit" {
     forged("A", 37, atoms, []),
     forged("A", 0, atoms, [push]),
     forged("A", 151, atoms, [push]),
+    forged("A", 37, atoms, [push], par: 0),
+    forged("A", 37, atoms, [push], par: 41),
     forged("", 37, atoms, [push]),
     forged("A".repeat(41), 37, atoms, [push]),
   ] {
@@ -65,16 +76,20 @@ test "a link that's written correctly is refused if it breaks a limit" {
   expect open(forged("A", 37, block(151), [push])) fails Refusal.starts_damaged
 }
 
-test "a link with any byte changed is refused or is fair, and never panics" (at: u8, byte: u8) {
+test "a link with any byte changed is refused or is fair, and never panics" (
+  at: u8,
+  byte: u8,
+  chosen_par: Par?,
+) {
   set_time_limit(120s)
-  var bytes = pack(contents_of(buried_challenge()))
+  var bytes = pack(contents_of(Challenge { ..buried_challenge(), chosen_par }))
   bytes[at % bytes.size] = byte
   opened = open(codec.base64_url(bytes)) catch _ { return }
 
   var cluster = Cluster.exactly(opened.atoms)
   expect not puzzles.is_solved(cluster.atoms, opened.goal)
   for shot in opened.solution { _ = cluster.fire(shot) }
-  expect puzzles.is_solved(cluster.atoms, opened.goal)
+  expect puzzles.is_solved(cluster.atoms, opened.goal) and cluster.fired <= opened.identity().par
 }
 
 // A link's atoms needn't be at rest. These are as tight or as loose as they can be, in rows or

@@ -35,7 +35,8 @@ pub view Notices() {
 
 table reason_for(refusal: Refusal) -> Str {
   :unreadable     => "it's cut short or can't be read"
-  :over_a_limit   => "its title, its goal or its number of shots breaks a limit"
+  :over_a_limit   => "its title, its goal, its par or its number of shots breaks a limit"
+  :over_par       => "its maker took more shots than its par"
   :starts_damaged => "its crystal is damaged"
   :starts_solved  => "its puzzle starts out solved"
   :not_solved     => "its shots don't solve its puzzle"
