@@ -1,6 +1,6 @@
 // The puzzle that the player is making, their try at it, and the solution that lets them share it.
 import json { Json, RawJson }
-import ./challenge { Challenge, Goal, Solution, Title, is_fair, max_par }
+import ./challenge { Challenge, Goal, Par, Solution, Title, is_fair, max_par }
 import ./cluster { Cluster }
 import ./damage
 import ./point { Point }
@@ -24,6 +24,7 @@ pub type Draft {
   pub readonly setup: Setup,
   pub readonly run: Run,
   pub readonly found: Found? = none,
+  pub readonly chosen_par: Par? = none,
 
   // The try was started afresh as damaged, and there's been no move in it since.
   pub readonly try_was_damaged: Bool = false,
@@ -36,7 +37,7 @@ pub Draft is Json
 
 pub fn Draft.new(setup: Setup) -> Draft {
   claim result.title == "My puzzle" and result.setup == setup and result.solution() is none
-  claim is_at_start(result)
+  claim is_at_start(result) and result.chosen_par is none
 
   Draft { title: "My puzzle", setup, run: first_run(setup) }
 }
@@ -55,22 +56,46 @@ pub fn Draft.solution(self) -> Solution? {
   if @found is some(found) and found.setup == @setup { found.shots } else { none }
 }
 
-// What a link to the draft would hold, or none if there's no solution.
+pub fn Draft.par(self) -> Par? {
+  if @chosen_par is some(par) { par } else { @solution()?.size }
+}
+
+// The longest solution that can be shared.
+pub fn Draft.most_shots(self) -> Par { @chosen_par else max_par }
+
+// What a link to the draft would hold, or none if there's no solution within par.
 pub fn Draft.to_share(self) -> Challenge? {
-  claim (result is none) == (@solution() is none)
+  claim (result is not none)
+    == (@solution() is some(shots) and (if @chosen_par is some(par) { shots.size <= par }))
+
   claim if result is some(puzzle) {
     puzzle.title == @title
       and puzzle.goal == @setup.goal
       and puzzle.atoms == @setup.atoms
       and @found == Found { setup: @setup, shots: puzzle.solution }
+      and puzzle.identity().par == (@chosen_par else puzzle.solution.size)
+      and puzzle.identity().par == @par()
   }
 
-  Challenge { title: @title, goal: @setup.goal, atoms: @setup.atoms, solution: try @solution() }
+  solution = try @solution()
+  if solution.size > @most_shots() { return none }
+
+  Setup { atoms, goal } = @setup
+  Challenge { title: @title, goal, atoms, solution, chosen_par: @chosen_par }
+}
+
+// With none, the par is the solution's length.
+pub fn Draft.choose_par(edit self, par: Par?) {
+  // It changes no atom, try or solution, even if the solution is longer.
+  claim identical(self, Draft { ..old self, chosen_par: par })
+
+  @chosen_par = par
 }
 
 pub fn Draft.set_up(edit self, setup: Setup) {
   // The solution is only set aside, so it's there if its setup is restored.
   claim @setup == setup and @found == old @found and @title == old @title
+  claim @chosen_par == old @chosen_par
   claim if setup == old @setup { self == old self } else { is_at_start(self) }
 
   if setup == @setup { return }
@@ -82,7 +107,7 @@ pub fn Draft.set_up(edit self, setup: Setup) {
 
 // Keeps a move in a try at `tried`, which another tab may have changed since.
 pub fn Draft.keep(edit self, tried: Setup, run: Run) {
-  claim @setup == old @setup and @title == old @title
+  claim @setup == old @setup and @title == old @title and @chosen_par == old @chosen_par
   claim if tried == @setup { @run == run } else { self == old self }
 
   // The solution is the first of the shortest runs that have solved it, in 40 shots at most.
@@ -94,6 +119,7 @@ pub fn Draft.keep(edit self, tried: Setup, run: Run) {
 
   // No move takes the maker's link away, or raises its par.
   claim if old @solution() is some(was) { @solution() is some(now) and now.size <= was.size }
+  claim if old @to_share() is some(was) { @to_share() is some(now) and now.par() <= was.par() }
 
   if tried != @setup { return }
 
@@ -112,6 +138,7 @@ pub fn Draft.audit(self) -> Findings {
   // A solution that passes makes a link that opens.
   claim if @to_share() is some(puzzle) { (result.false_solution is none) == is_fair(puzzle) }
 
+  // The chosen par is left out, since a solution that's over it isn't damaged.
   var findings = Findings {}
   if @found is some(found) {
     Setup { atoms, goal } = found.setup
@@ -129,7 +156,7 @@ pub fn Draft.audit(self) -> Findings {
 
 // The draft may have changed since its audit, but a move in a false try leaves it false.
 pub fn Draft.drop_damaged(edit self, findings: Findings) {
-  claim @setup == old @setup and @title == old @title
+  claim @setup == old @setup and @title == old @title and @chosen_par == old @chosen_par
   claim if findings.false_try == @setup { is_at_start(self) } else { @run == old @run }
   claim @found == if old @found == findings.false_solution { none } else { old @found }
 
@@ -151,7 +178,7 @@ pub Bench is Json { is_saved = true }
 
 // Each part of a save is read apart from the rest, so that it can't spoil that.
 data Unread is Json { draft: RawJson?, has_lost_draft: Bool = false }
-data JustStart is Json { title: Title, setup: Setup }
+data JustStart is Json { title: Title, setup: Setup, chosen_par: Par? = none }
 data JustTry is Json { run: Run, try_was_damaged: Bool = false }
 data JustSolution is Json { found: Found?, has_lost_solution: Bool = false }
 
@@ -169,10 +196,10 @@ fn read_draft(text: Str) -> Draft? {
     damage.is_undamaged(draft.setup.atoms) and damage.is_undamaged(draft.run.cluster.atoms)
   }
 
-  JustStart { title, setup } = try json.try_decode<JustStart>(text)
+  JustStart { title, setup, chosen_par } = try json.try_decode<JustStart>(text)
   if not damage.is_sound(setup.atoms) { return none }
 
-  var draft = Draft { title, setup, run: first_run(setup) }
+  var draft = Draft { title, setup, run: first_run(setup), chosen_par }
   if json.try_decode<JustTry>(text) is some(saved)
       and saved.run.shots.size == saved.run.cluster.fired
       and damage.is_sound(saved.run.cluster.atoms) {

@@ -46,6 +46,42 @@ test "a solution that's set aside returns, unless another has been found" {
   expect draft.solution() is none
 }
 
+test "a par that the solution is over is kept, with that solution, but gives no link" {
+  var draft = Draft(buried())
+  draft.play([miss, miss, push])
+  expect draft.par() == 3
+  draft.choose_par(2)
+  expect draft.par() == 2 and draft.to_share() is none
+  expect draft.audit() == Findings {} and read(saved(draft)) == Bench { draft }
+
+  for shots in [[miss, push][..], [push]] {
+    draft.play(shots)
+    puzzle = draft.to_share() else panic("there's no link")
+    expect puzzle.par() == 2 and puzzle.solution == shots and puzzle.fault() is none
+  }
+
+  draft.choose_par(none)
+  expect draft.par() == 1 and draft.to_share()?.par() == 1
+}
+
+test "a damaged try or solution doesn't cost the chosen par" {
+  var before = tried_twice()
+  before.choose_par(3)
+  for part in [json.encode(before.run), json.encode([push])] {
+    after = read(saved(before).replace(part, "7"))
+    expect after.draft != before and after.draft?.chosen_par == 3
+  }
+}
+
+test "a draft whose par is damaged is dropped, as it is for its goal" {
+  var draft = tried_twice()
+  draft.choose_par(3)
+  for par in ["0", "41", "2.5", `"few"`, "[]"] {
+    expect read(saved(draft).replace(`"chosen_par":3`, `"chosen_par":` + par))
+      == Bench { has_lost_draft: true }
+  }
+}
+
 test "a damaged try starts afresh, and costs neither the draft nor its solution" (
   kind: Edit,
   seed: u64,
