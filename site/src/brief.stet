@@ -1,6 +1,5 @@
 // The panel that says what the puzzle asks for, and how near the cluster is.
 import icons { Icon }
-import ./challenge { max_par }
 import ./game
 import ./puzzles
 import ./saves
@@ -22,7 +21,8 @@ pub view Brief() {
       :trial(_) => if saves.bench.draft is some(draft) {
         <Heading kind="Trying your draft" title={draft.title}/>
         <p class="lesson">
-          "Solve it in {max_par} shots at most, and you can share it. Your shortest run is its par."
+          "Solve it in {draft.most_shots().with_noun("shot", "shots")} at most, and you can share it. "
+          if draft.chosen_par is none { "Your shortest run is its par." } else { "That's the par that you chose." }
         </p>
       }
       :workshop => if saves.bench.draft is some(draft) {

@@ -38,7 +38,8 @@ pub view Help() {
       <p>
         "“Make a puzzle” copies the crystal that's open into the workshop, where you can take atoms "
         "out, put them in, and set a goal. Try it, and solve it in {max_par} shots at most. Your "
-        "shortest run is its par, and you can then copy its link."
+        "shortest run is its par, unless you choose one in the “Par” field. Once you've solved it "
+        "within par, you can copy its link."
       </p>
       <p>
         "The link holds the whole puzzle, so just send it. Whoever opens it finds it under “Shared "

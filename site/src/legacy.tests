@@ -1,7 +1,9 @@
 // A link and a save that the page wrote before a par could be chosen. Don't rewrite them.
 import test_tabs { css }
-import ./maker { draft_key }
-import ./player { fire, heading, notices, open_game, open_link, shared_key, shared_list, verdict }
+import ./maker { draft_key, enter_par, make_from }
+import ./player {
+  fire, follow, heading, notices, open_game, open_link, shared_key, shared_list, verdict,
+}
 import ./samples { miss, push }
 
 with test_tabs
@@ -59,11 +61,28 @@ const old_list = `{"entries":[{"puzzle":{"title":"Buried","goal":37,"atoms":`
 const old_bookmark =
   `{"place":{"shared":{"title":"Buried","goal":37,"atoms":` + start + `,"par":1}}}`
 
-test "an old link opens with its solution's length as its par" {
-  tab = open_link(old_link)
+test "an old link has its solution's length as its par, and is any new link with that par" {
+  set_time_limit(120s)
+  tab = open_link(old_link, browser: "other")
   expect tab.texts(css(".brief .eyebrow")) == ["Shared puzzle · par 1"]
   for shot in [miss, push] { fire(tab, shot) }
   expect shared_list(tab) == ["Buried | Par 1 · goal 37 | ★★"]
+
+  workshop = make_from(4)
+  workshop.type("Title", "Buried")
+  workshop.click("Try it")
+  fire(workshop, push)
+  workshop.click("Back to the workshop")
+  for par in ["", "1"] {
+    enter_par(workshop, par)
+    follow(tab, maker.copy_link(workshop))
+    expect verdict(tab) == ["Flawless in 2 shots! Par is 1."]
+    expect shared_list(tab) == ["Buried | Par 1 · goal 37 | ★★"]
+  }
+
+  enter_par(workshop, "3")
+  follow(tab, maker.copy_link(workshop))
+  expect shared_list(tab) == ["Buried | Par 3 · goal 37", "Buried | Par 1 · goal 37 | ★★"]
 }
 
 test "an old save opens where it was, with the same par, stars and link" {
@@ -80,5 +99,5 @@ test "an old save opens where it was, with the same par, stars and link" {
   expect heading(tab) == "Buried" and verdict(tab) == ["Flawless in 2 shots! Par is 1."]
   expect shared_list(tab) == ["Buried | Par 1 · goal 37 | ★★"]
   tab.click("Workshop")
-  expect maker.copy_link(tab) == old_link and notices(tab) == []
+  expect maker.copy_link(tab) == old_link and tab.value("Par") == "" and notices(tab) == []
 }

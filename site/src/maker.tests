@@ -43,6 +43,14 @@ pub fn enter_goal(tab: BrowserTab, goal: Str) {
   tab.press("enter")
 }
 
+pub fn enter_par(tab: BrowserTab, par: Str) {
+  tab.type("Par", par)
+  tab.press("enter")
+}
+
+// The par, or why there's no link.
+pub fn standing(tab: BrowserTab) -> Text { tab.texts(css(".sharing p")).join(" ") }
+
 // Copies the link, and returns it as an address on this site.
 pub fn copy_link(tab: BrowserTab) -> Text {
   tab.click("Copy link")

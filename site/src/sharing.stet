@@ -16,9 +16,14 @@ pub view Sharing(draft: Draft) {
 
   <div class="panel sharing">
     <h3 class="eyebrow">"Solve it to share it"</h3>
+    if draft.solution() is some(solution) and draft.par() is some(par) {
+      <p class="par">
+        if draft.chosen_par is none { "Your solution sets" } else { "You've set" }
+        " the par at {par}."
+      </p>
+      <Shots shots={solution}/>
+    }
     if @puzzle is some(puzzle) {
-      <p class="par">"Your solution sets the par at {puzzle.solution.size}."</p>
-      <Shots shots={puzzle.solution}/>
       <input aria-label="Link" readonly value={address_of(puzzle)}/>
     } else {
       <p class="reason">{why_no_link(draft)}</p>
@@ -35,13 +40,16 @@ fn address_of(puzzle: Challenge) -> Text {
 }
 
 fn why_no_link(draft: Draft) -> Text {
-  shots = draft.run.shots.size
-  if shots > max_par and is_solved(draft.run.cluster.atoms, draft.setup.goal) {
-    "Your try took {shots} shots, and {max_par} is the most. Solve it in fewer to get a link."
+  (shots, most) = (draft.run.shots.size, draft.most_shots())
+  if draft.solution() is some(solution) {
+    "Your solution takes {solution.size} shots, which is over par. "
+      + "Solve it in {most.with_noun("shot", "shots")}, or raise the par, to get a link."
+  } else if shots > max_par and is_solved(draft.run.cluster.atoms, draft.setup.goal) {
+    "Your try took {shots} shots, and {most} is the most. Solve it in fewer to get a link."
   } else if draft.found is not none {
     "The atoms or the goal have changed since you solved it. Solve it again, or restore them."
   } else {
-    "There's no link until you've tried it and solved it, in {max_par} shots at most."
+    "There's no link until you've tried it and solved it, in {most.with_noun("shot", "shots")} at most."
   }
 }
 

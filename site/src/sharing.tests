@@ -5,7 +5,7 @@ import ./cluster { Cluster }
 import ./editing
 import ./flaws
 import ./library { Library }
-import ./maker { click_at, draft_atoms, enter_goal, make_from }
+import ./maker { click_at, draft_atoms, enter_goal, make_from, standing }
 import ./player {
   books, caption, fire, follow, goals, heading, listed_shots, open_game, open_link, open_puzzle,
   saved_cluster, shared_key, shared_list, slot_key, stars, verdict,
@@ -18,9 +18,6 @@ with test_tabs
 
 const nothing_fired = "0 fired = 0 added + 0 lost"
 const gentlest = Shot { bearing: 0, offset: 0, speed: 1 }
-
-// The par, or why there's no link.
-fn standing(tab: BrowserTab) -> Text { tab.texts(css(".sharing p")).join("") }
 
 fn earned(tab: BrowserTab) -> List<Text> { tab.texts(css(".verdict .earned")) }
 
@@ -120,6 +117,12 @@ test "forty shots give a link, and forty-one don't" {
   tab.click("Back to the workshop")
   expect tab.is_disabled("Copy link")
   expect standing(tab).starts_with("Your try took 41 shots, and 40 is the most.")
+  maker.enter_par(tab, "40")
+  expect tab.is_disabled("Copy link")
+  tab.click("Try it")
+  expect verdict(tab) == ["Flawless in 41 shots! Par is 40."]
+  tab.click("Back to the workshop")
+  maker.enter_par(tab, "")
 
   enter_goal(tab, "47")
   tab.click("Try it")
@@ -181,4 +184,5 @@ test "the help explains sharing" {
   tab = open_game()
   tab.click("How it works")
   expect tab.has_text(css("dialog"), "The link holds the whole puzzle")
+  expect tab.has_text(css("dialog"), "choose one in the “Par” field")
 }

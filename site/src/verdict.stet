@@ -37,14 +37,13 @@ pub view Verdict() {
 }
 
 fn comparison(shots: Int) -> Text {
-  best = game.best(game.place)
   if game.place.par() is some(par) {
-    if best is some(fewest) and fewest < shots { return "Your best is {fewest}." }
+    if game.best(game.place) is some(fewest) and fewest < shots { return "Your best is {fewest}." }
     return "Par is {par}."
   }
 
-  // A draft's par is its shortest run.
-  if best is some(par) { "Par is {par}." } else { "But {max_par} is the most that can be shared." }
+  par = saves.bench.draft?.par() else return "But {max_par} is the most that can be shared."
+  "Par is {par}."
 }
 
 pub view MakersShots() {

@@ -1,5 +1,5 @@
 // The workshop's controls, and the buttons that lead there.
-import ./challenge { Goal, Title, max_title_length }
+import ./challenge { Goal, Par, Title, max_par, max_title_length }
 import ./cluster { max_atoms }
 import ./controls { UndoButtons }
 import ./draft { Draft }
@@ -20,6 +20,7 @@ pub view Workbench(draft: Draft) {
   <div class="panel">
     <TitleField title={draft.title}/>
     <GoalField goal={draft.setup.goal}/>
+    <ParField chosen={draft.chosen_par}/>
     <div class="buttons"><UndoButtons/></div>
     <button class="primary" disabled={is_solved} on.click={workshop.try_it()}>"Try it"</button>
     if is_solved {
@@ -97,3 +98,39 @@ view GoalField(goal: Goal) {
 }
 
 fn goal_in(text: Str) -> Goal? { Goal.of(try text.trim().to_int()) }
+
+// The par is only taken once it's been typed in full, so that typing 41 doesn't set 4.
+view ParField(chosen: Par?) {
+  var typed: Text? = none
+  live is_refused = @typed is some(text) and not text.is_blank() and par_in(text) is none
+
+  fn finish() {
+    if @is_refused { return }
+
+    workshop.choose_par(par_in(@typed else return))
+    @typed = none
+  }
+
+  <label>
+    "Par"
+    <input
+      aria-label="Par"
+      autocomplete="off"
+      inputmode="numeric"
+      placeholder="Your shortest run"
+      aria-invalid={@is_refused}
+      value={@typed else chosen.map(par => "{par}") else ""}
+      on.input={@typed = value}
+      on.change={finish()}
+      on.blur={finish()}
+    />
+    if @is_refused {
+      <small class="danger" role="alert">
+        "A par is a whole number from 1 to {max_par}, so it's still "
+        if chosen is some(par) { "{par}." } else { "your shortest run." }
+      </small>
+    }
+  </label>
+}
+
+fn par_in(text: Str) -> Par? { Par.of(try text.trim().to_int()) }

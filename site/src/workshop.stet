@@ -1,6 +1,6 @@
 // Everything that a maker can do to the draft.
 import widgets/dialog
-import ./challenge { Goal, Title }
+import ./challenge { Goal, Par, Title }
 import ./damage { Damage }
 import ./draft { Draft, Setup }
 import ./editing
@@ -80,5 +80,7 @@ pub fn set_title(title: Title) { saves.change_draft(draft => draft.title = title
 pub fn set_goal(goal: Goal) {
   saves.change_draft(draft => draft.set_up(Setup { ..draft.setup, goal }))
 }
+
+pub fn choose_par(par: Par?) { saves.change_draft(draft => draft.choose_par(par)) }
 
 pub fn try_it() { game.open(:trial(saves.bench.draft?.setup else return)) }
