@@ -261,7 +261,18 @@ canvas.editing { cursor: pointer; touch-action: manipulation; -webkit-tap-highli
 .lab dialog.catalog { width: min(32rem, 100vw - 2rem); background: var(--panel) }
 .catalog h2, .catalog ul { outline: 0 }
 .catalog li > div { flex: 1; min-width: 0 }
-.catalog .title { display: block; width: 100%; min-height: 1.5rem; text-align: start }
+
+/* The padding keeps the open puzzle's frame off its letters. */
+.catalog .title {
+  display: block;
+  width: calc(100% + 0.5rem);
+  min-height: 1.5rem;
+  margin-inline: -0.25rem;
+  padding-inline: 0.25rem;
+  text-align: start;
+}
+
+.catalog small { white-space: normal }
 .catalog .stars { font-size: 1rem }
 .lab dialog.confirm { background: var(--panel); overflow-wrap: anywhere }
 
@@ -307,7 +318,7 @@ canvas.editing { cursor: pointer; touch-action: manipulation; -webkit-tap-highli
 @media (max-width: 50rem) {
   .lab > header { padding-top: 0.5rem }
   .lab [role=tablist] { order: 1; gap: 0; width: 100% }
-  .lab > header nav button { flex: auto; padding-inline: 0.4rem }
+  .lab > header nav > button { flex: auto; padding-inline: 0.4rem }
   .lab [role=tab] { flex: 1; width: auto; min-width: 0 }
 }
 

@@ -38,6 +38,24 @@ test "the list has each puzzle once, newest first, with its stars, and opens any
   expect books(tab)[0] == "1 fired = 0 added + 1 lost"
 }
 
+test "on a phone, a row's room goes to its title, par and goal" {
+  set_time_limit(120s)
+  tab = open_game()
+  tab.resize(375, 800)
+  for (title, par) in [("Buried", 3), ("Year 8, lesson 1: fill the gap", 40)] {
+    follow(tab, address_of(Challenge { ..buried_challenge(), title, chosen_par: par }))
+  }
+
+  tab.click("Shared puzzles")
+  one_line = tab.bounding_box(css(".catalog bdi", text: "Buried")).height
+  expect tab.bounding_box(css(".catalog li:first-child bdi")).height < 2.5 * one_line
+  for row in 1..=2 {
+    expect not tab.overflows_horizontally(css(".catalog li:nth-of-type({row}) small"))
+    remove = tab.bounding_box(css(".catalog li:nth-of-type({row}) > button"))
+    expect remove.width < tab.bounding_box(css(".catalog li:nth-of-type({row}) .title")).width
+  }
+}
+
 test "the maker's shots are listed once the player's own have solved it and cooled" {
   tab = open_link(address_of(Challenge { ..buried_challenge(), solution: [miss, push] }))
   set_gun(tab, 90, 0, 5)
