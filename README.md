@@ -154,18 +154,23 @@ judged as it was saved. A save that can't be read at all is set aside whole, sta
 
 ### A link's puzzle starts unsolved, and can be solved within par
 
+This holds for a chosen par too, so a maker can't share a par that they haven't met.
+
 - **Checked whenever a link is opened,** by firing its shots. That takes about a second and a half
   for 40 shots at 110 atoms, and the page goes on meanwhile.
 - **Proved:** a link that can be read, within the limits, passes that check exactly when its atoms
-  are undamaged and unsolved, and its shots leave them solved, with none fired at a full chamber.
+  are undamaged and unsolved, and its shots are within its par and leave them solved, with none fired
+  at a full chamber. So those shots earn three stars. A draft can be shared exactly when it has a
+  solution that's within any chosen par. No saved puzzle is read back with more shots than its par.
 - **Only tested:** that the page opens just the puzzles that pass, that a link which is cut short
   can't be read, and that no link makes the check panic.
 
 ### A link gives exactly the atoms that its maker started from
 
 - **Proved:** what's shared has the draft's title, goal and atoms, and a solution that was kept for
-  those atoms and that goal. Its link reads back as just that, with at most 1,600 characters after
-  the "#". A new try and a new shared puzzle both start with those very atoms.
+  those atoms and that goal. Its par is the chosen one, or else that solution's length. Its link
+  reads back as just that, with at most 1,600 characters after the "#". A new try and a new shared
+  puzzle both start with those very atoms.
 - **Only tested:** that the page copies the open cluster exactly, and shows and copies that link.
 
 ### Making, opening or removing a puzzle changes no other
@@ -190,6 +195,19 @@ judged as it was saved. A save that can't be read at all is set aside whole, sta
 - **Only tested:** that a run's shots are the ones that led to its cluster, where the open spots are,
   that the nearest is picked, and that the atoms are at rest after an edit. That damage to one thing
   leaves the others, and that what's undamaged is kept.
+
+### Choosing a par changes no atom, try or solution
+
+- **Proved:** choosing a par changes nothing else in the draft, and a solution that's over it doesn't
+  fail the check of its shots for that. A new draft has none chosen. A change of atoms or goal and a
+  move in the try both keep it, and so does dropping a try or a solution that failed that check.
+- **Only tested:** what the field takes, that the par is saved and shared by tabs, that damage to it
+  drops the draft or the shared puzzle, and that the try keeps its Undo.
+
+### Older links and saves open as the same puzzles, with the same pars and stars
+
+- **Only tested,** on a link and a save that the page wrote before a par could be chosen. With the
+  field empty, it still writes that very link.
 
 ### The rest
 

@@ -22,7 +22,11 @@ pub view Brief() {
         <Heading kind="Trying your draft" title={draft.title}/>
         <p class="lesson">
           "Solve it in {draft.most_shots().with_noun("shot", "shots")} at most, and you can share it. "
-          if draft.chosen_par is none { "Your shortest run is its par." } else { "That's the par that you chose." }
+          if draft.chosen_par is none {
+            "Your shortest run is its par."
+          } else {
+            "That's the par that you chose."
+          }
         </p>
       }
       :workshop => if saves.bench.draft is some(draft) {

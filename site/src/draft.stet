@@ -138,7 +138,12 @@ pub fn Draft.audit(self) -> Findings {
   // A solution that passes makes a link that opens.
   claim if @to_share() is some(puzzle) { (result.false_solution is none) == is_fair(puzzle) }
 
-  // The chosen par is left out, since a solution that's over it isn't damaged.
+  // A solution isn't damaged by being over the chosen par.
+  claim if @solution() is some(solution) {
+    (result.false_solution is none)
+      == is_fair(Challenge { title: @title, goal: @setup.goal, atoms: @setup.atoms, solution })
+  }
+
   var findings = Findings {}
   if @found is some(found) {
     Setup { atoms, goal } = found.setup

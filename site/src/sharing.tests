@@ -143,6 +143,7 @@ test "a needle of 110 atoms fits in a link, and can be grown until the chamber i
   tab.reload()
   tab.click("Make a puzzle")
   enter_goal(tab, "150")
+  maker.enter_par(tab, "40")
   tab.type("Title", "🙂".repeat(40))
   expect goals(tab)[2] == "110 of 150 atoms"
   tab.click("Try it")
