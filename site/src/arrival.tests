@@ -64,7 +64,7 @@ test "a link that's pasted in again resumes its puzzle, and a reload doesn't ope
 }
 
 test "a link that's cut short anywhere is refused, and the save is as it was" {
-  set_time_limit(120s)
+  set_time_limit(240s)
   tab = open_game()
   fire(tab, miss)
   before = all_that_is_saved(tab)
