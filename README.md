@@ -83,6 +83,10 @@ it. A link or a save from before a par could be chosen has none chosen.
 
 ## The rules that it keeps
 
+The proofs are about the game's rules, one move at a time. What the page draws, says and saves is
+only tested, and so is sharing between tabs. **If two tabs save at the same moment, one's change can
+be lost.** That happens when several links are opened at once (see REVIEWS.md).
+
 ### Flaws come from each atom's actual neighbors, after cooling
 
 Atoms are neighbors if their centers are less than 1.25 widths apart. An atom is *on a seam* if two
@@ -146,8 +150,8 @@ other clusters are kept, and the same goes for a save that another tab writes. A
 judged as it was saved. A save that can't be read at all is set aside whole, stars included.
 
 - **Proved:** once a save has been split into its clusters and the rest, each cluster is kept as it
-  was saved unless it's damaged, and is otherwise dropped and listed as damaged. That changes no
-  record. The check of where the atoms are passes exactly those that keep to the limits above.
+  was saved unless it's damaged. A damaged one is dropped, and its puzzle is noted as damaged. That
+  changes no stars. The check of where the atoms are passes exactly those within the limits above.
 - **Checked at run time:** that a saved cluster's counts balance, as it's read.
 - **Only tested:** splitting the save, that the check can't overflow, and that playing never makes a
   damaged cluster.
@@ -158,10 +162,11 @@ This holds for a chosen par too, so a maker can't share a par that they haven't 
 
 - **Checked whenever a link is opened,** by firing its shots. That takes about a second and a half
   for 40 shots at 110 atoms, and the page goes on meanwhile.
-- **Proved:** a link that can be read, within the limits, passes that check exactly when its atoms
-  are undamaged and unsolved, and its shots are within its par and leave them solved, with none fired
-  at a full chamber. So those shots earn three stars. A draft can be shared exactly when it has a
-  solution that's within any chosen par. No saved puzzle is read back with more shots than its par.
+- **Proved:** a link that can be read, and breaks no limit, passes that check exactly when it's fair.
+  That means that its atoms start undamaged and unsolved, and its shots solve it within par, with none
+  fired at a full chamber. So those shots earn three stars. A draft can be shared exactly when it has
+  a solution, and that's within the par if one was chosen. A shared puzzle with more shots than its
+  par is never read back from a save.
 - **Only tested:** that the page opens just the puzzles that pass, that a link which is cut short
   can't be read, and that no link makes the check panic.
 
@@ -175,9 +180,10 @@ This holds for a chosen par too, so a maker can't share a par that they haven't 
 
 ### Making, opening or removing a puzzle changes no other
 
-- **Proved:** adding a shared puzzle, removing one or moving in one changes no other's cluster or
-  stars. Adding one that's there already changes nothing, and a move doesn't bring back one that's
-  been removed. Its record is only set by solving it, and a later shot never makes that worse.
+- **Proved, of the list as one tab has it:** adding a shared puzzle, removing one or playing one
+  changes no other's cluster or stars. Adding one that's there already changes nothing, and a move
+  doesn't bring back one that's been removed. Its best score is only set by solving it, and a later
+  shot never makes that worse.
 - **Only tested:** that none of this, and nothing in the workshop, changes the nine, and that the
   workshop doesn't change a shared puzzle. That a move in a tab which slept through a removal doesn't
   land in puzzle 1.
@@ -186,21 +192,23 @@ This holds for a chosen par too, so a maker can't share a par that they haven't 
 
 - **Proved:** a run becomes the solution exactly when its cluster is solved, it has 1 to 40 shots,
   and any solution to those atoms and that goal is longer. Changing the atoms or the goal restarts
-  the try, and loses neither the solution nor the title. A click only removes an atom within half a
-  width, only fills a spot that near if there's no such atom, and otherwise does nothing.
+  the try, keeps the title, and sets the solution aside. It only counts again with the same goal and
+  the very same atoms, which Undo gives back and refilling a spot may not. A click picks an atom
+  within half a width, or failing that an open spot as near, or else nothing.
 - **Checked at run time:** that an edit leaves no damage, and that a draft, a try or a shared puzzle
   isn't damaged as it's read. It's proved that no damaged atoms get past those checks. The shots of
   a saved solution, and of a try that has up to 40, are fired again on entering the workshop or the
   try. A saved shared puzzle's aren't, so a hand that edits the save can make those wrong.
 - **Only tested:** that a run's shots are the ones that led to its cluster, where the open spots are,
-  that the nearest is picked, and that the atoms are at rest after an edit. That damage to one thing
-  leaves the others, and that what's undamaged is kept.
+  that the nearest is picked, and that an edit removes or fills just what was picked. That damage to
+  one thing leaves the others, and that what's undamaged is kept. That the atoms are at rest after an
+  edit, though a few edits are known to leave a seam that would close by itself (see REVIEWS.md).
 
 ### Choosing a par changes no atom, try or solution
 
-- **Proved:** choosing a par changes nothing else in the draft, and a solution that's over it doesn't
-  fail the check of its shots for that. A new draft has none chosen. A change of atoms or goal and a
-  move in the try both keep it, and so does dropping a try or a solution that failed that check.
+- **Proved:** choosing a par changes nothing else in the draft, and a solution isn't taken for damaged
+  just because it's over that par. A new draft has none chosen. A chosen par stays through a change of
+  atoms or goal, a move in the try, and dropping a try or a solution whose shots turn out to be false.
 - **Only tested:** what the field takes, that the par is saved and shared by tabs, that damage to it
   drops the draft or the shared puzzle, and that the try keeps its Undo.
 
@@ -212,16 +220,14 @@ This holds for a chosen par too, so a maker can't share a par that they haven't 
 ### The rest
 
 - **Proved:** a puzzle is solved exactly when it has enough atoms, and no hole or seam is marked. A
-  record is only set by solving that puzzle, and a later shot never makes it worse. Keeping one
-  puzzle's cluster changes nothing for the others. A hint always brings the cluster that it was
-  asked about nearer to solved, by the search's own rough measure. That doesn't say that one is
-  found.
+  puzzle's best score, which gives its stars, is only set by solving it, and a later shot never makes
+  it worse. A move in one of the nine changes nothing for the others. If a hint is found, it brings
+  the cluster that it was asked about nearer to solved, by the search's own rough measure.
 - **Only tested:** the physics, such as that slow atoms stick and fast ones heat. That every puzzle
   can be solved within par, and that the hints do so. That a hint is dropped if it arrives after the
-  cluster has changed, during a shot or during a pull. That two tabs don't erase each other's work.
-  That Undo and then Redo give back the same atoms and counts, that a pull is called off when its
-  cluster changes, and that a film keeps the atoms that stay in the picture. And all that the page
-  draws, says or saves.
+  cluster has changed, during a shot or during a pull. That two tabs which take turns don't erase
+  each other's work. That Undo and then Redo give back the same atoms and counts, that a pull is
+  called off when its cluster changes, and that a film keeps the atoms that stay in the picture.
 
 The proofs say nothing about a call that panics, as one would on coordinates of millions of widths,
 or about one that never ends.
