@@ -48,6 +48,16 @@ test "an edit that would leave a damaged cluster is refused, with the reason" {
   expect apply(row, :remove(row[2])) fails Damage.in_pieces
 }
 
+test "an edit leaves a seam only if that would last" {
+  // These are the middle atom, and the second from the left in the third row and in the sixth.
+  (puzzle, index, on_seams) =
+    each((Puzzle.seed, 3, 0), (Puzzle.moth_eaten, 11, 0), (Puzzle.moth_eaten, 35, 2))
+
+  atoms = puzzle.start().atoms
+  after = apply(atoms, :remove(atoms[index]))
+  expect after.size == atoms.size - 1 and flaws.find(after).seam_atoms.size == on_seams
+}
+
 test "after any edit the atoms are at rest, undamaged, and one more or one fewer" (
   puzzle: Puzzle,
   seed: u32,

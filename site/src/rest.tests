@@ -4,7 +4,8 @@ import ./flaws
 import ./physics { Body, Swarm }
 import ./point { Point }
 import ./puzzles { Puzzle }
-import ./samples { played, shots_from }
+import ./samples { needle, played, shots_from }
+import ./shot { Shot }
 
 // This is about four times as long as a shot takes.
 pub fn left_alone(atoms: [Point]) -> List<Point> {
@@ -19,7 +20,7 @@ pub fn longest_move(from: [Point], to: [Point]) -> F64 {
   1000.0 * (moves.max() else 0.0)
 }
 
-fn tally(atoms: [Point]) -> (Int, List<Int>) {
+pub fn tally(atoms: [Point]) -> (Int, List<Int>) {
   found = flaws.find(atoms)
   (found.holes.size, found.seam_atoms)
 }
@@ -46,6 +47,11 @@ test "shots that once ended too soon leave a cluster at rest, with the flaws tha
   later = left_alone(atoms)
   expect longest_move(atoms, later) < 2.5
   expect tally(later) == tally(atoms)
+}
+
+test "a needle that's hit from the side straightens before it's judged" {
+  atoms = needle(50).after(Shot { bearing: 136, offset: 12, speed: 9 }).atoms
+  expect atoms.size == 57 and tally(atoms) == (0, [])
 }
 
 test "whatever the shots, no atom moves once they're over" (puzzle: Puzzle, seed: u32) {

@@ -42,6 +42,9 @@ pub fn played(puzzle: Puzzle, shots: [(Int, Int, Int)]) -> Cluster {
   cluster
 }
 
+// The seed grows into a long thin crystal if it's fired at gently from one side.
+pub fn needle(shots: Int) -> Cluster { played(:seed, List.filled(shots, (0, 0, 1))) }
+
 // Generated numbers lean toward the ends of their ranges, where a shot misses. These shots are
 // spread evenly over those that can hit.
 pub fn shots_from(seed: u32, count: Int) -> List<(Int, Int, Int)> {

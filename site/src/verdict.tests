@@ -1,12 +1,13 @@
 import json
 import test_tabs { css, wait }
 import ./player {
-  books, expect_picture_of, goals, open_game, open_puzzle, set_gun, shoot, stars, verdict,
+  books, expect_picture_of, fire, goals, open_game, open_puzzle, set_gun, shoot, stars, verdict,
 }
 import ./cluster { Cluster }
 import ./point { from_picture }
 import ./progress { Progress }
 import ./puzzles { Puzzle }
+import ./samples { needle }
 import ./shot { Shot }
 
 with test_tabs
@@ -44,6 +45,21 @@ test "a dent that isn't pink still leaves its puzzle unsolved, by the seam besid
   shoot(tab, 161, 5, 3)
   expect goals(tab)[..2] == ["No holes", "9 atoms on a seam"]
   expect verdict(tab) == [] and stars(tab, 5) == 0
+}
+
+test "a needle that's hit from the side is flawless once it has straightened" {
+  set_time_limit(120s)
+  var progress = Progress()
+  progress.last_opened = :seed
+  progress.keep(:seed, needle(50))
+
+  tab = open_game()
+  tab.store(:local, "one-atom-at-a-time", json.encode(progress))
+  tab.reload()
+  fire(tab, Shot { bearing: 136, offset: 12, speed: 9 })
+  expect goals(tab) == ["No holes", "No seams", "57 atoms, 37 needed"]
+  expect books(tab)[0] == "51 fired = 50 added + 1 lost"
+  expect verdict(tab) == ["Flawless in 51 shots! Par is 30."]
 }
 
 test "a reload keeps the stars and each puzzle's cluster, even in the middle of a shot" {
