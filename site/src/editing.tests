@@ -1,8 +1,8 @@
 import random
 import ./edits { block, written }
 import ./puzzles { Puzzle, is_solved }
-import ./rest { left_alone, longest_move }
-import ./samples { played, shots_from }
+import ./rest { left_alone, longest_move, tally }
+import ./samples { hexagon, played, shots_from }
 import ./shot { Shot }
 
 fn at(x: Int, y: Int) -> Point { Point { x, y } }
@@ -77,6 +77,26 @@ test "after any edit the atoms are at rest, undamaged, and one more or one fewer
   after = apply(atoms, change)
   expect after.size == atoms.size + (if change is :fill(_) { 1 } else { -1 })
   expect not written(after).is_damaged() and longest_move(after, left_alone(after)) < 2.5
+}
+
+test "whichever atom is taken from an even crystal, it's left with the flaws that it keeps" {
+  set_time_limit(180s)
+  atoms = each(
+    Puzzle.seed.start().atoms,
+    Puzzle.buried.start().atoms,
+    Puzzle.moth_eaten.start().atoms,
+    hexagon(),
+    block(6, across: 3),
+    block(9, across: 3),
+  )
+
+  for atom in atoms {
+    if written(atoms.filter(other => other != atom)).is_damaged() { continue }
+
+    after = apply(atoms, :remove(atom))
+    later = left_alone(after)
+    expect longest_move(after, later) < 2.5 and tally(later) == tally(after)
+  }
 }
 
 test "an atom that's squeezed in beside a seam throws none off" {

@@ -1,5 +1,8 @@
 // Flaws are judged on a cluster at rest. These tests don't ask the game's own idea of rest. They
 // leave the cluster alone for a long while, under plain friction, and see what happens.
+import codec
+import json
+import sha256
 import ./flaws
 import ./physics { Body, Swarm }
 import ./point { Point }
@@ -61,6 +64,25 @@ test "whatever the shots, no atom moves once they're over" (puzzle: Puzzle, seed
   shots = shots_from(seed, 3)
   atoms = played(puzzle, [(shots[0].0, shots[0].1 / 4, shots[0].2)] + shots[1..]).atoms
   expect longest_move(atoms, left_alone(atoms)) < 2.5
+}
+
+test "wherever a needle is hit, it's left with the flaws that it keeps" {
+  set_time_limit(180s)
+  length = each(30, 55, 80, 140)
+  start = needle(length)
+  for (bearing, offset, speed) in shots_from(u32(length), 8) {
+    atoms = start.after(Shot { bearing, offset, speed }).atoms
+    later = left_alone(atoms)
+    expect longest_move(atoms, later) < 5.0 and tally(later) == tally(atoms)
+  }
+}
+
+// A link holds shots, so it may stop opening if any of them ends elsewhere. Don't rewrite this.
+test "shots that came to rest in earlier versions end just where they did" {
+  set_time_limit(120s)
+  ends = Puzzle.all.map(puzzle => played(puzzle, shots_from(u32(puzzle.number()), 8)))
+  expect codec.hex(sha256.sha256(json.encode(ends + [needle(143)])))
+    == "52dea60b3291639fff21fc1323a513fa2b3118602fcb31fb88ca02a5756356ee"
 }
 
 test "each puzzle starts with the flaws that it would keep" {
