@@ -110,14 +110,20 @@ beside a seam may have no mark, so long as its cluster doesn't count as solved.
   cluster doesn't count as solved.
 
 A shot goes on until the cluster is *at rest*: the atoms are still, the forces on them cancel, none
-is perched on just one other, and no free atom is heading for the rest.
+is perched on just one other, and no free atom is heading for the rest. So does an edit, after which
+the atoms are also nudged, in case they're only balanced. A miss moves no atom.
 
-- **Proved:** the last stage of a shot ends only when the game's test of rest passes, or after
-  20,000 steps. In that case the flaws are judged anyway.
-- **Only tested:** that a shot which hits goes through that stage, and that the test of rest is
-  right. Left alone for four more shots' time, no atom moves 0.0025 widths after a hit, or 0.005 in
-  a fresh puzzle. Positions are rounded to 0.001 widths, so a flaw that's right at one of the limits
-  above can fall on either side of it.
+**The limit** is 60,000 steps in that last stage, which keeps a shot under a second. If they run out,
+the flaws are judged anyway. The longest crystals that shots grow have needed under 50,000. The only
+shape that's known to run out is a single file of over 100 atoms, which takes a link or a save that
+was written by hand.
+
+- **Proved:** the last stage of a shot or an edit ends only when the game's test of rest passes, or
+  at that limit.
+- **Only tested:** that a shot which hits goes through that stage, that an edit does, and that the
+  test of rest is right. Left alone for four more shots' time, no atom moves 0.0025 widths after a
+  hit or an edit, or 0.005 in a fresh puzzle or a long thin crystal. Positions are rounded to 0.001
+  widths, so a flaw that's right at one of the limits above can fall on either side of it.
 
 ### Atoms fired equal those added plus those lost
 
@@ -201,8 +207,7 @@ This holds for a chosen par too, so a maker can't share a par that they haven't 
   try. A saved shared puzzle's aren't, so a hand that edits the save can make those wrong.
 - **Only tested:** that a run's shots are the ones that led to its cluster, where the open spots are,
   that the nearest is picked, and that an edit removes or fills just what was picked. That damage to
-  one thing leaves the others, and that what's undamaged is kept. That the atoms are at rest after an
-  edit, though a few edits are known to leave a seam that would close by itself (see REVIEWS.md).
+  one thing leaves the others, and that what's undamaged is kept.
 
 ### Choosing a par changes no atom, try or solution
 
@@ -215,7 +220,9 @@ This holds for a chosen par too, so a maker can't share a par that they haven't 
 ### Older links and saves open as the same puzzles, with the same pars and stars
 
 - **Only tested,** on a link and a save that the page wrote before a par could be chosen. With the
-  field empty, it still writes that very link.
+  field empty, it still writes that very link. Shots that came to rest in earlier versions end just
+  where they did. One that was cut short at a long thin crystal now ends at rest, so a link or a
+  saved solution that has such a shot holds only if it still solves its puzzle.
 
 ### The rest
 
@@ -247,7 +254,7 @@ It's all in site/src.
 
 It's a flat toy of a real crystal. The pair energy is 1/r¹⁶ − 2/r⁸, and cooling is friction on the
 atoms that touch. The last ringing, which is too faint to see, is ended by stopping them at the
-bottom of each swing. The push between two atoms stops growing at 0.7 widths, which only matters to
+bottom of each swing, in longer steps if it goes on for long. The push between two atoms stops growing at 0.7 widths, which only matters to
 a start that was packed by hand.
 
 The page uses Stet's look, tabs, dialog, shortcuts, toasts, icons and extra/undo. It leaves out

@@ -51,7 +51,7 @@ test "an edit that would leave a damaged cluster is refused, with the reason" {
 test "an edit leaves a seam only if that would last" {
   // These are the middle atom, and the second from the left in the third row and in the sixth.
   (puzzle, index, on_seams) =
-    each((Puzzle.seed, 3, 0), (Puzzle.moth_eaten, 11, 0), (Puzzle.moth_eaten, 35, 2))
+    each((Puzzle.seed, 3, 0), (Puzzle.moth_eaten, 11, 0), (Puzzle.moth_eaten, 34, 2))
 
   atoms = puzzle.start().atoms
   after = apply(atoms, :remove(atoms[index]))

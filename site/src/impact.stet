@@ -19,8 +19,16 @@ const visible_energy = 0.00005
 // An atom with this much energy is rolling, and not just ringing.
 const rolling_energy = 0.01
 
-// Cooling and coming to rest each give up after this many. Together they usually take about 3,000.
+// Cooling and settling each end after this many. Together they usually take about 3,000.
 const max_steps = 20_000
+
+// A long thin crystal can need 30,000 of these to straighten. Many more could take a second.
+const max_strides = 40_000
+
+// A nudge moves an atom this many widths. One that ends up ten times as far off has toppled.
+const nudge = 0.004
+const toppled = 10.0 * nudge
+const max_nudges = 4
 
 // Without this sideways speed, a dead-center shot would balance on one atom like a pencil on its
 // tip.
@@ -77,7 +85,27 @@ export fn quench(atoms: [Point]) -> List<Point> {
 
   var frames = List<Frame>()
   bring_to_rest(edit swarm, edit frames)
+
+  // With no heat, an even shape such as a ring can balance where the least touch would topple it.
+  for _ in 0..max_nudges {
+    var nudged = Swarm(List.filled_by(atoms.size, index => Body {
+      position: swarm.bodies[index].position + Vector { x: nudge }.turned(F64(index * index * 137)),
+    }))
+
+    bring_to_rest(edit nudged, edit frames)
+    if not has_toppled(swarm.bodies, nudged.bodies) { break }
+    swarm = nudged
+  }
+
   swarm.bodies.map(body => Point.nearest(body.position))
+}
+
+fn has_toppled(before: [Body], after: [Body]) -> Bool {
+  for index, body in before {
+    if (after[index].position - body.position).length() > toppled { return true }
+  }
+
+  false
 }
 
 // Carries the last body in a straight line until it feels another, or else returns false once it
@@ -122,14 +150,23 @@ fn cool(edit swarm: Swarm, hot_for: F64, edit frames: List<Frame>) {
 }
 
 // A cluster that looks still may yet give way. If it does, friction takes over again, and the film
-// goes on.
+// goes on. One that's slow to rest goes on in strides.
 fn bring_to_rest(edit swarm: Swarm, edit frames: List<Frame>) {
   claim swarm.bodies.size == old swarm.bodies.size
-  claim swarm.is_at_rest() or Swarm.step.calls.size >= 20_000
+  claim swarm.is_at_rest() or Swarm.step.calls.size >= 60_000
 
   var next_frame = 0, is_rolling = false
-  for step in 0..max_steps {
-    if is_rolling { swarm.step(cold_friction) } else { swarm.settle() }
+  for step in 0..max_steps + max_strides {
+    if step == max_steps and swarm.is_at_rest() { return }
+
+    if is_rolling {
+      swarm.step(cold_friction)
+    } else if step < max_steps {
+      swarm.settle()
+    } else {
+      swarm.stride()
+    }
+
     if step < next_frame { continue }
     if swarm.is_at_rest() { return }
 

@@ -3,6 +3,9 @@ import ./vector { Vector }
 
 pub const time_step = 0.005
 
+// Atoms that are barely moving can take steps this long. At 0.04, some strained ones never rest.
+const stride_time = 0.025
+
 // Atoms that are further apart than this don't feel each other.
 pub const range = 2.2
 
@@ -45,7 +48,7 @@ pub fn Swarm.new(take bodies: List<Body>) -> Swarm { Swarm { bodies } }
 
 // Moves every atom on by one time step. `friction` is the share of its speed that a touching atom
 // loses in a unit of time.
-pub fn Swarm.step(edit self, friction: F64) {
+pub fn Swarm.step(edit self, friction: F64, time: F64 = time_step) {
   claim @bodies.size == old @bodies.size
 
   if @slack <= 0.0 {
@@ -53,15 +56,15 @@ pub fn Swarm.step(edit self, friction: F64) {
     @slack = margin
   }
 
-  apply_forces(edit @bodies, @pairs)
+  apply_forces(edit @bodies, @pairs, time)
   var top_speed_squared = 0.0
   for edit body in @bodies {
-    if body.touches > 0 { body.velocity *= 1.0 - friction * time_step }
-    body.position += body.velocity * time_step
+    if body.touches > 0 { body.velocity *= 1.0 - friction * time }
+    body.position += body.velocity * time
     top_speed_squared = max(top_speed_squared, body.velocity.length_squared())
   }
 
-  @slack -= 2.0 * top_speed_squared.sqrt() * time_step
+  @slack -= 2.0 * top_speed_squared.sqrt() * time
 }
 
 // Takes a step with no friction, but stops the touching atoms dead as soon as they start to slow
@@ -76,6 +79,22 @@ pub fn Swarm.settle(edit self) {
 
   for edit body in @bodies {
     if body.touches > 0 { body.velocity = Vector {} }
+  }
+}
+
+// Settles by a longer step, for a swing that's very slow. So long a step overshoots the bottom of a
+// quick swing, and stopping there would build that up, so the atoms go half a step back.
+pub fn Swarm.stride(edit self) {
+  claim @bodies.size == old @bodies.size
+
+  before = @temperature()
+  @step(0.0, time: stride_time)
+  if @temperature() > before { return }
+
+  for edit body in @bodies {
+    if body.touches == 0 { continue }
+    body.position -= body.velocity * (stride_time / 2.0)
+    body.velocity = Vector {}
   }
 }
 
@@ -122,7 +141,7 @@ fn Swarm.is_in_path_of(self, flyer: Body) -> Bool {
 
 fn net_forces(bodies: [Body]) -> List<Vector> {
   var probes = bodies.map(body => Body { position: body.position })
-  apply_forces(edit probes, nearby_pairs(probes))
+  apply_forces(edit probes, nearby_pairs(probes), time_step)
   probes.map(probe => probe.velocity / time_step)
 }
 
@@ -140,7 +159,7 @@ fn nearby_pairs(bodies: [Body]) -> List<(u16, u16)> {
   pairs
 }
 
-fn apply_forces(edit bodies: [Body], pairs: [(u16, u16)]) {
+fn apply_forces(edit bodies: [Body], pairs: [(u16, u16)], time: F64) {
   for edit body in bodies {
     body.touches = 0
     body.feels = 0
@@ -153,7 +172,7 @@ fn apply_forces(edit bodies: [Body], pairs: [(u16, u16)]) {
 
     is_crushed = distance_squared < hardest_at * hardest_at
     push = if is_crushed { hardest_repulsion } else { repulsion(distance_squared) }
-    kick = (push - repulsion_at_range) * time_step
+    kick = (push - repulsion_at_range) * time
     is_touching = distance_squared < touching * touching
     bodies[a].feel(gap * kick, is_touching)
     bodies[b].feel(gap * -kick, is_touching)

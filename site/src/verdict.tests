@@ -59,7 +59,7 @@ test "a needle that's hit from the side is flawless once it has straightened" {
   fire(tab, Shot { bearing: 136, offset: 12, speed: 9 })
   expect goals(tab) == ["No holes", "No seams", "57 atoms, 37 needed"]
   expect books(tab)[0] == "51 fired = 50 added + 1 lost"
-  expect verdict(tab) == ["Flawless in 51 shots! Par is 30."]
+  expect verdict(tab) == ["Flawless in 51 shots! Your best is 50."]
 }
 
 test "a reload keeps the stars and each puzzle's cluster, even in the middle of a shot" {
