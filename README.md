@@ -72,20 +72,21 @@ Its puzzle joins **Shared puzzles**, newest first, and plays like the nine, with
 Its stars go by the link's par. The page says how many shots the maker took, and lists them once it's
 been solved. Links with the same title, goal, atoms and par are one puzzle, whether or not the par
 was chosen. It keeps its place in the list and the first link's shots. **Remove** asks first, and
-forgets the puzzle and its stars. Any tab that's on it goes to puzzle 1.
+forgets the puzzle and its stars. Any tab that's on it goes to puzzle 1. Links that are opened at the
+same moment are listed in no particular order, which is the same in every tab.
 
 The draft, its solution, the try and the shared puzzles are kept, and shared by tabs, as the nine
 are. Damage to one costs only that one, with a sentence. A try or a shared puzzle starts afresh, and
 a solution is dropped. A draft or a shared puzzle is dropped if its start is damaged, which takes in
 its title, goal and par, and a shared puzzle's shots, which can't outnumber its par. The draft and
-the list are each saved apart from the nine, so a save that can't be read at all costs only what's in
-it. A link or a save from before a par could be chosen has none chosen.
+each link's puzzle are saved apart from the nine and from each other, so a save that can't be read at
+all costs only what's in it. A list that an earlier version saved stays in one piece. A link or a save from before a par could be chosen has none chosen.
 
 ## The rules that it keeps
 
 The proofs are about the game's rules, one move at a time. What the page draws, says and saves is
-only tested, and so is sharing between tabs. **If two tabs save at the same moment, one's change can
-be lost.** That happens when several links are opened at once (see REVIEWS.md).
+only tested, and so is sharing between tabs. Any number of links can be opened at once. But a browser
+has no lock on its storage, so if two tabs make moves within a few milliseconds, one can be lost.
 
 ### Flaws come from each atom's actual neighbors, after cooling
 
@@ -186,13 +187,18 @@ This holds for a chosen par too, so a maker can't share a par that they haven't 
 
 ### Making, opening or removing a puzzle changes no other
 
-- **Proved, of the list as one tab has it:** adding a shared puzzle, removing one or playing one
-  changes no other's cluster or stars. Adding one that's there already changes nothing, and a move
-  doesn't bring back one that's been removed. Its best score is only set by solving it, and a later
-  shot never makes that worse.
-- **Only tested:** that none of this, and nothing in the workshop, changes the nine, and that the
-  workshop doesn't change a shared puzzle. That a move in a tab which slept through a removal doesn't
-  land in puzzle 1.
+Opening a link saves a list of just its puzzle, under a new key, and "Shared puzzles" is all the saved
+lists joined. So it overwrites no other tab's puzzles or stars.
+
+- **Proved, of one saved list:** adding a shared puzzle, removing one or playing one changes no
+  other's cluster or stars. A move doesn't bring back one that's been removed. Its best score is only
+  set by solving it, and a later shot never makes that worse.
+- **Proved, of joining the lists:** every puzzle in any of them is in the result, with a best score
+  that's at least as good, and each puzzle in the result is just as one of them has it.
+- **Only tested:** that opening a link costs nothing that another tab is opening, solving or removing
+  at that moment, and changes nothing if its puzzle is listed already. The list's order. That none of
+  this, and nothing in the workshop, changes the nine, and that the workshop doesn't change a shared
+  puzzle. That a move in a tab which slept through a removal doesn't land in puzzle 1.
 
 ### The workshop
 
@@ -249,7 +255,7 @@ It's all in site/src.
 | The game | `puzzles`, `place`, `grains`, `progress`, `damage` and `advice` |
 | Making and sharing | `editing` and `draft` make a puzzle, `challenge` checks it, `link` writes it, and `library` keeps it |
 | What's shown | `scene`, `film`, `sights` and `inspect` work it out, and `paint` and `gun` put it on the canvas |
-| The state | `saves`, `game`, `projector`, `hand`, `keys`, `lens`, `coach`, `workshop`, `audit` and `arrival` |
+| The state | `saves`, `lists`, `game`, `projector`, `hand`, `keys`, `lens`, `coach`, `workshop`, `audit` and `arrival` |
 | The views | `app`, `chamber` and the panels around it |
 
 It's a flat toy of a real crystal. The pair energy is 1/r¹⁶ − 2/r⁸, and cooling is friction on the
@@ -261,4 +267,5 @@ The page uses Stet's look, tabs, dialog, shortcuts, toasts, icons and extra/undo
 extra/gestures, which is for panning and pinching, since a slingshot has to ignore a second finger.
 It leaves out tooltips too, since an atom on a canvas isn't an element, and extra/data_table, since
 the shared puzzles are a list in one fixed order. A notice of damage isn't a toast, since it has to
-outlast a reload, and a refused link's is shown beside those.
+outlast a reload, and a refused link's is shown beside those. The shared puzzles don't use
+storage.records, which loads after the page has opened, and can't be read again before a move.

@@ -3,11 +3,10 @@ import random
 import test_tabs { BrowserTab, becomes_true, css, open_tab }
 import ./challenge { Challenge }
 import ./cluster { Cluster }
-import ./library { Entry, Library }
 import ./maker { draft_key, enter_goal, make_from }
 import ./player {
-  books, fire, follow, heading, open_game, open_link, open_puzzle, remove_shared, shared_key,
-  shared_list, slot_key,
+  books, fire, follow, heading, notices, open_game, open_link, open_puzzle, remove_shared,
+  shared_entries, shared_list, slot_key,
 }
 import ./progress { Progress }
 import ./puzzles { Puzzle }
@@ -29,10 +28,6 @@ fn standings(tab: BrowserTab) -> Map<Text, (Cluster, Int?)> {
 
   for entry in shared_entries(tab) { found[entry.puzzle.title] = (entry.cluster, entry.best) }
   found
-}
-
-fn shared_entries(tab: BrowserTab) -> List<Entry> {
-  Library.from_saved(tab.stored(:local, shared_key) else return [])?.entries else []
 }
 
 fn click_if_there(tab: BrowserTab, button: Str) {
@@ -126,6 +121,21 @@ test "a puzzle can be made, solved, shared and opened when nothing can be saved"
   follow(tab, "/#{tab.value("Link").cut('#').1 else ""}")
   fire(tab, push)
   expect shared_list(tab) == ["My puzzle | Par 1 · goal 37 | ★★★"]
+}
+
+test "a shared puzzle that couldn't be saved says so, and is saved with the next once there's room" {
+  tab = open_link(link_to("A"))
+  tab.set_storage_full(true)
+  follow(tab, link_to("B"))
+  fire(tab, push)
+  expect notices(tab) == ["Your changes to the shared puzzles couldn't be saved on this device."]
+
+  tab.set_storage_full(false)
+  follow(tab, link_to("A"))
+  fire(tab, miss)
+  expect notices(tab) == []
+  tab.reload()
+  expect shared_list(tab) == ["B | Par 1 · goal 37 | ★★★", "A | Par 1 · goal 37"]
 }
 
 test "random clicks and keys break nothing, with a draft and a shared puzzle" {

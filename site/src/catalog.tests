@@ -1,7 +1,7 @@
 import test_tabs { BrowserTab, css, wait }
 import ./challenge { Challenge }
 import ./player {
-  books, fire, follow, heading, listed_shots, notices, open_game, open_link, open_puzzle,
+  books, fire, follow, heading, link_keys, listed_shots, notices, open_game, open_link, open_puzzle,
   remove_shared, set_gun, shared_key, shared_list, slide, stars, touch, verdict,
 }
 import ./samples { address_of, buried_challenge, miss, push }
@@ -14,11 +14,13 @@ const fill = Shot { bearing: 70, offset: 0, speed: 2 }
 
 fn link_to(title: Str) -> Text { address_of(Challenge { ..buried_challenge(), title }) }
 
+// Changes the save of the newest shared puzzle.
 fn change_save(tab: BrowserTab, from: Str, to: Str) {
-  text = tab.stored(:local, shared_key) else panic("nothing was saved")
+  key = link_keys(tab)[0]
+  text = tab.stored(:local, key) else panic("nothing was saved")
   expect text.contains(from)
   (before, after) = text.cut_text(from)
-  tab.store(:local, shared_key, "{before}{to}{after else ""}", is_heard: false)
+  tab.store(:local, key, "{before}{to}{after else ""}", is_heard: false)
   tab.reload()
 }
 
@@ -124,7 +126,7 @@ test "a move in a puzzle that was removed while its tab slept doesn't land in an
   for shot in [miss, miss] { fire(tab, shot) }
   tab.click("Undo")
 
-  tab.store(:local, shared_key, none, is_heard: false)
+  tab.store(:local, link_keys(tab)[0], none, is_heard: false)
   move = each("Fire", "Undo", "Redo", "Start over", "pull")
   if move == "pull" {
     touch(tab, 0.0, 0.0)
@@ -161,4 +163,18 @@ test "a list that can't be read at all is dropped with a sentence, and costs the
   expect notices(tab).size == 1 and stars(tab, 1) == 3
   tab.click("Dismiss")
   expect notices(tab) == [] and tab.stored(:local, "{shared_key}.replaced") == "not a save"
+}
+
+test "a link's save that can't be read at all is dropped with a sentence, and costs no other" {
+  tab = open_link(link_to("A"))
+  follow(tab, link_to("B"))
+  tab.store(:local, link_keys(tab)[0], "not a save")
+  expect heading(tab) == "One gap" and shared_list(tab) == ["A | Par 1 · goal 37"]
+
+  follow(tab, link_to("B"))
+  tab.reload()
+  expect notices(tab).size == 1 and shared_list(tab).size == 2
+  tab.click("Dismiss")
+  tab.reload()
+  expect notices(tab) == [] and link_keys(tab).size == 2
 }

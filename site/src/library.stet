@@ -89,6 +89,66 @@ fn Entry.after_move(self, cluster: Cluster) -> Entry {
   next
 }
 
+// Makes one library of several, of which the oldest comes first.
+pub fn Library.joined(lists: [Library]) -> Library {
+  // No list costs another a puzzle or its stars, and none brings in a puzzle that no list has.
+  claim every list in lists {
+    every entry in list.entries { result.does_justice_to(entry) }
+  }
+
+  claim every entry in result.entries {
+    any list in lists { list.entries.has(entry) }
+  }
+
+  var library = Library { has_dropped: lists.any(list => list.has_dropped) }
+  for done, list in lists {
+    invariant every earlier in lists[..done] {
+      every entry in earlier.entries { library.does_justice_to(entry) }
+    }
+
+    for at, next in list.entries.reversed() {
+      invariant every earlier in lists[..done] {
+        every entry in earlier.entries { library.does_justice_to(entry) }
+      }
+
+      invariant every entry in list.entries[list.entries.size - at..] {
+        library.does_justice_to(entry)
+      }
+
+      library.take_in(next)
+    }
+  }
+
+  library
+}
+
+// Tabs that open the same link at once each save it. It keeps the earlier place, and the copy that
+// has been played further.
+fn Library.take_in(edit self, entry: Entry) {
+  claim @does_justice_to(entry)
+  claim every other: Entry {
+    if old @does_justice_to(other) { @does_justice_to(other) }
+  }
+
+  wanted = entry.puzzle.identity()
+  if @entries.find_where(it => it.puzzle.identity() == wanted) is some(index) {
+    if entry.is_ahead_of(@entries[index]) { @entries[index] = entry }
+  } else {
+    @entries.insert(0, entry)
+  }
+}
+
+fn Entry.is_ahead_of(self, other: Entry) -> Bool {
+  if @best == other.best { return @cluster.fired > other.cluster.fired }
+  @best is some(shots) and (other.best is none or other.best is some(theirs) and shots < theirs)
+}
+
+// It has the entry's puzzle, with a best score that's at least as good.
+spec fn Library.does_justice_to(self, entry: Entry) -> Bool {
+  @find(entry.puzzle.identity()) is some(kept)
+    and (if entry.best is some(shots) { kept.best is some(fewest) and fewest <= shots })
+}
+
 // Each part of a save is read apart from the rest, so that it can't spoil that.
 data Unread is Json { entries: List<RawJson>, has_dropped: Bool = false }
 data JustPuzzle is Json { puzzle: Challenge }

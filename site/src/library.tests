@@ -47,6 +47,21 @@ test "removing a puzzle forgets its stars, and leaves the other's" {
   expect titles(library) == ["A", "B"] and library.entries.map(entry => entry.best) == [none, 1]
 }
 
+test "a puzzle that two lists have is joined in its first place, as the copy that has got further" {
+  (played, start) = (played_twice(), Cluster.exactly(titled("A").atoms))
+  var newer = Library()
+  for title in ["A", "C", "B"] { newer.add(titled(title)) }
+  expect Library.joined([played, newer]).entries == [fresh(titled("C"))] + played.entries
+  expect titles(Library.joined([newer, played])) == ["B", "C", "A"]
+
+  var begun = copy newer
+  begun.keep(titled("C").identity(), start.after(miss))
+  begun.keep(titled("A").identity(), start.after(push))
+  joined = Library.joined([played, newer, begun])
+  expect joined.entries.map(entry => (entry.cluster.fired, entry.best))
+    == [(1, none), (1, 1), (1, 1)]
+}
+
 test "a damaged cluster starts afresh, with its stars, and any other is kept" (
   kind: Edit,
   seed: u64,

@@ -1,6 +1,7 @@
 // The sentences that belong to no one puzzle. Each stays until it's dismissed.
 import ./arrival
 import ./challenge { Refusal }
+import ./lists
 import ./saves
 
 pub view Notices() {
@@ -28,6 +29,11 @@ pub view Notices() {
     if saves.library.has_dropped {
       <Notice on.dismiss={saves.dismiss_lost_shared()}>
         "A shared puzzle's save was damaged, so it has been dropped. Its link will bring it back."
+      </Notice>
+    }
+    if lists.has_failed {
+      <Notice on.dismiss={lists.dismiss_failure()}>
+        "Your changes to the shared puzzles couldn't be saved on this device."
       </Notice>
     }
   </div>

@@ -2,6 +2,7 @@
 import test_tabs { BrowserTab, TestColor, becomes_true, css, open_blank_tab, open_tab }
 import ./cluster { Cluster }
 import ./flaws
+import ./library { Entry, Library }
 import ./progress { Progress }
 import ./puzzles { Puzzle }
 import ./shot { Shot, chamber_radius }
@@ -101,6 +102,16 @@ pub fn slide(tab: BrowserTab, x: F64, y: F64, finger: Int = 1) {
 }
 
 pub const shared_key = "one-atom-at-a-time/shared"
+
+// The keys that links have been saved under, with the newest first.
+pub fn link_keys(tab: BrowserTab) -> List<Text> {
+  tab.stored_keys(:local).filter(key => key.starts_with("{shared_key}/")).sorted().reversed()
+}
+
+pub fn shared_entries(tab: BrowserTab) -> List<Entry> {
+  link_keys(tab)
+    .flat_map(key => Library.from_saved(tab.stored(:local, key) else "")?.entries else [])
+}
 
 pub fn heading(tab: BrowserTab) -> Text { tab.texts(css(".brief h2")).join("") }
 pub fn notices(tab: BrowserTab) -> List<Text> { tab.texts(css(".notice p")) }

@@ -2,11 +2,11 @@
 // nothing done to another puzzle can reach them.
 import json { Json }
 import storage
-import ./challenge { Challenge, Identity }
+import ./challenge { Identity }
 import ./cluster { Cluster }
 import ./draft { Bench, Draft, Run, Setup }
 import ./game
-import ./library { Library }
+import ./lists
 import ./place { Place }
 import ./progress { Progress }
 
@@ -14,13 +14,6 @@ live nine = storage.slot(
   "one-atom-at-a-time",
   Progress(),
   from_text: Progress.from_saved,
-  on.outside_change: game.catch_up(),
-)
-
-live shared = storage.slot(
-  "one-atom-at-a-time/shared",
-  Library(),
-  from_text: Library.from_saved,
   on.outside_change: game.catch_up(),
 )
 
@@ -43,13 +36,13 @@ data Bookmark is Json { place: Place? = none }
 
 live bookmark = storage.slot("one-atom-at-a-time/open", Bookmark {})
 
-pub live library = @shared.value
+pub live library = lists.library
 pub live bench = @made.value
 
 // A tab that the browser froze may have missed another's saves, so each move calls this first.
 pub fn read_again() {
   @nine.read_again()
-  @shared.read_again()
+  lists.read_again()
   @made.read_again()
   @bookmark.read_again()
 }
@@ -115,16 +108,15 @@ pub fn keep(place: Place, run: Run) {
   cluster = run.cluster
   match place {
     :numbered(puzzle) => @nine.change(it => it.keep(puzzle, cluster))
-    :shared(puzzle) => @shared.change(it => it.keep(puzzle, cluster))
+    :shared(puzzle) => lists.change(it => it.keep(puzzle, cluster))
     :workshop => change_draft(draft => draft.set_up(Setup { ..draft.setup, atoms: cluster.atoms }))
     :trial(setup) => change_draft(draft => draft.keep(setup, run))
   }
 }
 
-pub fn add_shared(puzzle: Challenge) { @shared.change(it => it.add(puzzle)) }
-
 pub fn remove_shared(puzzle: Identity) {
-  @shared.change(it => it.remove(puzzle))
+  lists.read_again()
+  lists.change(it => it.remove(puzzle))
 
   // The bookmark may hold a copy.
   @bookmark.read_again()
@@ -132,7 +124,10 @@ pub fn remove_shared(puzzle: Identity) {
   game.catch_up()
 }
 
-pub fn dismiss_lost_shared() { @shared.change(it => it.has_dropped = false) }
+pub fn dismiss_lost_shared() {
+  lists.read_again()
+  lists.change(it => it.has_dropped = false)
+}
 
 pub fn replace_draft(draft: Draft) {
   @made.set(Bench { draft })

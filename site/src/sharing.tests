@@ -4,11 +4,10 @@ import test_tabs { BrowserTab, css }
 import ./cluster { Cluster }
 import ./editing
 import ./flaws
-import ./library { Library }
 import ./maker { click_at, draft_atoms, enter_goal, make_from, standing }
 import ./player {
   books, caption, fire, follow, goals, heading, listed_shots, open_game, open_link, open_puzzle,
-  saved_cluster, shared_key, shared_list, slot_key, stars, verdict,
+  saved_cluster, shared_entries, shared_list, slot_key, stars, verdict,
 }
 import ./progress { Progress }
 import ./samples { miss, played, push }
@@ -21,9 +20,7 @@ const gentlest = Shot { bearing: 0, offset: 0, speed: 1 }
 
 fn earned(tab: BrowserTab) -> List<Text> { tab.texts(css(".verdict .earned")) }
 
-fn shared_cluster(tab: BrowserTab) -> Cluster? {
-  Library.from_saved(try tab.stored(:local, shared_key))?.entries.first()?.cluster
-}
+fn shared_cluster(tab: BrowserTab) -> Cluster? { shared_entries(tab).first()?.cluster }
 
 fn fire_gently(tab: BrowserTab, times: Int) {
   fire(tab, gentlest)
