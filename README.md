@@ -30,6 +30,9 @@ It's written in Stet, whose pages are experimental, and it has only been tried i
   back what Undo took, a step at a time and with no film. A shot or Start over clears it.
 - **Hint** is free too. It tries shots on a copy, and aims the gun at the best.
 
+The rest of a double click or tap that began outside the chamber, such as one that closes a dialog,
+does nothing there or in the workshop. That's any press within half a second and 40 pixels of it.
+
 The browser keeps your stars and each puzzle's cluster, and all its tabs share them. Each puzzle has
 its own Undo and Redo, which last through a look at another puzzle, but not past a reload or another
 tab's move in that puzzle. The chamber holds 150 atoms.
@@ -49,7 +52,7 @@ tab's move in that puzzle. The chamber holds 150 atoms.
 - **Click or tap** within half a width of an atom to remove it, or else of an *open spot* to fill the
   nearest. Those are the holes, and the empty spots that make an even triangle with two neighbors.
   Spots within 0.3 widths of each other are shown as one. N and P step through them and the atoms,
-  and X fills or removes.
+  and X fills or removes. A touch with two fingers edits nothing.
 - **After an edit** the atoms come to rest with no heat, and are centered. If they'd then be damaged,
   it's refused with the reason. Undo and Redo step through edits, and leave the title and goal alone.
 - **Try it** plays the draft with no stars, unless it's solved already. The *solution* is the first

@@ -26,7 +26,7 @@ import ./workshop
 const config = site.Config { wasm: ["site/src/impact"] }
 
 view Page() {
-  <div class="lab dark" on.keydown={keys.press(event)}>
+  <div class="lab dark" on.keydown={keys.press(event)} on.pointerup={chamber.note_lift(event)}>
     <header>
       <h1>"One Atom at a Time"</h1>
       <PuzzleTabs/>

@@ -17,6 +17,15 @@ const max_pixels = 2000
 // A press that has moved further than this many pixels is a drag, and edits nothing.
 const click_slack = 12.0
 
+// The halves of a double click or tap are at most this many milliseconds and pixels apart.
+const double_press_time = 500.0
+const double_press_slack = 40.0
+
+// When and where in the window a press last ended on something other than the chamber.
+data Lift { time: F64, position: Vector }
+
+var last_lift: Lift? = none
+
 live shown = if projector.reel is some(film) and projector.frame is some(frame) {
   film.scene_at(frame)
 } else {
@@ -45,7 +54,24 @@ fn draw(pen: paint.Pen) {
   if hand.grip is some(grip) and grip.is_armed() { gun.band(pen, grip.target, grip.hand, game.aim) }
 }
 
+// This hears the end of every press on the page.
+pub fn note_lift(event: PointerEvent) {
+  if browser.event_of(event.handle)?.target?.as<HTMLCanvasElement>() is not none { return }
+  @last_lift = Lift { time: event.time_stamp, position: in_window(event) }
+}
+
+fn in_window(event: PointerEvent) -> Vector { Vector { x: event.client_x, y: event.client_y } }
+
+// The first half was on something that has since got out of the way, such as a dialog.
+fn is_rest_of_double_press(event: PointerEvent) -> Bool {
+  lift = @last_lift else return false
+  event.time_stamp - lift.time <= double_press_time
+    and (in_window(event) - lift.position).length() <= double_press_slack
+}
+
 fn press(event: PointerEvent) {
+  if is_rest_of_double_press(event) { return }
+
   lens.forget_tap()
   if event.button != 0 { return }
 
@@ -91,6 +117,9 @@ pub view Chamber() {
       canvas.height = canvas.width
       if @pen is some(pen) { draw(pen) }
     }).observe(canvas)
+
+    // A second finger may land anywhere.
+    document.on_pointerdown(event => if not event.is_primary { workshop.call_off_press() })
   }
 
   task repaint {

@@ -54,8 +54,10 @@ fn open_dialog(tab: BrowserTab, closing: Closing) -> (Text, F64, F64) {
   wait(1s)
   if closing != :outside { tab.focus(target) }
   box = tab.bounding_box(target)
-  down = if closing == :outside { -10.0 } else { box.height / 2.0 }
-  (target, box.x + box.width / 2.0, box.y + down)
+
+  // On a phone, a button's middle is too far to the left to have an atom behind it.
+  down = if closing == :outside { -10.0 } else { 0.3 * box.height }
+  (target, box.x + 0.85 * box.width, box.y + down)
 }
 
 test "whatever closes a dialog, the rest of a double press does nothing in the chamber" {

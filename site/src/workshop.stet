@@ -51,6 +51,9 @@ pub action make() {
 
 pub fn press(pointer: Int, position: Vector) { @held = Press { pointer, position } }
 
+// A touch with two fingers edits nothing.
+pub fn call_off_press() { @held = none }
+
 // It's a click if the pointer is within `slack` of where it was pressed.
 pub fn release(pointer: Int, position: Vector, slack: F64) {
   pressed = @held.take() else return
