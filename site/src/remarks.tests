@@ -1,8 +1,15 @@
 // The sentence about an atom or a hole, beside all else that the line under the chamber says.
-import test_tabs { BrowserTab, becomes_true }
-import ./player { caption, fire, open_game, open_puzzle, touch, verdict }
-import ./samples { push }
-import ./shot { Shot }
+import json
+import test_tabs { BrowserTab, becomes_true, css, wait }
+import ./flaws
+import ./inspect
+import ./player {
+  caption, fire, open_game, open_puzzle, pixels, point_at, saved_cluster, slot_key, touch, verdict,
+}
+import ./progress { Progress }
+import ./puzzles { Puzzle }
+import ./samples { needle, push }
+import ./shot { Shot, chamber_radius }
 
 with test_tabs
 
@@ -49,4 +56,113 @@ test "a tap says why an atom is blue in a solved puzzle, and the verdict stays" 
   tab.finger_up()
   expect caption(tab) == about_the_middle
   expect verdict(tab) == ["Flawless in 1 shot! Par is 2."] and tab.is_visible("Next puzzle")
+}
+
+// All that the line under the chamber can be saying of a cooled cluster.
+type Setting = plain | searching | hinted | stuck | solved | full
+
+// Returns the puzzle that it leaves open, and what the line says there.
+fn set_up(tab: BrowserTab, setting: Setting) -> (Puzzle, Text) {
+  match setting {
+    :plain => (:one_gap, "Press on your target, pull back like a slingshot, and let go.")
+    :searching => {
+      tab.press("h")
+      (:one_gap, "Trying shots on a copy of your cluster…")
+    }
+    :hinted => {
+      get_hint(tab)
+      (:one_gap, "The gun is aimed at a shot that helps. Press Fire.")
+    }
+    :stuck => {
+      get_stuck(tab)
+      get_hint(tab)
+      (:well, no_hint)
+    }
+    :solved => {
+      open_puzzle(tab, 4)
+      fire(tab, push)
+      (:buried, "")
+    }
+    :full => {
+      var progress = Progress()
+      progress.keep(:seed, needle(143))
+      tab.store(:local, slot_key, json.encode(progress))
+      open_puzzle(tab, 9)
+      (:seed, "The chamber is full, at 150 atoms.")
+    }
+  }
+}
+
+test "whatever the page was saying, a pick gets its sentence, and that comes back afterward" {
+  set_time_limit(180s)
+  tab = open_game()
+  (puzzle, usual) = set_up(tab, each(Setting.all))
+  (atoms, announced) = (saved_cluster(tab, puzzle).atoms, verdict(tab))
+  found = flaws.find(atoms)
+  tour = inspect.tour(atoms, found)
+  (x, y) = pixels(tab, tour[0].vector().x, tour[0].vector().y, radius: chamber_radius(atoms))
+
+  // A tap on the first flaw aims where a hint does, so the hint still applies.
+  for way in ["n", "p", "hover", "tap"] {
+    expect caption(tab) == usual
+    match way {
+      "hover" => tab.point_at(css("canvas"), x, y)
+      "tap" => {
+        tab.finger_down(css("canvas"), x, y)
+        expect verdict(tab) == announced
+        tab.finger_up()
+      }
+      else => tab.press(way)
+    }
+
+    picked = if way == "p" { tour[tour.size - 1] } else { tour[0] }
+    expect caption(tab) == inspect.at(picked, atoms, found)?.words and verdict(tab) == announced
+    if way == "hover" { tab.hover("Fire") } else { tab.press("escape") }
+  }
+
+  expect caption(tab) == usual
+}
+
+test "a hint's answer is shown when it arrives, whatever was being looked at" {
+  set_time_limit(180s)
+  tab = open_game()
+  get_stuck(tab)
+  tab.press("h")
+  match each("n", "hover", "tap", "r") {
+    "hover" => point_at(tab, 0.0, 0.0)
+    "tap" => {
+      touch(tab, 0.0, 0.0)
+      tab.finger_up()
+    }
+    key => tab.press(key)
+  }
+
+  expect caption(tab).starts_with("This ")
+  await_hint(tab)
+  expect caption(tab) == no_hint
+  tab.press("n")
+  expect caption(tab).starts_with("This ")
+
+  // So is the search, when Hint is pressed again.
+  tab.press("h")
+  expect caption(tab).starts_with("Trying shots")
+}
+
+test "the verdict, its button and the sentence all fit the window, and nothing moves for a pick" {
+  set_time_limit(120s)
+  tab = open_game()
+  open_puzzle(tab, 4)
+  fire(tab, push)
+  for (width, height) in [(375, 812), (768, 1024), (1280, 800), (1366, 650), (1920, 1080)] {
+    tab.resize(width, height)
+    wait(1s)
+    before = [css("canvas"), "Next puzzle"].map(target => tab.bounding_box(target))
+    tab.press("n")
+    expect [css("canvas"), "Next puzzle"].map(target => tab.bounding_box(target)) == before
+
+    (sentence, bar) = (tab.bounding_box(css(".caption")), tab.bounding_box(css(".verdict")))
+    expect not sentence.overlaps(bar) and not tab.overflows_horizontally(css("html"))
+    for box in [sentence, bar] { expect box.y + box.height <= F64(height) }
+    tab.press("escape")
+  }
 }
