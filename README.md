@@ -23,7 +23,11 @@ It's written in Stet, whose pages are experimental, and it has only been tried i
   and atoms too, with the flaws first.
 - **Tap an atom or a hole** with a finger, without pulling, to see the same. That stays until the
   next press in the chamber, Escape, N or P, or a change of cluster or puzzle. A tap aims too, and
-  never fires. One that ends a film does nothing else.
+  never fires, but one that slips by 0.7 widths is a pull, and in a wide chamber that's only a few
+  pixels. One that ends a film does nothing else.
+- **The sentence about what's picked** is shown under a verdict too. It takes the place of a hint's
+  message or "The chamber is full" until nothing is picked. Pressing Hint, or its answer, takes that
+  line back until the next pick, and the answer ends a replay.
 - **Replay** the last shot slowly, or scrub through it under the curve of its heat. In a film or a
   replay, the view follows the atoms that stay, so that they're always in the picture.
 - **Undo** is free, and takes back Start over too, which doesn't ask first. **Redo**, or Y, brings

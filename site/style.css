@@ -100,7 +100,7 @@ h1 { margin: 0 auto 0 0; font-size: 1.25rem }
 .stage {
   position: relative;
   justify-self: center;
-  width: min(100%, max(20rem, 100dvh - var(--above-stage) - 4rem));
+  width: min(100%, max(20rem, 100dvh - var(--above-stage) - 5rem));
 }
 
 canvas {
@@ -116,7 +116,9 @@ canvas {
 canvas.editing { cursor: pointer; touch-action: manipulation; -webkit-tap-highlight-color: transparent }
 
 .footer { display: grid; align-content: center; justify-items: center; min-height: 3.25rem }
-.caption { margin: 0; color: var(--dim); font-size: 1rem; text-align: center }
+
+/* Under a verdict, its line is kept clear, so that nothing moves when an atom is picked. */
+.caption { min-height: 1lh; margin: 0; color: var(--dim); font-size: 1rem; text-align: center }
 .caption.refused { color: var(--seam) }
 
 .verdict {
@@ -125,6 +127,7 @@ canvas.editing { cursor: pointer; touch-action: manipulation; -webkit-tap-highli
   align-items: center;
   justify-content: center;
   gap: 0.25rem 1rem;
+  margin-bottom: 0.25rem;
   padding: 0.4rem 0.5rem 0.4rem 1rem;
   border: 1px solid var(--fired);
   border-radius: 0.75rem;

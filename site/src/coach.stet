@@ -5,7 +5,9 @@ import ./advice
 import ./cluster { Cluster }
 import ./game
 import ./hand
+import ./lens
 import ./place { Place }
+import ./projector
 import ./shot { Shot }
 
 // Two puzzles can have the same cluster, and different goals.
@@ -39,7 +41,10 @@ pub live message: Str? = if @is_searching_here {
 }
 
 pub fn ask() {
-  if @can_ask and not @is_searching_here { search() }
+  if not @can_ask { return }
+
+  lens.interrupt()
+  if not @is_searching_here { search() }
 }
 
 action search() {
@@ -53,10 +58,17 @@ action search() {
   shot =
     await worker.run(() => advice.best_shot(goal, cluster)) else advice.best_shot(goal, cluster)
 
+  // A tap aims the gun, so the answer waits until that ends or turns into a pull.
+  await until hand.grip?.is_tap != true
+
   // The player may have moved on meanwhile.
   if @question != asked or not game.can_fire or hand.grip is not none { return }
   @hint = Hint { question: asked, shot }
   if shot is some(found) { game.set_aim(found) }
+
+  // A pick or a replay would hide the answer.
+  lens.interrupt()
+  projector.stop()
 }
 
 pub view HintButton() {

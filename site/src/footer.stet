@@ -4,11 +4,12 @@ import ./coach
 import ./damage { Damage }
 import ./game
 import ./hand
+import ./lens
 import ./projector
 import ./verdict { Verdict }
 import ./workshop
 
-pub live is_celebrating = game.is_solved and projector.frame is none and hand.grip is none
+pub live is_celebrating = game.is_solved and projector.frame is none and hand.grip?.is_tap != false
 
 // `remark` is about whatever is being looked at.
 pub view Footer(remark: Str?) {
@@ -18,9 +19,7 @@ pub view Footer(remark: Str?) {
       <span class="sr-only">{coach.message else ""}</span>
       if workshop.is_open { <EditingCaption remark={remark}/> }
     </div>
-    if not workshop.is_open and (game.is_full or not @is_celebrating) {
-      <p class="caption">{caption(remark)}</p>
-    }
+    if not workshop.is_open { <p class="caption">{caption(remark)}</p> }
   </div>
 }
 
@@ -51,6 +50,10 @@ fn caption(remark: Str?) -> Text {
     return "This is a replay. Click the chamber to go back to aiming."
   }
 
+  if remark is some(words) and not (lens.is_interrupted and coach.message is not none) {
+    return words
+  }
+
   if game.is_full { return "The chamber is full, at {max_atoms} atoms." }
   if hand.grip is some(grip) {
     if grip.is_on_rim { return "Slide the gun around the rim." }
@@ -58,5 +61,6 @@ fn caption(remark: Str?) -> Text {
     return "Now pull back. The further you pull, the faster it flies."
   }
 
-  coach.message else remark else "Press on your target, pull back like a slingshot, and let go."
+  if @is_celebrating { return "" }
+  coach.message else "Press on your target, pull back like a slingshot, and let go."
 }

@@ -148,6 +148,16 @@ test "a hint's answer is shown when it arrives, whatever was being looked at" {
   expect caption(tab).starts_with("Trying shots")
 }
 
+test "an answer that arrives while a finger is down for a tap is shown when it lifts" {
+  tab = open_game()
+  tab.press("h")
+  touch(tab, 0.0, 0.0)
+  wait(200ms)
+  tab.finger_up()
+  await_hint(tab)
+  expect caption(tab).starts_with("The gun is aimed") and tab.value("Direction") == "71"
+}
+
 test "the verdict, its button and the sentence all fit the window, and nothing moves for a pick" {
   set_time_limit(120s)
   tab = open_game()
