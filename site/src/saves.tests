@@ -3,7 +3,12 @@ import json
 import test_tabs { BrowserTab, css }
 import ./edits { Edit, block, edited, save_with, written }
 import ./point { Point }
-import ./player { books, goals, open_game, open_puzzle, shoot, slot_key, stars, verdict }
+import ./player {
+  all_that_is_saved, books, fire, follow, goals, notices, open_game, open_puzzle, shared_list,
+  shoot, slot_key, stars, verdict,
+}
+import ./samples { address_of, buried_challenge, miss, push }
+import ./shot { Shot }
 
 with test_tabs
 
@@ -130,4 +135,82 @@ test "a save that can't be read at all is set aside" {
   expect books(tab)[0] == nothing_fired and not says_damaged(tab)
   shoot(tab, 70, 0, 2)
   expect tab.stored(:local, "{slot_key}.unread") == "not a save"
+}
+
+// Makes the same change to every save that has `from`, and reloads.
+fn change_saves(tab: BrowserTab, from: Str, to: Str) {
+  changed = all_that_is_saved(tab).filter(((_, text)) => text?.contains(from) == true)
+  expect not changed.is_empty()
+  for (key, text) in changed {
+    tab.store(:local, key, text?.replace(from, to), is_heard: false)
+  }
+
+  tab.reload()
+}
+
+fn misses(count: Int) -> Text {
+  `"fired":` + "{count}" + `,"stuck":0,"never_stuck":` + "{count}"
+}
+
+test "counts that balance but are too large to have been played start that puzzle afresh" {
+  set_time_limit(120s)
+  tab = open_game()
+  open_puzzle(tab, 5)
+  fire(tab, Shot { bearing: 74, offset: -14, speed: 3 })
+  match each("the nine", "shared", "try") {
+    "shared" => follow(tab, address_of(buried_challenge()))
+    place => {
+      open_puzzle(tab, 4)
+      if place == "try" {
+        for button in ["Make a puzzle", "Try it"] { tab.click(button) }
+      }
+    }
+  }
+
+  fire(tab, miss)
+  change_saves(tab, misses(1), misses(Int.max_value()))
+  expect books(tab)[0] == nothing_fired and says_damaged(tab) and notices(tab) == []
+  fire(tab, push)
+  expect books(tab)[0] == "1 fired = 1 added + 0 lost"
+  open_puzzle(tab, 5)
+  expect verdict(tab) == ["Flawless in 1 shot! Par is 2."] and stars(tab, 5) == 3
+}
+
+test "a thousand misses are kept" {
+  tab = open_game()
+  open_puzzle(tab, 4)
+  fire(tab, miss)
+  change_saves(tab, misses(1), misses(1000))
+  fire(tab, miss)
+  expect books(tab)[0] == "1001 fired = 0 added + 1001 lost" and not says_damaged(tab)
+}
+
+// It has stars in "Buried", a solved draft, and a solved shared puzzle, which is open.
+fn open_with_everything() -> BrowserTab {
+  tab = open_game()
+  open_puzzle(tab, 4)
+  for button in ["Make a puzzle", "Try it"] { tab.click(button) }
+  fire(tab, push)
+  open_puzzle(tab, 4)
+  fire(tab, push)
+  follow(tab, address_of(buried_challenge()))
+  fire(tab, push)
+  expect notices(tab) == []
+  tab
+}
+
+test "when the nine's save can't be read, the page says so until that's dismissed" {
+  set_time_limit(120s)
+  tab = open_with_everything()
+  others = all_that_is_saved(tab).filter(((key, _)) => key != slot_key)
+  change_saves(tab, `"last_opened":"buried"`, `"last_opened":"x"`)
+  unread = saved_text(tab)
+  expect stars(tab, 4) == 0 and notices(tab).size == 1
+  expect notices(tab)[0].contains("couldn't be read")
+
+  tab.click("Dismiss")
+  tab.reload()
+  expect notices(tab) == [] and tab.stored(:local, "{slot_key}.unread") == unread
+  expect others.all(((key, text)) => tab.stored(:local, key) == text)
+  expect shared_list(tab)[0].ends_with("★★★")
 }
