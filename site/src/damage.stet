@@ -1,6 +1,6 @@
 // Tells whether a cluster's atoms are where playing could have left them.
 import ./bonds { hangs_together }
-import ./cluster { max_atoms }
+import ./cluster { Cluster, max_atoms }
 import ./point { Point, is_nearer }
 
 const least_spacing = 800
@@ -32,6 +32,15 @@ pub spec fn is_undamaged(atoms: [Point]) -> Bool {
     and (every atom in atoms { atom.x * atom.x + atom.y * atom.y <= 150_000 * 150_000 })
     and are_apart(atoms)
     and all_hang_together(atoms)
+}
+
+// Its atoms are undamaged, and no count is over a billion, so that no shot can overflow one.
+pub spec fn is_fit_to_play(cluster: Cluster) -> Bool {
+  is_undamaged(cluster.atoms)
+    and cluster.fired <= 1_000_000_000
+    and cluster.stuck <= 1_000_000_000
+    and cluster.never_stuck <= 1_000_000_000
+    and cluster.knocked_out <= 1_000_000_000
 }
 
 spec fn all_hang_together(atoms: [Point]) -> Bool {

@@ -198,7 +198,7 @@ pub fn Bench.from_saved(text: Str) -> Bench? {
 // Returns none if the draft's start is damaged.
 fn read_draft(text: Str) -> Draft? {
   claim if result is some(draft) {
-    damage.is_undamaged(draft.setup.atoms) and damage.is_undamaged(draft.run.cluster.atoms)
+    damage.is_undamaged(draft.setup.atoms) and damage.is_fit_to_play(draft.run.cluster)
   }
 
   JustStart { title, setup, chosen_par } = try json.try_decode<JustStart>(text)

@@ -59,6 +59,7 @@ pub fn Written.is_damaged(self) -> Bool {
     and @originals_left <= @atoms.size
 
   not is_balanced
+    or [@fired, @stuck, @never_stuck, @knocked_out].any(count => count > 1_000_000_000)
     or @atoms.is_empty()
     or @atoms.size > 150
     or @atoms.any(atom => @atoms.count(other => distance(atom, other) < 800.0) > 1)
@@ -67,14 +68,14 @@ pub fn Written.is_damaged(self) -> Bool {
 }
 
 // Most of these edits can fall on either side of a limit.
-pub type Edit = nothing | nudge | fling | shift | recount | drop | resize
+pub type Edit = nothing | nudge | fling | shift | recount | drop | resize | inflate
 
 pub fn edited(kind: Edit, seed: u64) -> Written {
   var rng = random.new(seed)
   var atoms = block(2 + rng.below(8), across: 1 + rng.below(4))
   index = rng.below(atoms.size)
   match kind {
-    :nothing | :recount => {}
+    :nothing | :recount | :inflate => {}
     :nudge => atoms[index] = atoms[index].plus(Point { x: rng.below(701) - 350, y: 0 })
     :fling => atoms[index].y = [-1, 1][rng.below(2)] * Int(10).pow(3 + rng.below(16))
     :shift => {
@@ -86,6 +87,16 @@ pub fn edited(kind: Edit, seed: u64) -> Written {
   }
 
   var cluster = written(atoms)
+  if kind == :inflate {
+    // The books still balance.
+    count = [1000, 1_000_000_000, 1_000_000_001, Int.max_value() - 200][rng.below(4)]
+    return match rng.below(3) {
+      0 => Written { ..cluster, fired: count, never_stuck: count }
+      1 => Written { ..cluster, fired: count, stuck: count, never_stuck: 0, knocked_out: count }
+      else => Written { ..cluster, starting_size: cluster.starting_size + count, knocked_out: count }
+    }
+  }
+
   if kind != :recount { return cluster }
 
   step = [-2, -1, 1][rng.below(3)]

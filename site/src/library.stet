@@ -175,7 +175,7 @@ fn read_entry(text: Str) -> Entry? {
     damage.is_undamaged(entry.puzzle.atoms)
       and not is_solved(entry.puzzle.atoms, entry.puzzle.goal)
       and entry.puzzle.solution.size <= entry.puzzle.identity().par
-      and damage.is_undamaged(entry.cluster.atoms)
+      and damage.is_fit_to_play(entry.cluster)
   }
 
   JustPuzzle { puzzle } = try json.try_decode<JustPuzzle>(text)

@@ -38,12 +38,11 @@ fn Progress.read_clusters(edit self, saved: Unread) {
   claim @last_opened == old @last_opened and identical(@fewest_shots, old @fewest_shots)
 
   // No damaged cluster gets in.
-  claim every _, cluster in @clusters { damage.is_undamaged(cluster.atoms) }
+  claim every _, cluster in @clusters { damage.is_fit_to_play(cluster) }
 
   // Each cluster is kept just as it was saved, unless it's damaged, and then it's listed as that.
   claim every name, raw in saved.clusters {
-    if json.try_decode<Cluster>(raw.text()) is some(cluster)
-        and damage.is_undamaged(cluster.atoms) {
+    if json.try_decode<Cluster>(raw.text()) is some(cluster) and damage.is_fit_to_play(cluster) {
       @clusters.get(name) == cluster and not @damaged.has(name)
     } else {
       not @clusters.has(name) and @damaged.has(name)

@@ -214,3 +214,80 @@ test "when the nine's save can't be read, the page says so until that's dismisse
   expect others.all(((key, text)) => tab.stored(:local, key) == text)
   expect shared_list(tab)[0].ends_with("★★★")
 }
+
+test "whichever save can't be read, one sentence says so, through moves and reloads" {
+  set_time_limit(240s)
+  tab = open_with_everything()
+  keys = tab.stored_keys(:local)
+  expect keys.size == 4
+
+  is_heard = each(false, true)
+  tab.store(:local, each(keys), "not a save", is_heard: is_heard)
+  if not is_heard { tab.reload() }
+  told = notices(tab)
+  expect told.size == 1
+
+  open_puzzle(tab, 2)
+  fire(tab, miss)
+  follow(tab, address_of(buried_challenge()))
+  tab.reload()
+  expect notices(tab) == told
+  tab.click("Dismiss")
+  tab.reload()
+  expect notices(tab) == []
+}
+
+test "that sentence can be dismissed when nothing can be saved" {
+  tab = open_game()
+  tab.store(:local, slot_key, "not a save")
+  tab.set_storage_full(true)
+  tab.click(css(".notice button"))
+  expect notices(tab) == [] and saved_text(tab) == "not a save"
+}
+
+// Gives a field this number, wherever it has one.
+fn with_number(text: Str, field: Str, number: Int) -> Text {
+  label = "\"{field}\":"
+  parts = text.split_text(label).list()
+  var changed = Text(parts[0])
+  for part in parts[1..] {
+    end = part.bytes.skip(0, digits)
+    changed.add(if end == 0 { "{label}{part}" } else { "{label}{number}{part[end..]}" })
+  }
+
+  changed
+}
+
+const digits = ascii_set("-0123456789")
+
+test "whatever number any save holds, every puzzle can still be fired at" {
+  set_time_limit(240s)
+  tab = open_with_everything()
+  sound = all_that_is_saved(tab)
+  number = each(Int.min_value(), Int.max_value())
+  for fields in [
+    "x", "goal", "par", "best", "buried", "speed", "originals_left", "starting_size", "fired",
+    "knocked_out", "fired stuck knocked_out",
+  ] {
+    for (key, text) in sound {
+      var changed = text else continue
+      for field in fields.words() { changed = with_number(changed, field, number) }
+      tab.store(:local, key, changed, is_heard: false)
+    }
+
+    tab.reload()
+    expect_to_fire(tab)
+    open_puzzle(tab, 4)
+    expect_to_fire(tab)
+    if tab.count("Workshop") == 0 { continue }
+
+    for button in ["Workshop", "Try it"] { tab.click(button) }
+    expect_to_fire(tab)
+  }
+}
+
+fn expect_to_fire(tab: BrowserTab) {
+  before = books(tab)
+  for key in ["f", "escape"] { tab.press(key) }
+  expect books(tab) != before
+}
