@@ -156,16 +156,18 @@ A shot is worked out in full, in fixed steps, before its film is shown.
 
 ### A damaged crystal costs only its own puzzle
 
-A saved cluster is *damaged* if its counts don't balance, it has no atoms or more than 150, it isn't
-one piece, two centers are less than 0.8 widths apart, or one is over 150 widths from the middle of
-the chamber. So is one that can't be read as a cluster, in a save that's otherwise readable. That
-puzzle starts afresh, and says why whenever it's open, until the next move there. All stars and all
-other clusters are kept, and the same goes for a save that another tab writes. Any other cluster is
-judged as it was saved. A save that can't be read at all is set aside whole, stars included.
+A saved cluster is *damaged* if its counts don't balance, it has fired or knocked out more than
+1,000,000,000 atoms, it has no atoms or more than 150, it isn't one piece, two centers are less than
+0.8 widths apart, or one is over 150 widths from the middle of the chamber. So is one that can't be
+read as a cluster, in a save that's otherwise readable. That puzzle starts afresh, and says why
+whenever it's open, until the next move there. All stars and all other clusters are kept, and the
+same goes for a save that another tab writes. Any other cluster is judged as it was saved, at rest or
+not. A save that can't be read at all is set aside whole, stars included.
 
 - **Proved:** once a save has been split into its clusters and the rest, each cluster is kept as it
   was saved unless it's damaged. A damaged one is dropped, and its puzzle is noted as damaged. That
-  changes no stars. The check of where the atoms are passes exactly those within the limits above.
+  changes no stars. The check of the atoms and the counts passes exactly those within the limits
+  above, and no shared puzzle or try is read back with a cluster that's outside them.
 - **Checked at run time:** that a saved cluster's counts balance, as it's read.
 - **Only tested:** splitting the save, that the check can't overflow, and that playing never makes a
   damaged cluster.

@@ -1,4 +1,4 @@
-// Tells whether a cluster's atoms are where playing could have left them.
+// Tells whether a cluster is one that playing could have left.
 import ./bonds { hangs_together }
 import ./cluster { Cluster, max_atoms }
 import ./point { Point, is_nearer }
@@ -6,7 +6,17 @@ import ./point { Point, is_nearer }
 const least_spacing = 800
 const furthest_out = 150_000
 
+// At a shot a second, this would take over thirty years.
+const max_count = 1_000_000_000
+
 pub type Damage = no_atoms | too_many | too_far_out | too_close | in_pieces
+
+pub fn is_playable(cluster: Cluster) -> Bool {
+  claim result == is_fit_to_play(cluster)
+
+  // The books balance, so these two limit the other counts.
+  cluster.fired <= max_count and cluster.knocked_out <= max_count and is_sound(cluster.atoms)
+}
 
 pub fn is_sound(atoms: [Point]) -> Bool {
   claim result == is_undamaged(atoms)

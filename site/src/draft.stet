@@ -207,7 +207,7 @@ fn read_draft(text: Str) -> Draft? {
   var draft = Draft { title, setup, run: first_run(setup), chosen_par }
   if json.try_decode<JustTry>(text) is some(saved)
       and saved.run.shots.size == saved.run.cluster.fired
-      and damage.is_sound(saved.run.cluster.atoms) {
+      and damage.is_playable(saved.run.cluster) {
     (draft.run, draft.try_was_damaged) = (saved.run, saved.try_was_damaged)
   } else {
     draft.try_was_damaged = true

@@ -182,7 +182,7 @@ fn read_entry(text: Str) -> Entry? {
   if not damage.is_sound(puzzle.atoms) or is_solved(puzzle.atoms, puzzle.goal) { return none }
   if not puzzle.is_within_par() { return none }
 
-  if json.try_decode<Entry>(text) is some(entry) and damage.is_sound(entry.cluster.atoms) {
+  if json.try_decode<Entry>(text) is some(entry) and damage.is_playable(entry.cluster) {
     return Entry { ..entry, puzzle }
   }
 

@@ -53,7 +53,7 @@ fn Progress.read_clusters(edit self, saved: Unread) {
   @damaged.retain(name => not saved.clusters.has(name))
   for name, raw in saved.clusters {
     // A Cluster can't be read unless its counts balance.
-    if json.try_decode<Cluster>(raw.text()) is some(cluster) and damage.is_sound(cluster.atoms) {
+    if json.try_decode<Cluster>(raw.text()) is some(cluster) and damage.is_playable(cluster) {
       @clusters[name] = cluster
     } else {
       @damaged.push(name)
