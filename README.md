@@ -162,7 +162,9 @@ A saved cluster is *damaged* if its counts don't balance, it has fired or knocke
 read as a cluster, in a save that's otherwise readable. That puzzle starts afresh, and says why
 whenever it's open, until the next move there. All stars and all other clusters are kept, and the
 same goes for a save that another tab writes. Any other cluster is judged as it was saved, at rest or
-not. A save that can't be read at all is set aside whole, stars included.
+not. If the nine's save can't be read at all, it's set aside whole, stars included, and a sentence
+says so until it's dismissed. The nine start afresh, unless the tab was already open, in which case it
+keeps what it had. There's also a sentence if the note of which puzzle was open can't be read.
 
 - **Proved:** once a save has been split into its clusters and the rest, each cluster is kept as it
   was saved unless it's damaged. A damaged one is dropped, and its puzzle is noted as damaged. That
@@ -170,7 +172,7 @@ not. A save that can't be read at all is set aside whole, stars included.
   above, and no shared puzzle or try is read back with a cluster that's outside them.
 - **Checked at run time:** that a saved cluster's counts balance, as it's read.
 - **Only tested:** splitting the save, that the check can't overflow, and that playing never makes a
-  damaged cluster.
+  damaged cluster. That no number in a save stops the page, and that each unreadable save is told of.
 
 ### A link's puzzle starts unsolved, and can be solved within par
 

@@ -16,6 +16,16 @@ pub view Notices() {
         "That link wasn't opened, because {reason_for(refusal)}. Nothing has changed."
       </Notice>
     }
+    if saves.has_lost_nine {
+      <Notice on.dismiss={saves.dismiss_lost_nine()}>
+        "The nine puzzles' save couldn't be read, so it has been set aside. Any missing stars were in it."
+      </Notice>
+    }
+    if saves.has_lost_bookmark {
+      <Notice on.dismiss={saves.dismiss_lost_bookmark()}>
+        "The note of which puzzle you had open was damaged, so it has been dropped."
+      </Notice>
+    }
     if saves.bench.has_lost_draft {
       <Notice on.dismiss={saves.dismiss_lost_draft()}>
         "Your draft's save was damaged, so it has been dropped."

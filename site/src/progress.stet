@@ -14,6 +14,10 @@ pub type Progress {
   // The puzzles whose clusters were dropped as damaged, and that haven't had one since. This is
   // saved, so that the player is still told when they come to one later.
   damaged: List<Text> = [],
+
+  // This took the place of a save that couldn't be read, and the player has yet to dismiss the
+  // sentence about it.
+  pub has_lost_save: Bool = false,
 }
 
 pub Progress is Json { is_saved = true }

@@ -31,13 +31,34 @@ fn take_in_draft() {
   game.catch_up()
 }
 
-// What was last opened, unless that was one of the nine.
-data Bookmark is Json { place: Place? = none }
+data Bookmark is Json {
+  // What was last opened, unless that was one of the nine.
+  place: Place? = none,
 
-live bookmark = storage.slot("one-atom-at-a-time/open", Bookmark {})
+  // It couldn't be read, and the player has yet to dismiss the sentence about it.
+  was_lost: Bool = false,
+}
+
+fn Bookmark.from_saved(text: Str) -> Bookmark? {
+  json.try_decode<Bookmark>(text) else Bookmark { was_lost: true }
+}
+
+live bookmark = storage.slot("one-atom-at-a-time/open", Bookmark {}, from_text: Bookmark.from_saved)
 
 pub live library = lists.library
 pub live bench = @made.value
+
+// If storage is full, an unreadable save stays there, though the page has moved on from it.
+live is_nine_unread = @nine.is_unreadable and not @nine.has_failed
+
+pub live has_lost_nine = @is_nine_unread or @nine.value.has_lost_save
+pub live has_lost_bookmark = @bookmark.value.was_lost
+
+// Saving sets an unreadable save aside, so the new one has to remember that.
+fn change_nine(change: pure fn(edit Progress)) {
+  if @is_nine_unread { @nine.change(it => it.has_lost_save = true) }
+  @nine.change(change)
+}
 
 // A tab that the browser froze may have missed another's saves, so each move calls this first.
 pub fn read_again() {
@@ -53,10 +74,12 @@ pub fn last_opened() -> Place {
 
 pub fn note_opened(place: Place) {
   if place is :numbered(puzzle) {
-    @nine.change(it => it.last_opened = puzzle)
-    if @bookmark.value.place is not none { @bookmark.set(Bookmark {}) }
+    change_nine(it => it.last_opened = puzzle)
+    if @bookmark.value.place is not none {
+      @bookmark.set(Bookmark { ..@bookmark.value, place: none })
+    }
   } else {
-    @bookmark.set(Bookmark { place })
+    @bookmark.set(Bookmark { ..@bookmark.value, place })
   }
 }
 
@@ -107,7 +130,7 @@ pub fn was_damaged(place: Place) -> Bool {
 pub fn keep(place: Place, run: Run) {
   cluster = run.cluster
   match place {
-    :numbered(puzzle) => @nine.change(it => it.keep(puzzle, cluster))
+    :numbered(puzzle) => change_nine(it => it.keep(puzzle, cluster))
     :shared(puzzle) => lists.change(it => it.keep(puzzle, cluster))
     :workshop => change_draft(draft => draft.set_up(Setup { ..draft.setup, atoms: cluster.atoms }))
     :trial(setup) => change_draft(draft => draft.keep(setup, run))
@@ -139,5 +162,7 @@ pub fn change_draft(change: pure fn(edit Draft)) {
   game.catch_up()
 }
 
+pub fn dismiss_lost_nine() { change_nine(it => it.has_lost_save = false) }
+pub fn dismiss_lost_bookmark() { @bookmark.change(it => it.was_lost = false) }
 pub fn dismiss_lost_draft() { @made.change(it => it.has_lost_draft = false) }
 pub fn dismiss_lost_solution() { change_draft(draft => draft.has_lost_solution = false) }
