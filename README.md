@@ -7,7 +7,8 @@ that has no flaws and enough atoms. Players can make more, and hand them on as l
 
 Nothing tells the atoms to make rows. They only attract at a distance and repel up close.
 
-It's written in Stet, whose pages are experimental, and it has only been tried in Chromium.
+It's written in Stet, whose pages are experimental, and it has only been tried in Chromium. It needs
+WebAssembly, and is blank in a browser that has none.
 
     stet run --watch    # serves it at http://127.0.0.1:8080, and needs Node 22.15 or later
     stet test           # the page's tests need Chromium

@@ -27,7 +27,7 @@ pub table lesson(puzzle: Puzzle) -> Str {
   :chipped      => "Three gaps, on three sides. Come at each one squarely, or your atom will catch on the rim."
   :well         => "This shaft is too narrow to drift down. Plug it, and then ram the plug deeper with firm shots."
   :buried       => "No atom can reach this hole. But hit the end of a row that leads to it, and the whole row slips along by one."
-  :seam         => "Two crystals met at the wrong angle. Gentle shots won't move them. Heat the seam with a hard one."
+  :seam         => "Two crystals met at the wrong angle. Gentle shots rarely move them. Heat the seam with a hard one."
   :moth_eaten   => "Some holes can be filled and some must be pushed. Too hard a push knocks atoms out of the far side."
   :three_grains => "Three crystals disagree about which way rows run. Shake them until one wins, and then repair the damage."
   :flash_frozen => "This one cooled too fast to get anything right. Shake it, see what's left, and mend that."

@@ -34,7 +34,7 @@ test "every puzzle starts unsolved, and can be solved within par" {
   expect stars_for(cluster.fired, puzzle.par) == 3
 }
 
-test "gentle shots don't heal the seam, as its lesson says" {
+test "gentle shots at the middle don't heal the seam" {
   shot = Shot { bearing: 20 * each(0..18), offset: 0, speed: each(1, 3) }
   expect not flaws.find(Puzzle.seam.start().after(shot).atoms).seam_atoms.is_empty()
 }

@@ -47,6 +47,14 @@ test "a dent that isn't pink still leaves its puzzle unsolved, by the seam besid
   expect verdict(tab) == [] and stars(tab, 5) == 0
 }
 
+test "a rare gentle shot does solve the seam, as its lesson allows" {
+  tab = open_game()
+  open_puzzle(tab, 5)
+  expect tab.has_text(css(".lesson"), "Gentle shots rarely move them.")
+  fire(tab, Shot { bearing: 74, offset: -14, speed: 3 })
+  expect stars(tab, 5) == 3
+}
+
 test "a needle that's hit from the side is flawless once it has straightened" {
   set_time_limit(120s)
   var progress = Progress()
