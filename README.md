@@ -24,8 +24,8 @@ WebAssembly, and is blank in a browser that has none.
   and atoms too, with the flaws first.
 - **Tap an atom or a hole** with a finger, without pulling, to see the same. That stays until the
   next press in the chamber, Escape, N or P, or a change of cluster or puzzle. A tap aims too, and
-  never fires, but one that slips by 0.7 widths is a pull, and in a wide chamber that's only a few
-  pixels. One that ends a film does nothing else.
+  doesn't fire. One that ends a film does nothing else. A finger that slips by 0.7 widths has pulled,
+  and in a wide chamber that's only a few pixels.
 - **The sentence about what's picked** is shown under a verdict too. It takes the place of a hint's
   message or "The chamber is full" until nothing is picked. Pressing Hint, or its answer, takes that
   line back until the next pick, and the answer ends a replay.
@@ -88,7 +88,8 @@ are. Damage to one costs only that one, with a sentence. A try or a shared puzzl
 a solution is dropped. A draft or a shared puzzle is dropped if its start is damaged, which takes in
 its title, goal and par, and a shared puzzle's shots, which can't outnumber its par. The draft and
 each link's puzzle are saved apart from the nine and from each other, so a save that can't be read at
-all costs only what's in it. A list that an earlier version saved stays in one piece. A link or a save from before a par could be chosen has none chosen.
+all costs only what's in it. A list that an earlier version saved stays in one piece. A link or a
+save from before a par could be chosen has none chosen.
 
 ## The rules that it keeps
 
@@ -164,8 +165,8 @@ read as a cluster, in a save that's otherwise readable. That puzzle starts afres
 whenever it's open, until the next move there. All stars and all other clusters are kept, and the
 same goes for a save that another tab writes. Any other cluster is judged as it was saved, at rest or
 not. If the nine's save can't be read at all, it's set aside whole, stars included, and a sentence
-says so until it's dismissed. The nine start afresh, unless the tab was already open, in which case it
-keeps what it had. There's also a sentence if the note of which puzzle was open can't be read.
+says so until it's dismissed. The nine start afresh, unless the tab was already open, in which case
+it keeps what it had. There's also a sentence if the note of which puzzle was open can't be read.
 
 - **Proved:** once a save has been split into its clusters and the rest, each cluster is kept as it
   was saved unless it's damaged. A damaged one is dropped, and its puzzle is noted as damaged. That
@@ -173,7 +174,8 @@ keeps what it had. There's also a sentence if the note of which puzzle was open 
   above, and no shared puzzle or try is read back with a cluster that's outside them.
 - **Checked at run time:** that a saved cluster's counts balance, as it's read.
 - **Only tested:** splitting the save, that the check can't overflow, and that playing never makes a
-  damaged cluster. That no number in a save stops the page, and that each unreadable save is told of.
+  damaged cluster. That the largest and smallest numbers in a save don't stop the page, and that
+  each save that can't be read gets a sentence.
 
 ### A link's puzzle starts unsolved, and can be solved within par
 
@@ -199,14 +201,15 @@ This holds for a chosen par too, so a maker can't share a par that they haven't 
 
 ### Making, opening or removing a puzzle changes no other
 
-Opening a link saves a list of just its puzzle, under a new key, and "Shared puzzles" is all the saved
-lists joined. So it overwrites no other tab's puzzles or stars.
+Opening a link saves a list of just its puzzle, under a new key, and "Shared puzzles" is all the
+saved lists joined. So it overwrites no other tab's puzzles or stars.
 
 - **Proved, of one saved list:** adding a shared puzzle, removing one or playing one changes no
   other's cluster or stars. A move doesn't bring back one that's been removed. Its best score is only
   set by solving it, and a later shot never makes that worse.
 - **Proved, of joining the lists:** every puzzle in any of them is in the result, with a best score
-  that's at least as good, and each puzzle in the result is just as one of them has it.
+  that's at least as good, and each puzzle in the result is just as one of them has it. Reading the
+  lists from storage, and writing them back, is only tested.
 - **Only tested:** that opening a link costs nothing that another tab is opening, solving or removing
   at that moment, and changes nothing if its puzzle is listed already. The list's order. That none of
   this, and nothing in the workshop, changes the nine, and that the workshop doesn't change a shared
@@ -272,8 +275,8 @@ It's all in site/src.
 
 It's a flat toy of a real crystal. The pair energy is 1/r¹⁶ − 2/r⁸, and cooling is friction on the
 atoms that touch. The last ringing, which is too faint to see, is ended by stopping them at the
-bottom of each swing, in longer steps if it goes on for long. The push between two atoms stops growing at 0.7 widths, which only matters to
-a start that was packed by hand.
+bottom of each swing, in longer steps if it goes on for long. The push between two atoms stops
+growing at 0.7 widths, which only matters to a start that was packed by hand.
 
 The page uses Stet's look, tabs, dialog, shortcuts, toasts, icons and extra/undo. It leaves out
 extra/gestures, which is for panning and pinching, since a slingshot has to ignore a second finger.

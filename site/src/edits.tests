@@ -93,7 +93,11 @@ pub fn edited(kind: Edit, seed: u64) -> Written {
     return match rng.below(3) {
       0 => Written { ..cluster, fired: count, never_stuck: count }
       1 => Written { ..cluster, fired: count, stuck: count, never_stuck: 0, knocked_out: count }
-      else => Written { ..cluster, starting_size: cluster.starting_size + count, knocked_out: count }
+      else => Written {
+        ..cluster,
+        starting_size: cluster.starting_size + count,
+        knocked_out: count,
+      }
     }
   }
 
