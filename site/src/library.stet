@@ -102,10 +102,6 @@ pub fn Library.joined(lists: [Library]) -> Library {
 
   var library = Library { has_dropped: lists.any(list => list.has_dropped) }
   for done, list in lists {
-    invariant every earlier in lists[..done] {
-      every entry in earlier.entries { library.does_justice_to(entry) }
-    }
-
     for at, next in list.entries.reversed() {
       invariant every earlier in lists[..done] {
         every entry in earlier.entries { library.does_justice_to(entry) }
