@@ -24,8 +24,7 @@ WebAssembly, and is blank in a browser that has none.
   and atoms too, with the flaws first.
 - **Tap an atom or a hole** with a finger, without pulling, to see the same. That stays until the
   next press in the chamber, Escape, N or P, or a change of cluster or puzzle. A tap aims too, and
-  doesn't fire. One that ends a film does nothing else. A finger that slips by 0.7 widths has pulled,
-  and in a wide chamber that's only a few pixels.
+  doesn't fire unless the finger slips by 0.7 widths. One that ends a film does nothing else.
 - **The sentence about what's picked** is shown under a verdict too. It takes the place of a hint's
   message or "The chamber is full" until nothing is picked. Pressing Hint, or its answer, takes that
   line back until the next pick, and the answer ends a replay.
@@ -46,7 +45,7 @@ tab's move in that puzzle. The chamber holds 150 atoms.
 
 - **Make a puzzle** copies the open puzzle's cooled cluster and its goal into the *draft*, and opens
   the workshop. During a film, that's the cluster that the shot leaves. There's one draft, so
-  replacing it asks first, and forgets its title, its par, its solution and its Undo. **Workshop**
+  replacing it asks first, and forgets its title, its par, its solution and this tab's Undo. **Workshop**
   goes back to it.
 - **The title** has 1 to 40 Unicode characters, counted as code points, and is taken as it's typed.
   **The goal** is 1 to 150 atoms, and is taken at Enter or on leaving its field. Anything else leaves
@@ -90,6 +89,17 @@ its title, goal and par, and a shared puzzle's shots, which can't outnumber its 
 each link's puzzle are saved apart from the nine and from each other, so a save that can't be read at
 all costs only what's in it. A list that an earlier version saved stays in one piece. A link or a
 save from before a par could be chosen has none chosen.
+
+## Known limits
+
+- In a wide chamber, a tap that slips a few pixels fires.
+- A tab keeps its Undo if another replaces the draft by one with the same atoms.
+- After a damaged solution is dropped, a solved try may wrongly say "But 40 is the most that can be
+  shared."
+- When an edit widens the chamber under a still mouse, the sentence may promise an edit that a click
+  doesn't make.
+- A link with a full stop after it is refused.
+- A hint can be slow at a long thin crystal.
 
 ## The rules that it keeps
 
