@@ -1,22 +1,18 @@
 // Making, opening or removing a puzzle changes no other puzzle's stars or cluster.
 import random
-import test_tabs { BrowserTab, becomes_true, css, open_tab }
-import ./challenge { Challenge }
+import test_tabs { BrowserTab, becomes_true, open_tab }
 import ./cluster { Cluster }
-import ./maker { draft_key, enter_goal, make_from }
 import ./player {
   books, fire, follow, heading, notices, open_game, open_link, open_puzzle, remove_shared,
   shared_entries, shared_list, slot_key,
 }
 import ./progress { Progress }
 import ./puzzles { Puzzle }
-import ./samples { address_of, buried_challenge, miss, push }
+import ./samples { link_to, miss, push }
 
 with test_tabs
 
 const titles: List<Text> = ["A", "B"]
-
-fn link_to(title: Str) -> Text { address_of(Challenge { ..buried_challenge(), title }) }
 
 // Each puzzle's title, with its saved cluster and record.
 fn standings(tab: BrowserTab) -> Map<Text, (Cluster, Int?)> {

@@ -1,8 +1,8 @@
 import test_tabs { BrowserTab, css, open_tab, wait }
 import ./shot { Shot }
 import ./player {
-  expect_picture_of, books, caption, goals, hue_at, is_cool, let_cool, open_game, open_puzzle,
-  readings, set_gun, shoot,
+  books, caption, expect_picture_of, goals, hue_at, is_cool, let_cool, nothing_fired, open_game,
+  open_puzzle, readings, set_gun, shoot,
 }
 
 with test_tabs
@@ -30,7 +30,7 @@ test "a gentle shot fills the gap, and the page waits for it to cool before it s
   tab.click("Fire")
   wait(500ms)
   expect goals(tab) == ["1 hole to fill", "No seams", "36 of 37 atoms"]
-  expect books(tab)[0] == "0 fired = 0 added + 0 lost"
+  expect books(tab)[0] == nothing_fired
 
   let_cool(tab)
   expect goals(tab) == ["No holes", "No seams", "37 of 37 atoms"]
@@ -82,7 +82,7 @@ test "a shot that's still playing doesn't land in the next puzzle" {
   expect is_cool(tab)
   wait(6s)
   expect goals(tab) == ["3 holes to fill", "No seams", "41 of 44 atoms"]
-  expect books(tab)[0] == "0 fired = 0 added + 0 lost"
+  expect books(tab)[0] == nothing_fired
 }
 
 test "Undo takes back one shot at a time, even one that's still playing" {
@@ -96,14 +96,14 @@ test "Undo takes back one shot at a time, even one that's still playing" {
   wait(6s)
   expect books(tab)[0] == "1 fired = 0 added + 1 lost" and goals(tab)[0] == "1 hole to fill"
   tab.press("z")
-  expect books(tab)[0] == "0 fired = 0 added + 0 lost" and tab.is_disabled("Undo")
+  expect books(tab)[0] == nothing_fired and tab.is_disabled("Undo")
 }
 
 test "starting over can be undone, but not from another puzzle" {
   tab = open_game()
   shoot(tab, 200, 0, 2)
   tab.click("Start over")
-  expect books(tab)[0] == "0 fired = 0 added + 0 lost" and goals(tab)[2] == "36 of 37 atoms"
+  expect books(tab)[0] == nothing_fired and goals(tab)[2] == "36 of 37 atoms"
   tab.click("Undo")
   expect books(tab)[0] == "1 fired = 1 added + 0 lost" and goals(tab)[2] == "37 of 37 atoms"
   open_puzzle(tab, 2)
@@ -134,7 +134,7 @@ test "the help opens and closes, and keys don't fire from behind it" {
   tab.press("f")
   tab.click("Back to the lab")
   expect tab.count(css("dialog")) == 0
-  expect is_cool(tab) and books(tab)[0] == "0 fired = 0 added + 0 lost"
+  expect is_cool(tab) and books(tab)[0] == nothing_fired
 }
 
 test "the page fits phones, tablets and laptops, and its chamber stays square" {

@@ -1,13 +1,13 @@
 import test_tabs { css }
 import ./challenge { Challenge }
 import ./player {
-  all_that_is_saved, books, caption, expect_picture_of, fire, follow, goals, heading, listed_shots,
-  notices, open_game, open_link, open_puzzle, shared_list, stars, verdict,
+  all_that_is_saved, books, caption, expect_picture_of, fire, follow, goals, heading, hint_is_ready,
+  let_hint_arrive, listed_shots, nothing_fired, notices, open_game, open_link, open_puzzle,
+  shared_list, stars, verdict,
 }
 import ./point { Point }
 import ./puzzles { Puzzle }
-import ./samples { address_of, buried_challenge, miss, push }
-import ./shot { Shot }
+import ./samples { address_of, buried_challenge, gentlest, miss, push }
 
 with test_tabs
 
@@ -31,7 +31,7 @@ test "a link opens its puzzle, which plays like the nine, with stars of its own"
   tab.reload()
   expect books(tab)[0] == "2 fired = 1 added + 1 lost" and heading(tab).starts_with("<b>")
   open_puzzle(tab, 4)
-  expect books(tab)[0] == "0 fired = 0 added + 0 lost"
+  expect books(tab)[0] == nothing_fired
 }
 
 test "a chosen par decides the stars, and the page still gives the maker's own shots" {
@@ -87,7 +87,6 @@ fn refused(why: Str) -> Text {
 test "a link that's well written but unfair is refused, with the reason" {
   atoms = Puzzle.buried.start().atoms
   crowded = [atoms[1].plus(Point { x: -500, y: 0 })] + atoms[1..]
-  gentle = Shot { bearing: 0, offset: 0, speed: 1 }
   over_a_limit = "its title, its goal, its par or its number of shots breaks a limit"
   tab = open_game()
   for (text, why) in [
@@ -97,7 +96,7 @@ test "a link that's well written but unfair is refused, with the reason" {
     (link.forged("A", 37, atoms, List.filled(40, miss) + [push]), over_a_limit),
     (link.forged("Buried", 37, atoms, [push], par: 41), over_a_limit),
     (link.forged("A", 37, atoms, [miss, push], par: 1), "its maker took more shots than its par"),
-    (link.forged("A", 7, Puzzle.seed.start().atoms, [gentle]), "its puzzle starts out solved"),
+    (link.forged("A", 7, Puzzle.seed.start().atoms, [gentlest]), "its puzzle starts out solved"),
     ("%E0%A4%", "it's cut short or can't be read"),
   ] {
     follow(tab, "/#{text}")
@@ -110,7 +109,8 @@ test "a link that's well written but unfair is refused, with the reason" {
 test "a hint is for one puzzle, even if another has the same cluster" {
   tab = open_link(address_of(buried_challenge()))
   tab.click("Hint")
-  expect test_tabs.becomes_true(30s, () => caption(tab).starts_with("The gun is aimed"))
+  let_hint_arrive(tab)
+  expect caption(tab) == hint_is_ready
   open_puzzle(tab, 4)
   expect not caption(tab).starts_with("The gun is aimed")
 }

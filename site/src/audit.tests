@@ -1,13 +1,11 @@
 import json
 import test_tabs { BrowserTab, css, wait }
 import ./maker { draft_key, make_from, saved_draft }
-import ./player { books, fire, notices, open_puzzle }
-import ./samples { miss, push }
+import ./player { books, fire, nothing_fired, notices, open_puzzle }
+import ./samples { miss, push, stray }
 import ./shot { Shot }
 
 with test_tabs
-
-const stray = Shot { bearing: 200, offset: 0, speed: 2 }
 
 // Its solution is one push, and the try in progress is one miss.
 fn tried_twice() -> BrowserTab {
@@ -57,6 +55,6 @@ test "a saved try whose shots don't lead to its cluster starts afresh, and the s
   tab = tried_twice()
   wait(1s)
   swap_saved(tab, miss, stray)
-  expect books(tab)[0] == "0 fired = 0 added + 0 lost" and tab.is_disabled("Undo")
+  expect books(tab)[0] == nothing_fired and tab.is_disabled("Undo")
   expect tab.has_text(css(".brief"), "started afresh") and saved_draft(tab).solution() == [push]
 }

@@ -1,18 +1,13 @@
 import test_tabs { BrowserTab, css, wait }
 import ./challenge { Challenge }
 import ./player {
-  books, fire, follow, heading, link_keys, listed_shots, notices, open_game, open_link, open_puzzle,
-  remove_shared, set_gun, shared_key, shared_list, slide, stars, touch, verdict,
+  books, fire, follow, heading, link_keys, listed_shots, nothing_fired, notices, open_game,
+  open_link, open_puzzle, remove_shared, set_gun, shared_key, shared_list, slide, stars, touch,
+  verdict,
 }
-import ./samples { address_of, buried_challenge, miss, push }
-import ./shot { Shot }
+import ./samples { address_of, buried_challenge, gap_filler, link_to, miss, push }
 
 with test_tabs
-
-const nothing_fired = "0 fired = 0 added + 0 lost"
-const fill = Shot { bearing: 70, offset: 0, speed: 2 }
-
-fn link_to(title: Str) -> Text { address_of(Challenge { ..buried_challenge(), title }) }
 
 // Changes the save of the newest shared puzzle.
 fn change_save(tab: BrowserTab, from: Str, to: Str) {
@@ -90,7 +85,7 @@ test "Remove asks first, and forgets just that puzzle, with its stars and its Un
 test "two tabs share a puzzle, and both go to the first of the nine when it's removed" {
   set_time_limit(120s)
   first = open_game()
-  fire(first, fill)
+  fire(first, gap_filler)
   follow(first, link_to("A"))
   fire(first, miss)
   open_puzzle(first, 2)
@@ -157,7 +152,7 @@ test "a puzzle whose start is damaged is dropped, and the page says so until tha
 
 test "a list that can't be read at all is dropped with a sentence, and costs the nine nothing" {
   tab = open_game()
-  fire(tab, fill)
+  fire(tab, gap_filler)
   tab.store(:local, shared_key, "not a save")
   follow(tab, link_to("A"))
   expect notices(tab).size == 1 and stars(tab, 1) == 3

@@ -2,14 +2,11 @@ import json
 import test_tabs { BrowserTab, css, wait }
 import ./edits { block, save_with, written }
 import ./player {
-  books, caption, goals, is_cool, let_cool, open_game, open_puzzle, point_at, readings, set_gun,
-  slide, slot_key, touch,
+  about_the_middle, books, caption, first_aim, goals, is_cool, let_cool, nothing_fired, open_game,
+  open_puzzle, point_at, readings, set_gun, slide, slot_key, touch, usual_caption,
 }
 
 with test_tabs
-
-const nothing_fired = "0 fired = 0 added + 0 lost"
-const first_aim: List<Text> = ["2 · gentle", "320°", "0.0"]
 
 // Presses on the first puzzle's gap, and pulls straight to the right.
 fn pull_from_gap(tab: BrowserTab, length: F64) {
@@ -191,11 +188,11 @@ test "the keys set the gun and fire it" {
 test "hovering over an atom counts its neighbors, until the pointer leaves" {
   tab = open_game()
   point_at(tab, 0.06, 0.0)
-  expect caption(tab) == "This atom has 6 neighbors, with none out of line."
+  expect caption(tab) == about_the_middle
   point_at(tab, 2.06, 0.0)
   expect caption(tab) == "This atom has 5 neighbors, with none out of line."
   tab.hover("Fire")
-  expect caption(tab) == "Press on your target, pull back like a slingshot, and let go."
+  expect caption(tab) == usual_caption
 }
 
 test "switching to another tab in the middle of a pull cancels it" {

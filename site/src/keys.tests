@@ -1,12 +1,10 @@
 import test_tabs
 import ./flaws
 import ./inspect
-import ./player { caption, hue_at, open_game, open_puzzle, point_at, shoot }
+import ./player { caption, hue_at, open_game, open_puzzle, point_at, shoot, usual_caption }
 import ./puzzles { Puzzle }
 
 with test_tabs
-
-const usual_caption = "Press on your target, pull back like a slingshot, and let go."
 
 test "the keyboard can ask why a spot is pink" {
   tab = open_game()

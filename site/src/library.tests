@@ -1,8 +1,7 @@
 import ./edits { Edit, edited }
 import ./point { Point }
-import ./samples { buried_challenge, miss, push }
+import ./samples { miss, push, titled }
 
-fn titled(title: Str) -> Challenge { Challenge { ..buried_challenge(), title } }
 fn titles(library: Library) -> List<Text> { library.entries.map(entry => entry.puzzle.title) }
 fn read(text: Str) -> Library { Library.from_saved(text) else panic("it can't be read") }
 

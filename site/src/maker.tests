@@ -25,14 +25,14 @@ fn pixels_of(tab: BrowserTab, place: Point) -> (F64, F64) {
   pixels(tab, place.vector().x, place.vector().y, radius: chamber_radius(draft_atoms(tab)))
 }
 
-pub fn click_at(tab: BrowserTab, place: Point) {
+pub fn click_in_draft(tab: BrowserTab, place: Point) {
   (across, down) = pixels_of(tab, place)
   tab.point_at(css("canvas"), across, down)
   tab.pointer_down()
   tab.pointer_up()
 }
 
-pub fn tap_at(tab: BrowserTab, place: Point) {
+pub fn tap_in_draft(tab: BrowserTab, place: Point) {
   (across, down) = pixels_of(tab, place)
   tab.finger_down(css("canvas"), across, down)
   tab.finger_up()

@@ -1,13 +1,13 @@
 // Choosing the par in the workshop.
 import test_tabs { BrowserTab, css, wait }
 import ./maker {
-  click_at, draft_atoms, draft_key, enter_goal, enter_par, make_from, saved_draft, standing,
+  click_in_draft, draft_atoms, draft_key, enter_goal, enter_par, make_from, saved_draft, standing,
 }
 import ./player {
   books, fire, heading, listed_shots, notices, open_game, open_link, open_puzzle, shared_list,
   verdict,
 }
-import ./samples { miss, push }
+import ./samples { gentlest, miss, push }
 import ./shot { Shot }
 
 with test_tabs
@@ -73,7 +73,7 @@ test "only a whole number from 1 to 40 is taken, and an empty field gives the pa
 
 test "a par isn't taken as it's typed, and typing one sets off no shortcut" {
   tab = make_from(9)
-  click_at(tab, draft_atoms(tab)[0])
+  click_in_draft(tab, draft_atoms(tab)[0])
   before = saved_draft(tab)
   tab.focus("Par")
   for key in ["4", "1", "f", "e", "w", "z", "n", "x"] {
@@ -117,12 +117,11 @@ test "a chosen par outlasts a new solution and a reload, is shared by tabs, and 
 
 test "a chosen par outlasts an edit, Undo, Redo and a new goal" {
   set_time_limit(120s)
-  gentlest = Shot { bearing: 0, offset: 0, speed: 1 }
   tab = make_from(9)
   enter_goal(tab, "9")
   enter_par(tab, "4")
   solve(tab, [gentlest, gentlest])
-  click_at(tab, draft_atoms(tab)[0])
+  click_in_draft(tab, draft_atoms(tab)[0])
   expect tab.is_disabled("Copy link") and tab.value("Par") == "4"
   for button in ["Undo", "Redo", "Undo"] { tab.click(button) }
   expect tab.is_enabled("Copy link") and standing(tab) == "You've set the par at 4."

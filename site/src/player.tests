@@ -9,6 +9,14 @@ import ./shot { Shot, chamber_radius }
 
 pub const slot_key = "one-atom-at-a-time"
 
+pub const nothing_fired = "0 fired = 0 added + 0 lost"
+pub const first_aim: List<Text> = ["2 · gentle", "320°", "0.0"]
+
+pub const usual_caption = "Press on your target, pull back like a slingshot, and let go."
+pub const about_the_middle = "This atom has 6 neighbors, with none out of line."
+pub const hint_is_coming = "Trying shots on a copy of your cluster…"
+pub const hint_is_ready = "The gun is aimed at a shot that helps. Press Fire."
+
 pub fn open_puzzle(tab: BrowserTab, number: Int) {
   tab.click(css("[role=tab]:nth-of-type({number})"))
 }
@@ -99,6 +107,19 @@ pub fn touch(tab: BrowserTab, x: F64, y: F64, finger: Int = 1) {
 pub fn slide(tab: BrowserTab, x: F64, y: F64, finger: Int = 1) {
   (across, down) = pixels(tab, x, y)
   tab.finger_move(css("canvas"), across, down, finger: finger)
+}
+
+pub fn tap_at(tab: BrowserTab, x: F64, y: F64) {
+  touch(tab, x, y)
+  tab.finger_up()
+}
+
+fn is_searching(tab: BrowserTab) -> Bool { tab.attribute("Hint", "aria-busy") == "true" }
+
+// Waits for the search that has been asked for, whatever it finds.
+pub fn let_hint_arrive(tab: BrowserTab) {
+  expect is_searching(tab)
+  expect becomes_true(30s, () => not is_searching(tab))
 }
 
 pub const shared_key = "one-atom-at-a-time/shared"

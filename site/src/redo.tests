@@ -2,8 +2,8 @@ import json
 import test_tabs { BrowserTab }
 import ./edits { save_with }
 import ./player {
-  books, expect_picture_of, goals, is_cool, open_game, open_puzzle, saved_cluster, shoot, slot_key,
-  stars, verdict,
+  books, expect_picture_of, goals, is_cool, nothing_fired, open_game, open_puzzle, saved_cluster,
+  shoot, slot_key, stars, verdict,
 }
 import ./samples { played }
 
@@ -65,7 +65,7 @@ test "Start over can be redone, until another tab moves in that puzzle" {
   for button in ["Start over", "Undo"] { tab.click(button) }
   expect books(tab)[0] == "2 fired = 2 added + 0 lost"
   tab.click("Redo")
-  expect books(tab)[0] == "0 fired = 0 added + 0 lost"
+  expect books(tab)[0] == nothing_fired
 
   // The button that has the focus is now disabled, and the keys still have to work.
   tab.press("z")

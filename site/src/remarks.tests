@@ -1,10 +1,11 @@
 // The sentence about an atom or a hole, beside all else that the line under the chamber says.
 import json
-import test_tabs { BrowserTab, becomes_true, css, wait }
+import test_tabs { BrowserTab, css, wait }
 import ./flaws
 import ./inspect
 import ./player {
-  caption, fire, open_game, open_puzzle, pixels, point_at, saved_cluster, slot_key, touch, verdict,
+  about_the_middle, caption, fire, hint_is_coming, hint_is_ready, let_hint_arrive, open_game,
+  open_puzzle, pixels, point_at, saved_cluster, slot_key, tap_at, touch, usual_caption, verdict,
 }
 import ./progress { Progress }
 import ./puzzles { Puzzle }
@@ -13,17 +14,7 @@ import ./shot { Shot, chamber_radius }
 
 with test_tabs
 
-const about_the_middle = "This atom has 6 neighbors, with none out of line."
 const no_hint = "None of the shots that were tried helps. Undo, or shake things up with a hard one."
-
-fn await_hint(tab: BrowserTab) {
-  expect becomes_true(30s, () => tab.attribute("Hint", "aria-busy") != "true")
-}
-
-fn get_hint(tab: BrowserTab) {
-  tab.press("h")
-  await_hint(tab)
-}
 
 // No hint is found from here.
 fn get_stuck(tab: BrowserTab) {
@@ -36,12 +27,14 @@ fn get_stuck(tab: BrowserTab) {
 test "N says why a hole is pink after a hint, whether or not that found a shot" {
   set_time_limit(120s)
   tab = open_game()
-  get_hint(tab)
+  tab.press("h")
+  let_hint_arrive(tab)
   tab.press("n")
   expect caption(tab).starts_with("This is a hole, with 4 atoms around it.")
 
   get_stuck(tab)
-  get_hint(tab)
+  tab.press("h")
+  let_hint_arrive(tab)
   tab.press("n")
   expect caption(tab).starts_with("This is a hole, with 6 atoms around it.")
   tab.press("escape")
@@ -52,8 +45,7 @@ test "a tap says why an atom is blue in a solved puzzle, and the verdict stays" 
   tab = open_game()
   open_puzzle(tab, 4)
   fire(tab, push)
-  touch(tab, 0.0, 0.0)
-  tab.finger_up()
+  tap_at(tab, 0.0, 0.0)
   expect caption(tab) == about_the_middle
   expect verdict(tab) == ["Flawless in 1 shot! Par is 2."] and tab.is_visible("Next puzzle")
 }
@@ -64,18 +56,20 @@ type Setting = plain | searching | hinted | stuck | solved | full
 // Returns the puzzle that it leaves open, and what the line says there.
 fn set_up(tab: BrowserTab, setting: Setting) -> (Puzzle, Text) {
   match setting {
-    :plain => (:one_gap, "Press on your target, pull back like a slingshot, and let go.")
+    :plain => (:one_gap, usual_caption)
     :searching => {
       tab.press("h")
-      (:one_gap, "Trying shots on a copy of your cluster…")
+      (:one_gap, hint_is_coming)
     }
     :hinted => {
-      get_hint(tab)
-      (:one_gap, "The gun is aimed at a shot that helps. Press Fire.")
+      tab.press("h")
+      let_hint_arrive(tab)
+      (:one_gap, hint_is_ready)
     }
     :stuck => {
       get_stuck(tab)
-      get_hint(tab)
+      tab.press("h")
+      let_hint_arrive(tab)
       (:well, no_hint)
     }
     :solved => {
@@ -130,15 +124,12 @@ test "a hint's answer is shown when it arrives, whatever was being looked at" {
   tab.press("h")
   match each("n", "hover", "tap", "r") {
     "hover" => point_at(tab, 0.0, 0.0)
-    "tap" => {
-      touch(tab, 0.0, 0.0)
-      tab.finger_up()
-    }
+    "tap" => tap_at(tab, 0.0, 0.0)
     key => tab.press(key)
   }
 
   expect caption(tab).starts_with("This ")
-  await_hint(tab)
+  let_hint_arrive(tab)
   expect caption(tab) == no_hint
   tab.press("n")
   expect caption(tab).starts_with("This ")
@@ -154,8 +145,7 @@ test "an answer that arrives while a finger is down for a tap is shown when it l
   touch(tab, 0.0, 0.0)
   wait(200ms)
   tab.finger_up()
-  await_hint(tab)
-  expect caption(tab).starts_with("The gun is aimed") and tab.value("Direction") == "71"
+  expect caption(tab) == hint_is_ready and tab.value("Direction") == "71"
 }
 
 test "the verdict, its button and the sentence all fit the window, and nothing moves for a pick" {

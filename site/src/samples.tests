@@ -1,4 +1,4 @@
-// Clusters for tests to share.
+// Clusters, shots and links for tests to share.
 import random
 import ./challenge { Challenge }
 import ./cluster { Cluster }
@@ -59,6 +59,14 @@ pub fn shots_from(seed: u32, count: Int) -> List<(Int, Int, Int)> {
 
 pub const miss = Shot { bearing: 0, offset: 60, speed: 9 }
 
+pub const gentlest = Shot { bearing: 0, offset: 0, speed: 1 }
+
+// This fills the gap in "One gap".
+pub const gap_filler = Shot { bearing: 70, offset: 0, speed: 2 }
+
+// This sticks to the side of "One gap" or "Buried", and fills nothing.
+pub const stray = Shot { bearing: 200, offset: 0, speed: 2 }
+
 // This fills the hole in "Buried".
 pub const push = Shot { bearing: 90, offset: 0, speed: 5 }
 
@@ -72,4 +80,7 @@ pub fn buried_challenge() -> Challenge {
   }
 }
 
+pub fn titled(title: Str) -> Challenge { Challenge { ..buried_challenge(), title } }
+
 pub fn address_of(puzzle: Challenge) -> Text { "/#{link.write(puzzle)}" }
+pub fn link_to(title: Str) -> Text { address_of(titled(title)) }

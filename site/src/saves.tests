@@ -4,15 +4,13 @@ import test_tabs { BrowserTab, css }
 import ./edits { Edit, block, edited, save_with, written }
 import ./point { Point }
 import ./player {
-  all_that_is_saved, books, fire, follow, goals, notices, open_game, open_puzzle, shared_list,
-  shoot, slot_key, stars, verdict,
+  all_that_is_saved, books, fire, follow, goals, nothing_fired, notices, open_game, open_puzzle,
+  shared_list, shoot, slot_key, stars, verdict,
 }
 import ./samples { address_of, buried_challenge, miss, push }
 import ./shot { Shot }
 
 with test_tabs
-
-const nothing_fired = "0 fired = 0 added + 0 lost"
 
 fn saved_text(tab: BrowserTab) -> Text {
   tab.stored(:local, slot_key) else panic("nothing was saved")

@@ -4,19 +4,16 @@ import test_tabs { BrowserTab, css }
 import ./cluster { Cluster }
 import ./editing
 import ./flaws
-import ./maker { click_at, draft_atoms, enter_goal, make_from, standing }
+import ./maker { click_in_draft, draft_atoms, enter_goal, make_from, standing }
 import ./player {
-  books, caption, fire, follow, goals, heading, listed_shots, open_game, open_link, open_puzzle,
-  saved_cluster, shared_entries, shared_list, slot_key, stars, verdict,
+  books, caption, fire, follow, goals, heading, listed_shots, nothing_fired, open_game, open_link,
+  open_puzzle, saved_cluster, shared_entries, shared_list, slot_key, stars, verdict,
 }
 import ./progress { Progress }
-import ./samples { miss, played, push }
+import ./samples { gentlest, link_to, miss, played, push }
 import ./shot { Shot }
 
 with test_tabs
-
-const nothing_fired = "0 fired = 0 added + 0 lost"
-const gentlest = Shot { bearing: 0, offset: 0, speed: 1 }
 
 fn earned(tab: BrowserTab) -> List<Text> { tab.texts(css(".verdict .earned")) }
 
@@ -61,9 +58,9 @@ test "a solved draft's link gives another browser the same puzzle, with the same
 
 test "Undo in the workshop sets the solution aside, and Redo brings it back" {
   tab = make_from(1)
-  click_at(tab, flaws.find(draft_atoms(tab)).holes[0])
+  click_in_draft(tab, flaws.find(draft_atoms(tab)).holes[0])
   expect tab.is_disabled("Try it")
-  click_at(tab, draft_atoms(tab)[1])
+  click_in_draft(tab, draft_atoms(tab)[1])
   tab.click("Try it")
   fire(tab, Shot { bearing: 350, offset: 0, speed: 2 })
   expect verdict(tab) == ["Flawless in 1 shot! Par is 1."]
@@ -153,16 +150,16 @@ test "a needle of 110 atoms fits in a link, and can be grown until the chamber i
 
   other.click("Make a puzzle")
   full = draft_atoms(other)
-  click_at(other, editing.open_spots(full)[0])
+  click_in_draft(other, editing.open_spots(full)[0])
   expect caption(other) == "That edit was refused, because the chamber is full, at 150 atoms."
-  click_at(other, full.min_by(atom => atom.y) else panic("there are no atoms"))
+  click_in_draft(other, full.min_by(atom => atom.y) else panic("there are no atoms"))
   expect goals(other)[2] == "149 of 150 atoms"
 }
 
 test "every puzzle leads to the list and the workshop, which fit any screen, whatever the title" {
   set_time_limit(120s)
   title = "W".repeat(40)
-  tab = open_link(samples.address_of(Challenge { ..samples.buried_challenge(), title }))
+  tab = open_link(link_to(title))
   tab.click("Make a puzzle")
   tab.type("Title", title)
   tab.click("Try it")

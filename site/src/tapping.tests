@@ -3,22 +3,14 @@ import test_tabs { BrowserTab, css, wait }
 import ./flaws
 import ./edits { block, save_with, written }
 import ./player {
-  books, caption, hue_at, is_cool, let_cool, open_game, open_puzzle, point_at, readings, set_gun,
-  slide, slot_key, touch,
+  about_the_middle, books, caption, hue_at, is_cool, let_cool, nothing_fired, open_game,
+  open_puzzle, point_at, readings, set_gun, slide, slot_key, tap_at, touch, usual_caption,
 }
 import ./point { Point }
 import ./puzzles { Puzzle }
 import ./vector { Vector }
 
 with test_tabs
-
-const usual_caption = "Press on your target, pull back like a slingshot, and let go."
-const about_the_middle = "This atom has 6 neighbors, with none out of line."
-
-fn tap_at(tab: BrowserTab, x: F64, y: F64) {
-  touch(tab, x, y)
-  tab.finger_up()
-}
 
 // Counts the white lines that lead from the first puzzle's middle atom to its neighbors.
 fn spokes(tab: BrowserTab) -> Int {
@@ -40,7 +32,7 @@ test "a tap shows an atom's neighbors or a hole's, and aims without firing" {
 
   tap_at(tab, -5.0, 0.0)
   expect caption(tab) == usual_caption
-  expect is_cool(tab) and books(tab)[0] == "0 fired = 0 added + 0 lost"
+  expect is_cool(tab) and books(tab)[0] == nothing_fired
 
   // A tap that picked nothing doesn't get in the way of a mouse.
   point_at(tab, 0.0, 0.0)

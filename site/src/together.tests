@@ -1,19 +1,16 @@
 // Tabs that save at the same moment, before either has heard from the other.
 import json
 import test_tabs { BrowserTab, becomes_true, open_blank_tab, open_tab, wait }
-import ./challenge { Challenge }
 import ./cluster { Cluster }
 import ./library { Library }
 import ./player {
   all_that_is_saved, books, fire, follow, heading, notices, open_game, open_link, remove_shared,
   shared_key, shared_list,
 }
-import ./samples { address_of, buried_challenge, push }
+import ./samples { buried_challenge, link_to, push, titled }
 
 with test_tabs
 
-fn titled(title: Str) -> Challenge { Challenge { ..buried_challenge(), title } }
-fn link_to(title: Str) -> Text { address_of(titled(title)) }
 fn row(title: Str) -> Text { "{title} | Par 1 · goal 37" }
 fn solved_row(title: Str) -> Text { "{row(title)} | ★★★" }
 

@@ -1,18 +1,15 @@
 // Trying the draft, and what counts as its solution.
-import test_tabs { BrowserTab, becomes_true, css, wait }
+import test_tabs { BrowserTab, css, wait }
 import ./cluster { Cluster }
 import ./flaws
-import ./maker { click_at, draft_atoms, draft_key, enter_goal, make_from, saved_draft }
+import ./maker { click_in_draft, draft_atoms, draft_key, enter_goal, make_from, saved_draft }
 import ./player {
-  books, caption, expect_picture_of, fire, goals, heading, open_game, open_puzzle, set_gun, stars,
-  verdict,
+  books, caption, expect_picture_of, fire, goals, heading, hint_is_ready, let_hint_arrive,
+  nothing_fired, open_game, open_puzzle, set_gun, stars, verdict,
 }
-import ./samples { miss, push }
-import ./shot { Shot }
+import ./samples { gap_filler, miss, push }
 
 with test_tabs
-
-const nothing_fired = "0 fired = 0 added + 0 lost"
 
 fn try_buried() -> BrowserTab {
   tab = make_from(4)
@@ -48,7 +45,7 @@ test "misses count, across a reload, and shots that were taken back don't" {
 test "a try starts with no atom counted as the player's, and Hint aims at its own goal" {
   set_time_limit(120s)
   tab = open_game()
-  fire(tab, Shot { bearing: 70, offset: 0, speed: 2 })
+  fire(tab, gap_filler)
   tab.click("Make a puzzle")
   expect tab.is_disabled("Try it") and tab.has_text(css(".desk"), "It's solved already")
 
@@ -57,7 +54,8 @@ test "a try starts with no atom counted as the player's, and Hint aims at its ow
   expect books(tab)[0] == nothing_fired
   expect_picture_of(tab, Cluster.exactly(draft_atoms(tab)))
   tab.click("Hint")
-  expect becomes_true(30s, () => caption(tab).starts_with("The gun is aimed"))
+  let_hint_arrive(tab)
+  expect caption(tab) == hint_is_ready
   for key in ["f", "escape"] { tab.press(key) }
   expect verdict(tab) == ["Flawless in 1 shot! Par is 1."]
 }
@@ -76,7 +74,7 @@ test "a change of atoms or goal restarts the try, with its Undo, and one of titl
     "same goal" => enter_goal(tab, "37")
     "goal" => for goal in ["38", "37"] { enter_goal(tab, goal) }
     else => {
-      click_at(tab, draft_atoms(tab)[0])
+      click_in_draft(tab, draft_atoms(tab)[0])
       tab.click("Undo")
     }
   }
@@ -102,7 +100,7 @@ test "a try follows what another tab does to the draft, even in the middle of a 
   expect trying.is_disabled("Undo")
 
   enter_goal(editing, "37")
-  click_at(editing, flaws.find(draft_atoms(editing)).holes[0])
+  click_in_draft(editing, flaws.find(draft_atoms(editing)).holes[0])
   expect trying.is_disabled("Try it") and heading(trying) == "My puzzle"
 }
 

@@ -1,7 +1,9 @@
 // Presses that come in pairs: double clicks, double taps and two fingers.
 import test_tabs { BrowserTab, css, wait }
-import ./maker { click_at, draft_atoms, make_from }
-import ./player { all_that_is_saved, fire, follow, goals, open_puzzle, point_at, readings, touch }
+import ./maker { click_in_draft, draft_atoms, make_from }
+import ./player {
+  all_that_is_saved, fire, follow, goals, open_puzzle, point_at, readings, tap_at, touch,
+}
 import ./samples { address_of, buried_challenge, push }
 
 with test_tabs
@@ -113,7 +115,7 @@ test "a double press on Back to the lab keeps the link, and a click a second lat
 test "quick clicks in the chamber each count, even just after a dialog has closed" {
   tab = make_from(6)
   for button in ["Shared puzzles", "Back to the lab"] { tab.click(button) }
-  click_at(tab, draft_atoms(tab)[0])
+  click_in_draft(tab, draft_atoms(tab)[0])
   expect draft_atoms(tab).size == 56
 
   // The first click takes the middle atom out, and the second fills its hole.
@@ -142,7 +144,6 @@ test "wherever a second finger lands, and whichever lifts first, only a lone fin
     }
   }
 
-  touch(tab, 0.0, 0.0)
-  tab.finger_up()
+  tap_at(tab, 0.0, 0.0)
   expect goals(tab)[2] == "56 of 61 atoms"
 }

@@ -1,7 +1,8 @@
 import json
 import test_tabs { css, wait }
 import ./player {
-  books, expect_picture_of, fire, goals, open_game, open_puzzle, set_gun, shoot, stars, verdict,
+  books, expect_picture_of, fire, goals, nothing_fired, open_game, open_puzzle, set_gun, shoot,
+  stars, verdict,
 }
 import ./cluster { Cluster }
 import ./point { from_picture }
@@ -119,7 +120,7 @@ test "a saved cluster whose books don't balance is set aside" {
   expect text.contains(`"fired":1`)
   tab.store(:local, "one-atom-at-a-time", text.replace(`"fired":1`, `"fired":5`))
   tab.reload()
-  expect books(tab)[0] == "0 fired = 0 added + 0 lost"
+  expect books(tab)[0] == nothing_fired
 }
 
 test "the game goes on when nothing can be saved" {

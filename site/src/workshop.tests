@@ -1,6 +1,8 @@
 import test_tabs { BrowserTab, css }
 import ./cluster { Cluster }
-import ./maker { click_at, draft_atoms, draft_key, make_from, saved_draft, enter_goal, tap_at }
+import ./maker {
+  click_in_draft, draft_atoms, draft_key, make_from, saved_draft, enter_goal, tap_in_draft,
+}
 import ./player {
   books, caption, expect_picture_of, fire, goals, heading, hue_at, notices, open_game, open_puzzle,
   point_at, readings, saved_cluster,
@@ -22,7 +24,7 @@ test "a draft has the open puzzle's very atoms and its goal, with no gun, and no
 
   for key in ["f", "w", "h", "r"] { tab.press(key) }
   expect tab.count("Fire") == 0 and draft_atoms(tab) == seam.atoms
-  click_at(tab, seam.atoms[0])
+  click_in_draft(tab, seam.atoms[0])
   expect draft_atoms(tab).size == 42 and saved_cluster(tab, :seam) == seam
   open_puzzle(tab, 5)
   expect readings(tab) == ["3 · gentle", "161°", "0.5"]
@@ -35,11 +37,11 @@ test "a click or a tap fills a hole and removes an atom, and Undo and Redo step 
   tab.resize(width, 800)
   start = draft_atoms(tab)
   hole = editing.open_spots(start)[0].plus(Point { x: 300, y: 0 })
-  if is_finger { tap_at(tab, hole) } else { click_at(tab, hole) }
+  if is_finger { tap_in_draft(tab, hole) } else { click_in_draft(tab, hole) }
   expect goals(tab) == ["No holes", "No seams", "37 of 37 atoms"]
 
   whole = draft_atoms(tab)
-  if is_finger { tap_at(tab, whole[1]) } else { click_at(tab, whole[1]) }
+  if is_finger { tap_in_draft(tab, whole[1]) } else { click_in_draft(tab, whole[1]) }
   expect goals(tab) == ["1 hole to fill", "No seams", "36 of 37 atoms"]
   chipped = draft_atoms(tab)
   for (button, atoms) in [("Undo", whole), ("Undo", start), ("Redo", whole), ("Redo", chipped)] {
@@ -98,7 +100,7 @@ test "a drag edits nothing, and nor does a click that's far from any atom or spo
   tab.pointer_down()
   point_at(tab, 1.0, 0.0)
   tab.pointer_up()
-  click_at(tab, Point { x: 1700, y: 0 })
+  click_in_draft(tab, Point { x: 1700, y: 0 })
   expect goals(tab)[2] == "7 of 37 atoms" and tab.is_disabled("Undo")
 }
 
@@ -109,7 +111,7 @@ test "the seed has six open spots, and its last atom can't be removed" {
     expect (hue_at(tab, ring.x, ring.y) == "dark") == (n % 2 == 0)
   }
 
-  for _ in 0..7 { click_at(tab, draft_atoms(tab)[0]) }
+  for _ in 0..7 { click_in_draft(tab, draft_atoms(tab)[0]) }
   expect goals(tab)[2] == "1 of 37 atoms"
   expect caption(tab) == "That edit was refused, because a crystal needs at least one atom."
   tab.click("Undo")
@@ -138,7 +140,7 @@ test "a title or a goal that breaks a limit isn't taken, and nor is the part tha
 
 test "typing a title sets off no shortcut" {
   tab = make_from(9)
-  click_at(tab, draft_atoms(tab)[0])
+  click_in_draft(tab, draft_atoms(tab)[0])
   tab.type("Title", "znxpf z")
   expect goals(tab)[2] == "6 of 37 atoms" and heading(tab) == "znxpf z"
 }
@@ -146,7 +148,7 @@ test "typing a title sets off no shortcut" {
 test "replacing the draft asks first, and Workshop goes back to it, with its Undo" {
   tab = make_from(9)
   tab.type("Title", "Mine")
-  click_at(tab, draft_atoms(tab)[0])
+  click_in_draft(tab, draft_atoms(tab)[0])
   open_puzzle(tab, 4)
   tab.click("Make a puzzle")
   tab.click("Cancel")
@@ -164,14 +166,14 @@ test "replacing the draft asks first, and Workshop goes back to it, with its Und
 test "two tabs share the draft, and neither undoes or builds on what it hasn't seen" {
   first = make_from(9)
   second = open_game()
-  click_at(first, draft_atoms(first)[0])
-  click_at(second, draft_atoms(second)[0])
+  click_in_draft(first, draft_atoms(first)[0])
+  click_in_draft(second, draft_atoms(second)[0])
   expect goals(first)[2] == "5 of 37 atoms" and first.is_disabled("Undo")
 
   five = second.stored(:local, draft_key)
   second.click("Undo")
   first.store(:local, draft_key, five, is_heard: false)
-  click_at(first, draft_atoms(first)[0])
+  click_in_draft(first, draft_atoms(first)[0])
   expect goals(first)[2] == "5 of 37 atoms" and first.stored(:local, draft_key) == five
 }
 
