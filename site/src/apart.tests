@@ -3,7 +3,7 @@ import random
 import test_tabs { BrowserTab, becomes_true, open_tab }
 import ./cluster { Cluster }
 import ./player {
-  books, fire, follow, heading, notices, open_game, open_link, open_puzzle, remove_shared,
+  books, fire_and_skip, follow, heading, notices, open_game, open_link, open_puzzle, remove_shared,
   shared_entries, shared_list, slot_key,
 }
 import ./progress { Progress }
@@ -61,7 +61,7 @@ fn take_step(tab: BrowserTab, step: Step, choice: Int) -> Text? {
     :rearrange => for key in ["p", "x"] { tab.press(key) }
     :try_it => for button in ["Workshop", "Try it"] { click_if_there(tab, button) }
     :shoot => if tab.count("Fire") == 1 {
-      fire(tab, [miss, push][choice])
+      fire_and_skip(tab, [miss, push][choice])
       return open
     }
     :undo => {
@@ -112,10 +112,10 @@ test "a puzzle can be made, solved, shared and opened when nothing can be saved"
   tab.set_storage_full(true)
   open_puzzle(tab, 4)
   for button in ["Make a puzzle", "Try it"] { tab.click(button) }
-  fire(tab, push)
+  fire_and_skip(tab, push)
   tab.click("Workshop")
   follow(tab, "/#{tab.value("Link").cut('#').1 else ""}")
-  fire(tab, push)
+  fire_and_skip(tab, push)
   expect shared_list(tab) == ["My puzzle | Par 1 · goal 37 | ★★★"]
 }
 
@@ -123,12 +123,12 @@ test "a shared puzzle that couldn't be saved says so, and is saved with the next
   tab = open_link(link_to("A"))
   tab.set_storage_full(true)
   follow(tab, link_to("B"))
-  fire(tab, push)
+  fire_and_skip(tab, push)
   expect notices(tab) == ["Your changes to the shared puzzles couldn't be saved on this device."]
 
   tab.set_storage_full(false)
   follow(tab, link_to("A"))
-  fire(tab, miss)
+  fire_and_skip(tab, miss)
   expect notices(tab) == []
   tab.reload()
   expect shared_list(tab) == ["B | Par 1 · goal 37 | ★★★", "A | Par 1 · goal 37"]

@@ -1,8 +1,9 @@
 import test_tabs { BrowserTab, css, open_tab, wait }
+import ./samples { gap_filler, gentlest, miss, stray }
 import ./shot { Shot }
 import ./player {
-  books, caption, expect_picture_of, goals, hue_at, is_cool, let_cool, nothing_fired, open_game,
-  open_puzzle, readings, set_gun, shoot,
+  books, caption, expect_picture_of, fire_and_watch, goals, hue_at, is_cool, let_cool,
+  nothing_fired, open_game, open_puzzle, readings, set_gun,
 }
 
 with test_tabs
@@ -41,9 +42,9 @@ test "a gentle shot fills the gap, and the page waits for it to cool before it s
 test "the books allow for atoms that miss, and atoms that are knocked out" {
   tab = open_game()
   open_puzzle(tab, 4)
-  shoot(tab, 0, 60, 9)
-  shoot(tab, 0, -60, 9)
-  shoot(tab, 90, 0, 6)
+  fire_and_watch(tab, miss)
+  fire_and_watch(tab, Shot { bearing: 0, offset: -60, speed: 9 })
+  fire_and_watch(tab, Shot { bearing: 90, offset: 0, speed: 6 })
   expect books(tab) == [
     "3 fired = 0 added + 3 lost",
     "Added: 1 stuck − 1 knocked out",
@@ -55,7 +56,7 @@ test "the books allow for atoms that miss, and atoms that are knocked out" {
 test "a cluster that has shrunk has had fewer than none added" {
   tab = open_game()
   open_puzzle(tab, 4)
-  shoot(tab, 90, 3, 9)
+  fire_and_watch(tab, Shot { bearing: 90, offset: 3, speed: 9 })
   expect goals(tab)[2] == "34 of 37 atoms"
   expect books(tab)[0] == "1 fired = −2 added + 3 lost"
 }
@@ -63,7 +64,7 @@ test "a cluster that has shrunk has had fewer than none added" {
 test "a crystal that's larger than it has to be says so" {
   tab = open_game()
   open_puzzle(tab, 5)
-  shoot(tab, 0, 0, 1)
+  fire_and_watch(tab, gentlest)
   expect goals(tab)[2] == "43 atoms, 42 needed"
 }
 
@@ -88,7 +89,7 @@ test "a shot that's still playing doesn't land in the next puzzle" {
 test "Undo takes back one shot at a time, even one that's still playing" {
   tab = open_game()
   expect tab.is_disabled("Undo") and tab.is_disabled("Start over")
-  shoot(tab, 0, 60, 9)
+  fire_and_watch(tab, miss)
   set_gun(tab, 70, 0, 2)
   tab.click("Fire")
   wait(300ms)
@@ -101,7 +102,7 @@ test "Undo takes back one shot at a time, even one that's still playing" {
 
 test "starting over can be undone, but not from another puzzle" {
   tab = open_game()
-  shoot(tab, 200, 0, 2)
+  fire_and_watch(tab, stray)
   tab.click("Start over")
   expect books(tab)[0] == nothing_fired and goals(tab)[2] == "36 of 37 atoms"
   tab.click("Undo")
@@ -139,7 +140,7 @@ test "the help opens and closes, and keys don't fire from behind it" {
 
 test "the page fits phones, tablets and laptops, and its chamber stays square" {
   tab = open_game()
-  shoot(tab, 70, 0, 2)
+  fire_and_watch(tab, gap_filler)
   for (width, height) in [(320, 640), (390, 800), (820, 1100), (1100, 700), (1280, 800)] {
     tab.resize(width, height)
     wait(200ms)
@@ -173,7 +174,7 @@ fn shows_cue(tab: BrowserTab) -> Bool { hue_at(tab, 3.75, -1.3) == "rgb(255 255 
 
 test "the first cue comes back when a miss is undone" {
   tab = open_game()
-  shoot(tab, 0, 60, 9)
+  fire_and_watch(tab, miss)
   tab.click("Undo")
   expect shows_cue(tab)
 }

@@ -1,9 +1,9 @@
 import test_tabs { css }
 import ./challenge { Challenge }
 import ./player {
-  all_that_is_saved, books, caption, expect_picture_of, fire, follow, goals, heading, hint_is_ready,
-  let_hint_arrive, listed_shots, nothing_fired, notices, open_game, open_link, open_puzzle,
-  shared_list, stars, verdict,
+  all_that_is_saved, books, caption, expect_picture_of, fire_and_skip, follow, goals, heading,
+  hint_is_ready, let_hint_arrive, listed_shots, nothing_fired, notices, open_game, open_link,
+  open_puzzle, shared_list, stars, verdict,
 }
 import ./point { Point }
 import ./puzzles { Puzzle }
@@ -17,7 +17,7 @@ test "a link opens its puzzle, which plays like the nine, with stars of its own"
   expect tab.texts(css(".brief .eyebrow")) == ["Shared puzzle · par 1"]
   expect goals(tab) == ["1 hole to fill", "No seams", "36 of 37 atoms"]
 
-  for shot in [miss, push] { fire(tab, shot) }
+  for shot in [miss, push] { fire_and_skip(tab, shot) }
   expect verdict(tab) == ["Flawless in 2 shots! Par is 1."] and tab.count("Next puzzle") == 0
   expect tab.texts(css(".verdict .earned")) == ["★★"]
   expect_picture_of(tab, Puzzle.buried.start().after(miss).after(push))
@@ -42,7 +42,7 @@ test "a chosen par decides the stars, and the page still gives the maker's own s
   expect tab.has_text(css(".lesson"), "Its maker solved it in 1 shot.")
 
   for (misses, earned) in [(7, "★"), (6, "★★"), (2, "★★★")] {
-    for shot in List.filled(misses, miss) + [push] { fire(tab, shot) }
+    for shot in List.filled(misses, miss) + [push] { fire_and_skip(tab, shot) }
     expect verdict(tab) == ["Flawless in {misses + 1} shots! Par is 3."]
     expect tab.texts(css(".verdict .earned")) == [earned]
     expect listed_shots(tab) == ["90°, 0.0 off center, speed 5"]
@@ -55,7 +55,7 @@ test "a chosen par decides the stars, and the page still gives the maker's own s
 test "a link that's pasted in again resumes its puzzle, and a reload doesn't open it" {
   tab = open_game()
   follow(tab, address_of(buried_challenge()))
-  fire(tab, miss)
+  fire_and_skip(tab, miss)
   open_puzzle(tab, 2)
   tab.reload()
   expect heading(tab) == "Chipped"
@@ -66,7 +66,7 @@ test "a link that's pasted in again resumes its puzzle, and a reload doesn't ope
 test "a link that's cut short anywhere is refused, and the save is as it was" {
   set_time_limit(240s)
   tab = open_game()
-  fire(tab, miss)
+  fire_and_skip(tab, miss)
   before = all_that_is_saved(tab)
   with_par = Challenge { ..buried_challenge(), title: "Buried", chosen_par: 3 }
   address = address_of(each(buried_challenge(), with_par))

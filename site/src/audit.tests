@@ -1,7 +1,7 @@
 import json
 import test_tabs { BrowserTab, css, wait }
 import ./maker { draft_key, make_from, saved_draft }
-import ./player { books, fire, nothing_fired, notices, open_puzzle }
+import ./player { books, fire_and_skip, nothing_fired, notices, open_puzzle }
 import ./samples { miss, push, stray }
 import ./shot { Shot }
 
@@ -11,9 +11,9 @@ with test_tabs
 fn tried_twice() -> BrowserTab {
   tab = make_from(4)
   tab.click("Try it")
-  fire(tab, push)
+  fire_and_skip(tab, push)
   tab.click("Start over")
-  fire(tab, miss)
+  fire_and_skip(tab, miss)
   tab
 }
 

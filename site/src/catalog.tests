@@ -1,7 +1,7 @@
 import test_tabs { BrowserTab, css, wait }
 import ./challenge { Challenge }
 import ./player {
-  books, fire, follow, heading, link_keys, listed_shots, nothing_fired, notices, open_game,
+  books, fire_and_skip, follow, heading, link_keys, listed_shots, nothing_fired, notices, open_game,
   open_link, open_puzzle, remove_shared, set_gun, shared_key, shared_list, slide, stars, touch,
   verdict,
 }
@@ -23,7 +23,7 @@ test "the list has each puzzle once, newest first, with its stars, and opens any
   tab = open_game()
   expect shared_list(tab) == []
   follow(tab, link_to("A"))
-  for shot in [miss, push] { fire(tab, shot) }
+  for shot in [miss, push] { fire_and_skip(tab, shot) }
   for title in ["B", "A", "C"] { follow(tab, link_to(title)) }
   expect shared_list(tab)
     == ["C | Par 1 · goal 37", "B | Par 1 · goal 37", "A | Par 1 · goal 37 | ★★"]
@@ -70,7 +70,7 @@ test "Remove asks first, and forgets just that puzzle, with its stars and its Un
   tab = open_game()
   for title in ["A", "B"] {
     follow(tab, link_to(title))
-    fire(tab, push)
+    fire_and_skip(tab, push)
   }
 
   remove_shared(tab, "A", answer: "Cancel")
@@ -85,9 +85,9 @@ test "Remove asks first, and forgets just that puzzle, with its stars and its Un
 test "two tabs share a puzzle, and both go to the first of the nine when it's removed" {
   set_time_limit(120s)
   first = open_game()
-  fire(first, gap_filler)
+  fire_and_skip(first, gap_filler)
   follow(first, link_to("A"))
-  fire(first, miss)
+  fire_and_skip(first, miss)
   open_puzzle(first, 2)
   first.reload()
   expect heading(first) == "Chipped"
@@ -100,7 +100,7 @@ test "two tabs share a puzzle, and both go to the first of the nine when it's re
     == ["This puzzle's saved crystal was damaged, so it has started afresh."]
 
   follow(first, link_to("A"))
-  fire(second, push)
+  fire_and_skip(second, push)
   expect books(first)[0] == "1 fired = 1 added + 0 lost" and first.count(css(".brief .alert")) == 0
 
   remove_shared(first, "A")
@@ -115,10 +115,10 @@ test "two tabs share a puzzle, and both go to the first of the nine when it's re
 test "a move in a puzzle that was removed while its tab slept doesn't land in another" {
   set_time_limit(120s)
   tab = open_game()
-  for shot in [miss, miss] { fire(tab, shot) }
+  for shot in [miss, miss] { fire_and_skip(tab, shot) }
   tab.click("Undo")
   follow(tab, link_to("A"))
-  for shot in [miss, miss] { fire(tab, shot) }
+  for shot in [miss, miss] { fire_and_skip(tab, shot) }
   tab.click("Undo")
 
   tab.store(:local, link_keys(tab)[0], none, is_heard: false)
@@ -137,7 +137,7 @@ test "a move in a puzzle that was removed while its tab slept doesn't land in an
 
 test "a puzzle whose start is damaged is dropped, and the page says so until that's dismissed" {
   tab = open_link(link_to("A"))
-  fire(tab, push)
+  fire_and_skip(tab, push)
   follow(tab, link_to("B"))
   change_save(tab, `"x":`, `"x":-99999,"was":`)
   expect heading(tab) == "One gap" and shared_list(tab) == ["A | Par 1 · goal 37 | ★★★"]
@@ -152,7 +152,7 @@ test "a puzzle whose start is damaged is dropped, and the page says so until tha
 
 test "a list that can't be read at all is dropped with a sentence, and costs the nine nothing" {
   tab = open_game()
-  fire(tab, gap_filler)
+  fire_and_skip(tab, gap_filler)
   tab.store(:local, shared_key, "not a save")
   follow(tab, link_to("A"))
   expect notices(tab).size == 1 and stars(tab, 1) == 3

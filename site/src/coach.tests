@@ -1,11 +1,12 @@
 import test_tabs { BrowserTab }
 import ./advice
 import ./player {
-  caption, first_aim, goals, hint_is_coming, hint_is_ready, let_cool, let_hint_arrive, open_game,
-  open_puzzle, point_at, readings, shoot,
+  caption, fire_and_watch, first_aim, goals, hint_is_coming, hint_is_ready, let_cool,
+  let_hint_arrive, open_game, open_puzzle, point_at, readings,
 }
 import ./puzzles { Puzzle }
 import ./samples { played }
+import ./shot { Shot }
 
 with test_tabs
 
@@ -61,7 +62,7 @@ test "a hint that arrives during or after another shot is dropped" {
 
 test "a hint that arrives after Undo is dropped" {
   tab = open_game()
-  shoot(tab, 320, 0, 2)
+  fire_and_watch(tab, Shot { bearing: 320, offset: 0, speed: 2 })
   ask_without_waiting(tab)
   tab.click("Undo")
   let_hint_arrive(tab)
@@ -102,7 +103,7 @@ type Interruption = nothing | other_puzzle | undo | start_over | another_shot
 test "whatever came between, the latest press of Hint gets the advice for the cluster on show" {
   set_time_limit(120s)
   tab = open_game()
-  shoot(tab, 320, 0, 2)
+  fire_and_watch(tab, Shot { bearing: 320, offset: 0, speed: 2 })
   ask_without_waiting(tab)
 
   interruption = each(Interruption.all)

@@ -2,17 +2,18 @@
 import random
 import test_tabs { BrowserTab, css, open_tab }
 import ./cluster { Cluster }
-import ./player { books, open_game, open_puzzle, saved_cluster, shoot, slot_key }
+import ./player { books, fire_and_watch, open_game, open_puzzle, saved_cluster, slot_key }
 import ./puzzles { Puzzle }
+import ./samples { miss, stray }
 import ./shot { Shot }
 
 with test_tabs
 
 test "a shot in a second tab builds on the first tab's shots" {
   (first, second) = (open_game(), open_game())
-  shoot(first, 200, 0, 2)
-  shoot(first, 100, 0, 2)
-  shoot(second, 0, 60, 9)
+  fire_and_watch(first, stray)
+  fire_and_watch(first, Shot { bearing: 100, offset: 0, speed: 2 })
+  fire_and_watch(second, miss)
   first.reload()
   expect books(first)[0] == "3 fired = 2 added + 1 lost"
 }
@@ -21,7 +22,7 @@ test "a shot in a second tab builds on the first tab's shots" {
 // added.
 fn open_sleeper() -> BrowserTab {
   (awake, asleep) = (open_tab("/", browser: "other"), open_game())
-  shoot(asleep, 0, 60, 9)
+  fire_and_watch(asleep, miss)
   for bearing in [200, 100] { play(awake, :fire(bearing)) }
   asleep.store(:local, slot_key, awake.stored(:local, slot_key), is_heard: false)
   asleep
@@ -167,7 +168,7 @@ test "whatever two tabs do, each shows the latest cluster, and undoes and redoes
 
 test "starting over can still be undone after a look at another puzzle" {
   tab = open_game()
-  shoot(tab, 200, 0, 2)
+  fire_and_watch(tab, stray)
   tab.click("Start over")
   open_puzzle(tab, 2)
   open_puzzle(tab, 1)

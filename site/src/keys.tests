@@ -1,8 +1,9 @@
 import test_tabs
 import ./flaws
 import ./inspect
-import ./player { caption, hue_at, open_game, open_puzzle, point_at, shoot, usual_caption }
+import ./player { caption, fire_and_watch, hue_at, open_game, open_puzzle, point_at, usual_caption }
 import ./puzzles { Puzzle }
+import ./shot { Shot }
 
 with test_tabs
 
@@ -45,7 +46,7 @@ test "what the keys pick is lit until Escape, the pointer or another cluster tak
   match each("escape", "pointer", "shot", "puzzle") {
     "escape" => tab.press("escape")
     "pointer" => point_at(tab, -5.0, 0.0)
-    "shot" => shoot(tab, 320, 0, 2)
+    "shot" => fire_and_watch(tab, Shot { bearing: 320, offset: 0, speed: 2 })
     else => open_puzzle(tab, 2)
   }
 

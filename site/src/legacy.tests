@@ -2,7 +2,7 @@
 import test_tabs { css }
 import ./maker { draft_key, enter_par, make_from }
 import ./player {
-  fire, follow, heading, notices, open_game, open_link, shared_key, shared_list, verdict,
+  fire_and_skip, follow, heading, notices, open_game, open_link, shared_key, shared_list, verdict,
 }
 import ./samples { miss, push }
 
@@ -65,13 +65,13 @@ test "an old link has its solution's length as its par, and is any new link with
   set_time_limit(120s)
   tab = open_link(old_link, browser: "other")
   expect tab.texts(css(".brief .eyebrow")) == ["Shared puzzle · par 1"]
-  for shot in [miss, push] { fire(tab, shot) }
+  for shot in [miss, push] { fire_and_skip(tab, shot) }
   expect shared_list(tab) == ["Buried | Par 1 · goal 37 | ★★"]
 
   workshop = make_from(4)
   workshop.type("Title", "Buried")
   workshop.click("Try it")
-  fire(workshop, push)
+  fire_and_skip(workshop, push)
   workshop.click("Back to the workshop")
   for par in ["", "1"] {
     enter_par(workshop, par)

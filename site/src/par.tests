@@ -4,8 +4,8 @@ import ./maker {
   click_in_draft, draft_atoms, draft_key, enter_goal, enter_par, make_from, saved_draft, standing,
 }
 import ./player {
-  books, fire, heading, listed_shots, notices, open_game, open_link, open_puzzle, shared_list,
-  verdict,
+  books, fire_and_skip, heading, listed_shots, notices, open_game, open_link, open_puzzle,
+  shared_list, verdict,
 }
 import ./samples { gentlest, miss, push }
 import ./shot { Shot }
@@ -16,7 +16,7 @@ with test_tabs
 fn solve(tab: BrowserTab, shots: [Shot]) {
   tab.click("Try it")
   if tab.is_enabled("Start over") { tab.click("Start over") }
-  for shot in shots { fire(tab, shot) }
+  for shot in shots { fire_and_skip(tab, shot) }
   tab.click("Back to the workshop")
 }
 
@@ -155,7 +155,7 @@ test "a par that's chosen in one tab doesn't disturb a shot in another" {
   trying = make_from(4)
   choosing = open_game()
   trying.click("Try it")
-  fire(trying, miss)
+  fire_and_skip(trying, miss)
   player.set_gun(trying, 90, 0, 5)
   trying.click("Fire")
   enter_par(choosing, "3")

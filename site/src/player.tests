@@ -68,10 +68,17 @@ pub fn is_cool(tab: BrowserTab) -> Bool { tab.attribute("Fire", "aria-disabled")
 
 pub fn let_cool(tab: BrowserTab) { expect becomes_true(15s, () => is_cool(tab)) }
 
-pub fn shoot(tab: BrowserTab, bearing: Int, offset: Int, speed: Int) {
-  set_gun(tab, bearing, offset, speed)
+// Fires a shot, and waits while its whole film plays.
+pub fn fire_and_watch(tab: BrowserTab, shot: Shot) {
+  set_gun(tab, shot.bearing, shot.offset, shot.speed)
   tab.click("Fire")
   let_cool(tab)
+}
+
+// Fires a shot by the keys, and skips its film, so that no time passes.
+pub fn fire_and_skip(tab: BrowserTab, shot: Shot) {
+  set_gun(tab, shot.bearing, shot.offset, shot.speed)
+  for key in ["f", "escape"] { tab.press(key) }
 }
 
 // Painting is what makes these tests slow, so the page gets few frames.
@@ -136,12 +143,6 @@ pub fn shared_entries(tab: BrowserTab) -> List<Entry> {
 
 pub fn heading(tab: BrowserTab) -> Text { tab.texts(css(".brief h2")).join("") }
 pub fn notices(tab: BrowserTab) -> List<Text> { tab.texts(css(".notice p")) }
-
-// Fires a shot, and skips its film.
-pub fn fire(tab: BrowserTab, shot: Shot) {
-  set_gun(tab, shot.bearing, shot.offset, shot.speed)
-  for key in ["f", "escape"] { tab.press(key) }
-}
 
 // Pastes an address into the tab, and waits until its link has been opened or refused.
 pub fn follow(tab: BrowserTab, address: Str) {

@@ -2,10 +2,11 @@ import json
 import test_tabs { BrowserTab }
 import ./edits { save_with }
 import ./player {
-  books, expect_picture_of, goals, is_cool, nothing_fired, open_game, open_puzzle, saved_cluster,
-  shoot, slot_key, stars, verdict,
+  books, expect_picture_of, fire_and_watch, goals, is_cool, nothing_fired, open_game, open_puzzle,
+  saved_cluster, slot_key, stars, verdict,
 }
-import ./samples { played }
+import ./samples { miss, played }
+import ./shot { Shot }
 
 with test_tabs
 
@@ -16,7 +17,10 @@ fn open_chipped(shots: Int) -> BrowserTab {
   tab = open_game()
   open_puzzle(tab, 2)
   expect tab.is_disabled("Redo")
-  for (bearing, offset, speed) in solution[..shots] { shoot(tab, bearing, offset, speed) }
+  for (bearing, offset, speed) in solution[..shots] {
+    fire_and_watch(tab, Shot { bearing, offset, speed })
+  }
+
   tab
 }
 
@@ -47,7 +51,7 @@ test "a shot clears Redo" {
   tab = open_chipped(3)
   tab.click("Undo")
   expect not tab.is_disabled("Redo")
-  shoot(tab, 0, 60, 9)
+  fire_and_watch(tab, miss)
   expect tab.is_disabled("Redo")
   tab.press("y")
   expect books(tab)[0] == "3 fired = 2 added + 1 lost"
@@ -69,7 +73,7 @@ test "Start over can be redone, until another tab moves in that puzzle" {
 
   // The button that has the focus is now disabled, and the keys still have to work.
   tab.press("z")
-  shoot(open_game(), 125, 0, 2)
+  fire_and_watch(open_game(), Shot { bearing: 125, offset: 0, speed: 2 })
   expect verdict(tab) == ["Flawless in 3 shots! Par is 3."]
   expect tab.is_disabled("Undo") and tab.is_disabled("Redo")
 }

@@ -4,8 +4,9 @@ import test_tabs { BrowserTab, css, wait }
 import ./flaws
 import ./inspect
 import ./player {
-  about_the_middle, caption, fire, hint_is_coming, hint_is_ready, let_hint_arrive, open_game,
-  open_puzzle, pixels, point_at, saved_cluster, slot_key, tap_at, touch, usual_caption, verdict,
+  about_the_middle, caption, fire_and_skip, hint_is_coming, hint_is_ready, let_hint_arrive,
+  open_game, open_puzzle, pixels, point_at, saved_cluster, slot_key, tap_at, touch, usual_caption,
+  verdict,
 }
 import ./progress { Progress }
 import ./puzzles { Puzzle }
@@ -20,7 +21,7 @@ const no_hint = "None of the shots that were tried helps. Undo, or shake things 
 fn get_stuck(tab: BrowserTab) {
   open_puzzle(tab, 3)
   for (bearing, speed) in [(220, 7), (2, 2), (264, 2)] {
-    fire(tab, Shot { bearing, offset: 0, speed })
+    fire_and_skip(tab, Shot { bearing, offset: 0, speed })
   }
 }
 
@@ -44,7 +45,7 @@ test "N says why a hole is pink after a hint, whether or not that found a shot" 
 test "a tap says why an atom is blue in a solved puzzle, and the verdict stays" {
   tab = open_game()
   open_puzzle(tab, 4)
-  fire(tab, push)
+  fire_and_skip(tab, push)
   tap_at(tab, 0.0, 0.0)
   expect caption(tab) == about_the_middle
   expect verdict(tab) == ["Flawless in 1 shot! Par is 2."] and tab.is_visible("Next puzzle")
@@ -74,7 +75,7 @@ fn set_up(tab: BrowserTab, setting: Setting) -> (Puzzle, Text) {
     }
     :solved => {
       open_puzzle(tab, 4)
-      fire(tab, push)
+      fire_and_skip(tab, push)
       (:buried, "")
     }
     :full => {
@@ -152,7 +153,7 @@ test "the verdict, its button and the sentence all fit the window, and nothing m
   set_time_limit(120s)
   tab = open_game()
   open_puzzle(tab, 4)
-  fire(tab, push)
+  fire_and_skip(tab, push)
   for (width, height) in [(375, 812), (768, 1024), (1280, 800), (1366, 650), (1920, 1080)] {
     tab.resize(width, height)
     wait(1s)

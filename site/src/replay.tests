@@ -1,7 +1,9 @@
 import test_tabs { BrowserTab, css, wait }
 import ./film { Film }
-import ./player { books, caption, goals, hue_at, let_cool, open_game, open_puzzle, set_gun, shoot }
-import ./samples { played }
+import ./player {
+  books, caption, fire_and_watch, goals, hue_at, let_cool, open_game, open_puzzle, set_gun,
+}
+import ./samples { gap_filler, miss, played, stray }
 import ./shot { Shot }
 
 with test_tabs
@@ -30,20 +32,20 @@ test "the card sums up a shot once it has cooled, and forgets one that's undone"
 
 test "the curve is flat for a miss, low for a gentle shot and high for a hard one" {
   tab = open_game()
-  shoot(tab, 0, 60, 9)
+  fire_and_watch(tab, miss)
   expect peak(tab) == 0.0
 
   // At speed 2, an atom brings 2.9 of energy, and its four bonds give 4 more. Among 37 atoms, on a
   // scale of 0.8, that's at most 0.23.
-  shoot(tab, 70, 0, 2)
+  fire_and_watch(tab, gap_filler)
   expect 0.08 < peak(tab) < 0.23
-  shoot(tab, 200, 0, 8)
+  fire_and_watch(tab, Shot { bearing: 200, offset: 0, speed: 8 })
   expect peak(tab) == 1.0
 }
 
 test "a replay runs at a quarter speed, can be paused, and changes nothing" {
   tab = open_game()
-  shoot(tab, 200, 0, 2)
+  fire_and_watch(tab, stray)
   tab.click("Replay slowly")
   wait(2s)
   tab.click("Pause")
@@ -61,7 +63,7 @@ test "a replay runs at a quarter speed, can be paused, and changes nothing" {
 
 test "scrubbing to the start shows the gap still empty, and aiming comes back to the present" {
   tab = open_game()
-  shoot(tab, 70, 0, 2)
+  fire_and_watch(tab, gap_filler)
   expect hue_at(tab, 2.5, -0.87) == "mint"
   tab.type("Moment", "0")
   expect peak(tab) == 0.0
@@ -74,7 +76,7 @@ test "scrubbing to the start shows the gap still empty, and aiming comes back to
 test "firing in a paused replay fires at the cluster as it is now" {
   tab = open_game()
   open_puzzle(tab, 2)
-  shoot(tab, 0, 0, 2)
+  fire_and_watch(tab, Shot { bearing: 0, offset: 0, speed: 2 })
   tab.type("Moment", "5")
   tab.click("Fire")
   let_cool(tab)
@@ -84,8 +86,8 @@ test "firing in a paused replay fires at the cluster as it is now" {
 test "the one atom that a hard shot leaves is in the picture at every moment of the replay" {
   tab = open_game()
   open_puzzle(tab, 9)
-  shoot(tab, 45, 0, 10)
-  shoot(tab, 90, 0, 10)
+  fire_and_watch(tab, Shot { bearing: 45, offset: 0, speed: 10 })
+  fire_and_watch(tab, Shot { bearing: 90, offset: 0, speed: 10 })
 
   film = Film(played(:seed, [(45, 0, 10)]), Shot { bearing: 90, offset: 0, speed: 10 })
   expect film.outcome.stayed == [true, false, false] and moment(tab) == film.last_frame()

@@ -4,10 +4,10 @@ import test_tabs { BrowserTab, css }
 import ./edits { Edit, block, edited, save_with, written }
 import ./point { Point }
 import ./player {
-  all_that_is_saved, books, fire, follow, goals, nothing_fired, notices, open_game, open_puzzle,
-  shared_list, shoot, slot_key, stars, verdict,
+  all_that_is_saved, books, fire_and_skip, fire_and_watch, follow, goals, nothing_fired, notices,
+  open_game, open_puzzle, shared_list, slot_key, stars, verdict,
 }
-import ./samples { address_of, buried_challenge, miss, push }
+import ./samples { address_of, buried_challenge, gap_filler, miss, push, stray }
 import ./shot { Shot }
 
 with test_tabs
@@ -22,9 +22,9 @@ test "a damaged crystal starts afresh, and the stars and the other crystals are 
   set_time_limit(120s)
   tab = open_game()
   open_puzzle(tab, 4)
-  shoot(tab, 90, 0, 5)
+  fire_and_watch(tab, push)
   open_puzzle(tab, 1)
-  shoot(tab, 70, 0, 2)
+  fire_and_watch(tab, gap_filler)
   (head, some(one_gap)) = saved_text(tab).cut_text(`"one_gap":{"atoms":[{"x":-1494,`) else {
     panic("the first atom has moved")
   }
@@ -83,13 +83,13 @@ test "the player is told of damage whenever they come to that puzzle, until they
   tab = open_game()
   tab.store(:local, slot_key, save_with(json.encode(written([])), last_opened: "chipped"))
   tab.reload()
-  shoot(tab, 0, 0, 2)
+  fire_and_watch(tab, Shot { bearing: 0, offset: 0, speed: 2 })
   tab.reload()
   expect not says_damaged(tab)
   open_puzzle(tab, 1)
   expect says_damaged(tab)
 
-  shoot(tab, 200, 0, 2)
+  fire_and_watch(tab, stray)
   expect not says_damaged(tab)
   tab.reload()
   expect books(tab)[0] == "1 fired = 1 added + 0 lost" and not says_damaged(tab)
@@ -131,7 +131,7 @@ test "a save that can't be read at all is set aside" {
   tab.store(:local, slot_key, "not a save")
   tab.reload()
   expect books(tab)[0] == nothing_fired and not says_damaged(tab)
-  shoot(tab, 70, 0, 2)
+  fire_and_watch(tab, gap_filler)
   expect tab.stored(:local, "{slot_key}.unread") == "not a save"
 }
 
@@ -154,7 +154,7 @@ test "counts that balance but are too large to have been played start that puzzl
   set_time_limit(120s)
   tab = open_game()
   open_puzzle(tab, 5)
-  fire(tab, Shot { bearing: 74, offset: -14, speed: 3 })
+  fire_and_skip(tab, Shot { bearing: 74, offset: -14, speed: 3 })
   match each("the nine", "shared", "try") {
     "shared" => follow(tab, address_of(buried_challenge()))
     place => {
@@ -165,10 +165,10 @@ test "counts that balance but are too large to have been played start that puzzl
     }
   }
 
-  fire(tab, miss)
+  fire_and_skip(tab, miss)
   change_saves(tab, misses(1), misses(Int.max_value()))
   expect books(tab)[0] == nothing_fired and says_damaged(tab) and notices(tab) == []
-  fire(tab, push)
+  fire_and_skip(tab, push)
   expect books(tab)[0] == "1 fired = 1 added + 0 lost"
   open_puzzle(tab, 5)
   expect verdict(tab) == ["Flawless in 1 shot! Par is 2."] and stars(tab, 5) == 3
@@ -177,9 +177,9 @@ test "counts that balance but are too large to have been played start that puzzl
 test "a thousand misses are kept" {
   tab = open_game()
   open_puzzle(tab, 4)
-  fire(tab, miss)
+  fire_and_skip(tab, miss)
   change_saves(tab, misses(1), misses(1000))
-  fire(tab, miss)
+  fire_and_skip(tab, miss)
   expect books(tab)[0] == "1001 fired = 0 added + 1001 lost" and not says_damaged(tab)
 }
 
@@ -188,11 +188,11 @@ fn open_with_everything() -> BrowserTab {
   tab = open_game()
   open_puzzle(tab, 4)
   for button in ["Make a puzzle", "Try it"] { tab.click(button) }
-  fire(tab, push)
+  fire_and_skip(tab, push)
   open_puzzle(tab, 4)
-  fire(tab, push)
+  fire_and_skip(tab, push)
   follow(tab, address_of(buried_challenge()))
-  fire(tab, push)
+  fire_and_skip(tab, push)
   expect notices(tab) == []
   tab
 }
@@ -226,7 +226,7 @@ test "whichever save can't be read, one sentence says so, through moves and relo
   expect told.size == 1
 
   open_puzzle(tab, 2)
-  fire(tab, miss)
+  fire_and_skip(tab, miss)
   follow(tab, address_of(buried_challenge()))
   tab.reload()
   expect notices(tab) == told

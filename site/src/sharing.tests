@@ -6,8 +6,8 @@ import ./editing
 import ./flaws
 import ./maker { click_in_draft, draft_atoms, enter_goal, make_from, standing }
 import ./player {
-  books, caption, fire, follow, goals, heading, listed_shots, nothing_fired, open_game, open_link,
-  open_puzzle, saved_cluster, shared_entries, shared_list, slot_key, stars, verdict,
+  books, caption, fire_and_skip, follow, goals, heading, listed_shots, nothing_fired, open_game,
+  open_link, open_puzzle, saved_cluster, shared_entries, shared_list, slot_key, stars, verdict,
 }
 import ./progress { Progress }
 import ./samples { gentlest, link_to, miss, played, push }
@@ -20,7 +20,7 @@ fn earned(tab: BrowserTab) -> List<Text> { tab.texts(css(".verdict .earned")) }
 fn shared_cluster(tab: BrowserTab) -> Cluster? { shared_entries(tab).first()?.cluster }
 
 fn fire_gently(tab: BrowserTab, times: Int) {
-  fire(tab, gentlest)
+  fire_and_skip(tab, gentlest)
   for _ in 1..times {
     for key in ["f", "escape"] { tab.press(key) }
   }
@@ -32,13 +32,13 @@ test "a solved draft's link gives another browser the same puzzle, with the same
   expect goals(tab) == ["1 hole to fill", "No seams", "36 of 37 atoms"]
   expect tab.is_disabled("Copy link") and standing(tab).starts_with("There's no link until")
   tab.click("Try it")
-  for shot in [miss, push] { fire(tab, shot) }
+  for shot in [miss, push] { fire_and_skip(tab, shot) }
   tab.click("Back to the workshop")
   expect standing(tab) == "Your solution sets the par at 2."
   expect listed_shots(tab) == ["0°, 6.0 off center, speed 9", "90°, 0.0 off center, speed 5"]
 
   for button in ["Try it", "Start over"] { tab.click(button) }
-  fire(tab, push)
+  fire_and_skip(tab, push)
   tab.click("Back to the workshop")
   title = "<b>Año 7</b> & fizzy #1 🙂"
   tab.type("Title", title)
@@ -49,7 +49,7 @@ test "a solved draft's link gives another browser the same puzzle, with the same
   expect heading(other) == title and other.texts(css(".brief .eyebrow"))[0].ends_with("par 1")
   expect goals(other) == ["1 hole to fill", "No seams", "36 of 37 atoms"]
   expect listed_shots(other) == []
-  for shot in [miss, push] { fire(other, shot) }
+  for shot in [miss, push] { fire_and_skip(other, shot) }
   expect earned(other) == ["★★"] and books(other)[0] == "2 fired = 1 added + 1 lost"
   expect shared_cluster(other) == played(:buried, [(0, 60, 9), (90, 0, 5)])
   expect listed_shots(other) == ["90°, 0.0 off center, speed 5"]
@@ -62,7 +62,7 @@ test "Undo in the workshop sets the solution aside, and Redo brings it back" {
   expect tab.is_disabled("Try it")
   click_in_draft(tab, draft_atoms(tab)[1])
   tab.click("Try it")
-  fire(tab, Shot { bearing: 350, offset: 0, speed: 2 })
+  fire_and_skip(tab, Shot { bearing: 350, offset: 0, speed: 2 })
   expect verdict(tab) == ["Flawless in 1 shot! Par is 1."]
   expect books(tab)[0] == "1 fired = 1 added + 0 lost"
 
@@ -77,10 +77,10 @@ test "one cluster with two goals makes two puzzles" {
   set_time_limit(120s)
   tab = open_game()
   open_puzzle(tab, 5)
-  fire(tab, Shot { bearing: 161, offset: 5, speed: 3 })
+  fire_and_skip(tab, Shot { bearing: 161, offset: 5, speed: 3 })
   for button in ["Make a puzzle", "Try it"] { tab.click(button) }
   hard = Shot { bearing: 45, offset: 0, speed: 7 }
-  fire(tab, hard)
+  fire_and_skip(tab, hard)
   expect books(tab)[0] == "1 fired = 0 added + 1 lost"
   tab.click("Back to the workshop")
   first = maker.copy_link(tab)
@@ -89,10 +89,10 @@ test "one cluster with two goals makes two puzzles" {
   expect tab.is_disabled("Copy link")
   tab.click("Try it")
   expect books(tab)[0] == nothing_fired
-  fire(tab, hard)
+  fire_and_skip(tab, hard)
   expect verdict(tab) == []
   tab.click("Start over")
-  fire(tab, Shot { bearing: 195, offset: 0, speed: 5 })
+  fire_and_skip(tab, Shot { bearing: 195, offset: 0, speed: 5 })
   tab.click("Back to the workshop")
 
   other = open_link(first, browser: "other")
@@ -163,7 +163,7 @@ test "every puzzle leads to the list and the workshop, which fit any screen, wha
   tab.click("Make a puzzle")
   tab.type("Title", title)
   tab.click("Try it")
-  fire(tab, push)
+  fire_and_skip(tab, push)
   for (width, height) in [(320, 640), (375, 800), (820, 1100), (1100, 700), (1280, 800)] {
     tab.resize(width, height)
     for button in ["Shared puzzles", title, "Workshop", "Try it"] {

@@ -4,8 +4,8 @@ import test_tabs { BrowserTab, becomes_true, open_blank_tab, open_tab, wait }
 import ./cluster { Cluster }
 import ./library { Library }
 import ./player {
-  all_that_is_saved, books, fire, follow, heading, notices, open_game, open_link, remove_shared,
-  shared_key, shared_list,
+  all_that_is_saved, books, fire_and_skip, follow, heading, notices, open_game, open_link,
+  remove_shared, shared_key, shared_list,
 }
 import ./samples { buried_challenge, link_to, push, titled }
 
@@ -106,7 +106,7 @@ test "whatever another tab is doing meanwhile, opening a link only adds its own 
   title = each("Pupil 2", "Pupil 3", "Pupil 4", "Pupil 5")
   move = each(Move.all)
   follow(other, link_to(title))
-  if move == :solve { fire(other, push) }
+  if move == :solve { fire_and_skip(other, push) }
   if move == :remove { remove_shared(other, title) }
 
   var expected: List<Text> = [solved_row("Pupil 1"), row("Pupil 2"), row("Pupil 3"), row("Pupil 4")]

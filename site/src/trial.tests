@@ -4,7 +4,7 @@ import ./cluster { Cluster }
 import ./flaws
 import ./maker { click_in_draft, draft_atoms, draft_key, enter_goal, make_from, saved_draft }
 import ./player {
-  books, caption, expect_picture_of, fire, goals, heading, hint_is_ready, let_hint_arrive,
+  books, caption, expect_picture_of, fire_and_skip, goals, heading, hint_is_ready, let_hint_arrive,
   nothing_fired, open_game, open_puzzle, set_gun, stars, verdict,
 }
 import ./samples { gap_filler, miss, push }
@@ -19,21 +19,21 @@ fn try_buried() -> BrowserTab {
 
 test "misses count, across a reload, and shots that were taken back don't" {
   tab = try_buried()
-  fire(tab, miss)
+  fire_and_skip(tab, miss)
   tab.reload()
-  fire(tab, push)
+  fire_and_skip(tab, push)
   expect verdict(tab) == ["Flawless in 2 shots! Par is 2."]
     and tab.count(css(".verdict .stars")) == 0
   expect saved_draft(tab).solution() == [miss, push]
 
   tab.click("Start over")
-  fire(tab, miss)
+  fire_and_skip(tab, miss)
   tab.click("Undo")
-  fire(tab, push)
+  fire_and_skip(tab, push)
   expect saved_draft(tab).solution() == [push]
 
   tab.click("Start over")
-  for shot in [miss, push] { fire(tab, shot) }
+  for shot in [miss, push] { fire_and_skip(tab, shot) }
   expect verdict(tab) == ["Flawless in 2 shots! Par is 1."]
   for button in ["Start over", "Undo", "Undo", "Redo"] { tab.click(button) }
   expect saved_draft(tab).run.shots == [miss, push]
@@ -45,7 +45,7 @@ test "misses count, across a reload, and shots that were taken back don't" {
 test "a try starts with no atom counted as the player's, and Hint aims at its own goal" {
   set_time_limit(120s)
   tab = open_game()
-  fire(tab, gap_filler)
+  fire_and_skip(tab, gap_filler)
   tab.click("Make a puzzle")
   expect tab.is_disabled("Try it") and tab.has_text(css(".desk"), "It's solved already")
 
@@ -63,7 +63,7 @@ test "a try starts with no atom counted as the player's, and Hint aims at its ow
 test "a change of atoms or goal restarts the try, with its Undo, and one of title doesn't" {
   set_time_limit(120s)
   tab = try_buried()
-  fire(tab, miss)
+  fire_and_skip(tab, miss)
   is_started_over = each(false, true)
   if is_started_over { tab.click("Start over") }
 
@@ -88,7 +88,7 @@ test "a change of atoms or goal restarts the try, with its Undo, and one of titl
 test "a try follows what another tab does to the draft, even in the middle of a shot" {
   trying = try_buried()
   editing = open_game()
-  fire(editing, miss)
+  fire_and_skip(editing, miss)
   expect books(trying)[0] == "1 fired = 0 added + 1 lost"
 
   editing.click("Workshop")
@@ -108,18 +108,18 @@ test "a shot at a draft that changed while its tab slept isn't fired" {
   tab = try_buried()
   text = tab.stored(:local, draft_key) else panic("nothing was saved")
   tab.store(:local, draft_key, text.replace(`"goal":37`, `"goal":36`), is_heard: false)
-  fire(tab, push)
+  fire_and_skip(tab, push)
   expect books(tab)[0] == nothing_fired and goals(tab)[2] == "36 of 36 atoms"
 }
 
 test "a try that's damaged starts afresh, says so until the next move, and keeps the solution" {
   tab = try_buried()
-  fire(tab, push)
+  fire_and_skip(tab, push)
   text = tab.stored(:local, draft_key) else panic("nothing was saved")
   tab.store(:local, draft_key, text.replace(`"fired":1`, `"fired":2`), is_heard: false)
   tab.reload()
   expect books(tab)[0] == nothing_fired and tab.has_text(css(".brief"), "started afresh")
-  fire(tab, miss)
+  fire_and_skip(tab, miss)
   expect tab.count(css(".brief .alert")) == 0 and saved_draft(tab).solution() == [push]
 }
 

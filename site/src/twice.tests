@@ -2,7 +2,7 @@
 import test_tabs { BrowserTab, css, wait }
 import ./maker { click_in_draft, draft_atoms, make_from }
 import ./player {
-  all_that_is_saved, fire, follow, goals, open_puzzle, point_at, readings, tap_at, touch,
+  all_that_is_saved, fire_and_skip, follow, goals, open_puzzle, point_at, readings, tap_at, touch,
 }
 import ./samples { address_of, buried_challenge, push }
 
@@ -98,7 +98,7 @@ test "a double press on Back to the lab keeps the link, and a click a second lat
   set_time_limit(120s)
   tab = make_from(4)
   tab.click("Try it")
-  fire(tab, push)
+  fire_and_skip(tab, push)
   tab.click("Back to the workshop")
   (is_finger, width, height) = each((false, 1920, 1080), (true, 390, 844))
   tab.resize(width, height)

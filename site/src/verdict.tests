@@ -1,14 +1,14 @@
 import json
 import test_tabs { css, wait }
 import ./player {
-  books, expect_picture_of, fire, goals, nothing_fired, open_game, open_puzzle, set_gun, shoot,
-  stars, verdict,
+  books, expect_picture_of, fire_and_skip, fire_and_watch, goals, nothing_fired, open_game,
+  open_puzzle, set_gun, stars, verdict,
 }
 import ./cluster { Cluster }
 import ./point { from_picture }
 import ./progress { Progress }
 import ./puzzles { Puzzle }
-import ./samples { needle }
+import ./samples { gap_filler, miss, needle, stray }
 import ./shot { Shot }
 
 with test_tabs
@@ -29,21 +29,21 @@ test "solving a puzzle earns stars, once the cluster has cooled, and offers the 
 
 test "a miss costs a star, which a better try wins back for good" {
   tab = open_game()
-  shoot(tab, 0, 60, 9)
-  shoot(tab, 70, 0, 2)
+  fire_and_watch(tab, miss)
+  fire_and_watch(tab, gap_filler)
   expect verdict(tab) == ["Flawless in 2 shots! Par is 1."] and stars(tab, 1) == 2
 
   tab.click("Start over")
   expect verdict(tab) == [] and stars(tab, 1) == 2
-  shoot(tab, 70, 0, 2)
-  shoot(tab, 0, 60, 9)
+  fire_and_watch(tab, gap_filler)
+  fire_and_watch(tab, miss)
   expect verdict(tab) == ["Flawless in 2 shots! Your best is 1."] and stars(tab, 1) == 3
 }
 
 test "a dent that isn't pink still leaves its puzzle unsolved, by the seam beside it" {
   tab = open_game()
   open_puzzle(tab, 5)
-  shoot(tab, 161, 5, 3)
+  fire_and_watch(tab, Shot { bearing: 161, offset: 5, speed: 3 })
   expect goals(tab)[..2] == ["No holes", "9 atoms on a seam"]
   expect verdict(tab) == [] and stars(tab, 5) == 0
 }
@@ -52,7 +52,7 @@ test "a rare gentle shot does solve the seam, as its lesson allows" {
   tab = open_game()
   open_puzzle(tab, 5)
   expect tab.has_text(css(".lesson"), "Gentle shots rarely move them.")
-  fire(tab, Shot { bearing: 74, offset: -14, speed: 3 })
+  fire_and_skip(tab, Shot { bearing: 74, offset: -14, speed: 3 })
   expect stars(tab, 5) == 3
 }
 
@@ -65,7 +65,7 @@ test "a needle that's hit from the side is flawless once it has straightened" {
   tab = open_game()
   tab.store(:local, "one-atom-at-a-time", json.encode(progress))
   tab.reload()
-  fire(tab, Shot { bearing: 136, offset: 12, speed: 9 })
+  fire_and_skip(tab, Shot { bearing: 136, offset: 12, speed: 9 })
   expect goals(tab) == ["No holes", "No seams", "57 atoms, 37 needed"]
   expect books(tab)[0] == "51 fired = 50 added + 1 lost"
   expect verdict(tab) == ["Flawless in 51 shots! Your best is 50."]
@@ -73,7 +73,7 @@ test "a needle that's hit from the side is flawless once it has straightened" {
 
 test "a reload keeps the stars and each puzzle's cluster, even in the middle of a shot" {
   tab = open_game()
-  shoot(tab, 70, 0, 2)
+  fire_and_watch(tab, gap_filler)
   open_puzzle(tab, 7)
   set_gun(tab, 123, -7, 9)
   tab.click("Fire")
@@ -88,7 +88,7 @@ test "a reload keeps the stars and each puzzle's cluster, even in the middle of 
 
 test "a shot that was undone stays undone after a reload" {
   tab = open_game()
-  shoot(tab, 200, 0, 2)
+  fire_and_watch(tab, stray)
   tab.click("Undo")
   tab.reload()
   expect goals(tab)[2] == "36 of 37 atoms"
@@ -96,7 +96,7 @@ test "a shot that was undone stays undone after a reload" {
 
 test "a puzzle that was started over is still fresh after a reload" {
   tab = open_game()
-  shoot(tab, 200, 0, 2)
+  fire_and_watch(tab, stray)
   tab.click("Start over")
   tab.reload()
   expect goals(tab)[2] == "36 of 37 atoms"
@@ -115,7 +115,7 @@ test "two tabs that fire at once keep each other's stars" {
 
 test "a saved cluster whose books don't balance is set aside" {
   tab = open_game()
-  shoot(tab, 200, 0, 2)
+  fire_and_watch(tab, stray)
   text = tab.stored(:local, "one-atom-at-a-time") else panic("nothing was saved")
   expect text.contains(`"fired":1`)
   tab.store(:local, "one-atom-at-a-time", text.replace(`"fired":1`, `"fired":5`))
@@ -126,7 +126,7 @@ test "a saved cluster whose books don't balance is set aside" {
 test "the game goes on when nothing can be saved" {
   tab = open_game()
   tab.set_storage_full(true)
-  shoot(tab, 70, 0, 2)
+  fire_and_watch(tab, gap_filler)
   expect verdict(tab) == ["Flawless in 1 shot! Par is 1."]
 }
 

@@ -4,8 +4,8 @@ import ./maker {
   click_in_draft, draft_atoms, draft_key, make_from, saved_draft, enter_goal, tap_in_draft,
 }
 import ./player {
-  books, caption, expect_picture_of, fire, goals, heading, hue_at, notices, open_game, open_puzzle,
-  point_at, readings, saved_cluster,
+  books, caption, expect_picture_of, fire_and_skip, goals, heading, hue_at, notices, open_game,
+  open_puzzle, point_at, readings, saved_cluster,
 }
 import ./samples { miss, played }
 import ./shot { Shot }
@@ -15,7 +15,7 @@ with test_tabs
 test "a draft has the open puzzle's very atoms and its goal, with no gun, and none is pale green" {
   tab = open_game()
   open_puzzle(tab, 5)
-  fire(tab, Shot { bearing: 161, offset: 5, speed: 3 })
+  fire_and_skip(tab, Shot { bearing: 161, offset: 5, speed: 3 })
   tab.click("Make a puzzle")
   seam = played(:seam, [(161, 5, 3)])
   expect heading(tab) == "My puzzle" and draft_atoms(tab) == seam.atoms
@@ -179,7 +179,7 @@ test "two tabs share the draft, and neither undoes or builds on what it hasn't s
 
 test "a draft whose atoms are damaged is dropped, with a sentence, and costs nothing else" {
   tab = open_game()
-  fire(tab, miss)
+  fire_and_skip(tab, miss)
   tab.click("Make a puzzle")
   text = tab.stored(:local, draft_key) else panic("nothing was saved")
   is_heard = each(false, true)
