@@ -4,11 +4,12 @@ import test_tabs { BrowserTab, becomes_true, open_tab }
 import ./cluster { Cluster }
 import ./player {
   books, fire_and_skip, follow, heading, notices, open_game, open_link, open_puzzle, remove_shared,
-  shared_entries, shared_list, slot_key,
+  shared_list,
 }
 import ./progress { Progress }
 import ./puzzles { Puzzle }
 import ./samples { link_to, miss, push }
+import ./stored { nine_key, shared_entries }
 
 with test_tabs
 
@@ -16,7 +17,7 @@ const titles: List<Text> = ["A", "B"]
 
 // Each puzzle's title, with its saved cluster and record.
 fn standings(tab: BrowserTab) -> Map<Text, (Cluster, Int?)> {
-  progress = Progress.from_saved(tab.stored(:local, slot_key) else "\{}") else panic("unreadable")
+  progress = Progress.from_saved(tab.stored(:local, nine_key) else "\{}") else panic("unreadable")
   var found = Map.of(
     [Puzzle.one_gap, Puzzle.buried],
     puzzle => (Text(puzzle.title), (progress.cluster_in(puzzle), progress.best(puzzle))),

@@ -1,13 +1,14 @@
 import test_tabs { css }
 import ./challenge { Challenge }
 import ./player {
-  all_that_is_saved, books, caption, expect_picture_of, fire_and_skip, follow, goals, heading,
-  hint_is_ready, let_hint_arrive, listed_shots, nothing_fired, notices, open_game, open_link,
-  open_puzzle, shared_list, stars, verdict,
+  books, caption, expect_picture_of, fire_and_skip, follow, goals, heading, hint_is_ready,
+  let_hint_arrive, listed_shots, nothing_fired, notices, open_game, open_link, open_puzzle,
+  shared_list, stars, verdict,
 }
 import ./point { Point }
 import ./puzzles { Puzzle }
 import ./samples { address_of, buried_challenge, gentlest, miss, push }
+import ./stored { all_that_is_saved }
 
 with test_tabs
 

@@ -1,9 +1,9 @@
 import json
 import test_tabs { BrowserTab, css, wait }
-import ./maker { draft_key, make_from, saved_draft }
+import ./maker { make_from }
 import ./player { books, fire_and_skip, nothing_fired, notices, open_puzzle }
 import ./samples { miss, push, stray }
-import ./shot { Shot }
+import ./stored { Delivery, draft_key, edit_save, saved_draft }
 
 with test_tabs
 
@@ -15,15 +15,6 @@ fn tried_twice() -> BrowserTab {
   tab.click("Start over")
   fire_and_skip(tab, miss)
   tab
-}
-
-// The page finds the change at a reload, or hears of it from another tab.
-fn swap_saved(tab: BrowserTab, from: Shot, to: Shot) {
-  text = tab.stored(:local, draft_key) else panic("nothing was saved")
-  is_heard = each(false, true)
-  tab.store(:local, draft_key, text.replace(json.encode(from), json.encode(to)), is_heard: is_heard)
-  if not is_heard { tab.reload() }
-  wait(1s)
 }
 
 test "a draft that nobody has touched passes, wherever the player goes" {
@@ -41,7 +32,8 @@ test "a saved solution that doesn't solve the draft is dropped, and the try is k
   tab = tried_twice()
   tab.click("Workshop")
   wait(1s)
-  swap_saved(tab, push, stray)
+  edit_save(tab, draft_key, json.encode(push), json.encode(stray), each(Delivery.reloaded, :heard))
+  wait(1s)
   expect tab.is_disabled("Copy link") and saved_draft(tab).run.shots == [miss]
 
   open_puzzle(tab, 1)
@@ -54,7 +46,8 @@ test "a saved solution that doesn't solve the draft is dropped, and the try is k
 test "a saved try whose shots don't lead to its cluster starts afresh, and the solution is kept" {
   tab = tried_twice()
   wait(1s)
-  swap_saved(tab, miss, stray)
+  edit_save(tab, draft_key, json.encode(miss), json.encode(stray), each(Delivery.reloaded, :heard))
+  wait(1s)
   expect books(tab)[0] == nothing_fired and tab.is_disabled("Undo")
   expect tab.has_text(css(".brief"), "started afresh") and saved_draft(tab).solution() == [push]
 }

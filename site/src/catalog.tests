@@ -1,23 +1,13 @@
-import test_tabs { BrowserTab, css, wait }
+import test_tabs { css, wait }
 import ./challenge { Challenge }
 import ./player {
-  books, fire_and_skip, follow, heading, link_keys, listed_shots, nothing_fired, notices, open_game,
-  open_link, open_puzzle, remove_shared, set_gun, shared_key, shared_list, slide, stars, touch,
-  verdict,
+  books, fire_and_skip, follow, heading, listed_shots, nothing_fired, notices, open_game, open_link,
+  open_puzzle, remove_shared, set_gun, shared_list, slide, stars, touch, verdict,
 }
 import ./samples { address_of, buried_challenge, gap_filler, link_to, miss, push }
+import ./stored { edit_save, link_keys, old_list_key, put_save }
 
 with test_tabs
-
-// Changes the save of the newest shared puzzle.
-fn change_save(tab: BrowserTab, from: Str, to: Str) {
-  key = link_keys(tab)[0]
-  text = tab.stored(:local, key) else panic("nothing was saved")
-  expect text.contains(from)
-  (before, after) = text.cut_text(from)
-  tab.store(:local, key, "{before}{to}{after else ""}", is_heard: false)
-  tab.reload()
-}
 
 test "the list has each puzzle once, newest first, with its stars, and opens any of them" {
   tab = open_game()
@@ -94,7 +84,7 @@ test "two tabs share a puzzle, and both go to the first of the nine when it's re
 
   second = open_link(link_to("A"))
   expect shared_list(second).size == 1 and books(second)[0] == "1 fired = 0 added + 1 lost"
-  change_save(second, `"fired":1`, `"fired":2`)
+  edit_save(second, link_keys(second)[0], `"fired":1`, `"fired":2`, :reloaded)
   expect books(second)[0] == nothing_fired
   expect second.texts(css(".brief .alert"))
     == ["This puzzle's saved crystal was damaged, so it has started afresh."]
@@ -121,7 +111,7 @@ test "a move in a puzzle that was removed while its tab slept doesn't land in an
   for shot in [miss, miss] { fire_and_skip(tab, shot) }
   tab.click("Undo")
 
-  tab.store(:local, link_keys(tab)[0], none, is_heard: false)
+  put_save(tab, link_keys(tab)[0], none, :unheard)
   move = each("Fire", "Undo", "Redo", "Start over", "pull")
   if move == "pull" {
     touch(tab, 0.0, 0.0)
@@ -139,7 +129,8 @@ test "a puzzle whose start is damaged is dropped, and the page says so until tha
   tab = open_link(link_to("A"))
   fire_and_skip(tab, push)
   follow(tab, link_to("B"))
-  change_save(tab, `"x":`, `"x":-99999,"was":`)
+  first_x = `"goal":37,"atoms":[{"x":`
+  edit_save(tab, link_keys(tab)[0], first_x, first_x + `-99999,"was":`, :reloaded)
   expect heading(tab) == "One gap" and shared_list(tab) == ["A | Par 1 · goal 37 | ★★★"]
 
   follow(tab, link_to("C"))
@@ -153,17 +144,17 @@ test "a puzzle whose start is damaged is dropped, and the page says so until tha
 test "a list that can't be read at all is dropped with a sentence, and costs the nine nothing" {
   tab = open_game()
   fire_and_skip(tab, gap_filler)
-  tab.store(:local, shared_key, "not a save")
+  put_save(tab, old_list_key, "not a save", :heard)
   follow(tab, link_to("A"))
   expect notices(tab).size == 1 and stars(tab, 1) == 3
   tab.click("Dismiss")
-  expect notices(tab) == [] and tab.stored(:local, "{shared_key}.replaced") == "not a save"
+  expect notices(tab) == [] and tab.stored(:local, "{old_list_key}.replaced") == "not a save"
 }
 
 test "a link's save that can't be read at all is dropped with a sentence, and costs no other" {
   tab = open_link(link_to("A"))
   follow(tab, link_to("B"))
-  tab.store(:local, link_keys(tab)[0], "not a save")
+  put_save(tab, link_keys(tab)[0], "not a save", :heard)
   expect heading(tab) == "One gap" and shared_list(tab) == ["A | Par 1 · goal 37"]
 
   follow(tab, link_to("B"))

@@ -3,8 +3,9 @@ import test_tabs { BrowserTab, css, wait }
 import ./edits { block, save_with, written }
 import ./player {
   about_the_middle, books, caption, first_aim, goals, is_cool, let_cool, nothing_fired, open_game,
-  open_puzzle, point_at, readings, set_gun, slide, slot_key, touch, usual_caption,
+  open_puzzle, point_at, readings, set_gun, slide, touch, usual_caption,
 }
+import ./stored { edit_save, nine_key, put_save }
 
 with test_tabs
 
@@ -240,13 +241,12 @@ table Meanwhile       | is_kept: Bool | fired: Int {
 }
 
 fn interrupt(tab: BrowserTab, meanwhile: Meanwhile) {
-  saved = tab.stored(:local, slot_key) else panic("nothing was saved")
   other = save_with(json.encode(written(block(4))))
   match meanwhile {
     :nothing => {}
     :same_puzzle => open_puzzle(tab, 1)
     :other_tab_elsewhere =>
-      tab.store(:local, slot_key, saved.replace(`"fewest_shots":{`, `"fewest_shots":{"well":3`))
+      edit_save(tab, nine_key, `"fewest_shots":{`, `"fewest_shots":{"well":3`, :heard)
     :other_puzzle => open_puzzle(tab, 2)
     :there_and_back => for number in [2, 1] { open_puzzle(tab, number) }
     :undo => tab.click("Undo")
@@ -254,9 +254,9 @@ fn interrupt(tab: BrowserTab, meanwhile: Meanwhile) {
     :start_over => tab.click("Start over")
     :fire => tab.click("Fire")
     :fire_and_undo => for button in ["Fire", "Undo"] { tab.click(button) }
-    :other_tab => tab.store(:local, slot_key, other)
-    :other_tab_unheard => tab.store(:local, slot_key, other, is_heard: false)
-    :damage => tab.store(:local, slot_key, save_with("null"))
+    :other_tab => put_save(tab, nine_key, other, :heard)
+    :other_tab_unheard => put_save(tab, nine_key, other, :unheard)
+    :damage => put_save(tab, nine_key, save_with("null"), :heard)
   }
 }
 

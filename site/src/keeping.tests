@@ -2,10 +2,11 @@
 import random
 import test_tabs { BrowserTab, css, open_tab }
 import ./cluster { Cluster }
-import ./player { books, fire_and_watch, open_game, open_puzzle, saved_cluster, slot_key }
+import ./player { books, fire_and_watch, open_game, open_puzzle }
 import ./puzzles { Puzzle }
 import ./samples { miss, stray }
 import ./shot { Shot }
+import ./stored { nine_key, put_save, saved_cluster }
 
 with test_tabs
 
@@ -24,7 +25,7 @@ fn open_sleeper() -> BrowserTab {
   (awake, asleep) = (open_tab("/", browser: "other"), open_game())
   fire_and_watch(asleep, miss)
   for bearing in [200, 100] { play(awake, :fire(bearing)) }
-  asleep.store(:local, slot_key, awake.stored(:local, slot_key), is_heard: false)
+  put_save(asleep, nine_key, awake.stored(:local, nine_key), :unheard)
   asleep
 }
 

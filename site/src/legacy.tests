@@ -1,10 +1,11 @@
 // A link and a save that the page wrote before a par could be chosen. Don't rewrite them.
 import test_tabs { css }
-import ./maker { draft_key, enter_par, make_from }
+import ./maker { enter_par, make_from }
 import ./player {
-  fire_and_skip, follow, heading, notices, open_game, open_link, shared_key, shared_list, verdict,
+  fire_and_skip, follow, heading, notices, open_game, open_link, shared_list, verdict,
 }
 import ./samples { miss, push }
+import ./stored { bookmark_key, draft_key, old_list_key, put_save }
 
 with test_tabs
 
@@ -89,10 +90,10 @@ test "an old save opens where it was, with the same par, stars and link" {
   tab = open_game()
   for (key, text) in [
     (draft_key, old_draft),
-    (shared_key, old_list),
-    ("one-atom-at-a-time/open", old_bookmark),
+    (old_list_key, old_list),
+    (bookmark_key, old_bookmark),
   ] {
-    tab.store(:local, key, text, is_heard: false)
+    put_save(tab, key, text, :unheard)
   }
 
   tab.reload()

@@ -1,22 +1,15 @@
 // Steps and questions that the workshop's tests share.
 import test_tabs { BrowserTab, css }
-import ./draft { Bench, Draft }
 import ./player { open_game, open_puzzle, pixels }
 import ./point { Point }
 import ./shot { chamber_radius }
-
-pub const draft_key = "one-atom-at-a-time/draft"
+import ./stored { saved_draft }
 
 pub fn make_from(number: Int) -> BrowserTab {
   tab = open_game()
   open_puzzle(tab, number)
   tab.click("Make a puzzle")
   tab
-}
-
-pub fn saved_draft(tab: BrowserTab) -> Draft {
-  text = tab.stored(:local, draft_key) else panic("nothing was saved")
-  Bench.from_saved(text)?.draft else panic("there's no draft")
 }
 
 pub fn draft_atoms(tab: BrowserTab) -> List<Point> { saved_draft(tab).setup.atoms }

@@ -1,14 +1,13 @@
 // Choosing the par in the workshop.
 import test_tabs { BrowserTab, css, wait }
-import ./maker {
-  click_in_draft, draft_atoms, draft_key, enter_goal, enter_par, make_from, saved_draft, standing,
-}
+import ./maker { click_in_draft, draft_atoms, enter_goal, enter_par, make_from, standing }
 import ./player {
   books, fire_and_skip, heading, listed_shots, notices, open_game, open_link, open_puzzle,
   shared_list, verdict,
 }
 import ./samples { gentlest, miss, push }
 import ./shot { Shot }
+import ./stored { draft_key, edit_save, saved_draft }
 
 with test_tabs
 
@@ -167,8 +166,7 @@ test "a par that's chosen in one tab doesn't disturb a shot in another" {
 test "a draft whose par is damaged is dropped, with a sentence" {
   tab = make_from(4)
   enter_par(tab, "3")
-  text = tab.stored(:local, draft_key) else panic("nothing was saved")
-  tab.store(:local, draft_key, text.replace(`"chosen_par":3`, `"chosen_par":41`))
+  edit_save(tab, draft_key, `"chosen_par":3`, `"chosen_par":41`, :heard)
   expect heading(tab) == "One gap"
   expect notices(tab) == ["Your draft's save was damaged, so it has been dropped."]
 }

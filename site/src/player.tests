@@ -2,12 +2,7 @@
 import test_tabs { BrowserTab, TestColor, becomes_true, css, open_blank_tab, open_tab }
 import ./cluster { Cluster }
 import ./flaws
-import ./library { Entry, Library }
-import ./progress { Progress }
-import ./puzzles { Puzzle }
 import ./shot { Shot, chamber_radius }
-
-pub const slot_key = "one-atom-at-a-time"
 
 pub const nothing_fired = "0 fired = 0 added + 0 lost"
 pub const first_aim: List<Text> = ["2 · gentle", "320°", "0.0"]
@@ -101,11 +96,6 @@ pub fn stars(tab: BrowserTab, number: Int) -> Int {
   tab.texts(css("[role=tab]:nth-of-type({number}) .earned")).join("").char_count()
 }
 
-pub fn saved_cluster(tab: BrowserTab, puzzle: Puzzle) -> Cluster {
-  text = tab.stored(:local, slot_key) else return puzzle.start()
-  (Progress.from_saved(text) else panic("the save can't be read")).cluster_in(puzzle)
-}
-
 pub fn touch(tab: BrowserTab, x: F64, y: F64, finger: Int = 1) {
   (across, down) = pixels(tab, x, y)
   tab.finger_down(css("canvas"), across, down, finger: finger)
@@ -129,18 +119,6 @@ pub fn let_hint_arrive(tab: BrowserTab) {
   expect becomes_true(30s, () => not is_searching(tab))
 }
 
-pub const shared_key = "one-atom-at-a-time/shared"
-
-// The keys that links have been saved under, with the newest first.
-pub fn link_keys(tab: BrowserTab) -> List<Text> {
-  tab.stored_keys(:local).filter(key => key.starts_with("{shared_key}/")).sorted().reversed()
-}
-
-pub fn shared_entries(tab: BrowserTab) -> List<Entry> {
-  link_keys(tab)
-    .flat_map(key => Library.from_saved(tab.stored(:local, key) else "")?.entries else [])
-}
-
 pub fn heading(tab: BrowserTab) -> Text { tab.texts(css(".brief h2")).join("") }
 pub fn notices(tab: BrowserTab) -> List<Text> { tab.texts(css(".notice p")) }
 
@@ -155,10 +133,6 @@ pub fn open_link(address: Str, browser: Str = "tab") -> BrowserTab {
   follow(tab, address)
   tab.set_frame_rate(10)
   tab
-}
-
-pub fn all_that_is_saved(tab: BrowserTab) -> List<(Text, Text?)> {
-  tab.stored_keys(:local).sorted().map(key => (key, tab.stored(:local, key)))
 }
 
 pub fn listed_shots(tab: BrowserTab) -> List<Text> { tab.texts(css(".shots li")) }

@@ -3,10 +3,11 @@ import test_tabs { BrowserTab }
 import ./edits { save_with }
 import ./player {
   books, expect_picture_of, fire_and_watch, goals, is_cool, nothing_fired, open_game, open_puzzle,
-  saved_cluster, slot_key, stars, verdict,
+  stars, verdict,
 }
 import ./samples { miss, played }
 import ./shot { Shot }
+import ./stored { nine_key, put_save, saved_cluster }
 
 with test_tabs
 
@@ -82,7 +83,7 @@ test "Redo in a tab that slept doesn't erase what another has saved" {
   tab = open_game()
   for key in ["f", "z"] { tab.press(key) }
   newer = played(:one_gap, [(200, 0, 2), (100, 0, 2)])
-  tab.store(:local, slot_key, save_with(json.encode(newer)), is_heard: false)
+  put_save(tab, nine_key, save_with(json.encode(newer)), :unheard)
   tab.press("y")
   expect books(tab)[0] == "2 fired = 2 added + 0 lost" and saved_cluster(tab, :one_gap) == newer
 }

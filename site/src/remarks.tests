@@ -1,17 +1,15 @@
 // The sentence about an atom or a hole, beside all else that the line under the chamber says.
-import json
 import test_tabs { BrowserTab, css, wait }
 import ./flaws
 import ./inspect
 import ./player {
   about_the_middle, caption, fire_and_skip, hint_is_coming, hint_is_ready, let_hint_arrive,
-  open_game, open_puzzle, pixels, point_at, saved_cluster, slot_key, tap_at, touch, usual_caption,
-  verdict,
+  open_game, open_puzzle, pixels, point_at, tap_at, touch, usual_caption, verdict,
 }
-import ./progress { Progress }
 import ./puzzles { Puzzle }
 import ./samples { needle, push }
 import ./shot { Shot, chamber_radius }
+import ./stored { nine_key, put_save, save_at_seed, saved_cluster }
 
 with test_tabs
 
@@ -79,9 +77,7 @@ fn set_up(tab: BrowserTab, setting: Setting) -> (Puzzle, Text) {
       (:buried, "")
     }
     :full => {
-      var progress = Progress()
-      progress.keep(:seed, needle(143))
-      tab.store(:local, slot_key, json.encode(progress))
+      put_save(tab, nine_key, save_at_seed(needle(143)), :heard)
       open_puzzle(tab, 9)
       (:seed, "The chamber is full, at 150 atoms.")
     }

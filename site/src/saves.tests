@@ -4,17 +4,16 @@ import test_tabs { BrowserTab, css }
 import ./edits { Edit, block, edited, save_with, written }
 import ./point { Point }
 import ./player {
-  all_that_is_saved, books, fire_and_skip, fire_and_watch, follow, goals, nothing_fired, notices,
-  open_game, open_puzzle, shared_list, slot_key, stars, verdict,
+  books, fire_and_skip, fire_and_watch, follow, goals, nothing_fired, notices, open_game,
+  open_puzzle, shared_list, stars, verdict,
 }
 import ./samples { address_of, buried_challenge, gap_filler, miss, push, stray }
 import ./shot { Shot }
+import ./stored {
+  Delivery, all_that_is_saved, draft_key, edit_save, link_keys, nine_key, put_save, saved_text,
+}
 
 with test_tabs
-
-fn saved_text(tab: BrowserTab) -> Text {
-  tab.stored(:local, slot_key) else panic("nothing was saved")
-}
 
 fn says_damaged(tab: BrowserTab) -> Bool { tab.has_text(css("body"), "saved crystal was damaged") }
 
@@ -25,14 +24,19 @@ test "a damaged crystal starts afresh, and the stars and the other crystals are 
   fire_and_watch(tab, push)
   open_puzzle(tab, 1)
   fire_and_watch(tab, gap_filler)
-  (head, some(one_gap)) = saved_text(tab).cut_text(`"one_gap":{"atoms":[{"x":-1494,`) else {
-    panic("the first atom has moved")
-  }
+  sound = saved_text(tab, nine_key)
 
-  for (x, fired) in [(-20_000, 1), (-9_000_000_000_000, 1), (-495, 1), (-1494, 2)] {
-    rest = one_gap.replace(`"fired":1`, `"fired":` + "{fired}")
-    tab.store(:local, slot_key, head + `"one_gap":{"atoms":[{"x":` + "{x},{rest}", is_heard: false)
-    tab.reload()
+  // The cluster of "One gap" is the last in the save.
+  first_x = `"one_gap":{"atoms":[{"x":`
+  last_counts = `,"stuck":1,"never_stuck":0,"knocked_out":0}}`
+  for (from, to) in [
+    (first_x + "-1494,", first_x + "-20000,"),
+    (first_x + "-1494,", first_x + "-9000000000000,"),
+    (first_x + "-1494,", first_x + "-495,"),
+    (`"fired":1` + last_counts, `"fired":2` + last_counts),
+  ] {
+    put_save(tab, nine_key, sound, :unheard)
+    edit_save(tab, nine_key, from, to, :reloaded)
     expect goals(tab) == ["1 hole to fill", "No seams", "36 of 37 atoms"]
     expect books(tab)[0] == nothing_fired and says_damaged(tab)
     expect stars(tab, 1) == 3 and stars(tab, 4) == 3
@@ -43,8 +47,12 @@ test "a damaged crystal starts afresh, and the stars and the other crystals are 
   }
 }
 
-// How the page comes to see a save. A frozen tab hears nothing, and finds it at its next move.
-type Arrival = reload | other_tab | while_frozen | while_in_another_puzzle
+table Arrival             | delivery: Delivery {
+  reload                  | :reloaded
+  other_tab               | :heard
+  while_frozen            | :unheard
+  while_in_another_puzzle | :heard
+}
 
 test "however a save is edited and arrives, a cluster starts afresh exactly if it's damaged" {
   set_time_limit(120s)
@@ -54,11 +62,9 @@ test "however a save is edited and arrives, a cluster starts afresh exactly if i
     for kind in Edit.all {
       cluster = edited(kind, u64(100 * Int(arrival) + 10 * round + Int(kind)))
       open_puzzle(tab, if arrival == :while_in_another_puzzle { 4 } else { 1 })
-      is_heard = arrival is :other_tab | :while_in_another_puzzle
-      tab.store(:local, slot_key, save_with(json.encode(cluster)), is_heard: is_heard)
+      put_save(tab, nine_key, save_with(json.encode(cluster)), arrival.delivery)
       match arrival {
-        :reload => tab.reload()
-        :other_tab => {}
+        :reload | :other_tab => {}
         :while_frozen => tab.press("z")
         :while_in_another_puzzle => open_puzzle(tab, 1)
       }
@@ -81,7 +87,7 @@ test "however a save is edited and arrives, a cluster starts afresh exactly if i
 
 test "the player is told of damage whenever they come to that puzzle, until they fire there" {
   tab = open_game()
-  tab.store(:local, slot_key, save_with(json.encode(written([])), last_opened: "chipped"))
+  put_save(tab, nine_key, save_with(json.encode(written([])), last_opened: "chipped"), :heard)
   tab.reload()
   fire_and_watch(tab, Shot { bearing: 0, offset: 0, speed: 2 })
   tab.reload()
@@ -105,7 +111,7 @@ test "a cluster that's only just undamaged can be shot at, and what that leaves 
   expect not written(atoms).is_damaged()
 
   tab = open_game()
-  tab.store(:local, slot_key, save_with(json.encode(written(atoms))))
+  put_save(tab, nine_key, save_with(json.encode(written(atoms))), :heard)
   tab.type("Direction", "0")
   for key in ["f", "escape"] { tab.press(key) }
   tab.reload()
@@ -119,8 +125,7 @@ test "no number in a saved cluster is so large that it stops the page, or costs 
   for number in ["9007199254740993", "{Int.max_value()}", "{Int.min_value()}", "1e400"] {
     counts = sound.replace(`stuck":1`, `stuck":` + number).replace(`stuck":0`, `stuck":` + number)
     for cluster in [sound.replace("1000", number), counts] {
-      tab.store(:local, slot_key, save_with(cluster), is_heard: false)
-      tab.reload()
+      put_save(tab, nine_key, save_with(cluster), :reloaded)
       expect says_damaged(tab) and stars(tab, 1) == 3 and stars(tab, 4) == 3
     }
   }
@@ -128,22 +133,11 @@ test "no number in a saved cluster is so large that it stops the page, or costs 
 
 test "a save that can't be read at all is set aside" {
   tab = open_game()
-  tab.store(:local, slot_key, "not a save")
+  put_save(tab, nine_key, "not a save", :heard)
   tab.reload()
   expect books(tab)[0] == nothing_fired and not says_damaged(tab)
   fire_and_watch(tab, gap_filler)
-  expect tab.stored(:local, "{slot_key}.unread") == "not a save"
-}
-
-// Makes the same change to every save that has `from`, and reloads.
-fn change_saves(tab: BrowserTab, from: Str, to: Str) {
-  changed = all_that_is_saved(tab).filter(((_, text)) => text?.contains(from) == true)
-  expect not changed.is_empty()
-  for (key, text) in changed {
-    tab.store(:local, key, text?.replace(from, to), is_heard: false)
-  }
-
-  tab.reload()
+  expect tab.stored(:local, "{nine_key}.unread") == "not a save"
 }
 
 fn misses(count: Int) -> Text {
@@ -155,18 +149,24 @@ test "counts that balance but are too large to have been played start that puzzl
   tab = open_game()
   open_puzzle(tab, 5)
   fire_and_skip(tab, Shot { bearing: 74, offset: -14, speed: 3 })
-  match each("the nine", "shared", "try") {
-    "shared" => follow(tab, address_of(buried_challenge()))
-    place => {
+  key: Text = match each("the nine", "shared", "try") {
+    "the nine" => {
       open_puzzle(tab, 4)
-      if place == "try" {
-        for button in ["Make a puzzle", "Try it"] { tab.click(button) }
-      }
+      nine_key
+    }
+    "shared" => {
+      follow(tab, address_of(buried_challenge()))
+      link_keys(tab)[0]
+    }
+    else => {
+      open_puzzle(tab, 4)
+      for button in ["Make a puzzle", "Try it"] { tab.click(button) }
+      draft_key
     }
   }
 
   fire_and_skip(tab, miss)
-  change_saves(tab, misses(1), misses(Int.max_value()))
+  edit_save(tab, key, misses(1), misses(Int.max_value()), :reloaded)
   expect books(tab)[0] == nothing_fired and says_damaged(tab) and notices(tab) == []
   fire_and_skip(tab, push)
   expect books(tab)[0] == "1 fired = 1 added + 0 lost"
@@ -178,7 +178,7 @@ test "a thousand misses are kept" {
   tab = open_game()
   open_puzzle(tab, 4)
   fire_and_skip(tab, miss)
-  change_saves(tab, misses(1), misses(1000))
+  edit_save(tab, nine_key, misses(1), misses(1000), :reloaded)
   fire_and_skip(tab, miss)
   expect books(tab)[0] == "1001 fired = 0 added + 1001 lost" and not says_damaged(tab)
 }
@@ -200,15 +200,15 @@ fn open_with_everything() -> BrowserTab {
 test "when the nine's save can't be read, the page says so until that's dismissed" {
   set_time_limit(120s)
   tab = open_with_everything()
-  others = all_that_is_saved(tab).filter(((key, _)) => key != slot_key)
-  change_saves(tab, `"last_opened":"buried"`, `"last_opened":"x"`)
-  unread = saved_text(tab)
+  others = all_that_is_saved(tab).filter(((key, _)) => key != nine_key)
+  edit_save(tab, nine_key, `"last_opened":"buried"`, `"last_opened":"x"`, :reloaded)
+  unread = saved_text(tab, nine_key)
   expect stars(tab, 4) == 0 and notices(tab).size == 1
   expect notices(tab)[0].contains("couldn't be read")
 
   tab.click("Dismiss")
   tab.reload()
-  expect notices(tab) == [] and tab.stored(:local, "{slot_key}.unread") == unread
+  expect notices(tab) == [] and tab.stored(:local, "{nine_key}.unread") == unread
   expect others.all(((key, text)) => tab.stored(:local, key) == text)
   expect shared_list(tab)[0].ends_with("★★★")
 }
@@ -219,9 +219,7 @@ test "whichever save can't be read, one sentence says so, through moves and relo
   keys = tab.stored_keys(:local)
   expect keys.size == 4
 
-  is_heard = each(false, true)
-  tab.store(:local, each(keys), "not a save", is_heard: is_heard)
-  if not is_heard { tab.reload() }
+  put_save(tab, each(keys), "not a save", each(Delivery.reloaded, :heard))
   told = notices(tab)
   expect told.size == 1
 
@@ -237,10 +235,10 @@ test "whichever save can't be read, one sentence says so, through moves and relo
 
 test "that sentence can be dismissed when nothing can be saved" {
   tab = open_game()
-  tab.store(:local, slot_key, "not a save")
+  put_save(tab, nine_key, "not a save", :heard)
   tab.set_storage_full(true)
   tab.click(css(".notice button"))
-  expect notices(tab) == [] and saved_text(tab) == "not a save"
+  expect notices(tab) == [] and saved_text(tab, nine_key) == "not a save"
 }
 
 // Gives a field this number, wherever it has one.
@@ -270,7 +268,7 @@ test "whatever number any save holds, every puzzle can still be fired at" {
     for (key, text) in sound {
       var changed = text else continue
       for field in fields.words() { changed = with_number(changed, field, number) }
-      tab.store(:local, key, changed, is_heard: false)
+      put_save(tab, key, changed, :unheard)
     }
 
     tab.reload()

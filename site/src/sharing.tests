@@ -1,5 +1,4 @@
 // A puzzle's whole way, from the workshop to another browser.
-import json
 import test_tabs { BrowserTab, css }
 import ./cluster { Cluster }
 import ./editing
@@ -7,11 +6,11 @@ import ./flaws
 import ./maker { click_in_draft, draft_atoms, enter_goal, make_from, standing }
 import ./player {
   books, caption, fire_and_skip, follow, goals, heading, listed_shots, nothing_fired, open_game,
-  open_link, open_puzzle, saved_cluster, shared_entries, shared_list, slot_key, stars, verdict,
+  open_link, open_puzzle, shared_list, stars, verdict,
 }
-import ./progress { Progress }
-import ./samples { gentlest, link_to, miss, played, push }
+import ./samples { gentlest, link_to, miss, needle, played, push }
 import ./shot { Shot }
+import ./stored { nine_key, put_save, save_at_seed, saved_cluster, shared_entries }
 
 with test_tabs
 
@@ -129,12 +128,8 @@ test "forty shots give a link, and forty-one don't" {
 
 test "a needle of 110 atoms fits in a link, and can be grown until the chamber is full" {
   set_time_limit(300s)
-  var progress = Progress()
-  progress.last_opened = :seed
-  progress.keep(:seed, played(:seed, List.filled(103, (0, 0, 1))))
   tab = open_game()
-  tab.store(:local, slot_key, json.encode(progress))
-  tab.reload()
+  put_save(tab, nine_key, save_at_seed(needle(103)), :reloaded)
   tab.click("Make a puzzle")
   enter_goal(tab, "150")
   maker.enter_par(tab, "40")

@@ -4,10 +4,11 @@ import ./flaws
 import ./edits { block, save_with, written }
 import ./player {
   about_the_middle, books, caption, hue_at, is_cool, let_cool, nothing_fired, open_game,
-  open_puzzle, point_at, readings, set_gun, slide, slot_key, tap_at, touch, usual_caption,
+  open_puzzle, point_at, readings, set_gun, slide, tap_at, touch, usual_caption,
 }
 import ./point { Point }
 import ./puzzles { Puzzle }
+import ./stored { nine_key, put_save }
 import ./vector { Vector }
 
 with test_tabs
@@ -88,7 +89,7 @@ test "it goes at the next press, Escape, N or P, or a change of cluster or puzzl
     :undone_shot => for key in ["f", "z"] { tab.press(key) }
     :undo => tab.press("z")
     :puzzle => for number in [2, 1] { open_puzzle(tab, number) }
-    :other_tab => tab.store(:local, slot_key, save_with(json.encode(written(block(4)))))
+    :other_tab => put_save(tab, nine_key, save_with(json.encode(written(block(4)))), :heard)
   }
 
   // This ends a tour by the keys, and would leave a tap's pick in place.
@@ -151,7 +152,7 @@ test "whatever a film's scale, a press that ends it lands on the picture that fo
   // This cluster is off center, so the chamber shrinks from 15 to 7 as the film follows a miss.
   off_center = block(4).map(atom => atom.plus(Point { x: 9000, y: 0 }))
   tab = open_game()
-  tab.store(:local, slot_key, save_with(json.encode(written(off_center))))
+  put_save(tab, nine_key, save_with(json.encode(written(off_center))), :heard)
   set_gun(tab, 0, 0, 2)
   tab.press("f")
   if each(false, true) {

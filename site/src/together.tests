@@ -4,10 +4,10 @@ import test_tabs { BrowserTab, becomes_true, open_blank_tab, open_tab, wait }
 import ./cluster { Cluster }
 import ./library { Library }
 import ./player {
-  all_that_is_saved, books, fire_and_skip, follow, heading, notices, open_game, open_link,
-  remove_shared, shared_key, shared_list,
+  books, fire_and_skip, follow, heading, notices, open_game, open_link, remove_shared, shared_list,
 }
 import ./samples { buried_challenge, link_to, push, titled }
+import ./stored { all_that_is_saved, old_list_key, put_save }
 
 with test_tabs
 
@@ -22,15 +22,14 @@ fn open_with_old_list() -> BrowserTab {
   list.keep(titled("Pupil 1").identity(), Cluster.exactly(buried_challenge().atoms).after(push))
 
   tab = open_game()
-  tab.store(:local, shared_key, json.encode(list), is_heard: false)
-  tab.reload()
+  put_save(tab, old_list_key, json.encode(list), :reloaded)
   tab
 }
 
 // Another browser, with a copy of all that the tab has saved.
 fn open_twin(tab: BrowserTab) -> BrowserTab {
   twin = open_blank_tab(browser: "other")
-  for (key, text) in all_that_is_saved(tab) { twin.store(:local, key, text) }
+  for (key, text) in all_that_is_saved(tab) { put_save(twin, key, text, :heard) }
   twin.visit("/")
   twin
 }
@@ -46,7 +45,7 @@ fn exchange(first: BrowserTab, second: BrowserTab, before: [(Text, Text?)]) {
       (second, first)
     }
 
-    to.store(:local, key, from.stored(:local, key))
+    put_save(to, key, from.stored(:local, key), :heard)
   }
 }
 

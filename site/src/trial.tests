@@ -2,12 +2,13 @@
 import test_tabs { BrowserTab, css, wait }
 import ./cluster { Cluster }
 import ./flaws
-import ./maker { click_in_draft, draft_atoms, draft_key, enter_goal, make_from, saved_draft }
+import ./maker { click_in_draft, draft_atoms, enter_goal, make_from }
 import ./player {
   books, caption, expect_picture_of, fire_and_skip, goals, heading, hint_is_ready, let_hint_arrive,
   nothing_fired, open_game, open_puzzle, set_gun, stars, verdict,
 }
 import ./samples { gap_filler, miss, push }
+import ./stored { draft_key, edit_save, saved_draft }
 
 with test_tabs
 
@@ -106,8 +107,7 @@ test "a try follows what another tab does to the draft, even in the middle of a 
 
 test "a shot at a draft that changed while its tab slept isn't fired" {
   tab = try_buried()
-  text = tab.stored(:local, draft_key) else panic("nothing was saved")
-  tab.store(:local, draft_key, text.replace(`"goal":37`, `"goal":36`), is_heard: false)
+  edit_save(tab, draft_key, `"goal":37`, `"goal":36`, :unheard)
   fire_and_skip(tab, push)
   expect books(tab)[0] == nothing_fired and goals(tab)[2] == "36 of 36 atoms"
 }
@@ -115,9 +115,7 @@ test "a shot at a draft that changed while its tab slept isn't fired" {
 test "a try that's damaged starts afresh, says so until the next move, and keeps the solution" {
   tab = try_buried()
   fire_and_skip(tab, push)
-  text = tab.stored(:local, draft_key) else panic("nothing was saved")
-  tab.store(:local, draft_key, text.replace(`"fired":1`, `"fired":2`), is_heard: false)
-  tab.reload()
+  edit_save(tab, draft_key, `"fired":1`, `"fired":2`, :reloaded)
   expect books(tab)[0] == nothing_fired and tab.has_text(css(".brief"), "started afresh")
   fire_and_skip(tab, miss)
   expect tab.count(css(".brief .alert")) == 0 and saved_draft(tab).solution() == [push]

@@ -1,10 +1,9 @@
 // Presses that come in pairs: double clicks, double taps and two fingers.
 import test_tabs { BrowserTab, css, wait }
 import ./maker { click_in_draft, draft_atoms, make_from }
-import ./player {
-  all_that_is_saved, fire_and_skip, follow, goals, open_puzzle, point_at, readings, tap_at, touch,
-}
+import ./player { fire_and_skip, follow, goals, open_puzzle, point_at, readings, tap_at, touch }
 import ./samples { address_of, buried_challenge, push }
+import ./stored { all_that_is_saved }
 
 with test_tabs
 

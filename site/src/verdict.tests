@@ -1,4 +1,3 @@
-import json
 import test_tabs { css, wait }
 import ./player {
   books, expect_picture_of, fire_and_skip, fire_and_watch, goals, nothing_fired, open_game,
@@ -6,10 +5,10 @@ import ./player {
 }
 import ./cluster { Cluster }
 import ./point { from_picture }
-import ./progress { Progress }
 import ./puzzles { Puzzle }
 import ./samples { gap_filler, miss, needle, stray }
 import ./shot { Shot }
+import ./stored { edit_save, nine_key, put_save, save_at_seed }
 
 with test_tabs
 
@@ -58,13 +57,8 @@ test "a rare gentle shot does solve the seam, as its lesson allows" {
 
 test "a needle that's hit from the side is flawless once it has straightened" {
   set_time_limit(120s)
-  var progress = Progress()
-  progress.last_opened = :seed
-  progress.keep(:seed, needle(50))
-
   tab = open_game()
-  tab.store(:local, "one-atom-at-a-time", json.encode(progress))
-  tab.reload()
+  put_save(tab, nine_key, save_at_seed(needle(50)), :reloaded)
   fire_and_skip(tab, Shot { bearing: 136, offset: 12, speed: 9 })
   expect goals(tab) == ["No holes", "No seams", "57 atoms, 37 needed"]
   expect books(tab)[0] == "51 fired = 50 added + 1 lost"
@@ -116,9 +110,7 @@ test "two tabs that fire at once keep each other's stars" {
 test "a saved cluster whose books don't balance is set aside" {
   tab = open_game()
   fire_and_watch(tab, stray)
-  text = tab.stored(:local, "one-atom-at-a-time") else panic("nothing was saved")
-  expect text.contains(`"fired":1`)
-  tab.store(:local, "one-atom-at-a-time", text.replace(`"fired":1`, `"fired":5`))
+  edit_save(tab, nine_key, `"fired":1`, `"fired":5`, :heard)
   tab.reload()
   expect books(tab)[0] == nothing_fired
 }
@@ -133,13 +125,8 @@ test "the game goes on when nothing can be saved" {
 test "a full chamber takes no more atoms, and says so" {
   set_time_limit(120s)
   rows = List.filled_by(13, row => " ".repeat(row % 2) + "o ".repeat(12))
-  var progress = Progress()
-  progress.last_opened = :seed
-  progress.keep(:seed, Cluster(from_picture(rows.join("\n"))[..149]))
-
   tab = open_game()
-  tab.store(:local, "one-atom-at-a-time", json.encode(progress))
-  tab.reload()
+  put_save(tab, nine_key, save_at_seed(Cluster(from_picture(rows.join("\n"))[..149])), :reloaded)
   set_gun(tab, 0, 0, 2)
   tab.click("Fire")
   tab.press("escape")

@@ -1,14 +1,13 @@
 import test_tabs { BrowserTab, css }
 import ./cluster { Cluster }
-import ./maker {
-  click_in_draft, draft_atoms, draft_key, make_from, saved_draft, enter_goal, tap_in_draft,
-}
+import ./maker { click_in_draft, draft_atoms, make_from, enter_goal, tap_in_draft }
 import ./player {
   books, caption, expect_picture_of, fire_and_skip, goals, heading, hue_at, notices, open_game,
-  open_puzzle, point_at, readings, saved_cluster,
+  open_puzzle, point_at, readings,
 }
 import ./samples { miss, played }
 import ./shot { Shot }
+import ./stored { Delivery, draft_key, edit_save, put_save, saved_cluster, saved_draft }
 
 with test_tabs
 
@@ -172,7 +171,7 @@ test "two tabs share the draft, and neither undoes or builds on what it hasn't s
 
   five = second.stored(:local, draft_key)
   second.click("Undo")
-  first.store(:local, draft_key, five, is_heard: false)
+  put_save(first, draft_key, five, :unheard)
   click_in_draft(first, draft_atoms(first)[0])
   expect goals(first)[2] == "5 of 37 atoms" and first.stored(:local, draft_key) == five
 }
@@ -181,10 +180,7 @@ test "a draft whose atoms are damaged is dropped, with a sentence, and costs not
   tab = open_game()
   fire_and_skip(tab, miss)
   tab.click("Make a puzzle")
-  text = tab.stored(:local, draft_key) else panic("nothing was saved")
-  is_heard = each(false, true)
-  tab.store(:local, draft_key, text.replace(`"x":-`, `"x":-9`), is_heard: is_heard)
-  if not is_heard { tab.reload() }
+  edit_save(tab, draft_key, `"x":-`, `"x":-9`, each(Delivery.reloaded, :heard))
   expect heading(tab) == "One gap" and books(tab)[0] == "1 fired = 0 added + 1 lost"
   expect notices(tab) == ["Your draft's save was damaged, so it has been dropped."]
   tab.click("Dismiss")
