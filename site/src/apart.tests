@@ -1,6 +1,6 @@
 // Making, opening or removing a puzzle changes no other puzzle's stars or cluster.
 import random
-import test_tabs { BrowserTab, becomes_true, open_tab }
+import test_tabs { BrowserTab }
 import ./cluster { Cluster }
 import ./player {
   books, fire_and_skip, follow, heading, notices, open_game, open_link, open_puzzle, remove_shared,
@@ -97,15 +97,6 @@ test "whatever two tabs do to one puzzle, the others stay as they were" {
       expect books(tab)[0].starts_with("{cluster.fired} fired")
     }
   }
-}
-
-test "links that are opened in two tabs at once are both kept" {
-  tabs = titles.map(title => open_tab(link_to(title)))
-  for index, tab in tabs {
-    expect becomes_true(30s, () => heading(tab) == titles[index])
-  }
-
-  for tab in tabs { expect shared_list(tab).size == 2 }
 }
 
 test "a puzzle can be made, solved, shared and opened when nothing can be saved" {

@@ -1,10 +1,13 @@
 import test_tabs { BrowserTab, css, open_tab, wait }
+import ./cluster { Cluster }
+import ./point { from_picture }
 import ./samples { gap_filler, gentlest, miss, stray }
 import ./shot { Shot }
 import ./player {
   books, caption, expect_picture_of, fire_and_watch, goals, hue_at, is_cool, let_cool,
   nothing_fired, open_game, open_puzzle, readings, set_gun,
 }
+import ./stored { nine_key, put_save, save_at_seed }
 
 with test_tabs
 
@@ -66,6 +69,20 @@ test "a crystal that's larger than it has to be says so" {
   open_puzzle(tab, 5)
   fire_and_watch(tab, gentlest)
   expect goals(tab)[2] == "43 atoms, 42 needed"
+}
+
+test "a full chamber takes no more atoms, and says so" {
+  set_time_limit(120s)
+  rows = List.filled_by(13, row => " ".repeat(row % 2) + "o ".repeat(12))
+  tab = open_game()
+  put_save(tab, nine_key, save_at_seed(Cluster(from_picture(rows.join("\n"))[..149])), :reloaded)
+  set_gun(tab, 0, 0, 2)
+  tab.click("Fire")
+  tab.press("escape")
+  tab.press("f")
+  wait(1s)
+  expect books(tab)[0] == "1 fired = 1 added + 0 lost"
+  expect tab.texts(css(".caption")) == ["The chamber is full, at 150 atoms."]
 }
 
 test "a double click fires one atom" {

@@ -1,6 +1,5 @@
-import ./edits { block }
 import ./puzzles { Puzzle }
-import ./samples { buried_challenge, miss, push }
+import ./samples { block, buried_challenge, miss, push }
 
 test "a puzzle is fair only if it starts undamaged and unsolved, and its shots solve it" {
   fair = buried_challenge()

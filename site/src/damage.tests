@@ -1,6 +1,4 @@
-import ./edits { block }
-
-fn at(x: Int, y: Int) -> Point { Point { x, y } }
+import ./samples { at, block }
 
 test "each limit falls where it should" {
   expect not is_sound([]) and is_sound(block(1))

@@ -1,6 +1,6 @@
-import ./edits { Edit, edited }
 import ./puzzles { Puzzle }
 import ./samples { miss, push }
+import ./tampering { Tampering, tampered }
 
 fn buried(goal: Goal = 37) -> Setup { Setup { atoms: Puzzle.buried.start().atoms, goal } }
 
@@ -83,11 +83,11 @@ test "a draft whose par is damaged is dropped, as it is for its goal" {
 }
 
 test "a damaged try starts afresh, and costs neither the draft nor its solution" (
-  kind: Edit,
+  kind: Tampering,
   seed: u64,
 ) {
   before = tried_twice()
-  written = edited(kind, seed)
+  written = tampered(kind, seed)
   after = read(saved(before).replace(json.encode(before.run.cluster), json.encode(written)))
   if written.is_damaged() or written.fired != 1 {
     expect after

@@ -1,11 +1,9 @@
 import random
-import ./edits { block, written }
 import ./puzzles { Puzzle, is_solved }
 import ./rest { left_alone, longest_move, tally }
-import ./samples { hexagon, played, shots_from }
+import ./samples { at, block, hexagon, played, shots_from }
 import ./shot { Shot }
-
-fn at(x: Int, y: Int) -> Point { Point { x, y } }
+import ./tampering { written }
 
 test "the open spots are the holes, and one for each place beside a bond" {
   expect open_spots(Puzzle.seed.start().atoms).size == 6

@@ -1,11 +1,12 @@
 import json
 import test_tabs { BrowserTab, css, wait }
-import ./edits { block, save_with, written }
 import ./player {
   about_the_middle, books, caption, first_aim, goals, is_cool, let_cool, nothing_fired, open_game,
   open_puzzle, point_at, readings, set_gun, slide, touch, usual_caption,
 }
+import ./samples { block }
 import ./stored { edit_save, nine_key, put_save }
+import ./tampering { save_with, written }
 
 with test_tabs
 

@@ -2,9 +2,11 @@
 import random
 import test_tabs { BrowserTab, css, open_tab }
 import ./cluster { Cluster }
-import ./player { books, fire_and_watch, open_game, open_puzzle }
+import ./player {
+  books, expect_picture_of, fire_and_watch, goals, open_game, open_puzzle, set_gun, stars, verdict,
+}
 import ./puzzles { Puzzle }
-import ./samples { miss, stray }
+import ./samples { gap_filler, miss, stray }
 import ./shot { Shot }
 import ./stored { nine_key, put_save, saved_cluster }
 
@@ -175,4 +177,53 @@ test "starting over can still be undone after a look at another puzzle" {
   open_puzzle(tab, 1)
   tab.press("z")
   expect books(tab)[0] == "1 fired = 1 added + 0 lost"
+}
+
+test "a reload keeps the stars and each puzzle's cluster, even in the middle of a shot" {
+  tab = open_game()
+  fire_and_watch(tab, gap_filler)
+  open_puzzle(tab, 7)
+  set_gun(tab, 123, -7, 9)
+  tab.click("Fire")
+  tab.reload()
+  expect tab.texts(css("h2")) == ["Three grains"] and stars(tab, 1) == 3
+  expect_picture_of(tab, Puzzle.three_grains.start()
+    .after(Shot { bearing: 123, offset: -7, speed: 9 }))
+
+  open_puzzle(tab, 1)
+  expect books(tab)[0] == "1 fired = 1 added + 0 lost"
+}
+
+test "a shot that was undone stays undone after a reload" {
+  tab = open_game()
+  fire_and_watch(tab, stray)
+  tab.click("Undo")
+  tab.reload()
+  expect goals(tab)[2] == "36 of 37 atoms"
+}
+
+test "a puzzle that was started over is still fresh after a reload" {
+  tab = open_game()
+  fire_and_watch(tab, stray)
+  tab.click("Start over")
+  tab.reload()
+  expect goals(tab)[2] == "36 of 37 atoms"
+}
+
+test "two tabs that fire at once keep each other's stars" {
+  (first, second) = (open_game(), open_game())
+  open_puzzle(second, 5)
+  set_gun(first, 70, 0, 2)
+  set_gun(second, 45, 0, 7)
+  first.click("Fire")
+  second.click("Fire")
+  first.reload()
+  expect stars(first, 1) == 3 and stars(first, 5) == 3
+}
+
+test "the game goes on when nothing can be saved" {
+  tab = open_game()
+  tab.set_storage_full(true)
+  fire_and_watch(tab, gap_filler)
+  expect verdict(tab) == ["Flawless in 1 shot! Par is 1."]
 }

@@ -1,6 +1,6 @@
-import ./edits { Edit, edited }
 import ./point { Point }
 import ./samples { miss, push, titled }
+import ./tampering { Tampering, tampered }
 
 fn titles(library: Library) -> List<Text> { library.entries.map(entry => entry.puzzle.title) }
 fn read(text: Str) -> Library { Library.from_saved(text) else panic("it can't be read") }
@@ -62,11 +62,11 @@ test "a puzzle that two lists have is joined in its first place, as the copy tha
 }
 
 test "a damaged cluster starts afresh, with its stars, and any other is kept" (
-  kind: Edit,
+  kind: Tampering,
   seed: u64,
 ) {
   before = played_twice()
-  written = edited(kind, seed)
+  written = tampered(kind, seed)
   after =
     read(json.encode(before).replace(json.encode(before.entries[1].cluster), json.encode(written)))
 

@@ -1,9 +1,8 @@
 import random
 import ./cluster { Cluster }
 import ./damage
-import ./edits { block }
 import ./puzzles { Puzzle }
-import ./samples { buried_challenge, miss, push, shots_from }
+import ./samples { block, buried_challenge, miss, push, shots_from }
 
 // A link in the page's own form, whatever it holds.
 pub fn forged(title: Str, goal: Int, atoms: [Point], shots: [Shot], par: Int? = none) -> Text {

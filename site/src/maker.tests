@@ -1,4 +1,4 @@
-// Steps and questions that the workshop's tests share.
+// Helpers that use the workshop and read it back, for the page's tests to share.
 import test_tabs { BrowserTab, css }
 import ./player { open_game, open_puzzle, pixels }
 import ./point { Point }

@@ -1,4 +1,4 @@
-// Steps and questions that the page's tests share.
+// Helpers that play the page and read it back, for its tests to share.
 import test_tabs { BrowserTab, TestColor, becomes_true, css, open_blank_tab, open_tab }
 import ./cluster { Cluster }
 import ./flaws

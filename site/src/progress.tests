@@ -1,6 +1,6 @@
-import ./edits { Edit, block, edited, save_with, written }
-import ./samples { shots_from }
+import ./samples { block, shots_from }
 import ./shot { Shot }
+import ./tampering { Tampering, save_with, tampered, written }
 
 fn read(text: Str) -> Progress { Progress.from_saved(text) else panic("it can't be read") }
 
@@ -11,10 +11,10 @@ fn expect_only_one_gap_lost(progress: Progress) {
 }
 
 test "a cluster is dropped if the plain model calls it damaged, and else is kept as it was saved" (
-  kind: Edit,
+  kind: Tampering,
   seed: u64,
 ) {
-  cluster = edited(kind, seed)
+  cluster = tampered(kind, seed)
   progress = read(save_with(json.encode(cluster)))
   if cluster.is_damaged() {
     expect_only_one_gap_lost(progress)

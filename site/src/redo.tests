@@ -1,6 +1,5 @@
 import json
 import test_tabs { BrowserTab }
-import ./edits { save_with }
 import ./player {
   books, expect_picture_of, fire_and_watch, goals, is_cool, nothing_fired, open_game, open_puzzle,
   stars, verdict,
@@ -8,6 +7,7 @@ import ./player {
 import ./samples { miss, played }
 import ./shot { Shot }
 import ./stored { nine_key, put_save, saved_cluster }
+import ./tampering { save_with }
 
 with test_tabs
 

@@ -7,6 +7,8 @@ import ./point { Point, from_picture, middle_of }
 import ./puzzles { Puzzle }
 import ./shot { Shot }
 
+pub fn at(x: Int, y: Int) -> Point { Point { x, y } }
+
 pub fn centered(picture: Str) -> List<Point> {
   atoms = from_picture(picture)
   middle = middle_of(atoms)
@@ -32,6 +34,14 @@ pub fn chipped_hexagon() -> List<Point> {
      o o o o
       o o o
     """)
+}
+
+// A perfect crystal, in rows of `across`, with its first atom in the middle of the chamber.
+pub fn block(size: Int, across: Int = 12) -> List<Point> {
+  List.filled_by(size, n => Point {
+    x: n % across * 1000 + n / across % 2 * 500,
+    y: n / across * 866,
+  })
 }
 
 // Each shot is a bearing, an offset and a speed.

@@ -1,17 +1,17 @@
 // Saves that were edited by hand.
 import json
 import test_tabs { BrowserTab, css }
-import ./edits { Edit, block, edited, save_with, written }
 import ./point { Point }
 import ./player {
   books, fire_and_skip, fire_and_watch, follow, goals, nothing_fired, notices, open_game,
   open_puzzle, shared_list, stars, verdict,
 }
-import ./samples { address_of, buried_challenge, gap_filler, miss, push, stray }
+import ./samples { address_of, block, buried_challenge, gap_filler, miss, push, stray }
 import ./shot { Shot }
 import ./stored {
   Delivery, all_that_is_saved, draft_key, edit_save, link_keys, nine_key, put_save, saved_text,
 }
+import ./tampering { Tampering, save_with, tampered, written }
 
 with test_tabs
 
@@ -47,6 +47,15 @@ test "a damaged crystal starts afresh, and the stars and the other crystals are 
   }
 }
 
+test "a saved cluster whose books don't balance is dropped, and its puzzle starts afresh" {
+  tab = open_game()
+  fire_and_watch(tab, stray)
+  edit_save(tab, nine_key, `"fired":1`, `"fired":5`, :heard)
+  tab.reload()
+  expect books(tab)[0] == nothing_fired
+}
+
+// When the page comes to a save. A frozen tab finds it at its next move.
 table Arrival             | delivery: Delivery {
   reload                  | :reloaded
   other_tab               | :heard
@@ -59,8 +68,8 @@ test "however a save is edited and arrives, a cluster starts afresh exactly if i
   tab = open_game()
   arrival = each(Arrival.all)
   for round in 0..3 {
-    for kind in Edit.all {
-      cluster = edited(kind, u64(100 * Int(arrival) + 10 * round + Int(kind)))
+    for kind in Tampering.all {
+      cluster = tampered(kind, u64(100 * Int(arrival) + 10 * round + Int(kind)))
       open_puzzle(tab, if arrival == :while_in_another_puzzle { 4 } else { 1 })
       put_save(tab, nine_key, save_with(json.encode(cluster)), arrival.delivery)
       match arrival {

@@ -1,14 +1,15 @@
 import json
 import test_tabs { BrowserTab, css, wait }
 import ./flaws
-import ./edits { block, save_with, written }
 import ./player {
   about_the_middle, books, caption, hue_at, is_cool, let_cool, nothing_fired, open_game,
   open_puzzle, point_at, readings, set_gun, slide, tap_at, touch, usual_caption,
 }
 import ./point { Point }
 import ./puzzles { Puzzle }
+import ./samples { block }
 import ./stored { nine_key, put_save }
+import ./tampering { save_with, written }
 import ./vector { Vector }
 
 with test_tabs

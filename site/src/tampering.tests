@@ -1,8 +1,9 @@
-// Clusters as a hand might write them, and a plain model of which ones are damaged. The model
-// measures real distances, and shares no code with the game's check.
+// Saved clusters that a hand has tampered with, and a plain model of which ones are damaged. The
+// model measures real distances, and shares no code with the game's check.
 import json { Json }
 import random
 import ./point { Point }
+import ./samples { block }
 
 pub data Written {
   atoms: List<Point>,
@@ -28,14 +29,6 @@ pub fn written(take atoms: List<Point>) -> Written {
     never_stuck: 1,
     knocked_out: 0,
   }
-}
-
-// A perfect crystal, in rows of `across`, with its first atom in the middle of the chamber.
-pub fn block(size: Int, across: Int = 12) -> List<Point> {
-  List.filled_by(size, n => Point {
-    x: n % across * 1000 + n / across % 2 * 500,
-    y: n / across * 866,
-  })
 }
 
 fn distance(a: Point, b: Point) -> F64 {
@@ -67,10 +60,10 @@ pub fn Written.is_damaged(self) -> Bool {
     or not is_one_piece(@atoms)
 }
 
-// Most of these edits can fall on either side of a limit.
-pub type Edit = nothing | nudge | fling | shift | recount | drop | resize | inflate
+// Most of these can fall on either side of a limit.
+pub type Tampering = nothing | nudge | fling | shift | recount | drop | resize | inflate
 
-pub fn edited(kind: Edit, seed: u64) -> Written {
+pub fn tampered(kind: Tampering, seed: u64) -> Written {
   var rng = random.new(seed)
   var atoms = block(2 + rng.below(8), across: 1 + rng.below(4))
   index = rng.below(atoms.size)
