@@ -1,13 +1,13 @@
 import test_tabs { BrowserTab, css, open_tab, wait }
 import ./cluster { Cluster }
 import ./point { from_picture }
-import ./samples { gap_filler, gentlest, miss, stray }
+import ./samples { at, gap_filler, gentlest, miss, needle, stray }
 import ./shot { Shot }
 import ./player {
-  books, caption, expect_picture_of, fire_and_watch, goals, hue_at, is_cool, let_cool,
-  nothing_fired, open_game, open_puzzle, readings, set_gun,
+  books, caption, expect_picture_of, fire_and_skip, fire_and_watch, goals, hue_at, is_cool,
+  let_cool, nothing_fired, open_game, open_puzzle, readings, set_gun,
 }
-import ./stored { nine_key, put_save, save_at_seed }
+import ./stored { nine_key, put_save, save_at_seed, saved_cluster }
 
 with test_tabs
 
@@ -83,6 +83,18 @@ test "a full chamber takes no more atoms, and says so" {
   wait(1s)
   expect books(tab)[0] == "1 fired = 1 added + 0 lost"
   expect tab.texts(css(".caption")) == ["The chamber is full, at 150 atoms."]
+}
+
+test "a long needle that's hit from the side ends just where it always has" {
+  set_time_limit(120s)
+  tab = open_game()
+  put_save(tab, nine_key, save_at_seed(needle(70)), :reloaded)
+  fire_and_skip(tab, Shot { bearing: 51, offset: -28, speed: 5 })
+  expect goals(tab) == ["No holes", "No seams", "77 atoms, 37 needed"]
+  expect books(tab)[0] == "71 fired = 70 added + 1 lost"
+
+  atoms = saved_cluster(tab, :seed).atoms
+  expect atoms.first() == at(-2466, 14_298) and atoms.last() == at(4094, -3588)
 }
 
 test "a double click fires one atom" {

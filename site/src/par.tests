@@ -70,6 +70,25 @@ test "only a whole number from 1 to 40 is taken, and an empty field gives the pa
   }
 }
 
+test "the goal and the par are tidied as they're taken, and what's refused goes with the workshop" {
+  tab = make_from(4)
+  enter_goal(tab, " 040 ")
+  enter_par(tab, "+4")
+  expect tab.value("Goal, in atoms") == "40" and tab.value("Par") == "4"
+
+  enter_goal(tab, " ")
+  enter_par(tab, "4 2")
+  tab.focus("Title")
+  expect tab.texts(css("label small")) == [
+    "A goal is 1 to 150 atoms, so it's still 40.",
+    "A par is a whole number from 1 to 40, so it's still 4.",
+  ]
+
+  for button in ["Try it", "Workshop"] { tab.click(button) }
+  expect tab.value("Goal, in atoms") == "40" and tab.value("Par") == "4"
+  expect tab.count(css("label small")) == 0
+}
+
 test "a par isn't taken as it's typed, and typing one sets off no shortcut" {
   tab = make_from(9)
   click_in_draft(tab, draft_atoms(tab)[0])

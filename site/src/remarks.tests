@@ -136,6 +136,25 @@ test "a hint's answer is shown when it arrives, whatever was being looked at" {
   expect caption(tab).starts_with("Trying shots")
 }
 
+test "a hint hides a pick's sentence only until the next pick, and only while it applies" {
+  tab = open_game()
+  (across, down) = pixels(tab, 0.0, 0.0)
+  tab.point_at(css("canvas"), across, down)
+  tab.press("h")
+  let_hint_arrive(tab)
+  expect caption(tab) == hint_is_ready
+  tab.point_at(css("canvas"), across + 1.0, down)
+  expect caption(tab) == about_the_middle
+  tab.hover("Fire")
+  expect caption(tab) == hint_is_ready
+
+  for key in ["n", "h"] { tab.press(key) }
+  let_hint_arrive(tab)
+  expect caption(tab) == hint_is_ready
+  tab.press("w")
+  expect caption(tab).starts_with("This is a hole, with 4 atoms around it.")
+}
+
 test "an answer that arrives while a finger is down for a tap is shown when it lifts" {
   tab = open_game()
   tab.press("h")

@@ -3,13 +3,14 @@ import json
 import test_tabs { BrowserTab, css }
 import ./point { Point }
 import ./player {
-  books, fire_and_skip, fire_and_watch, follow, goals, nothing_fired, notices, open_game,
+  books, fire_and_skip, fire_and_watch, follow, goals, heading, nothing_fired, notices, open_game,
   open_puzzle, shared_list, stars, verdict,
 }
-import ./samples { address_of, block, buried_challenge, gap_filler, miss, push, stray }
+import ./samples { address_of, block, buried_challenge, gap_filler, link_to, miss, push, stray }
 import ./shot { Shot }
 import ./stored {
-  Delivery, all_that_is_saved, draft_key, edit_save, link_keys, nine_key, put_save, saved_text,
+  Delivery, all_that_is_saved, bookmark_key, draft_key, edit_save, link_keys, nine_key, put_save,
+  saved_text,
 }
 import ./tampering { Tampering, save_with, tampered, written }
 
@@ -242,7 +243,34 @@ test "whichever save can't be read, one sentence says so, through moves and relo
   expect notices(tab) == []
 }
 
-test "that sentence can be dismissed when nothing can be saved" {
+test "four saves that can't be read get four sentences, which are dismissed one at a time" {
+  set_time_limit(120s)
+  tab = open_game()
+  open_puzzle(tab, 4)
+  fire_and_skip(tab, push)
+  tab.click("Make a puzzle")
+  follow(tab, link_to("Pupil 1"))
+  for key in [nine_key, bookmark_key, draft_key, link_keys(tab)[0]] {
+    put_save(tab, key, "x", :unheard)
+  }
+
+  tab.reload()
+  var told: List<Text> = [
+    "The nine puzzles' save couldn't be read, so it has been set aside. Any missing stars were in it.",
+    "The note of which puzzle you had open was damaged, so it has been dropped.",
+    "Your draft's save was damaged, so it has been dropped.",
+    "A shared puzzle's save was damaged, so it has been dropped. Its link will bring it back.",
+  ]
+
+  expect heading(tab) == "One gap" and notices(tab) == told
+  tab.click(css(".notice:nth-child(2 of .notice) button"))
+  _ = told.remove(1)
+  expect notices(tab) == told
+  tab.reload()
+  expect notices(tab) == told
+}
+
+test "such a sentence can be dismissed when nothing can be saved" {
   tab = open_game()
   put_save(tab, nine_key, "not a save", :heard)
   tab.set_storage_full(true)

@@ -4,9 +4,10 @@ import test_tabs { BrowserTab, becomes_true, open_blank_tab, open_tab, wait }
 import ./cluster { Cluster }
 import ./library { Library }
 import ./player {
-  books, fire_and_skip, follow, heading, notices, open_game, open_link, remove_shared, shared_list,
+  books, fire_and_skip, follow, heading, nothing_fired, notices, open_game, open_link,
+  remove_shared, shared_list,
 }
-import ./samples { buried_challenge, link_to, push, titled }
+import ./samples { buried_challenge, link_to, miss, push, titled }
 import ./stored { all_that_is_saved, old_list_key, put_save }
 
 with test_tabs
@@ -56,6 +57,23 @@ test "two links that are saved before either tab hears of the other are both kep
   expect heading(first) == "Pupil 1" and heading(second) == "Pupil 2"
   expect shared_list(first).sorted() == [row("Pupil 1"), row("Pupil 2")]
   expect shared_list(second) == shared_list(first)
+}
+
+test "a link that two tabs have each saved and played is one puzzle, in every move that follows" {
+  set_time_limit(120s)
+  (first, second) = (open_link(link_to("Pupil 1")), open_link(link_to("Pupil 1"), browser: "other"))
+  for shot in [miss, miss] { fire_and_skip(first, shot) }
+  fire_and_skip(second, push)
+  for (key, text) in all_that_is_saved(second) { put_save(first, key, text, :heard) }
+  expect shared_list(first) == [solved_row("Pupil 1")]
+  expect books(first)[0] == "1 fired = 1 added + 0 lost" and first.is_disabled("Undo")
+
+  first.click("Start over")
+  first.reload()
+  expect books(first)[0] == nothing_fired and shared_list(first) == [solved_row("Pupil 1")]
+  remove_shared(first, "Pupil 1")
+  first.reload()
+  expect shared_list(first) == []
 }
 
 test "ten links that are opened with no pause each keep their tab, and are all listed" {

@@ -1,7 +1,9 @@
 // Presses that come in pairs: double clicks, double taps and two fingers.
 import test_tabs { BrowserTab, css, wait }
 import ./maker { click_in_draft, draft_atoms, make_from }
-import ./player { fire_and_skip, follow, goals, open_puzzle, point_at, readings, tap_at, touch }
+import ./player {
+  fire_and_skip, follow, goals, open_puzzle, pixels, point_at, readings, tap_at, touch,
+}
 import ./samples { address_of, buried_challenge, push }
 import ./stored { all_that_is_saved }
 
@@ -109,6 +111,40 @@ test "a double press on Back to the lab keeps the link, and a click a second lat
   wait(1s)
   press(tab, css("canvas"), x, y, is_finger)
   expect draft_atoms(tab).size == 35
+}
+
+test "a click is the rest of a double click only if it's both soon and near" {
+  (pause, aside, atoms_left) = each((400ms, 30.0, 36), (600ms, 30.0, 35), (100ms, 50.0, 35))
+  tab = make_from(4)
+  tab.resize(1920, 1080)
+  tab.click("Shared puzzles")
+  wait(1s)
+
+  button = tab.bounding_box("Back to the lab")
+  (x, y) = (button.x + button.width / 2.0, button.y + button.height / 2.0)
+  press(tab, "Back to the lab", x, y, false)
+  wait(pause)
+  press(tab, css("canvas"), x + aside, y, false)
+  expect draft_atoms(tab).size == atoms_left
+}
+
+test "a press in the workshop is a click only with the main button, and if it moves 12 pixels at most" {
+  tab = make_from(6)
+  drag_from_middle(tab, 13.0)
+  expect draft_atoms(tab).size == 57
+  point_at(tab, 0.0, 0.0)
+  tab.right_click(css("canvas"))
+  expect draft_atoms(tab).size == 57
+  drag_from_middle(tab, 11.0)
+  expect draft_atoms(tab).size == 56
+}
+
+fn drag_from_middle(tab: BrowserTab, pixels_right: F64) {
+  (across, down) = pixels(tab, 0.0, 0.0)
+  tab.point_at(css("canvas"), across, down)
+  tab.pointer_down()
+  tab.point_at(css("canvas"), across + pixels_right, down)
+  tab.pointer_up()
 }
 
 test "quick clicks in the chamber each count, even just after a dialog has closed" {

@@ -5,7 +5,7 @@ import ./player {
   books, caption, expect_picture_of, fire_and_skip, goals, heading, hue_at, notices, open_game,
   open_puzzle, point_at, readings,
 }
-import ./samples { miss, played }
+import ./samples { at, miss, played }
 import ./shot { Shot }
 import ./stored { Delivery, draft_key, edit_save, put_save, saved_cluster, saved_draft }
 
@@ -101,6 +101,13 @@ test "a drag edits nothing, and nor does a click that's far from any atom or spo
   tab.pointer_up()
   click_in_draft(tab, Point { x: 1700, y: 0 })
   expect goals(tab)[2] == "7 of 37 atoms" and tab.is_disabled("Undo")
+}
+
+test "a seed that loses its middle atom topples into just the shape that it always has" {
+  tab = make_from(9)
+  click_in_draft(tab, at(0, 0))
+  expect draft_atoms(tab)
+    == [at(-369, -337), at(583, -639), at(-1322, -35), at(1321, 35), at(-584, 639), at(369, 337)]
 }
 
 test "the seed has six open spots, and its last atom can't be removed" {
