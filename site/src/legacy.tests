@@ -1,15 +1,15 @@
-// A link and a save that the page wrote before a par could be chosen. Don't rewrite them.
+// Links and saves as earlier versions wrote them. Don't rewrite them.
 import test_tabs { css }
 import ./maker { enter_par, make_from }
 import ./player {
   fire_and_skip, follow, heading, notices, open_game, open_link, shared_list, verdict,
 }
 import ./samples { miss, push }
-import ./stored { bookmark_key, draft_key, old_list_key, put_save }
+import ./stored { bookmark_key, draft_key, nine_key, old_list_key, put_save, saved_text }
 
 with test_tabs
 
-// "Buried", with that title, solved by one push.
+// These are from before a par could be chosen. This is "Buried", solved by one push.
 const old_link = "/#"
   + "ASUkAQZ_-kJ__imAAg-ABfZ_-E9__DaAAByABAKAB-l_9lt_-kJ__imAAg-ABfWACd1_9Gh_-E9__DaAAB2AB-iA"
   + "C9B_9lt_-kJ__imAAg-ABfWACd1_-E9__DaAAByABAKAB-l_-kJ__imAAg-ABfZ_9d1_9d5_9d1_9d1_-T5_-T9_"
@@ -101,4 +101,23 @@ test "an old save opens where it was, with the same par, stars and link" {
   expect shared_list(tab) == ["Buried | Par 1 · goal 37 | ★★"]
   tab.click("Workshop")
   expect maker.copy_link(tab) == old_link and tab.value("Par") == "" and notices(tab) == []
+}
+
+test "each save records a loss in the field that it always has" {
+  (key, text) = each(
+    (
+      nine_key,
+      `{"last_opened":"one_gap","clusters":{},"fewest_shots":{},"damaged":[],"has_lost_save":true}`,
+    ),
+    (bookmark_key, `{"was_lost":true}`),
+    (draft_key, `{"has_lost_draft":true}`),
+    (draft_key, old_draft.replace(`"has_lost_solution":false`, `"has_lost_solution":true`)),
+    (old_list_key, `{"entries":[],"has_dropped":true}`),
+  )
+
+  tab = open_game()
+  put_save(tab, key, text, :reloaded)
+  expect notices(tab).size == 1
+  tab.click("Dismiss")
+  expect notices(tab) == [] and saved_text(tab, key) == text.replace("true", "false")
 }
