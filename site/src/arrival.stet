@@ -4,7 +4,7 @@ import worker
 import ./challenge { Challenge, Refusal }
 import ./game
 import ./link
-import ./lists
+import ./saves
 
 // Why the latest link was refused.
 pub var refusal: Refusal? = none
@@ -26,7 +26,7 @@ task open_link {
   // If the worker can't be loaded, the page does the work itself.
   match await worker.run(() => answer_to(text)) else answer_to(text) {
     :opens(puzzle) => {
-      lists.add(puzzle)
+      saves.add_shared(puzzle)
       game.open(:shared(puzzle.identity()))
     }
     :refused(why) => @refusal = why

@@ -1,4 +1,4 @@
-// The list of shared puzzles.
+// The dialog that lists the shared puzzles.
 import widgets/dialog
 import ./challenge { Identity }
 import ./game

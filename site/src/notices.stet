@@ -1,7 +1,6 @@
 // The sentences that belong to no one puzzle. Each stays until it's dismissed.
 import ./arrival
 import ./challenge { Refusal }
-import ./lists
 import ./saves
 
 pub view Notices() {
@@ -41,8 +40,8 @@ pub view Notices() {
         "A shared puzzle's save was damaged, so it has been dropped. Its link will bring it back."
       </Notice>
     }
-    if lists.has_failed {
-      <Notice on.dismiss={lists.dismiss_failure()}>
+    if saves.has_unsaved_shared {
+      <Notice on.dismiss={saves.dismiss_unsaved_shared()}>
         "Your changes to the shared puzzles couldn't be saved on this device."
       </Notice>
     }

@@ -1,12 +1,12 @@
-// What the browser keeps, for all its tabs. The nine puzzles have a slot of their own, so that
-// nothing done to another puzzle can reach them.
+// What the browser keeps, for all its tabs. The rest of the page reads and saves only through here.
+// The nine puzzles have a slot of their own, so that nothing done to another puzzle can reach them.
 import json { Json }
 import storage
-import ./challenge { Identity }
+import ./challenge { Challenge, Identity }
 import ./cluster { Cluster }
 import ./draft { Bench, Draft, Run, Setup }
 import ./game
-import ./lists
+import ./library_storage
 import ./place { Place }
 import ./progress { Progress }
 
@@ -16,6 +16,8 @@ live nine = storage.slot(
   from_text: Progress.from_saved,
   on.outside_change: game.catch_up(),
 )
+
+live shared = library_storage.slot(on.outside_change: game.catch_up())
 
 live made = storage.slot(
   "one-atom-at-a-time/draft",
@@ -45,7 +47,7 @@ fn Bookmark.from_saved(text: Str) -> Bookmark? {
 
 live bookmark = storage.slot("one-atom-at-a-time/open", Bookmark {}, from_text: Bookmark.from_saved)
 
-pub live library = lists.library
+pub live library = @shared.value
 pub live bench = @made.value
 
 // If storage is full, an unreadable save stays there, though the page has moved on from it.
@@ -53,6 +55,7 @@ live is_nine_unread = @nine.is_unreadable and not @nine.has_failed
 
 pub live has_lost_nine = @is_nine_unread or @nine.value.has_lost_save
 pub live has_lost_bookmark = @bookmark.value.was_lost
+pub live has_unsaved_shared = @shared.has_failed
 
 // Saving sets an unreadable save aside, so the new one has to remember that.
 fn change_nine(change: pure fn(edit Progress)) {
@@ -63,7 +66,7 @@ fn change_nine(change: pure fn(edit Progress)) {
 // A tab that the browser froze may have missed another's saves, so each move calls this first.
 pub fn read_again() {
   @nine.read_again()
-  lists.read_again()
+  @shared.read_again()
   @made.read_again()
   @bookmark.read_again()
 }
@@ -131,15 +134,17 @@ pub fn keep(place: Place, run: Run) {
   cluster = run.cluster
   match place {
     :numbered(puzzle) => change_nine(it => it.keep(puzzle, cluster))
-    :shared(puzzle) => lists.change(it => it.keep(puzzle, cluster))
+    :shared(puzzle) => @shared.change(it => it.keep(puzzle, cluster))
     :workshop => change_draft(draft => draft.set_up(Setup { ..draft.setup, atoms: cluster.atoms }))
     :trial(setup) => change_draft(draft => draft.keep(setup, run))
   }
 }
 
+pub fn add_shared(puzzle: Challenge) { @shared.add(puzzle) }
+
 pub fn remove_shared(puzzle: Identity) {
-  lists.read_again()
-  lists.change(it => it.remove(puzzle))
+  @shared.read_again()
+  @shared.change(it => it.remove(puzzle))
 
   // The bookmark may hold a copy.
   @bookmark.read_again()
@@ -148,8 +153,8 @@ pub fn remove_shared(puzzle: Identity) {
 }
 
 pub fn dismiss_lost_shared() {
-  lists.read_again()
-  lists.change(it => it.has_dropped = false)
+  @shared.read_again()
+  @shared.change(it => it.has_dropped = false)
 }
 
 pub fn replace_draft(draft: Draft) {
@@ -166,3 +171,4 @@ pub fn dismiss_lost_nine() { change_nine(it => it.has_lost_save = false) }
 pub fn dismiss_lost_bookmark() { @bookmark.change(it => it.was_lost = false) }
 pub fn dismiss_lost_draft() { @made.change(it => it.has_lost_draft = false) }
 pub fn dismiss_lost_solution() { change_draft(draft => draft.has_lost_solution = false) }
+pub fn dismiss_unsaved_shared() { @shared.dismiss_failure() }
