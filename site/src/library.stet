@@ -23,10 +23,13 @@ pub type Library {
   pub readonly entries: List<Entry> = [],
 
   // A puzzle was dropped as damaged, and the player has yet to dismiss the sentence about it.
-  pub has_dropped: Bool = false,
+  pub has_lost_shared_puzzle: Bool = false,
 }
 
-pub Library is Json { is_saved = true }
+pub Library is Json {
+  is_saved = true
+  has_lost_shared_puzzle as "has_dropped"
+}
 
 pub fn Library.new() -> Library { Library {} }
 
@@ -100,7 +103,7 @@ pub fn Library.joined(lists: [Library]) -> Library {
     any list in lists { list.entries.has(entry) }
   }
 
-  var library = Library { has_dropped: lists.any(list => list.has_dropped) }
+  var library = Library { has_lost_shared_puzzle: lists.any(list => list.has_lost_shared_puzzle) }
   for done, list in lists {
     for at, next in list.entries.reversed() {
       invariant every earlier in lists[..done] {
@@ -146,19 +149,21 @@ spec fn Library.does_justice_to(self, entry: Entry) -> Bool {
 }
 
 // Each part of a save is read apart from the rest, so that it can't spoil that.
-data Unread is Json { entries: List<RawJson>, has_dropped: Bool = false }
+data Unread { entries: List<RawJson>, has_lost_shared_puzzle: Bool = false }
+Unread is Json { has_lost_shared_puzzle as "has_dropped" }
+
 data JustPuzzle is Json { puzzle: Challenge }
 data JustBest is Json { best: Int? }
 
 // This never returns none, so that even the loss of the whole list is told.
 pub fn Library.from_saved(text: Str) -> Library? {
-  saved = json.try_decode<Unread>(text) else return Library { has_dropped: true }
-  var library = Library { has_dropped: saved.has_dropped }
+  saved = json.try_decode<Unread>(text) else return Library { has_lost_shared_puzzle: true }
+  var library = Library { has_lost_shared_puzzle: saved.has_lost_shared_puzzle }
   for raw in saved.entries {
     if read_entry(raw.text()) is some(entry) and library.find(entry.puzzle.identity()) is none {
       library.entries.push(entry)
     } else {
-      library.has_dropped = true
+      library.has_lost_shared_puzzle = true
     }
   }
 

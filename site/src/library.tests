@@ -70,7 +70,7 @@ test "a damaged cluster starts afresh, with its stars, and any other is kept" (
   after =
     read(json.encode(before).replace(json.encode(before.entries[1].cluster), json.encode(written)))
 
-  expect after.entries[0] == before.entries[0] and not after.has_dropped
+  expect after.entries[0] == before.entries[0] and not after.has_lost_shared_puzzle
   if written.is_damaged() {
     expect after.entries[1] == Entry { ..fresh(titled("A")), best: 2, was_damaged: true }
   } else {
@@ -101,7 +101,9 @@ test "a puzzle whose start is damaged is dropped, and costs no other" {
   )
 
   after = read(json.encode(before).replace(sound, spoiled))
-  expect after.entries == [before.entries[1]] and after.has_dropped
+  expect after.entries == [before.entries[1]] and after.has_lost_shared_puzzle
 }
 
-expect ["", "[]", "\{}", `{"entries":7}`].all(text => read(text) == Library { has_dropped: true })
+expect ["", "[]", "\{}", `{"entries":7}`].all(
+  text => read(text) == Library { has_lost_shared_puzzle: true }
+)

@@ -1,7 +1,7 @@
 // The sentences that belong to no one puzzle. Each stays until it's dismissed.
 import ./arrival
 import ./challenge { Refusal }
-import ./saves
+import ./saves { Loss }
 
 pub view Notices() {
   <div class="notices">
@@ -15,35 +15,8 @@ pub view Notices() {
         "That link wasn't opened, because {reason_for(refusal)}. Nothing has changed."
       </Notice>
     }
-    if saves.has_lost_nine {
-      <Notice on.dismiss={saves.dismiss_lost_nine()}>
-        "The nine puzzles' save couldn't be read, so it has been set aside. Any missing stars were in it."
-      </Notice>
-    }
-    if saves.has_lost_bookmark {
-      <Notice on.dismiss={saves.dismiss_lost_bookmark()}>
-        "The note of which puzzle you had open was damaged, so it has been dropped."
-      </Notice>
-    }
-    if saves.bench.has_lost_draft {
-      <Notice on.dismiss={saves.dismiss_lost_draft()}>
-        "Your draft's save was damaged, so it has been dropped."
-      </Notice>
-    }
-    if saves.bench.draft?.has_lost_solution == true {
-      <Notice on.dismiss={saves.dismiss_lost_solution()}>
-        "Your draft's saved solution was damaged, so it has been dropped. Solve it again to share it."
-      </Notice>
-    }
-    if saves.library.has_dropped {
-      <Notice on.dismiss={saves.dismiss_lost_shared()}>
-        "A shared puzzle's save was damaged, so it has been dropped. Its link will bring it back."
-      </Notice>
-    }
-    if saves.has_unsaved_shared {
-      <Notice on.dismiss={saves.dismiss_unsaved_shared()}>
-        "Your changes to the shared puzzles couldn't be saved on this device."
-      </Notice>
+    for loss in Loss.all.filter(it => saves.has_lost(it)) {
+      <Notice on.dismiss={saves.dismiss(loss)}>{sentence_for(loss)}</Notice>
     }
   </div>
 }
@@ -55,6 +28,15 @@ table reason_for(refusal: Refusal) -> Str {
   :starts_damaged => "its crystal is damaged"
   :starts_solved  => "its puzzle starts out solved"
   :not_solved     => "its shots don't solve its puzzle"
+}
+
+table sentence_for(loss: Loss) -> Str {
+  :nine           => "The nine puzzles' save couldn't be read, so it has been set aside. Any missing stars were in it."
+  :bookmark       => "The note of which puzzle you had open was damaged, so it has been dropped."
+  :draft          => "Your draft's save was damaged, so it has been dropped."
+  :solution       => "Your draft's saved solution was damaged, so it has been dropped. Solve it again to share it."
+  :shared_puzzle  => "A shared puzzle's save was damaged, so it has been dropped. Its link will bring it back."
+  :shared_changes => "Your changes to the shared puzzles couldn't be saved on this device."
 }
 
 view Notice(children: view(), on.dismiss) {

@@ -17,10 +17,13 @@ pub type Progress {
 
   // This took the place of a save that couldn't be read, and the player has yet to dismiss the
   // sentence about it.
-  pub has_lost_save: Bool = false,
+  pub has_lost_nine: Bool = false,
 }
 
-pub Progress is Json { is_saved = true }
+pub Progress is Json {
+  is_saved = true
+  has_lost_nine as "has_lost_save"
+}
 
 pub fn Progress.new() -> Progress { Progress {} }
 

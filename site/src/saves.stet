@@ -33,16 +33,18 @@ fn take_in_draft() {
   game.catch_up()
 }
 
-data Bookmark is Json {
+data Bookmark {
   // What was last opened, unless that was one of the nine.
   place: Place? = none,
 
   // It couldn't be read, and the player has yet to dismiss the sentence about it.
-  was_lost: Bool = false,
+  has_lost_bookmark: Bool = false,
 }
 
+Bookmark is Json { has_lost_bookmark as "was_lost" }
+
 fn Bookmark.from_saved(text: Str) -> Bookmark? {
-  json.try_decode<Bookmark>(text) else Bookmark { was_lost: true }
+  json.try_decode<Bookmark>(text) else Bookmark { has_lost_bookmark: true }
 }
 
 live bookmark = storage.slot("one-atom-at-a-time/open", Bookmark {}, from_text: Bookmark.from_saved)
@@ -53,13 +55,9 @@ pub live bench = @made.value
 // If storage is full, an unreadable save stays there, though the page has moved on from it.
 live is_nine_unread = @nine.is_unreadable and not @nine.has_failed
 
-pub live has_lost_nine = @is_nine_unread or @nine.value.has_lost_save
-pub live has_lost_bookmark = @bookmark.value.was_lost
-pub live has_unsaved_shared = @shared.has_failed
-
 // Saving sets an unreadable save aside, so the new one has to remember that.
 fn change_nine(change: pure fn(edit Progress)) {
-  if @is_nine_unread { @nine.change(it => it.has_lost_save = true) }
+  if @is_nine_unread { @nine.change(it => it.has_lost_nine = true) }
   @nine.change(change)
 }
 
@@ -152,11 +150,6 @@ pub fn remove_shared(puzzle: Identity) {
   game.catch_up()
 }
 
-pub fn dismiss_lost_shared() {
-  @shared.read_again()
-  @shared.change(it => it.has_dropped = false)
-}
-
 pub fn replace_draft(draft: Draft) {
   @made.set(Bench { draft })
   game.catch_up()
@@ -167,8 +160,31 @@ pub fn change_draft(change: pure fn(edit Draft)) {
   game.catch_up()
 }
 
-pub fn dismiss_lost_nine() { change_nine(it => it.has_lost_save = false) }
-pub fn dismiss_lost_bookmark() { @bookmark.change(it => it.was_lost = false) }
-pub fn dismiss_lost_draft() { @made.change(it => it.has_lost_draft = false) }
-pub fn dismiss_lost_solution() { change_draft(draft => draft.has_lost_solution = false) }
-pub fn dismiss_unsaved_shared() { @shared.dismiss_failure() }
+// What the player can lose, and is told of until they dismiss the sentence. The last is a change to
+// the shared puzzles that couldn't be saved, so it's the only one that a reload forgets.
+pub type Loss = nine | bookmark | draft | solution | shared_puzzle | shared_changes
+
+pub fn has_lost(loss: Loss) -> Bool {
+  match loss {
+    :nine => @is_nine_unread or @nine.value.has_lost_nine
+    :bookmark => @bookmark.value.has_lost_bookmark
+    :draft => @bench.has_lost_draft
+    :solution => @bench.draft?.has_lost_solution == true
+    :shared_puzzle => @library.has_lost_shared_puzzle
+    :shared_changes => @shared.has_failed
+  }
+}
+
+pub fn dismiss(loss: Loss) {
+  match loss {
+    :nine => change_nine(it => it.has_lost_nine = false)
+    :bookmark => @bookmark.change(it => it.has_lost_bookmark = false)
+    :draft => @made.change(it => it.has_lost_draft = false)
+    :solution => change_draft(draft => draft.has_lost_solution = false)
+    :shared_puzzle => {
+      @shared.read_again()
+      @shared.change(it => it.has_lost_shared_puzzle = false)
+    }
+    :shared_changes => @shared.dismiss_failure()
+  }
+}
