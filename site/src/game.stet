@@ -81,7 +81,7 @@ pub fn set_aim(shot: Shot) {
 }
 
 pub fn fire() {
-  if has_gone() or not @can_fire { return }
+  if refresh() == :new_place or not @can_fire { return }
 
   film = Film(@latest, @aim)
   @history.record(@run)
@@ -100,7 +100,7 @@ pub fn rearrange(atoms: [Point]) {
 }
 
 pub fn take_back() {
-  if has_gone() or not @history.undo(edit @run) { return }
+  if refresh() == :new_place or not @history.undo(edit @run) { return }
 
   projector.eject()
   save()
@@ -108,12 +108,12 @@ pub fn take_back() {
 
 // Undo took the film away, so there's none to show or to eject.
 pub fn bring_back() {
-  if not has_gone() and @history.redo(edit @run) { save() }
+  if refresh() != :new_place and @history.redo(edit @run) { save() }
 }
 
 // This can be undone too, so it needn't ask first.
 pub fn start_over() {
-  if has_gone() or not @can_start_over { return }
+  if refresh() == :new_place or not @can_start_over { return }
 
   start = @place.start() else return
   projector.eject()
@@ -122,18 +122,16 @@ pub fn start_over() {
   save()
 }
 
-// Reads the save again, and returns true if another tab had removed the open puzzle. A move that
-// was meant for that one mustn't land in the one that takes its place.
-fn has_gone() -> Bool {
-  before = @place
-  saves.read_again()
-  @place != before
-}
+// What reading the saves again did to the open puzzle.
+pub type Refreshed = unchanged | new_cluster | new_place
 
-// The same, but it's also true if another tab had changed the open puzzle's cluster.
-pub fn was_out_of_date() -> Bool {
-  before = @latest
-  has_gone() or @latest != before
+// Takes in whatever other tabs have saved, which may replace the open puzzle or its cluster. A move
+// that was meant for a puzzle that's gone mustn't land in the one that takes its place.
+pub fn refresh() -> Refreshed {
+  (place_before, cluster_before) = (@place, @latest)
+  saves.read_again()
+  if @place != place_before { return :new_place }
+  if @latest != cluster_before { :new_cluster } else { :unchanged }
 }
 
 // The save has changed, other than by a move here. Wherever that changed the cluster, Undo or Redo

@@ -73,7 +73,7 @@ pub fn release(pointer: Int) -> Vector? {
   if held.pointer != pointer { return none }
 
   // A tab that the browser froze may only now find that the cluster has changed.
-  if game.was_out_of_date() {
+  if game.refresh() != :unchanged {
     cancel()
     return none
   }

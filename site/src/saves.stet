@@ -14,24 +14,17 @@ live nine = storage.slot(
   "one-atom-at-a-time",
   Progress(),
   from_text: Progress.from_saved,
-  on.outside_change: game.catch_up(),
+  on.outside_change: take_in_outside_change(),
 )
 
-live shared = library_storage.slot(on.outside_change: game.catch_up())
+live shared = library_storage.slot(on.outside_change: take_in_outside_change())
 
 live made = storage.slot(
   "one-atom-at-a-time/draft",
   Bench {},
   from_text: Bench.from_saved,
-  on.outside_change: take_in_draft(),
+  on.outside_change: take_in_outside_draft(),
 )
-
-pub var outside_changes_to_draft = 0
-
-fn take_in_draft() {
-  @outside_changes_to_draft += 1
-  game.catch_up()
-}
 
 data Bookmark {
   // What was last opened, unless that was one of the nine.
@@ -52,6 +45,25 @@ live bookmark = storage.slot("one-atom-at-a-time/open", Bookmark {}, from_text: 
 pub live library = @shared.value
 pub live bench = @made.value
 
+// The game has its own copy of each run that's open or that Undo starts from. So it has to catch up
+// with two kinds of change, and with no others. The first is another tab's, in any slot with runs.
+fn take_in_outside_change() { game.catch_up() }
+
+// The second is one made here that can remove a place or restart its run: removing a shared puzzle,
+// or changing the draft, where even a move in the workshop restarts the try. A move in any other
+// puzzle, a new link and the bookmark change no run behind the game's back.
+fn change_places(change: fn()) {
+  change()
+  game.catch_up()
+}
+
+pub var outside_changes_to_draft = 0
+
+fn take_in_outside_draft() {
+  @outside_changes_to_draft += 1
+  take_in_outside_change()
+}
+
 // If storage is full, an unreadable save stays there, though the page has moved on from it.
 live is_nine_unread = @nine.is_unreadable and not @nine.has_failed
 
@@ -62,6 +74,7 @@ fn change_nine(change: pure fn(edit Progress)) {
 }
 
 // A tab that the browser froze may have missed another's saves, so each move calls this first.
+// The game catches up with whatever it finds.
 pub fn read_again() {
   @nine.read_again()
   @shared.read_again()
@@ -141,23 +154,20 @@ pub fn keep(place: Place, run: Run) {
 pub fn add_shared(puzzle: Challenge) { @shared.add(puzzle) }
 
 pub fn remove_shared(puzzle: Identity) {
-  @shared.read_again()
-  @shared.change(it => it.remove(puzzle))
+  change_places(() => {
+    @shared.read_again()
+    @shared.change(it => it.remove(puzzle))
 
-  // The bookmark may hold a copy.
-  @bookmark.read_again()
-  if @bookmark.value.place == :shared(puzzle) { note_opened(:numbered(:one_gap)) }
-  game.catch_up()
+    // The bookmark may hold a copy.
+    @bookmark.read_again()
+    if @bookmark.value.place == :shared(puzzle) { note_opened(:numbered(:one_gap)) }
+  })
 }
 
-pub fn replace_draft(draft: Draft) {
-  @made.set(Bench { draft })
-  game.catch_up()
-}
+pub fn replace_draft(draft: Draft) { change_places(() => @made.set(Bench { draft })) }
 
 pub fn change_draft(change: pure fn(edit Draft)) {
-  @made.change(it => if edit it.draft is some(draft) { change(edit draft) })
-  game.catch_up()
+  change_places(() => @made.change(it => if edit it.draft is some(draft) { change(edit draft) }))
 }
 
 // What the player can lose, and is told of until they dismiss the sentence. The last is a change to

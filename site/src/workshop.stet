@@ -65,7 +65,7 @@ pub fn release(pointer: Int, position: Vector, slack: F64) {
 // Removes the atom that's there, or fills the open spot. Returns false if nothing changed.
 pub fn edit_at(click: Point) -> ignorable Bool {
   // A tab that the browser froze may have been showing other atoms.
-  if not @is_open or game.was_out_of_date() { return false }
+  if not @is_open or game.refresh() != :unchanged { return false }
 
   @refusal = none
   change = editing.change_at(click, game.latest.atoms, @spots) else return false
