@@ -280,7 +280,7 @@ It's all in site/src.
 | The game | `puzzles`, `place`, `grains`, `progress`, `damage` and `advice` |
 | Making and sharing | `editing` and `draft` make a puzzle, `challenge` checks it, `link` writes it, and `library` keeps it |
 | What's shown | `scene`, `film`, `sights` and `inspect` work it out, and `paint` and `gun` put it on the canvas |
-| The state | `saves`, `library_storage`, `game`, `projector`, `hand`, `keys`, `lens`, `coach`, `workshop`, `audit` and `arrival` |
+| The state | `saves`, `library_storage`, `game`, `projector`, `pointer`, `hand`, `keys`, `lens`, `coach`, `workshop`, `audit` and `arrival` |
 | The views | `app`, `chamber` and the panels around it |
 
 It's a flat toy of a real crystal. The pair energy is 1/r¹⁶ − 2/r⁸, and cooling is friction on the

@@ -14,6 +14,7 @@ import ./help { Help }
 import ./keys
 import ./notices { Notices }
 import ./place { Place }
+import ./pointer
 import ./puzzles { Puzzle }
 import ./replay { Replay }
 import ./saves
@@ -26,7 +27,7 @@ import ./workshop
 const config = site.Config { wasm: ["site/src/impact"] }
 
 view Page() {
-  <div class="lab dark" on.keydown={keys.press(event)} on.pointerup={chamber.note_lift(event)}>
+  <pointer.Frame class="lab dark" on.keydown={keys.press(event)}>
     <header>
       <h1>"One Atom at a Time"</h1>
       <PuzzleTabs/>
@@ -51,7 +52,7 @@ view Page() {
     </main>
     <dialog.ConfirmDialog/>
     <toasts.ToastList/>
-  </div>
+  </pointer.Frame>
 }
 
 view PuzzleTabs() {

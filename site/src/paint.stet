@@ -4,10 +4,18 @@ import math { tau }
 import ./scene { Ball, Bond, Look, Scene }
 import ./vector { Vector }
 
+const max_pixels = 2000
 const ball_radius = 0.43
 const hole_color = "#ff5fa8"
 
 pub type Pen = CanvasRenderingContext2D
+
+// The canvas has one pixel for each of the screen's, which keeps it both sharp and quick.
+pub fn fit_to_screen(canvas: HTMLCanvasElement) {
+  pixels = F64(canvas.client_width) * window.device_pixel_ratio
+  canvas.width = pixels.round().to_int_clamped(1, max_pixels)
+  canvas.height = canvas.width
+}
 
 pub fn chamber(pen: Pen, scene: Scene) {
   canvas_size = F64(pen.canvas.width)

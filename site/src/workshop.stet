@@ -7,7 +7,6 @@ import ./editing
 import ./game
 import ./point { Point }
 import ./saves
-import ./vector { Vector }
 
 pub live is_open = game.place == :workshop
 pub live spots = if @is_open { editing.open_spots(game.latest.atoms) } else { List<Point>() }
@@ -17,15 +16,10 @@ pub var refusal: Damage? = none
 
 pub fn forget_refusal() { @refusal = none }
 
-data Press { pointer: Int, position: Vector }
-
-var held: Press? = none
-
-task forget_old_cluster {
+task forget_refusal_on_old_cluster {
   restart on game.board
 
   @refusal = none
-  @held = none
 }
 
 pub action make() {
@@ -47,19 +41,6 @@ pub action make() {
 
   saves.replace_draft(Draft(setup))
   game.open_new_draft()
-}
-
-pub fn press(pointer: Int, position: Vector) { @held = Press { pointer, position } }
-
-// A touch with two fingers edits nothing.
-pub fn call_off_press() { @held = none }
-
-// It's a click if the pointer is within `slack` of where it was pressed.
-pub fn release(pointer: Int, position: Vector, slack: F64) {
-  pressed = @held.take() else return
-  if pressed.pointer == pointer and (position - pressed.position).length() <= slack {
-    edit_at(Point.nearest(pressed.position))
-  }
 }
 
 // Removes the atom that's there, or fills the open spot. Returns false if nothing changed.

@@ -8,6 +8,7 @@ import ./player {
 import ./samples { at, miss, played }
 import ./shot { Shot }
 import ./stored { Delivery, draft_key, edit_save, put_save, saved_cluster, saved_draft }
+import ./vector { Vector }
 
 with test_tabs
 

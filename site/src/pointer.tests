@@ -1,4 +1,3 @@
-// Presses that come in pairs: double clicks, double taps and two fingers.
 import test_tabs { BrowserTab, css, wait }
 import ./maker { click_in_draft, draft_atoms, make_from }
 import ./player {
@@ -28,7 +27,7 @@ test "a touch with two fingers edits nothing" {
 }
 
 // Presses at a point of the window, which has to show the target.
-fn press(tab: BrowserTab, target: Str, x: F64, y: F64, is_finger: Bool) {
+fn press_at(tab: BrowserTab, target: Str, x: F64, y: F64, is_finger: Bool) {
   corner = tab.bounding_box(target)
   if is_finger {
     tab.finger_down(target, x - corner.x, y - corner.y)
@@ -77,7 +76,7 @@ test "whatever closes a dialog, the rest of a double press does nothing in the c
 
       tab.click(place)
       (target, x, y) = open_dialog(tab, closing)
-      press(tab, target, x, y, is_finger)
+      press_at(tab, target, x, y, is_finger)
       expect tab.count(css("dialog")) == 0
 
       chamber = tab.bounding_box(css("canvas"))
@@ -86,7 +85,7 @@ test "whatever closes a dialog, the rest of a double press does nothing in the c
       landed += 1
       before = (all_that_is_saved(tab), readings(tab))
       wait(200ms)
-      press(tab, css("canvas"), x + 3.0, y + 3.0, is_finger)
+      press_at(tab, css("canvas"), x + 3.0, y + 3.0, is_finger)
       expect (all_that_is_saved(tab), readings(tab)) == before
       expect not (is_finger and tab.has_text(css(".footer"), "This "))
     }
@@ -105,11 +104,11 @@ test "a double press on Back to the lab keeps the link, and a click a second lat
   tab.resize(width, height)
 
   (target, x, y) = open_dialog(tab, :list)
-  press(tab, target, x, y, is_finger)
-  press(tab, css("canvas"), x, y, is_finger)
+  press_at(tab, target, x, y, is_finger)
+  press_at(tab, css("canvas"), x, y, is_finger)
   expect draft_atoms(tab).size == 36 and tab.is_enabled("Copy link")
   wait(1s)
-  press(tab, css("canvas"), x, y, is_finger)
+  press_at(tab, css("canvas"), x, y, is_finger)
   expect draft_atoms(tab).size == 35
 }
 
@@ -122,9 +121,9 @@ test "a click is the rest of a double click only if it's both soon and near" {
 
   button = tab.bounding_box("Back to the lab")
   (x, y) = (button.x + button.width / 2.0, button.y + button.height / 2.0)
-  press(tab, "Back to the lab", x, y, false)
+  press_at(tab, "Back to the lab", x, y, false)
   wait(pause)
-  press(tab, css("canvas"), x + aside, y, false)
+  press_at(tab, css("canvas"), x + aside, y, false)
   expect draft_atoms(tab).size == atoms_left
 }
 
