@@ -75,5 +75,5 @@ pub view Chamber() {
     on.pointercancel={hand.cancel()}
     on.mount={attach(element)}
   ></canvas>
-  <Footer remark={lens.inspection?.words}/>
+  <Footer/>
 }

@@ -19,6 +19,9 @@ data Hint { question: Question, shot: Shot? }
 var hint: Hint? = none
 var asked_about: Question? = none
 
+// How many picks there had been when Hint was last pressed, or last answered.
+var spoke_at_pick: Int? = none
+
 live question = Question { place: game.place, cluster: game.cluster }
 live is_searching_here = search.running and @asked_about == @question
 
@@ -40,10 +43,13 @@ pub live message: Str? = if @is_searching_here {
   none
 }
 
+// The message is newer than the latest pick, so it's shown in place of the sentence about that.
+pub live has_last_word = @message is not none and @spoke_at_pick == lens.picks
+
 pub fn ask() {
   if not @can_ask { return }
 
-  lens.interrupt()
+  @spoke_at_pick = lens.picks
   if not @is_searching_here { search() }
 }
 
@@ -67,7 +73,7 @@ action search() {
   if shot is some(found) { game.set_aim(found) }
 
   // A pick or a replay would hide the answer.
-  lens.interrupt()
+  @spoke_at_pick = lens.picks
   projector.stop()
 }
 

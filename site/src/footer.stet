@@ -11,25 +11,27 @@ import ./workshop
 
 pub live is_celebrating = game.is_solved and projector.frame is none and hand.grip?.is_tap != false
 
-// `remark` is about whatever is being looked at.
-pub view Footer(remark: Str?) {
+// The sentence about whatever is being looked at.
+live remark = if coach.has_last_word { none } else { lens.inspection?.words }
+
+pub view Footer() {
   <div class="footer">
     <div role="status">
       if @is_celebrating { <Verdict/> }
       <span class="sr-only">{coach.message else ""}</span>
-      if workshop.is_open { <EditingCaption remark={remark}/> }
+      if workshop.is_open { <EditingCaption/> }
     </div>
-    if not workshop.is_open { <p class="caption">{caption(remark)}</p> }
+    if not workshop.is_open { <p class="caption">{caption()}</p> }
   </div>
 }
 
-view EditingCaption(remark: Str?) {
+view EditingCaption() {
   <p class="caption" class.refused={workshop.refusal is not none}>
     if workshop.refusal is some(damage) {
       "That edit was refused, because {reason_for(damage)}."
     } else {
       {
-        remark
+        @remark
           else "Click or tap an atom to remove it, or a ring to fill it. Or pick one with N and P, and press X."
       }
     }
@@ -44,16 +46,13 @@ table reason_for(damage: Damage) -> Text {
   :in_pieces   => "the crystal would be left in pieces"
 }
 
-fn caption(remark: Str?) -> Text {
+fn caption() -> Text {
   if projector.premiere is not none { return "Cooling… Click the chamber to skip ahead." }
   if projector.frame is not none {
     return "This is a replay. Click the chamber to go back to aiming."
   }
 
-  if remark is some(words) and not (lens.is_interrupted and coach.message is not none) {
-    return words
-  }
-
+  if @remark is some(words) { return words }
   if game.is_full { return "The chamber is full, at {max_atoms} atoms." }
   if hand.grip is some(grip) {
     if grip.is_on_rim { return "Slide the gun around the rim." }

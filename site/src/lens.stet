@@ -21,8 +21,8 @@ var stop: Int? = none
 // The cluster that an edit by the keys has just left. The tour goes on in that one.
 var edited: Cluster? = none
 
-// A hint has had something to say since the latest pick, so that comes first.
-pub var is_interrupted = false
+// How many picks there have been, by which others can tell whether there's been a new one.
+pub var picks = 0
 
 live tour = if workshop.is_open {
   workshop.spots + game.cluster.atoms
@@ -48,19 +48,18 @@ pub live inspection = if @spot is some(spot) and projector.frame is none and han
 
 pub fn point_at(position: Vector?) {
   @hover = position
-  if position is not none { @is_interrupted = false }
+  if position is not none { @picks += 1 }
   end_tour()
 }
 
 pub fn tap(position: Vector) {
   point_at(none)
-  @is_interrupted = false
+  @picks += 1
   place = Point.nearest(position)
   if inspect.at(place, game.cluster.atoms, game.found) is not none { @tapped = place }
 }
 
 pub fn forget_tap() { @tapped = none }
-pub fn interrupt() { @is_interrupted = true }
 
 pub fn next() { go_to((@stop else -1) + 1) }
 pub fn previous() { go_to((@stop else 0) - 1) }
@@ -81,7 +80,7 @@ fn go_to(index: Int) {
 
   projector.stop()
   forget_tap()
-  @is_interrupted = false
+  @picks += 1
   @stop = index.floor_mod(@tour.size)
 }
 
