@@ -4,10 +4,11 @@ import codec
 import json
 import sha256
 import ./flaws
+import ./impact
 import ./physics { Body, Swarm }
 import ./point { Point }
 import ./puzzles { Puzzle }
-import ./samples { needle, played, shots_from }
+import ./samples { at, needle, played, shots_from }
 import ./shot { Shot }
 
 // This is about four times as long as a shot takes.
@@ -77,12 +78,32 @@ test "wherever a needle is hit, it's left with the flaws that it keeps" {
   }
 }
 
-// A link holds shots, so it may stop opening if any of them ends elsewhere. Don't rewrite this.
+fn digest(text: Str) -> Text { codec.hex(sha256.sha256(text)) }
+
+// A link holds shots, so it may stop opening if any of them ends elsewhere. Don't rewrite the
+// answers in these three tests.
 test "shots that came to rest in earlier versions end just where they did" {
   set_time_limit(120s)
   ends = Puzzle.all.map(puzzle => played(puzzle, shots_from(u32(puzzle.number()), 8)))
-  expect codec.hex(sha256.sha256(json.encode(ends + [needle(143)])))
+  expect digest(json.encode(ends + [needle(143)]))
     == "52dea60b3291639fff21fc1323a513fa2b3118602fcb31fb88ca02a5756356ee"
+}
+
+test "so does one that comes to rest just before the strides would begin" {
+  expect needle(40).after(Shot { bearing: 249, offset: -11, speed: 5 }).atoms[1] == at(-1232, 7857)
+}
+
+test "so do shots that need strides, and edits that topple" {
+  set_time_limit(120s)
+  start = needle(70)
+  var ends = shots_from(70, 12)
+    .map(((bearing, offset, speed)) => { start.after(Shot { bearing, offset, speed }).atoms })
+
+  for atoms in [Puzzle.seed.start().atoms, Puzzle.moth_eaten.start().atoms] {
+    for gone in atoms { ends.push(impact.quench(atoms.filter(atom => atom != gone))) }
+  }
+
+  expect digest(json.encode(ends)) == "0b24d6fde6334eaa711c77f301c70cf5f4986d6d5a4af053115fecb8c37175c5"
 }
 
 test "each puzzle starts with the flaws that it would keep" {
