@@ -1,7 +1,8 @@
 // Plays out one shot, from the muzzle until the cluster has come to rest.
 //
 // The whole shot is worked out before any of it is shown, in steps of a fixed length. So neither
-// the clock nor the screen's frame rate can change how it ends.
+// the clock nor the screen's frame rate can change how it ends. Links hold shots, so a change here
+// or in physics.stet mustn't leave any atom in another place.
 import ./physics { Body, Swarm, time_step }
 import ./point { Point }
 import ./shot { Shot, chamber_radius }
@@ -19,10 +20,12 @@ const visible_energy = 0.00005
 // An atom with this much energy is rolling, and not just ringing.
 const rolling_energy = 0.01
 
-// Cooling and settling each end after this many. Together they usually take about 3,000.
-const max_steps = 20_000
+// Cooling and coming to rest usually take about 3,000 steps together.
+const max_cooling_steps = 20_000
 
-// A long thin crystal can need 30,000 of these to straighten. Many more could take a second.
+// A cluster that isn't at rest after this many steps goes on in strides. A long thin crystal can
+// need 30,000 of those to straighten, and many more could take a second.
+const steps_before_strides = 20_000
 const max_strides = 40_000
 
 // A nudge moves an atom this many widths. One that ends up ten times as far off has toppled.
@@ -55,9 +58,9 @@ export fn play_out(atoms: [Point], shot: Shot) -> Impact {
   bodies[atoms.size].velocity += shot.sideways() * wobble
   var swarm = Swarm(bodies)
   if has_arrived {
-    cool(edit swarm, hot_time, edit frames)
-    bring_to_rest(edit swarm, edit frames)
-    frames.push(frame_of(swarm.bodies, swarm.temperature()))
+    cool(edit swarm, hot_time, film: moving => frames.push(snapshot(moving)))
+    bring_to_rest(edit swarm, film: moving => frames.push(snapshot(moving)))
+    frames.push(snapshot(swarm))
   }
 
   Impact { frames, resting: swarm.bodies.map(body => Point.nearest(body.position)) }
@@ -67,9 +70,7 @@ export fn play_out(atoms: [Point], shot: Shot) -> Impact {
 export fn relax(atoms: [Point]) -> List<Point> {
   var swarm = Swarm(atoms.map(atom => Body { position: atom.vector() }))
   for _ in 0..1000 { swarm.step(4.0) }
-
-  var frames = List<Frame>()
-  cool(edit swarm, 0.0, edit frames)
+  cool(edit swarm, 0.0)
   swarm.bodies.map(body => Point.nearest(body.position))
 }
 
@@ -83,22 +84,30 @@ export fn quench(atoms: [Point]) -> List<Point> {
     for _ in 0..400 { swarm.step(friction) }
   }
 
-  var frames = List<Frame>()
-  bring_to_rest(edit swarm, edit frames)
-
-  // With no heat, an even shape such as a ring can balance where the least touch would topple it.
-  for _ in 0..max_nudges {
-    var nudged = Swarm(List.filled_by(atoms.size, index => Body {
-      position: swarm.bodies[index].position + Vector { x: nudge }.turned(F64(index * index * 137)),
-    }))
-
-    bring_to_rest(edit nudged, edit frames)
-    if not has_toppled(swarm.bodies, nudged.bodies) { break }
-    swarm = nudged
-  }
-
+  bring_to_rest(edit swarm)
+  topple_if_balanced(edit swarm)
   swarm.bodies.map(body => Point.nearest(body.position))
 }
+
+// With no heat, an even shape such as a ring can balance where the least touch would topple it. One
+// that comes back from a nudge is left just as it was.
+fn topple_if_balanced(edit swarm: Swarm) {
+  claim swarm.bodies.size == old swarm.bodies.size
+
+  for _ in 0..max_nudges {
+    var nudged = Swarm(List.filled_by(swarm.bodies.size, index => Body {
+      position: swarm.bodies[index].position + nudge_for(index),
+    }))
+
+    bring_to_rest(edit nudged)
+    if not has_toppled(swarm.bodies, nudged.bodies) { return }
+    swarm = nudged
+  }
+}
+
+// Nudges that were as even as the shape could leave it balanced, and random ones wouldn't repeat.
+// Turns of 137° scatter them around the circle, and squaring varies the turn from atom to atom.
+fn nudge_for(index: Int) -> Vector { Vector { x: nudge }.turned(F64(index * index * 137)) }
 
 fn has_toppled(before: [Body], after: [Body]) -> Bool {
   for index, body in before {
@@ -128,43 +137,39 @@ fn fly(edit bodies: [Body], radius: F64, edit frames: List<Frame>) -> Bool {
   false
 }
 
-// Applies friction until no movement can be seen.
-fn cool(edit swarm: Swarm, hot_for: F64, edit frames: List<Frame>) {
+// Applies friction until no movement can be seen. `film` is given each moment that's worth a frame.
+fn cool(edit swarm: Swarm, hot_for: F64, film: fn(Swarm) = no_film) {
   claim swarm.bodies.size == old swarm.bodies.size
 
   var next_frame = 0
-  for step in 0..max_steps {
+  for step in 0..max_cooling_steps {
     cooling_time = F64(step) * time_step - hot_for
     swarm.step((hot_friction + friction_rise * cooling_time).clamp(hot_friction, cold_friction))
     if step < next_frame { continue }
 
     energy = swarm.top_energy()
-    if energy >= visible_energy {
-      frames.push(frame_of(swarm.bodies, swarm.temperature()))
-    } else if cooling_time > 1.0 {
-      break
-    }
+    if energy >= visible_energy { film(swarm) } else if cooling_time > 1.0 { break }
 
     next_frame = step + steps_in_a_frame(energy)
   }
 }
 
 // A cluster that looks still may yet give way. If it does, friction takes over again, and the film
-// goes on. One that's slow to rest goes on in strides.
-fn bring_to_rest(edit swarm: Swarm, edit frames: List<Frame>) {
+// goes on.
+fn bring_to_rest(edit swarm: Swarm, film: fn(Swarm) = no_film) {
   claim swarm.bodies.size == old swarm.bodies.size
   claim swarm.is_at_rest() or Swarm.step.calls.size >= 60_000
 
   var next_frame = 0, is_rolling = false
-  for step in 0..max_steps + max_strides {
-    if step == max_steps and swarm.is_at_rest() { return }
+  for step in 0..steps_before_strides + max_strides {
+    // Rest is otherwise only tested once a frame. Shots used to end at this step, and a link may
+    // hold one that was at rest by then, so that one mustn't take a stride.
+    if step == steps_before_strides and swarm.is_at_rest() { return }
 
     if is_rolling {
       swarm.step(cold_friction)
-    } else if step < max_steps {
-      swarm.settle()
     } else {
-      swarm.stride()
+      swarm.settle(is_stride: step >= steps_before_strides)
     }
 
     if step < next_frame { continue }
@@ -172,7 +177,7 @@ fn bring_to_rest(edit swarm: Swarm, edit frames: List<Frame>) {
 
     energy = swarm.top_energy()
     is_rolling = energy >= rolling_energy
-    if energy >= visible_energy { frames.push(frame_of(swarm.bodies, swarm.temperature())) }
+    if energy >= visible_energy { film(swarm) }
     next_frame = step + steps_in_a_frame(energy)
   }
 }
@@ -191,6 +196,10 @@ fn steps_in_a_frame(top_energy: F64) -> Int {
 
   pace * steps_in_a_busy_frame
 }
+
+fn no_film(_: Swarm) {}
+
+fn snapshot(swarm: Swarm) -> Frame { frame_of(swarm.bodies, swarm.temperature()) }
 
 fn frame_of(bodies: [Body], temperature: F64) -> Frame {
   Frame {

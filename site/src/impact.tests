@@ -68,9 +68,9 @@ test "a struck cluster comes to rest long before the steps run out" {
 
   // A far-off atom that flies away at a speed of 1 serves as a clock.
   bodies.push(Body { position: Vector { x: 100.0 }, velocity: Vector { x: 1.0 } })
-  var swarm = Swarm(bodies), frames = List<Frame>()
-  cool(edit swarm, hot_time, edit frames)
-  bring_to_rest(edit swarm, edit frames)
+  var swarm = Swarm(bodies)
+  cool(edit swarm, hot_time)
+  bring_to_rest(edit swarm)
   expect swarm.is_at_rest()
   expect (swarm.bodies[19].position.x - 100.0) / time_step < 4000.0
 }

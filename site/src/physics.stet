@@ -70,30 +70,20 @@ pub fn Swarm.step(edit self, friction: F64, time: F64 = time_step) {
 // Takes a step with no friction, but stops the touching atoms dead as soon as they start to slow
 // down, which is at the bottom of a swing. That ends a faint ringing far sooner than friction does,
 // and doesn't hold back an atom that's starting to roll.
-pub fn Swarm.settle(edit self) {
+//
+// A stride is a longer step, for a swing that's very slow.
+pub fn Swarm.settle(edit self, is_stride: Bool = false) {
   claim @bodies.size == old @bodies.size
 
   before = @temperature()
-  @step(0.0)
-  if @temperature() > before { return }
-
-  for edit body in @bodies {
-    if body.touches > 0 { body.velocity = Vector {} }
-  }
-}
-
-// Settles by a longer step, for a swing that's very slow. So long a step overshoots the bottom of a
-// quick swing, and stopping there would build that up, so the atoms go half a step back.
-pub fn Swarm.stride(edit self) {
-  claim @bodies.size == old @bodies.size
-
-  before = @temperature()
-  @step(0.0, time: stride_time)
+  @step(0.0, time: if is_stride { stride_time } else { time_step })
   if @temperature() > before { return }
 
   for edit body in @bodies {
     if body.touches == 0 { continue }
-    body.position -= body.velocity * (stride_time / 2.0)
+
+    // A stride overshoots the bottom of a quick swing, and stopping there would build that up.
+    if is_stride { body.position -= body.velocity * (stride_time / 2.0) }
     body.velocity = Vector {}
   }
 }

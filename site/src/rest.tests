@@ -103,7 +103,8 @@ test "so do shots that need strides, and edits that topple" {
     for gone in atoms { ends.push(impact.quench(atoms.filter(atom => atom != gone))) }
   }
 
-  expect digest(json.encode(ends)) == "0b24d6fde6334eaa711c77f301c70cf5f4986d6d5a4af053115fecb8c37175c5"
+  expect digest(json.encode(ends))
+    == "0b24d6fde6334eaa711c77f301c70cf5f4986d6d5a4af053115fecb8c37175c5"
 }
 
 test "each puzzle starts with the flaws that it would keep" {
