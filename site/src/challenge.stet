@@ -51,7 +51,7 @@ pub fn Challenge.fault(self) -> Refusal? {
   claim if result is none { puzzles.stars_for(@solution.size, @identity().par) == 3 }
 
   if not @is_within_par() { return :over_par }
-  if not damage.is_sound(@atoms) { return :starts_damaged }
+  if not damage.atoms_are_undamaged(@atoms) { return :starts_damaged }
   if is_solved(@atoms, @goal) { return :starts_solved }
 
   end = replay(@atoms, @solution) else return :not_solved
@@ -60,7 +60,7 @@ pub fn Challenge.fault(self) -> Refusal? {
 
 // It starts undamaged and unsolved, and a player who fires the maker's shots solves it within par.
 pub spec fn is_fair(challenge: Challenge) -> Bool {
-  damage.is_undamaged(challenge.atoms)
+  damage.atoms_are_undamaged_spec(challenge.atoms)
     and not is_solved(challenge.atoms, challenge.goal)
     and played(challenge.atoms, challenge.solution, challenge.solution.size) is some(end)
     and is_solved(end.atoms, challenge.goal)

@@ -198,16 +198,17 @@ pub fn Bench.from_saved(text: Str) -> Bench? {
 // Returns none if the draft's start is damaged.
 fn read_draft(text: Str) -> Draft? {
   claim if result is some(draft) {
-    damage.is_undamaged(draft.setup.atoms) and damage.is_fit_to_play(draft.run.cluster)
+    damage.atoms_are_undamaged_spec(draft.setup.atoms)
+      and damage.cluster_is_undamaged_spec(draft.run.cluster)
   }
 
   JustStart { title, setup, chosen_par } = try json.try_decode<JustStart>(text)
-  if not damage.is_sound(setup.atoms) { return none }
+  if not damage.atoms_are_undamaged(setup.atoms) { return none }
 
   var draft = Draft { title, setup, run: first_run(setup), chosen_par }
   if json.try_decode<JustTry>(text) is some(saved)
       and saved.run.shots.size == saved.run.cluster.fired
-      and damage.is_playable(saved.run.cluster) {
+      and damage.cluster_is_undamaged(saved.run.cluster) {
     (draft.run, draft.try_was_damaged) = (saved.run, saved.try_was_damaged)
   } else {
     draft.try_was_damaged = true

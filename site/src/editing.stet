@@ -46,7 +46,7 @@ pub fn nearest(to: Point, places: [Point]) -> Point? {
 
 // Returns the atoms at rest after the change, or fails with the damage that it would do.
 pub fn apply(atoms: [Point], change: Change) -> List<Point> {
-  claim if succeeds { damage.is_undamaged(result) }
+  claim if succeeds { damage.atoms_are_undamaged_spec(result) }
   claim if succeeds and change is :fill(_) { result.size == atoms.size + 1 }
 
   changed = match change {

@@ -173,17 +173,20 @@ pub fn Library.from_saved(text: Str) -> Library? {
 // Returns none if the puzzle's start is damaged.
 fn read_entry(text: Str) -> Entry? {
   claim if result is some(entry) {
-    damage.is_undamaged(entry.puzzle.atoms)
+    damage.atoms_are_undamaged_spec(entry.puzzle.atoms)
       and not is_solved(entry.puzzle.atoms, entry.puzzle.goal)
       and entry.puzzle.solution.size <= entry.puzzle.identity().par
-      and damage.is_fit_to_play(entry.cluster)
+      and damage.cluster_is_undamaged_spec(entry.cluster)
   }
 
   JustPuzzle { puzzle } = try json.try_decode<JustPuzzle>(text)
-  if not damage.is_sound(puzzle.atoms) or is_solved(puzzle.atoms, puzzle.goal) { return none }
+  if not damage.atoms_are_undamaged(puzzle.atoms) or is_solved(puzzle.atoms, puzzle.goal) {
+    return none
+  }
+
   if not puzzle.is_within_par() { return none }
 
-  if json.try_decode<Entry>(text) is some(entry) and damage.is_playable(entry.cluster) {
+  if json.try_decode<Entry>(text) is some(entry) and damage.cluster_is_undamaged(entry.cluster) {
     return Entry { ..entry, puzzle }
   }
 

@@ -105,8 +105,8 @@ fn expect_odd_start_to_be_judged(seed: u32) {
 
   shots = shots_from(seed, 2).map(((bearing, offset, speed)) => Shot { bearing, offset, speed })
   expect open(forged("A", 150, atoms, shots)) fails Refusal.not_solved | Refusal.starts_damaged
-  if damage.is_sound(atoms) and challenge.replay(atoms, shots[..1]) is some(cluster) {
-    expect damage.is_sound(cluster.atoms)
+  if damage.atoms_are_undamaged(atoms) and challenge.replay(atoms, shots[..1]) is some(cluster) {
+    expect damage.atoms_are_undamaged(cluster.atoms)
   }
 }
 

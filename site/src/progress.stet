@@ -45,11 +45,12 @@ fn Progress.read_clusters(edit self, saved: Unread) {
   claim @last_opened == old @last_opened and identical(@fewest_shots, old @fewest_shots)
 
   // No damaged cluster gets in.
-  claim every _, cluster in @clusters { damage.is_fit_to_play(cluster) }
+  claim every _, cluster in @clusters { damage.cluster_is_undamaged_spec(cluster) }
 
   // Each cluster is kept just as it was saved, unless it's damaged, and then it's listed as that.
   claim every name, raw in saved.clusters {
-    if json.try_decode<Cluster>(raw.text()) is some(cluster) and damage.is_fit_to_play(cluster) {
+    if json.try_decode<Cluster>(raw.text()) is some(cluster)
+        and damage.cluster_is_undamaged_spec(cluster) {
       @clusters.get(name) == cluster and not @damaged.has(name)
     } else {
       not @clusters.has(name) and @damaged.has(name)
@@ -60,7 +61,8 @@ fn Progress.read_clusters(edit self, saved: Unread) {
   @damaged.retain(name => not saved.clusters.has(name))
   for name, raw in saved.clusters {
     // A Cluster can't be read unless its counts balance.
-    if json.try_decode<Cluster>(raw.text()) is some(cluster) and damage.is_playable(cluster) {
+    if json.try_decode<Cluster>(raw.text()) is some(cluster)
+        and damage.cluster_is_undamaged(cluster) {
       @clusters[name] = cluster
     } else {
       @damaged.push(name)
