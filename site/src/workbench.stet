@@ -19,8 +19,25 @@ pub view Workbench(draft: Draft) {
 
   <div class="panel">
     <TitleField title={draft.title}/>
-    <GoalField goal={draft.setup.goal}/>
-    <ParField chosen={draft.chosen_par}/>
+    <NumberField
+      label="Goal, in atoms"
+      number={draft.setup.goal}
+      checked={it => Goal.of(it)}
+      on.enter={workshop.set_goal(value)}
+    >
+      "A goal is 1 to {max_atoms} atoms, so it's still {draft.setup.goal}."
+    </NumberField>
+    <NumberField
+      label="Par"
+      number={draft.chosen_par}
+      checked={it => Par.of(it)}
+      when_blank="Your shortest run"
+      on.enter={workshop.choose_par(value)}
+      on.clear={workshop.choose_par(none)}
+    >
+      "A par is a whole number from 1 to {max_par}, so it's still "
+      if draft.chosen_par is some(par) { "{par}." } else { "your shortest run." }
+    </NumberField>
     <div class="buttons"><UndoButtons/></div>
     <button class="primary" disabled={is_solved} on.click={workshop.try_it()}>"Try it"</button>
     if is_solved {
@@ -67,70 +84,43 @@ view TitleField(title: Title) {
   </label>
 }
 
-// A new goal restarts the try, so it's only taken once it's been typed in full.
-view GoalField(goal: Goal) {
+// A number is only taken once it's been typed in full, since a new goal restarts the try, and
+// typing a par of 41 mustn't set 4. The field may be blank only if `when_blank` says what that
+// stands for. Its children are the sentence that refuses anything else.
+view NumberField<T: Copy + Equal + Owned>(
+  label: Str,
+  number: Int?,
+  checked: fn(Int) -> T?,
+  when_blank: Str? = none,
+  children: view(),
+  on.enter: T,
+  on.clear,
+) {
   var typed: Text? = none
-  live is_refused = @typed is some(text) and goal_in(text) is none
+  live entered = if @typed?.trim().to_int() is some(whole) { checked(whole) } else { none }
+  live is_cleared = when_blank is not none and @typed?.is_blank() == true
+  live is_refused = @typed is not none and @entered is none and not @is_cleared
 
   fn finish() {
-    workshop.set_goal(goal_in(@typed else return) else return)
+    if @typed is none or @is_refused { return }
+
+    if @entered is some(taken) { on.enter(taken) } else { on.clear() }
     @typed = none
   }
 
   <label>
-    "Goal, in atoms"
+    {label}
     <input
-      aria-label="Goal, in atoms"
+      aria-label={label}
       autocomplete="off"
       inputmode="numeric"
+      placeholder={when_blank}
       aria-invalid={@is_refused}
-      value={@typed else "{goal}"}
+      value={@typed else number.map(it => "{it}") else ""}
       on.input={@typed = value}
       on.change={finish()}
       on.blur={finish()}
     />
-    if @is_refused {
-      <small class="danger" role="alert">
-        "A goal is 1 to {max_atoms} atoms, so it's still {goal}."
-      </small>
-    }
+    if @is_refused { <small class="danger" role="alert">children()</small> }
   </label>
 }
-
-fn goal_in(text: Str) -> Goal? { Goal.of(try text.trim().to_int()) }
-
-// The par is only taken once it's been typed in full, so that typing 41 doesn't set 4.
-view ParField(chosen: Par?) {
-  var typed: Text? = none
-  live is_refused = @typed is some(text) and not text.is_blank() and par_in(text) is none
-
-  fn finish() {
-    if @is_refused { return }
-
-    workshop.choose_par(par_in(@typed else return))
-    @typed = none
-  }
-
-  <label>
-    "Par"
-    <input
-      aria-label="Par"
-      autocomplete="off"
-      inputmode="numeric"
-      placeholder="Your shortest run"
-      aria-invalid={@is_refused}
-      value={@typed else chosen.map(par => "{par}") else ""}
-      on.input={@typed = value}
-      on.change={finish()}
-      on.blur={finish()}
-    />
-    if @is_refused {
-      <small class="danger" role="alert">
-        "A par is a whole number from 1 to {max_par}, so it's still "
-        if chosen is some(par) { "{par}." } else { "your shortest run." }
-      </small>
-    }
-  </label>
-}
-
-fn par_in(text: Str) -> Par? { Par.of(try text.trim().to_int()) }
