@@ -5,7 +5,7 @@ import ./samples { at, gap_filler, gentlest, miss, needle, stray }
 import ./shot { Shot }
 import ./player {
   books, caption, expect_picture_of, fire_and_skip, fire_and_watch, goals, hue_at, is_cool,
-  let_cool, nothing_fired, open_game, open_puzzle, readings, set_gun,
+  let_cool, nothing_fired, open_game, open_puzzle, point_at, readings, set_gun, stars, verdict,
 }
 import ./stored { nine_key, put_save, save_at_seed, saved_cluster }
 
@@ -18,6 +18,19 @@ test "the first puzzle has one hole, which is painted where the atom is missing"
   expect hue_at(tab, 2.56, -0.89) == "pink"
   expect hue_at(tab, -2.44, -0.89) == "blue"
   expect hue_at(tab, 4.0, 2.0) == "dark"
+}
+
+test "README.md's example solves the first puzzle, even with a click that's a little off" {
+  set_time_limit(120s)
+  tab = open_game()
+  (across, down) = each((0.0, 0.0), (0.25, 0.0), (-0.25, 0.0), (0.0, 0.25), (0.0, -0.25))
+  point_at(tab, 2.56 + across, -0.89 + down)
+  tab.pointer_down()
+  tab.pointer_up()
+  expect readings(tab)[0] == "2 · gentle"
+  tab.click("Fire")
+  let_cool(tab)
+  expect verdict(tab) == ["Flawless in 1 shot! Par is 1."] and stars(tab, 1) == 3
 }
 
 test "the atoms on a seam are amber, and the others are blue" {
